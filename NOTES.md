@@ -1,0 +1,16 @@
+# Notes
+
+## Open questions about the spec
+- **What is a run?** It's taken to be the zeros between two ones, where a one is a reversal, as in
+  the usual (d, k) notation. So `1 7` keeps reversals 2 to 8 cells apart.
+- **How large is the size limit?** The spec gives no number. README.md lists the ones chosen.
+- **Is 8/16 the same rate as 1/2?** Here a rate also gives the sizes of the words, so it isn't reduced.
+
+## Rules that must always hold
+1. A recording obeys my limits everywhere: across word boundaries, and in its first and last bits.
+2. A recording decodes to exactly the bytes that went in, whatever their number.
+3. A flipped bit, wherever it is, spoils only the data whose decoding window covers it.
+4. A rate above capacity is refused, and I'm told why. No other rate is called above capacity.
+5. A construction that's too large is refused, and I'm told which limit it passed. It never hangs.
+6. Saved tables that would break rule 1 or 2 are never used.
+7. A code with short words compiles in seconds and stays small, and megabytes cross the wire in seconds.
