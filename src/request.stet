@@ -1,0 +1,55 @@
+// What the engineer asks for, and the reasons that it can be refused.
+import ./constraint { Bits, Limits, Rate, Run, max_run, max_word_bits }
+
+pub type Positive = Int where it >= 1
+
+// A rate as it's typed, before anything is known about its size.
+pub data Fraction { numerator: Positive, denominator: Positive }
+
+pub Fraction is FromText {
+  misfit = "must be two positive numbers, such as 2/3"
+
+  fn read(text: Str) -> Fraction? {
+    (above, below) = text.cut('/')
+    Fraction {
+      numerator: try Positive.of(try above.parse_digits(10)),
+      denominator: try Positive.of(try (try below).parse_digits(10)),
+    }
+  }
+}
+
+pub Fraction is Shown {
+  fn text(self) -> Text { "{@numerator}/{@denominator}" }
+}
+
+fn Fraction.value(self) -> F64 { F64(@numerator) / F64(@denominator) }
+
+pub type Refusal = above_capacity(Limits, Fraction) | run_too_long | word_too_long
+
+pub fn Refusal.explanation(self) -> Text {
+  match self {
+    :above_capacity(limits, rate) => explain_capacity(limits, rate)
+    :run_too_long => "too large: the longest run can be at most {max_run}"
+    :word_too_long => "too large: a codeword can have at most {max_word_bits} bits"
+  }
+}
+
+fn explain_capacity(limits: Limits, rate: Fraction) -> Text {
+  if limits.shortest == limits.longest {
+    return "rate {rate} is above capacity: runs of only one length carry no data"
+  }
+
+  "rate {rate} = {rate.value().to_fixed(6)} is above capacity: no code with the limits {limits} "
+    + "can carry more than {limits.capacity().to_fixed(6)} data bits in a cell"
+}
+
+pub data Request { limits: Limits, rate: Rate }
+
+pub fn Request.new(shortest: Size, longest: Size, rate: Fraction) -> Request {
+  require shortest <= longest
+
+  limits = Limits { longest: Run.of(longest) else fail Refusal.run_too_long, shortest }
+  if not limits.can_carry(rate.value()) { fail Refusal.above_capacity(limits, rate) }
+  word_bits = Bits.of(rate.denominator) else fail Refusal.word_too_long
+  Request { limits, rate: Rate { data_bits: rate.numerator, word_bits } }
+}
