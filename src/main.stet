@@ -2,7 +2,9 @@
 import cli
 import io
 import system
-import ./request { Fraction, Refusal, Request }
+import ./eigenvector
+import ./power { Power }
+import ./request { Fraction, Refusal, Request, max_states }
 
 // Compiles run-length limits into line codes.
 type Command =
@@ -23,6 +25,10 @@ Compile is cli.Cli {
 fn compile(options: Compile) {
   wanted = Request.new(options.shortest, options.longest, options.rate)
   Console.print("capacity {wanted.limits.capacity().to_fixed(6)}")
+  raised = Power.new(wanted.limits, wanted.rate.word_bits)
+  weights = eigenvector.lightest(raised, wanted.rate.data_words(), max_states)
+    else fail Refusal.too_many_states(max_states)
+  Console.print("eigenvector {weights}")
 }
 
 fn report_error(exit_code: u8, message: Str) -> u8 {

@@ -1,6 +1,8 @@
 // What the engineer asks for, and the reasons that it can be refused.
 import ./constraint { Bits, Limits, Rate, Run, max_run, max_word_bits }
 
+pub const max_states = 256
+
 pub type Positive = Int where it >= 1
 
 // A rate as it's typed, before anything is known about its size.
@@ -24,13 +26,21 @@ pub Fraction is Shown {
 
 fn Fraction.value(self) -> F64 { F64(@numerator) / F64(@denominator) }
 
-pub type Refusal = above_capacity(Limits, Fraction) | run_too_long | word_too_long
+pub type Refusal =
+  | above_capacity(Limits, Fraction)
+  | run_too_long
+  | word_too_long
+  | too_many_states(limit: Size)
+
+const advice = "A rate further from capacity needs less"
 
 pub fn Refusal.explanation(self) -> Text {
   match self {
     :above_capacity(limits, rate) => explain_capacity(limits, rate)
     :run_too_long => "too large: the longest run can be at most {max_run}"
     :word_too_long => "too large: a codeword can have at most {max_word_bits} bits"
+    :too_many_states(limit) =>
+      "too large: the construction needs more than {limit.with_noun("state", "states")}. {advice}"
   }
 }
 

@@ -1,0 +1,42 @@
+// Approximate eigenvectors. One gives each state a weight, so that the targets of a state's edges
+// weigh at least `degree` times as much as it does. A state of weight w will be split into w states
+// that have `degree` edges each, and one of weight 0 is left out.
+import ./power { Bundle, Power }
+
+// Returns the one whose heaviest state is lightest, or none if that would be over `max_weight`.
+pub fn lightest(power: Power, degree: Size, max_weight: Size) -> List<Size>? {
+  require degree > 0
+
+  for ceiling in 1..=max_weight {
+    weights = largest_within(power, degree, List.filled(power.rows.size, ceiling))
+    if weights is not none { return weights }
+  }
+
+  none
+}
+
+// Franaszek's algorithm. Returns the largest one that's nowhere above the ceilings, or none if only
+// a vector of zeros would do.
+pub fn largest_within(power: Power, degree: Size, ceilings: [Size]) -> List<Size>? {
+  require degree > 0, ceilings.size == power.rows.size
+
+  var weights = copy ceilings
+  loop {
+    var is_settled = true
+    for state, row in reverse power.rows {
+      affordable = target_weight(row, weights) / degree
+      if affordable < weights[state] {
+        weights[state] = affordable
+        is_settled = false
+      }
+    }
+
+    if is_settled { break }
+  }
+
+  if weights.any(weight => weight > 0) { weights } else { none }
+}
+
+fn target_weight(row: [Bundle], weights: [Size]) -> Int {
+  row.sum(bundle => bundle.count * weights[bundle.target])
+}
