@@ -2,6 +2,7 @@
 import ./constraint { Bits, Limits, Rate, Run, max_run, max_word_bits }
 
 pub const max_states = 256
+pub const max_edges = 1 << 20
 
 pub type Positive = Int where it >= 1
 
@@ -31,6 +32,7 @@ pub type Refusal =
   | run_too_long
   | word_too_long
   | too_many_states(limit: Size)
+  | too_many_edges
 
 const advice = "A rate further from capacity needs less"
 
@@ -41,6 +43,7 @@ pub fn Refusal.explanation(self) -> Text {
     :word_too_long => "too large: a codeword can have at most {max_word_bits} bits"
     :too_many_states(limit) =>
       "too large: the construction needs more than {limit.with_noun("state", "states")}. {advice}"
+    :too_many_edges => "too large: the construction needs more than {max_edges.with_commas()} edges. Shorter words need fewer"
   }
 }
 

@@ -1,0 +1,65 @@
+// What several modules' tests share.
+import ./eigenvector
+import ./graph { Graph }
+import ./power { Power }
+import ./request { Fraction, Request }
+
+// Well-known codes, and some with odd shapes.
+pub table Sample | shortest: Size | longest: Size | data_bits: Size | word_bits: Size {
+  fm             | 0              | 1             | 1               | 2
+  golden         | 0              | 1             | 2               | 3
+  gcr            | 0              | 2             | 4               | 5
+  mfm            | 1              | 3             | 1               | 2
+  one_seven      | 1              | 7             | 2               | 3
+  two_seven      | 2              | 7             | 1               | 2
+  three_seven    | 3              | 7             | 2               | 5
+  odd_words      | 1              | 9             | 3               | 5
+  long_runs      | 5              | 30            | 1               | 4
+}
+
+pub fn Sample.request(self) -> Request {
+  Request.new(@shortest, @longest, Fraction { numerator: @data_bits, denominator: @word_bits })
+}
+
+// The graph before any state is split.
+pub fn Sample.graph(self) -> Graph {
+  wanted = @request()
+  raised = Power.new(wanted.limits, wanted.rate.word_bits)
+  weights = eigenvector.lightest(raised, wanted.rate.data_words(), 16) else panic("it has one")
+  Graph.new(wanted, raised, weights)
+}
+
+// Whether the weights are an approximate eigenvector.
+pub fn Sample.has_enough_edges(self, graph: Graph) -> Bool {
+  graph.states.all(state => graph.weigh(state.edges) >= state.weight << @data_bits)
+}
+
+// Whether every path of the graph obeys the limits. It tries each state with each count of zeros
+// that can lead to it from a one.
+pub fn Sample.allows_every_path(self, graph: Graph) -> Bool {
+  var seen = Set<(Int, Int)>(), waiting = List<(Int, Int)>()
+  for state in graph.states {
+    for edge in state.edges {
+      if edge.word != 0 { waiting.push((edge.target, edge.word.trailing_zeros())) }
+    }
+  }
+
+  while waiting.pop() is some((state, zeros)) {
+    if not seen.add((state, zeros)) { continue }
+    for edge in graph.states[state].edges {
+      bits = "1" + "0".repeat(zeros) + u64(edge.word).to_radix(2, @word_bits)
+      if not obeys(bits, @shortest, @longest) { return false }
+      waiting.push((edge.target, bits.cut_last('1').1?.size else panic("it has a one")))
+    }
+  }
+
+  seen.size > 0
+}
+
+// The limits in the spec's words, on a string of 0 and 1.
+pub fn obeys(bits: Str, shortest: Size, longest: Size) -> Bool {
+  not bits.contains("0".repeat(longest + 1))
+    and not List
+      .filled_by(shortest, zeros => "1{"0".repeat(zeros)}1")
+      .any(pair => bits.contains(pair))
+}
