@@ -5,7 +5,7 @@ import ./request { Refusal, Request, max_edges }
 pub data Edge { word: u32, target: Size }
 pub Edge is Ordered
 
-// Its weight is how many of the encoder's states it will become.
+// Its weight is how many of the encoder's states it will become. Its edges are sorted.
 pub data State { weight: Size, edges: List<Edge> }
 
 pub data Graph { states: List<State> }
@@ -35,6 +35,26 @@ fn find_stand_ins(shortest: Size, weights: [Size]) -> List<Size> {
     if run < shortest { return run }
     weights.find_last_where(weight => weight == weights[run]) else panic("a weight finds itself")
   })
+}
+
+// What's left when some of a state's edges and weight are taken away.
+pub fn State.without(self, part: State) -> State {
+  State { weight: @weight - part.weight, edges: select(@edges, part.edges, is_shared: false) }
+}
+
+pub fn common_edges(first: [Edge], second: [Edge]) -> List<Edge> {
+  select(first, second, is_shared: true)
+}
+
+// Returns the edges that are among the others, or those that aren't. Both lists are sorted.
+fn select(edges: [Edge], others: [Edge], is_shared: Bool) -> List<Edge> {
+  var selected = List<Edge>(), at = 0
+  for edge in edges {
+    while at < others.size and others[at] < edge { at += 1 }
+    if (at < others.size and others[at] == edge) == is_shared { selected.push(edge) }
+  }
+
+  selected
 }
 
 pub fn check_edge_count(count: Int) {

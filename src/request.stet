@@ -3,6 +3,7 @@ import ./constraint { Bits, Limits, Rate, Run, max_run, max_word_bits }
 
 pub const max_states = 256
 pub const max_edges = 1 << 20
+pub const max_window = 32
 
 pub type Positive = Int where it >= 1
 
@@ -33,6 +34,7 @@ pub type Refusal =
   | word_too_long
   | too_many_states(limit: Size)
   | too_many_edges
+  | window_too_wide(limit: Size)
 
 const advice = "A rate further from capacity needs less"
 
@@ -44,6 +46,7 @@ pub fn Refusal.explanation(self) -> Text {
     :too_many_states(limit) =>
       "too large: the construction needs more than {limit.with_noun("state", "states")}. {advice}"
     :too_many_edges => "too large: the construction needs more than {max_edges.with_commas()} edges. Shorter words need fewer"
+    :window_too_wide(limit) => "too large: the decoder needs a window of more than {limit.with_noun("word", "words")}. {advice}"
   }
 }
 

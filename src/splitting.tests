@@ -1,0 +1,33 @@
+import ./samples { Sample }
+
+test "splitting leaves each state enough edges, and keeps the limits" {
+  sample = each(Sample.all)
+  after = split(sample.graph(), 1 << sample.data_bits)
+  expect after.states.all(state => state.weight == 1) and sample.has_enough_edges(after)
+  expect sample.allows_every_path(after)
+}
+
+test "the (0,1) code at 2/3 needs one state split, and shares a part" {
+  expect split(Sample.golden.graph(), 4).states.size == 2
+}
+
+type Small = Int where 1 <= it <= 7
+type Few = List<Small> where 1 <= it.size <= 8
+
+test "a part is found whenever some subset makes one" (items: Few, degree: Small, slack: Small) {
+  weights: List<Size> = items.map(item => item)
+  var least: Int? = none
+  for subset in 0..1 << weights.size {
+    sum = indexes(weights.size).sum(at => weights[at] * ((subset >> at) & 1))
+    for multiple in 1..=3 {
+      if 0 <= sum - multiple * degree < slack { least = min(least else multiple, multiple) }
+    }
+  }
+
+  found = choose(weights, degree, 3, slack - 1)
+  expect found.map(((multiple, _)) => Int(multiple)) == least
+  if found is some((multiple, chosen)) {
+    expect Set.of(chosen).size == chosen.size
+    expect 0 <= chosen.sum(at => weights[at]) - multiple * degree < slack
+  }
+}
