@@ -5,7 +5,8 @@ import ./request { Refusal, Request, max_edges }
 pub data Edge { word: u32, target: Size }
 pub Edge is Ordered
 
-// Its weight is how many of the encoder's states it will become. Its edges are sorted.
+// Its weight is how many of the encoder's states it will become. Until its edges are labeled, they
+// are sorted.
 pub data State { weight: Size, edges: List<Edge> }
 
 pub data Graph { states: List<State> }
