@@ -2,20 +2,14 @@ import ./merging
 import ./samples { Sample }
 import ./splitting
 
-fn labeled_sample(sample: Sample) -> Labeled {
-  degree = 1 << sample.data_bits
-  label(merging.merge(splitting.split(sample.graph(), degree), degree), degree, 32)
-    else panic("it has labels")
-}
-
 test "MFM is decoded a word at a time" {
-  expect labeled_sample(:mfm).window == Window { memory: 0, lookahead: 0 }
+  expect Sample.mfm.labeled().window == Window { memory: 0, lookahead: 0 }
 }
 
 // Lists every path that's as long as the window.
 test "paths with the same codewords have the same label where the window decodes" {
   sample = each(Sample.all)
-  Labeled { machine, window } = labeled_sample(sample)
+  Labeled { machine, window } = sample.labeled()
   expect machine.states.all(state => state.edges.size == 1 << sample.data_bits)
 
   var paths = indexes(machine.states.size).map(state => (state, List<u32>(), List<Int>()))

@@ -1,8 +1,11 @@
 // What several modules' tests share.
 import ./eigenvector
 import ./graph { Graph }
+import ./labeling { Labeled }
+import ./merging
 import ./power { Power }
 import ./request { Fraction, Request }
+import ./splitting
 
 // Well-known codes, and some with odd shapes.
 pub table Sample | shortest: Size | longest: Size | data_bits: Size | word_bits: Size {
@@ -27,6 +30,12 @@ pub fn Sample.graph(self) -> Graph {
   raised = Power.new(wanted.limits, wanted.rate.word_bits)
   weights = eigenvector.lightest(raised, wanted.rate.data_words(), 16) else panic("it has one")
   Graph.new(wanted, raised, weights)
+}
+
+pub fn Sample.labeled(self) -> Labeled {
+  degree = 1 << @data_bits
+  merged = merging.merge(splitting.split(@graph(), degree), degree)
+  labeling.label(merged, degree, 32) else panic("it has labels")
 }
 
 // Whether the weights are an approximate eigenvector.
