@@ -4,6 +4,7 @@ import ./constraint { Bits, Limits, Rate, Run, max_run, max_word_bits }
 pub const max_states = 256
 pub const max_edges = 1 << 20
 pub const max_window = 32
+pub const max_decoder_entries = 1 << 23
 
 pub type Positive = Int where it >= 1
 
@@ -35,6 +36,7 @@ pub type Refusal =
   | too_many_states(limit: Size)
   | too_many_edges
   | window_too_wide(limit: Size)
+  | decoder_too_large
 
 const advice = "A rate further from capacity needs less"
 
@@ -47,6 +49,7 @@ pub fn Refusal.explanation(self) -> Text {
       "too large: the construction needs more than {limit.with_noun("state", "states")}. {advice}"
     :too_many_edges => "too large: the construction needs more than {max_edges.with_commas()} edges. Shorter words need fewer"
     :window_too_wide(limit) => "too large: the decoder needs a window of more than {limit.with_noun("word", "words")}. {advice}"
+    :decoder_too_large => "too large: the decoder needs more than {max_decoder_entries.with_commas()} table entries. {advice}"
   }
 }
 
