@@ -2,6 +2,7 @@
 //
 // A one is a magnetic reversal, and a run is the zeros between two ones. The graph has a state for
 // each count of zeros since the last one, from 0 to the longest run.
+import json { Json }
 
 pub const max_run = 255
 pub const max_word_bits = 24
@@ -9,10 +10,10 @@ pub const max_word_bits = 24
 pub type Run = Int where 0 <= it <= max_run
 pub type Bits = Int where 1 <= it <= max_word_bits
 
-pub data Limits { shortest: Run, longest: Run } where shortest <= longest
+pub data Limits is Json { shortest: Run, longest: Run } where shortest <= longest
 
 // Each `data_bits` of input become one codeword of `word_bits`.
-pub data Rate { data_bits: Bits, word_bits: Bits } where data_bits < word_bits
+pub data Rate is Json { data_bits: Bits, word_bits: Bits } where data_bits < word_bits
 
 pub Limits is Shown {
   fn text(self) -> Text { "({@shortest},{@longest})" }

@@ -1,4 +1,6 @@
 // What several modules' tests share.
+import ./code { Code }
+import ./compiler
 import ./eigenvector
 import ./graph { Graph }
 import ./labeling { Labeled }
@@ -37,6 +39,8 @@ pub fn Sample.labeled(self) -> Labeled {
   merged = merging.merge(splitting.split(@graph(), degree), degree)
   labeling.label(merged, degree, 32) else panic("it has labels")
 }
+
+pub fn Sample.code(self) -> Code { compiler.compile(@request()) }
 
 // Whether the weights are an approximate eigenvector.
 pub fn Sample.has_enough_edges(self, graph: Graph) -> Bool {

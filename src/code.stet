@@ -1,0 +1,93 @@
+// A code whose tables have passed every check. There's no other way to make one, so neither a slip
+// in the compiler nor an edited file can lead to a recording that's wrong.
+import json { Json }
+import ./constraint { Limits, Rate }
+import ./decoder { Decoder, Table }
+import ./encoder { Encoder }
+
+// What's saved in a code's file.
+pub data Tables { limits: Limits, rate: Rate, encoder: Encoder, decoder: Decoder }
+pub Tables is Json { is_saved = true }
+
+pub type Code { pub readonly tables: Tables }
+
+pub table Flaw       | message: Str {
+  incomplete_encoder | "the encoder's table doesn't fit its rate"
+  breaks_limits      | "the encoder can't be shown to keep its limits"
+  incomplete_decoder | "the decoder's tables don't fit together"
+  decodes_wrongly    | "the decoder doesn't undo the encoder"
+}
+
+pub fn Code.new(take tables: Tables) -> Code {
+  if not tables.encoder.is_complete(tables.rate) { fail Flaw.incomplete_encoder }
+  if not tables.encoder.keeps(tables.limits, tables.rate) { fail Flaw.breaks_limits }
+  if not is_complete(tables.decoder, tables.rate) { fail Flaw.incomplete_decoder }
+  if not undoes(tables.decoder, tables.encoder) { fail Flaw.decodes_wrongly }
+  Code { tables }
+}
+
+// Whether every window, even a damaged one, stays inside the tables and gives a data word.
+fn is_complete(reader: Decoder, rate: Rate) -> Bool {
+  symbols = reader.codewords.size
+  futures = reader.output.first()?.size else return false
+  symbols > 0
+    and reader.codewords.is_sorted()
+    and Set.of(reader.codewords).size == symbols
+    and reader.codewords.all(word => Int(word) < 1 << rate.word_bits)
+    and leads_to(reader.behind, reader.output.size, symbols)
+    and leads_to(reader.ahead, futures, symbols)
+    and reader.output.all(
+      table => table.size == futures and fits(table, symbols, rate.data_words())
+    )
+}
+
+// Whether each table gives classes that the next has rows for, and the last gives one of `classes`.
+fn leads_to(tables: [Table], classes: Size, symbols: Size) -> Bool {
+  var rows = classes
+  for table in reverse tables {
+    if not fits(table, symbols, rows) { return false }
+    rows = table.size
+  }
+
+  rows > 0
+}
+
+fn fits(table: Table, symbols: Size, limit: Size) -> Bool {
+  table.all(row => row.size == symbols and row.all(entry => entry < limit))
+}
+
+// Whether every window that the encoder can make, from any state, decodes to the right data. What
+// comes before an edge is independent of what comes after, so it's enough to know which classes can
+// be seen behind each state, and which ahead of it.
+fn undoes(reader: Decoder, writer: Encoder) -> Bool {
+  var edges = List<Move>()
+  for from, state in writer.states {
+    for value, word in state.words {
+      edges.push(Move { from, to: state.next[value], symbol: reader.symbol(word), value })
+    }
+  }
+
+  pasts = classes_seen(reader.behind, edges, writer.states.size)
+  reversed = edges.map(edge => Move { ..edge, from: edge.to, to: edge.from })
+  futures = classes_seen(reader.ahead, reversed, writer.states.size)
+  edges.all(edge => pasts[edge.from].all(past => futures[edge.to].all(future => {
+    reader.output[past][future][edge.symbol] == edge.value
+  })))
+}
+
+data Move { from: Size, to: Size, symbol: Size, value: Size }
+
+// For each state, the classes that the tables give for the paths that end there.
+fn classes_seen(tables: [Table], edges: [Move], states: Size) -> List<Set<u32>> {
+  var seen = List.filled(states, Set.of([u32(0)]))
+  for table in tables {
+    var next = List.filled(states, Set<u32>())
+    for edge in edges {
+      for class in seen[edge.from] { _ = next[edge.to].add(table[class][edge.symbol]) }
+    }
+
+    seen = next
+  }
+
+  seen
+}
