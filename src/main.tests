@@ -1,5 +1,5 @@
 // These tests run the real main on a simulated machine.
-import server/scenarios { CommandResult, run_command }
+import server/scenarios { CommandResult, read_file, run_command, write_file }
 
 fn with_tool(scene: fn()) { scenarios.run(main, autostart: false, scene) }
 
@@ -37,5 +37,51 @@ test "a wrong command line exits with 2" with scenarios {
     ] {
       expect run_command("compile {options}").exit_code == 2
     }
+  })
+}
+
+test "a code is reported, saved and shown" with scenarios {
+  summary = """
+    limits      (1,3), so reversals are 2 to 4 cells apart
+    capacity    0.551463 data bits in a cell
+    rate        1/2 = 0.500000
+    efficiency  90.67% of capacity
+    states      2
+    window      1 word, 2 cells (memory 0, lookahead 0)
+    one flip    spoils at most 1 data bit
+    tables      4 encoder edges, 3 decoder entries
+
+    """
+  edges = """
+    data  state 0  state 1
+    0     01 > 0   01 > 0
+    1     00 > 1   10 > 1
+
+    """
+  with_tool(() => {
+    expect run_command("compile -d 1 -k 3 -r 1/2 -o mfm") == CommandResult { stdout: summary }
+    expect run_command("show mfm") == CommandResult { stdout: "{summary}\n{edges}" }
+  })
+}
+
+test "a refusal leaves the saved code alone" with scenarios {
+  with_tool(() => {
+    write_file("code", "old")
+    expect run_command("compile -d 1 -k 3 -r 2/3 -o code").exit_code == 1
+    expect read_file("code") == "old"
+  })
+}
+
+test "a code that's missing, cut short or edited isn't used" with scenarios {
+  with_tool(() => {
+    expect run_command("show mfm")
+      == CommandResult { exit_code: 2, stderr: "linecode: \"mfm\": no such file or folder\n" }
+    expect run_command("compile -d 1 -k 3 -r 1/2 -o mfm").exit_code == 0
+    saved = read_file("mfm") else panic("it was saved")
+    write_file("short", saved[..40])
+    expect run_command("show short").stderr.starts_with("linecode: short isn't a code's tables: ")
+    write_file("edited", saved.replace(`"longest":3`, `"longest":2`))
+    expect run_command("show edited")
+      == refused("edited is damaged: the encoder can't be shown to keep its limits")
   })
 }
