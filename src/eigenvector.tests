@@ -17,3 +17,13 @@ test "there's none above capacity" {
   expect weights_for(2, 7, 2, 3) is none
   expect weights_for(0, 40, 4, 4) is none
 }
+
+test "a variation is an approximate eigenvector too" (seed: Int) {
+  raised = Power.new(Limits { shortest: 2, longest: 10 }, 2)
+  var rng = random.new(seed)
+  weights = vary(raised, 2, lightest(raised, 2, 16) else panic("it has one"), edit rng)
+  expect weights.sum() > 0
+  for state, row in raised.rows {
+    expect row.sum(bundle => bundle.count * weights[bundle.target]) >= 2 * weights[state]
+  }
+}

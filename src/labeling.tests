@@ -1,6 +1,5 @@
 import ./merging
 import ./samples { Sample }
-import ./splitting
 
 test "MFM is decoded a word at a time" {
   expect Sample.mfm.labeled().window == Window { memory: 0, lookahead: 0 }
@@ -27,5 +26,5 @@ test "paths with the same codewords have the same label where the window decodes
 }
 
 test "a window that's too narrow has no labels" {
-  expect label(merging.merge(splitting.split(Sample.two_seven.graph(), 2), 2), 2, 3) is none
+  expect label(merging.merge(Sample.two_seven.split(), 2), 2, 3) is none
 }

@@ -1,6 +1,5 @@
 import ./graph { Edge }
 import ./samples { Sample }
-import ./splitting
 
 fn state_with(edges: [(u32, Size)]) -> State {
   State { weight: 1, edges: edges.map(((word, target)) => Edge { word, target }) }
@@ -23,7 +22,7 @@ test "one merge makes way for another" {
 test "merging leaves each state enough distinct edges, and keeps the limits" {
   sample = each(Sample.all)
   degree = 1 << sample.data_bits
-  after = merge(splitting.split(sample.graph(), degree), degree)
+  after = merge(sample.split(each(0..6)), degree)
   expect after.states.all(state => Set.of(state.edges).size >= degree)
   expect sample.allows_every_path(after)
 }

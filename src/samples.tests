@@ -1,4 +1,5 @@
 // What several modules' tests share.
+import random
 import ./code { Code }
 import ./compiler
 import ./eigenvector
@@ -34,13 +35,18 @@ pub fn Sample.graph(self) -> Graph {
   Graph.new(wanted, raised, weights)
 }
 
+pub fn Sample.split(self, seed: Int = 0) -> Graph {
+  var rng = random.new(seed)
+  splitting.split(@graph(), 1 << @data_bits, edit rng)
+}
+
 pub fn Sample.labeled(self) -> Labeled {
   degree = 1 << @data_bits
-  merged = merging.merge(splitting.split(@graph(), degree), degree)
+  merged = merging.merge(@split(), degree)
   labeling.label(merged, degree, 32) else panic("it has labels")
 }
 
-pub fn Sample.code(self) -> Code { compiler.compile(@request()) }
+pub fn Sample.code(self) -> Code { compiler.compile(@request(), attempts: 1) }
 
 // Whether the weights are an approximate eigenvector.
 pub fn Sample.has_enough_edges(self, graph: Graph) -> Bool {

@@ -1,11 +1,17 @@
 // State splitting. A state is split by dealing its edges and its weight among several new states,
 // and every edge that led to it then leads to each of them. A decoder has to look one word further
 // ahead for each round, so a round splits all states, as finely as it can.
+import random { Rng }
 import ./graph { Edge, Graph, State, check_edge_count, indexes }
 import ./request { Refusal, max_states, max_window }
 
+// Which of a state's edges are dealt first. Going by word keeps similar words together, so states
+// tend to share parts. Going by weight tends to need fewer rounds. With few edges, luck can beat
+// both.
+type Order = low_words | high_words | heavy_targets | shuffled
+
 // Returns a graph in which each state has a weight of 1, and at least `degree` edges.
-pub fn split(take start: Graph, degree: Size) -> Graph {
+pub fn split(take start: Graph, degree: Size, edit rng: Rng) -> Graph {
   var current = start, rounds = 0
 
   // While the weights differ, one of the heaviest states can be split (Adler, Coppersmith,
@@ -13,15 +19,16 @@ pub fn split(take start: Graph, degree: Size) -> Graph {
   while current.states.any(state => state.weight != current.states[0].weight) {
     rounds += 1
     if rounds >= max_window { fail Refusal.window_too_wide(max_window) }
-    current = split_round(current, degree).smallest_sink()
+    current = split_round(current, degree, edit rng).smallest_sink()
   }
 
   for edit state in current.states { state.weight = 1 }
   current
 }
 
-fn split_round(before: Graph, degree: Size) -> Graph {
-  var round = Round { before, degree, parts: [] }
+fn split_round(before: Graph, degree: Size, edit rng: Rng) -> Graph {
+  order = Order.all[rng.below(Order.all.size)]
+  var round = Round { before, degree, order, rng: random.new(rng.next()), parts: [] }
   var children = List.filled(before.states.size, List<Size>())
 
   // Small states go first, since their parts are the likeliest to fit inside other states.
@@ -46,7 +53,7 @@ fn split_round(before: Graph, degree: Size) -> Graph {
 }
 
 // The parts are the next graph's states, but their edges still lead to the states of `before`.
-type Round { before: read Graph, degree: Size, parts: List<State> }
+type Round { before: read Graph, degree: Size, order: Order, rng: Rng, parts: List<State> }
 
 // Returns the parts that a state becomes.
 fn Round.divide(edit self, take state: State) -> List<Size> {
@@ -86,15 +93,23 @@ fn Round.share(edit self, at: Size, edit rest: State) -> Bool {
 fn Round.slack(self, state: State) -> Int { @before.weigh(state.edges) - @degree * state.weight }
 
 // Finds the lightest part that can be taken from a state, if both are to have enough edges.
-fn Round.peel(self, state: State) -> State? {
+fn Round.peel(edit self, state: State) -> State? {
   if state.weight == 1 { return none }
   @take_part(state.edges, @degree, state.weight / 2, @slack(state))
 }
 
-fn Round.take_part(self, edges: [Edge], unit: Size, max_weight: Size, slack: Int) -> State? {
-  weights = edges.map(edge => @before.states[edge.target].weight)
+fn Round.take_part(edit self, edges: [Edge], unit: Size, max_weight: Size, slack: Int) -> State? {
+  var dealt = copy edges
+  match @order {
+    :low_words => {}
+    :high_words => dealt.reverse()
+    :heavy_targets => dealt.sort_by_int(edge => -@before.states[edge.target].weight)
+    :shuffled => @rng.shuffle(edit dealt)
+  }
+
+  weights = dealt.map(edge => @before.states[edge.target].weight)
   (weight, chosen) = try choose(weights, unit, max_weight, slack)
-  State { weight, edges: chosen.map(at => edges[at]).sorted() }
+  State { weight, edges: chosen.map(at => dealt[at]).sorted() }
 }
 
 // Chooses items that add up to `multiple * unit`, or at most `slack` more, for the least multiple

@@ -2,13 +2,13 @@ import ./samples { Sample }
 
 test "splitting leaves each state enough edges, and keeps the limits" {
   sample = each(Sample.all)
-  after = split(sample.graph(), 1 << sample.data_bits)
+  after = sample.split(each(0..6))
   expect after.states.all(state => state.weight == 1) and sample.has_enough_edges(after)
   expect sample.allows_every_path(after)
 }
 
 test "the (0,1) code at 2/3 needs one state split, and shares a part" {
-  expect split(Sample.golden.graph(), 4).states.size == 2
+  expect Sample.golden.split().states.size == 2
 }
 
 type Small = Int where 1 <= it <= 7

@@ -1,0 +1,46 @@
+import ./request { Fraction }
+import ./samples { Sample }
+
+fn states_and_window(sample: Sample) -> (Int, Int) {
+  tables = compile(sample.request(), attempts: 300).tables
+  (tables.encoder.states.size, tables.decoder.window().words())
+}
+
+// These are the sizes of the codes that were designed by hand for real drives.
+test "well-known codes come out as small as the published ones" {
+  expect states_and_window(:fm) == (1, 1) and states_and_window(:gcr) == (1, 1)
+  expect states_and_window(:mfm) == (2, 1) and states_and_window(:golden) == (2, 2)
+  expect states_and_window(:one_seven) == (4, 3)
+  expect states_and_window(:two_seven) == (7, 4)
+}
+
+// Refines a partition of the states until it's stable, as in Moore's algorithm.
+fn count_distinct_states(writer: Encoder) -> Int {
+  var blocks = writer.states.map(_ => 0)
+  for _ in writer.states {
+    rows = writer.states.map(state => (state.words, state.next.map(next => blocks[next])))
+    blocks = rows.map(row => Int(rows.find(row) else panic("it's there")))
+  }
+
+  Set.of(blocks).size
+}
+
+// `compile` panics if its code fails a check.
+test "each small request is compiled with no two states equivalent, unless it's above capacity" {
+  set_time_limit(120s)
+  shortest = each(0..4)
+  longest = shortest + each(1, 2, 3, 5, 8)
+  for denominator in 2..=6 {
+    for numerator in 1..denominator {
+      wanted = Request.new(shortest, longest, Fraction {
+        numerator,
+        denominator,
+      }) catch :above_capacity(_, _) {
+        continue
+      }
+
+      writer = compile(wanted, attempts: 3).tables.encoder
+      expect count_distinct_states(writer) == writer.states.size
+    }
+  }
+}
