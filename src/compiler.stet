@@ -8,7 +8,7 @@ import ./graph { Graph }
 import ./labeling { Labeled }
 import ./merging
 import ./power { Power }
-import ./request { Positive, Refusal, Request, max_states, max_window }
+import ./request { Footprint, Positive, Refusal, Request, max_states, max_window }
 import ./splitting
 
 // An attempt's work is reckoned from the size of its graph and not from the clock, so that the same
@@ -18,6 +18,10 @@ const max_attempts = 2000
 
 pub fn compile(wanted: Request, attempts: Positive = max_attempts) -> Code {
   best = search(wanted, attempts)
+  if not footprint(best).is_within(wanted.allowed) {
+    fail Refusal.over_allowance(wanted.allowed, footprint(best))
+  }
+
   writer = Encoder.new(best.machine, wanted.rate.word_bits)
   reader = Decoder.derive(writer, best.window)
   Code.new(Tables {
@@ -35,8 +39,7 @@ pub fn compile(wanted: Request, attempts: Positive = max_attempts) -> Code {
 fn search(wanted: Request, attempts: Positive) -> Labeled {
   degree = wanted.rate.data_words()
   raised = Power.new(wanted.limits, wanted.rate.word_bits)
-  lightest =
-    eigenvector.lightest(raised, degree, max_states) else fail Refusal.too_many_states(max_states)
+  lightest = eigenvector.lightest(raised, degree, max_states) else fail Refusal.too_many_states
 
   var rng = random.new(0), work = 0, best: Labeled? = none, first_refusal: Refusal? = none
   for attempt in 0..attempts {
@@ -53,7 +56,9 @@ fn search(wanted: Request, attempts: Positive) -> Labeled {
       continue
     }
 
-    if best is none or best is some(known) and cost(found) < cost(known) { best = found }
+    if best is none or best is some(known) and cost(found, wanted) < cost(known, wanted) {
+      best = found
+    }
   }
 
   best else fail (first_refusal else panic("an attempt was made"))
@@ -70,11 +75,16 @@ fn build(
   start = Graph.new(wanted, raised, weights)
   split = splitting.split(start, degree, edit rng)
   work += (start.edge_count() + split.edge_count()) * (split.states.size + 16)
-  labeling.label(merging.merge(split, degree), degree, max_window)
-    else fail Refusal.window_too_wide(max_window)
+  labeling.label(merging.merge(split, degree), degree, max_window) else fail Refusal.window_too_wide
 }
 
-// Halving the states is worth as much as halving the window. A tie goes to the narrower window.
-fn cost(found: Labeled) -> (Int, Int) {
-  (found.machine.states.size * found.window.words(), found.window.words())
+// Of the codes that are allowed, halving the states is worth as much as halving the window. A tie
+// goes to the narrower window.
+fn cost(found: Labeled, wanted: Request) -> (Bool, Int, Int) {
+  size = footprint(found)
+  (not size.is_within(wanted.allowed), size.states * size.window, size.window)
+}
+
+fn footprint(found: Labeled) -> Footprint {
+  Footprint { states: found.machine.states.size, window: found.window.words() }
 }

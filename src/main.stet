@@ -6,7 +6,7 @@ import system
 import ./code { Code, Tables }
 import ./compiler
 import ./report
-import ./request { Fraction, Refusal, Request }
+import ./request { Footprint, Fraction, Refusal, Request }
 
 // Compiles run-length limits into line codes.
 type Command =
@@ -15,10 +15,15 @@ type Command =
 
 data Compile {
   shortest: Size,  // the fewest zeros between two ones
-  longest: Size,   // the most zeros in a row
+  longest: Size,  // the most zeros in a row
   rate: Fraction,  // data bits in a word / bits in a codeword, such as 2/3
   out: cli.File?,  // where to save the tables
+  max_states: StateLimit = request.max_states,  // refuse an encoder with more states
+  max_window: WindowLimit = request.max_window,  // refuse a decoder that reads more words
 } where shortest <= longest, "--shortest is above --longest"
+
+type StateLimit = Int where 1 <= it <= request.max_states
+type WindowLimit = Int where 1 <= it <= request.max_window
 
 Command is cli.Cli
 
@@ -33,7 +38,9 @@ Compile is cli.Cli {
 type Rejected { message: Text }
 
 fn compile(options: Compile) {
-  made = compiler.compile(Request.new(options.shortest, options.longest, options.rate))
+  var wanted = Request.new(options.shortest, options.longest, options.rate)
+  wanted.allowed = Footprint { states: options.max_states, window: options.max_window }
+  made = compiler.compile(wanted)
   if options.out is some(file) { io.save(file.path(), json.encode(made.tables) + "\n") }
   io.write_stdout(report.summary(made.tables))
 }

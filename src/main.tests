@@ -26,6 +26,15 @@ test "a construction that's too large is refused with its limit" with scenarios 
       == refused("too large: the longest run can be at most 255")
     expect run_command("compile -d 0 -k 3 -r 1/25")
       == refused("too large: a codeword can have at most 24 bits")
+    expect run_command("compile -d 5 -k 10 -r 6/19") == refused(
+      "too large: the construction needs more than 256 states. A rate further from capacity needs less"
+    )
+    expect run_command("compile -d 0 -k 9 -r 21/24") == refused(
+      "too large: the construction needs more than 1,048,576 edges. Shorter words need fewer"
+    )
+    expect run_command("compile -d 1 -k 3 -r 1/2 --max-states 1") == refused(
+      "too large: no code was found within 1 state and a window of 32 words. The best that was found has 2 states and a window of 1 word"
+    )
   })
 }
 

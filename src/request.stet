@@ -29,14 +29,28 @@ pub Fraction is Shown {
 
 fn Fraction.value(self) -> F64 { F64(@numerator) / F64(@denominator) }
 
+// How large a code is. The window is in codewords.
+pub data Footprint { states: Size, window: Size }
+
+pub Footprint is Shown {
+  fn text(self) -> Text {
+    "{@states.with_noun("state", "states")} and a window of {@window.with_noun("word", "words")}"
+  }
+}
+
+pub fn Footprint.is_within(self, allowed: Footprint) -> Bool {
+  @states <= allowed.states and @window <= allowed.window
+}
+
 pub type Refusal =
   | above_capacity(Limits, Fraction)
   | run_too_long
   | word_too_long
-  | too_many_states(limit: Size)
+  | too_many_states
   | too_many_edges
-  | window_too_wide(limit: Size)
+  | window_too_wide
   | decoder_too_large
+  | over_allowance(allowed: Footprint, nearest: Footprint)
 
 const advice = "A rate further from capacity needs less"
 
@@ -45,11 +59,13 @@ pub fn Refusal.explanation(self) -> Text {
     :above_capacity(limits, rate) => explain_capacity(limits, rate)
     :run_too_long => "too large: the longest run can be at most {max_run}"
     :word_too_long => "too large: a codeword can have at most {max_word_bits} bits"
-    :too_many_states(limit) =>
-      "too large: the construction needs more than {limit.with_noun("state", "states")}. {advice}"
+    :too_many_states => "too large: the construction needs more than {max_states} states. {advice}"
     :too_many_edges => "too large: the construction needs more than {max_edges.with_commas()} edges. Shorter words need fewer"
-    :window_too_wide(limit) => "too large: the decoder needs a window of more than {limit.with_noun("word", "words")}. {advice}"
+    :window_too_wide =>
+      "too large: the decoder needs a window of more than {max_window} words. {advice}"
     :decoder_too_large => "too large: the decoder needs more than {max_decoder_entries.with_commas()} table entries. {advice}"
+    :over_allowance(allowed, nearest) =>
+      "too large: no code was found within {allowed}. The best that was found has {nearest}"
   }
 }
 
@@ -62,7 +78,11 @@ fn explain_capacity(limits: Limits, rate: Fraction) -> Text {
     + "can carry more than {limits.capacity().to_fixed(6)} data bits in a cell"
 }
 
-pub data Request { limits: Limits, rate: Rate }
+pub data Request {
+  limits: Limits,
+  rate: Rate,
+  allowed: Footprint = Footprint { states: max_states, window: max_window },
+}
 
 pub fn Request.new(shortest: Size, longest: Size, rate: Fraction) -> Request {
   require shortest <= longest

@@ -18,7 +18,7 @@ pub fn split(take start: Graph, degree: Size, edit rng: Rng) -> Graph {
   // Hassner).
   while current.states.any(state => state.weight != current.states[0].weight) {
     rounds += 1
-    if rounds >= max_window { fail Refusal.window_too_wide(max_window) }
+    if rounds >= max_window { fail Refusal.window_too_wide }
     current = split_round(current, degree, edit rng).smallest_sink()
   }
 
@@ -35,7 +35,7 @@ fn split_round(before: Graph, degree: Size, edit rng: Rng) -> Graph {
   for at in indexes(children.size)
       .sorted_by(at => (before.states[at].weight, before.states[at].edges.size)) {
     children[at] = round.divide(before.states[at])
-    if round.parts.size > max_states { fail Refusal.too_many_states(max_states) }
+    if round.parts.size > max_states { fail Refusal.too_many_states }
   }
 
   check_edge_count(round.parts.sum(part => part.edges.sum(edge => children[edge.target].size)))
