@@ -82,3 +82,5 @@ pub fn obeys(bits: Str, shortest: Size, longest: Size) -> Bool {
       .filled_by(shortest, zeros => "1{"0".repeat(zeros)}1")
       .any(pair => bits.contains(pair))
 }
+
+pub fn bit_text(bytes: [u8]) -> Text { bytes.map(byte => u64(byte).to_radix(2, 8)).join("") }

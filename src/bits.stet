@@ -1,0 +1,50 @@
+// Packed bits. The highest bit of a byte comes first, and so does the highest bit of a field.
+
+// So that a field always fits in one 64-bit load or store, wherever in a byte it starts.
+pub type Width = Int where 1 <= it <= 56
+
+// Reads the field that starts at bit `at`. The bytes count as being followed by zeros.
+pub inline fn field(bytes: [u8], at: Size, width: Width) -> u64 {
+  first = at >> 3
+  word = if first + 8 <= bytes.size { bytes.load_be64(first) } else { padded_word(bytes, first) }
+  (word <<% (at & 7)) >> (64 - width)
+}
+
+fn padded_word(bytes: [u8], first: Size) -> u64 {
+  var word: u64 = 0
+  for at in first..min(first + 8, bytes.size) { word |= u64(bytes[at]) << (56 - 8 * (at - first)) }
+  word
+}
+
+pub fn flip(edit bytes: [u8], at: Size) { bytes[at >> 3] ^= u8(0x80) >> (at & 7) }
+
+// Fills a known number of bytes. The last field may run past their end, and is cut off there.
+pub type Writer {
+  bytes: List<u8>,
+  size: Size,
+  full: Size = 0,
+  pending: u64 = 0,
+  pending_bits: Pending = 0,
+}
+
+type Pending = Int where 0 <= it < 8
+
+pub fn Writer.new(size: Size) -> Writer { Writer { bytes: List.filled(size + 8, u8(0)), size } }
+
+pub inline fn Writer.is_full(self) -> Bool { @full >= @size }
+
+// The value has to fit in the width.
+pub inline fn Writer.add(edit self, value: u64, width: Width) {
+  // Storing a whole word each time is cheaper than a branch. Its end is overwritten by the next.
+  count = @pending_bits + width
+  @pending = (@pending <<% width) | value
+  @bytes.store_be64(@full, @pending <<% (64 - count))
+  @full += count >> 3
+  @pending_bits = count & 7
+}
+
+pub fn Writer.finish(take self) -> List<u8> {
+  var bytes = take @bytes
+  bytes.truncate(@size)
+  bytes
+}

@@ -1,0 +1,38 @@
+// How long a recording is.
+//
+// A recording is nothing but codewords: a lead-in for the decoder's memory, then the data, then
+// more of the encoder's output to cover the lookahead and fill the last byte. A header or an end
+// mark could be spoiled by one flipped bit, so the data's size is told by the recording's size.
+import ./constraint { Rate }
+
+// `margin` is the words of a window, apart from the one being decoded.
+pub data Layout { rate: Rate, margin: Size }
+
+// Both sizes are in bytes.
+pub fn Layout.recording_size(self, data_size: Int) -> Int {
+  (8 * data_size * @rate.word_bits + @overhead()).ceil_div(8 * @rate.data_bits)
+}
+
+// Returns none if no recording has this size.
+pub fn Layout.data_size(self, recording_size: Int) -> Int? {
+  room = 8 * recording_size * @rate.data_bits - @overhead()
+  if room < 0 { return none }
+  size = room / (8 * @rate.word_bits)
+  if @recording_size(size) == recording_size { size } else { none }
+}
+
+// The cells for the margin and for a last data word that's nearly all padding, times `data_bits`.
+fn Layout.overhead(self) -> Int {
+  (@margin * @rate.data_bits + @rate.data_bits - 1) * @rate.word_bits
+}
+
+// No two sizes of data give recordings of the same size.
+pub proof fn size_is_recovered(layout: Layout, size: Size) {
+  claim layout.data_size(layout.recording_size(size)) == size
+}
+
+// The last data word has its whole window.
+pub proof fn every_window_fits(layout: Layout, size: Size) {
+  claim 8 * layout.recording_size(size)
+    >= ((8 * size).ceil_div(layout.rate.data_bits) + layout.margin) * layout.rate.word_bits
+}
