@@ -4,6 +4,7 @@ import json { Json }
 import ./constraint { Limits, Rate }
 import ./decoder { Decoder, Table }
 import ./encoder { Encoder }
+import ./layout { Layout }
 
 // What's saved in a code's file.
 pub data Tables { limits: Limits, rate: Rate, encoder: Encoder, decoder: Decoder }
@@ -24,6 +25,10 @@ pub fn Code.new(take tables: Tables) -> Code {
   if not is_complete(tables.decoder, tables.rate) { fail Flaw.incomplete_decoder }
   if not undoes(tables.decoder, tables.encoder) { fail Flaw.decodes_wrongly }
   Code { tables }
+}
+
+pub fn Code.layout(self) -> Layout {
+  Layout { rate: @tables.rate, margin: @tables.decoder.window().words() - 1 }
 }
 
 // Whether every window, even a damaged one, stays inside the tables and gives a data word.

@@ -5,13 +5,15 @@ import json
 import system
 import ./code { Code, Tables }
 import ./compiler
+import ./recording
 import ./report
 import ./request { Footprint, Fraction, Refusal, Request }
 
 // Compiles run-length limits into line codes.
 type Command =
-  | compile(Compile)      // build a code, and report on it
+  | compile(Compile)  // build a code, and report on it
   | show(code: cli.File)  // report on a saved code, and print its encoder
+  | encode(code: cli.File, input: cli.FileOrDash?, Convert)  // turn bytes into a recording
 
 data Compile {
   shortest: Size,  // the fewest zeros between two ones
@@ -20,7 +22,11 @@ data Compile {
   out: cli.File?,  // where to save the tables
   max_states: StateLimit = request.max_states,  // refuse an encoder with more states
   max_window: WindowLimit = request.max_window,  // refuse a decoder that reads more words
-} where shortest <= longest, "--shortest is above --longest"
+}
+
+data Convert {
+  out: cli.File?,  // where to write, in place of standard output
+}
 
 type StateLimit = Int where 1 <= it <= request.max_states
 type WindowLimit = Int where 1 <= it <= request.max_window
@@ -31,13 +37,19 @@ Compile is cli.Cli {
   shortest as "-d --shortest D",
   longest as "-k --longest K",
   rate as "-r --rate P/Q",
-  out as "-o --out CODE"
+  out as "-o --out FILE"
 }
+
+Convert is cli.Cli { out as "-o --out FILE" }
 
 // An input that was read, but can't be used.
 type Rejected { message: Text }
 
 fn compile(options: Compile) {
+  if options.shortest > options.longest {
+    fail cli.invalid("linecode", "--shortest is above --longest")
+  }
+
   var wanted = Request.new(options.shortest, options.longest, options.rate)
   wanted.allowed = Footprint { states: options.max_states, window: options.max_window }
   made = compiler.compile(wanted)
@@ -48,6 +60,27 @@ fn compile(options: Compile) {
 fn show(file: cli.File) {
   tables = load(file).tables
   io.write_stdout("{report.summary(tables)}\n{report.encoder_table(tables)}")
+}
+
+fn encode(code_file: cli.File, input: cli.FileOrDash?, options: Convert) {
+  check_output(options, code_file, input)
+  line_code = load(code_file)
+  write_output(options, recording.encode(line_code, read_input(input)))
+}
+
+fn check_output(options: Convert, code_file: cli.File, input: cli.FileOrDash?) {
+  out = options.out else return
+  for file in [code_file, input?.file() else code_file] {
+    if io.is_same_file(out.path(), file.path()) {
+      fail Rejected { message: "the output would overwrite {file.text()}" }
+    }
+  }
+}
+
+fn read_input(input: cli.FileOrDash?) -> List<u8> { io.reader_or_stdin(input?.path()).read_all() }
+
+fn write_output(options: Convert, bytes: [u8]) {
+  io.save_or_print(options.out?.path(), add => add(bytes))
 }
 
 fn load(file: cli.File) -> Code {
@@ -65,6 +98,7 @@ fn run(command: Command) {
   match command {
     :compile(options) => compile(options)
     :show(file) => show(file)
+    :encode(code_file, input, options) => encode(code_file, input, options)
   }
 }
 
@@ -78,6 +112,7 @@ fn main() -> u8 {
     return match failure {
       Refusal(refusal) => report_error(1, refusal.explanation())
       Rejected(rejected) => report_error(1, rejected.message)
+      cli.Error(e) => cli.report(e)
       io.Error(e) => report_error(2, "{e}")
     }
   }

@@ -1,5 +1,5 @@
 // These tests run the real main on a simulated machine.
-import server/scenarios { CommandResult, read_file, run_command, write_file }
+import server/scenarios { CommandResult, read_file, read_file_bytes, run_command, write_file }
 
 fn with_tool(scene: fn()) { scenarios.run(main, autostart: false, scene) }
 
@@ -92,5 +92,16 @@ test "a code that's missing, cut short or edited isn't used" with scenarios {
     write_file("edited", saved.replace(`"longest":3`, `"longest":2`))
     expect run_command("show edited")
       == refused("edited is damaged: the encoder can't be shown to keep its limits")
+  })
+}
+
+test "MFM encodes a byte as worked by hand, and never over an input" with scenarios {
+  with_tool(() => {
+    expect run_command("compile -d 1 -k 3 -r 1/2 -o mfm").exit_code == 0
+    write_file("in", "A")
+    expect run_command("encode mfm in -o wire") == CommandResult {}
+    expect read_file_bytes("wire") == [0b01_00_01_01, 0b01_01_01_00]
+    expect run_command("encode mfm in -o in") == refused("the output would overwrite in")
+    expect run_command("encode mfm -o mfm", input: "A") == refused("the output would overwrite mfm")
   })
 }

@@ -20,6 +20,9 @@ pub table Sample | shortest: Size | longest: Size | data_bits: Size | word_bits:
   two_seven      | 2              | 7             | 1               | 2
   three_seven    | 3              | 7             | 2               | 5
   odd_words      | 1              | 9             | 3               | 5
+  remembering    | 5              | 16            | 1               | 3
+  wide_words     | 0              | 4             | 9               | 10
+  sparse_words   | 12             | 40            | 3               | 17
   long_runs      | 5              | 30            | 1               | 4
 }
 

@@ -1,0 +1,39 @@
+import ./samples { Sample, bit_text, obeys }
+
+// Follows the encoder's table a word at a time, on strings of 0 and 1.
+fn encode_slowly(line_code: Code, data: [u8], cell_count: Size) -> Text {
+  rate = line_code.tables.rate
+  lead_in = "0".repeat(line_code.tables.decoder.behind.size * rate.data_bits)
+  input = lead_in + bit_text(data) + "0".repeat(cell_count + rate.data_bits)
+  var cells = "", state = 0, at = 0
+  while cells.size < cell_count {
+    value = input[at..at + rate.data_bits].parse_digits(2) else panic("it's binary")
+    cells.add(u64(line_code.tables.encoder.states[state].words[value]).to_radix(2, rate.word_bits))
+    state = line_code.tables.encoder.states[state].next[value]
+    at += rate.data_bits
+  }
+
+  cells[..cell_count]
+}
+
+test "a recording follows the encoder's table, and obeys the limits to its last bit" (
+  sample: Sample,
+  data: List<u8>,
+) {
+  line_code = sample.code()
+  cells = bit_text(encode(line_code, data))
+  expect cells == encode_slowly(line_code, data, cells.size)
+  expect obeys(cells, sample.shortest, sample.longest)
+}
+
+test "a long stretch of one byte obeys the limits" {
+  sample = each(Sample.all)
+  line_code = sample.code()
+  for byte in [u8(0x00), 0xff, 0x55, 0x24] {
+    expect obeys(
+      bit_text(encode(line_code, List.filled(100, byte))),
+      sample.shortest,
+      sample.longest,
+    )
+  }
+}
