@@ -5,6 +5,7 @@ import json
 import system
 import ./code { Code, Tables }
 import ./compiler
+import ./playback
 import ./recording
 import ./report
 import ./request { Footprint, Fraction, Refusal, Request }
@@ -14,6 +15,7 @@ type Command =
   | compile(Compile)  // build a code, and report on it
   | show(code: cli.File)  // report on a saved code, and print its encoder
   | encode(code: cli.File, input: cli.FileOrDash?, Convert)  // turn bytes into a recording
+  | decode(code: cli.File, input: cli.FileOrDash?, Convert)  // turn a recording back into bytes
 
 data Compile {
   shortest: Size,  // the fewest zeros between two ones
@@ -45,6 +47,9 @@ Convert is cli.Cli { out as "-o --out FILE" }
 // An input that was read, but can't be used.
 type Rejected { message: Text }
 
+// A recording that was decoded, though the encoder can't have made it.
+type Damaged {}
+
 fn compile(options: Compile) {
   if options.shortest > options.longest {
     fail cli.invalid("linecode", "--shortest is above --longest")
@@ -66,6 +71,20 @@ fn encode(code_file: cli.File, input: cli.FileOrDash?, options: Convert) {
   check_output(options, code_file, input)
   line_code = load(code_file)
   write_output(options, recording.encode(line_code, read_input(input)))
+}
+
+fn decode(code_file: cli.File, input: cli.FileOrDash?, options: Convert) {
+  check_output(options, code_file, input)
+  line_code = load(code_file)
+  cells = read_input(input)
+  data = playback.decode(line_code, cells) catch _ {
+    fail Rejected {
+      message: "this code makes no recording of {cells.size.with_noun("byte", "bytes")}. Was it cut short?",
+    }
+  }
+
+  write_output(options, data)
+  if recording.encode(line_code, data) != cells { fail Damaged {} }
 }
 
 fn check_output(options: Convert, code_file: cli.File, input: cli.FileOrDash?) {
@@ -99,6 +118,7 @@ fn run(command: Command) {
     :compile(options) => compile(options)
     :show(file) => show(file)
     :encode(code_file, input, options) => encode(code_file, input, options)
+    :decode(code_file, input, options) => decode(code_file, input, options)
   }
 }
 
@@ -113,6 +133,7 @@ fn main() -> u8 {
       Refusal(refusal) => report_error(1, refusal.explanation())
       Rejected(rejected) => report_error(1, rejected.message)
       cli.Error(e) => cli.report(e)
+      Damaged(_) => report_error(3, "the recording is damaged, so some of the output may be wrong")
       io.Error(e) => report_error(2, "{e}")
     }
   }

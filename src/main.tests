@@ -105,3 +105,24 @@ test "MFM encodes a byte as worked by hand, and never over an input" with scenar
     expect run_command("encode mfm -o mfm", input: "A") == refused("the output would overwrite mfm")
   })
 }
+
+test "a recording is decoded, with a warning if it's damaged" with scenarios {
+  with_tool(() => {
+    expect run_command("compile -d 1 -k 3 -r 1/2 -o mfm").exit_code == 0
+    expect run_command("encode mfm -o wire", input: "Dear Sir") == CommandResult {}
+    expect run_command("decode mfm wire") == CommandResult { stdout: "Dear Sir" }
+
+    var cells = read_file_bytes("wire") else panic("it was saved")
+    cells[1] ^= 2  // This turns the codeword 01 into 11, which MFM never records.
+    write_file("flipped", cells)
+    expect run_command("decode mfm flipped") == CommandResult {
+      exit_code: 3,
+      stdout: "Eear Sir",
+      stderr: "linecode: the recording is damaged, so some of the output may be wrong\n",
+    }
+
+    write_file("short", cells[..15])
+    expect run_command("decode mfm short")
+      == refused("this code makes no recording of 15 bytes. Was it cut short?")
+  })
+}

@@ -1,0 +1,63 @@
+import random
+import ./recording
+import ./samples { Sample, bit_text }
+
+test "a recording decodes to what went in" (sample: Sample, data: List<u8>) {
+  line_code = sample.code()
+  expect decode(line_code, recording.encode(line_code, data)) == data
+}
+
+test "data of every small size, and of several blocks, comes back" {
+  line_code = each(Sample.all).code()
+  var rng = random.new(1)
+  for size in List.filled_by(20, size => size) + [5000] {
+    data = rng.bytes(size)
+    expect decode(line_code, recording.encode(line_code, data)) == data
+  }
+}
+
+test "any cells at all decode as the plain lookup says, unless their size is wrong" (
+  sample: Sample,
+  cells: List<u8>,
+) {
+  line_code = sample.code()
+  size = line_code.layout().data_size(cells.size) else {
+    expect decode(line_code, cells) fails WrongSize {}
+    return
+  }
+
+  reader = line_code.tables.decoder
+  text = bit_text(cells)
+  words = List.filled_by(text.size / sample.word_bits, at => {
+    u32(text[at * sample.word_bits..][..sample.word_bits].parse_digits(2) else panic("it's binary"))
+  })
+
+  expected = List.filled_by((8 * size).ceil_div(sample.data_bits), at => {
+    u64(reader.look_up(words[at..at + reader.window().words()])).to_radix(2, sample.data_bits)
+  })
+
+  expect bit_text(decode(line_code, cells)) == expected.join("")[..8 * size]
+}
+
+test "a flip in any cell spoils only the data whose window covers it" {
+  sample = each(Sample.all)
+  line_code = sample.code()
+  var rng = random.new(2)
+  data = rng.bytes(11)
+  var cells = recording.encode(line_code, data), spoiled = 0
+  for cell in 0..8 * cells.size {
+    bits.flip(edit cells, cell)
+    heard = bit_text(decode(line_code, cells))
+    bits.flip(edit cells, cell)
+
+    expect heard.size == 8 * data.size
+    for at, bit in bit_text(data).bytes {
+      if heard[at] == bit { continue }
+      window_start = at / sample.data_bits * sample.word_bits
+      expect 0 <= cell - window_start < line_code.tables.decoder.window().words() * sample.word_bits
+      spoiled += 1
+    }
+  }
+
+  expect spoiled > 0
+}
