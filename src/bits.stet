@@ -21,7 +21,7 @@ pub fn flip(edit bytes: [u8], at: Size) { bytes[at >> 3] ^= u8(0x80) >> (at & 7)
 // Fills a known number of bytes. The last field may run past their end, and is cut off there.
 pub type Writer {
   bytes: List<u8>,
-  size: Size,
+  pub readonly size: Size,
   full: Size = 0,
   pending: u64 = 0,
   pending_bits: Pending = 0,

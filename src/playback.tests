@@ -7,13 +7,22 @@ test "a recording decodes to what went in" (sample: Sample, data: List<u8>) {
   expect decode(line_code, recording.encode(line_code, data)) == data
 }
 
-test "data of every small size, and of several blocks, comes back" {
+test "data of every small size comes back" {
   line_code = each(Sample.all).code()
   var rng = random.new(1)
-  for size in List.filled_by(20, size => size) + [5000] {
+  for size in List.filled_by(20, size => size) {
     data = rng.bytes(size)
     expect decode(line_code, recording.encode(line_code, data)) == data
   }
+}
+
+test "data of several chunks comes back, with and without the table" {
+  sample = each(Sample.all)
+  line_code = sample.code()
+  var rng = random.new(3)
+  data = rng.bytes(chunk_words / 4 * sample.data_bits + 5)
+  cells = recording.encode(line_code, data)
+  expect decode_with(line_code, cells, 0) == data and decode_with(line_code, cells, 15) == data
 }
 
 test "any cells at all decode as the plain lookup says, unless their size is wrong" (
@@ -36,7 +45,9 @@ test "any cells at all decode as the plain lookup says, unless their size is wro
     u64(reader.look_up(words[at..at + reader.window().words()])).to_radix(2, sample.data_bits)
   })
 
-  expect bit_text(decode(line_code, cells)) == expected.join("")[..8 * size]
+  for span in [0, 12] {
+    expect bit_text(decode_with(line_code, cells, span)) == expected.join("")[..8 * size]
+  }
 }
 
 test "a flip in any cell spoils only the data whose window covers it" {
