@@ -5,9 +5,11 @@ pub type Width = Int where 1 <= it <= 56
 
 // Reads the field that starts at bit `at`. The bytes count as being followed by zeros.
 pub inline fn field(bytes: [u8], at: Size, width: Width) -> u64 {
-  first = at >> 3
-  word = if first + 8 <= bytes.size { bytes.load_be64(first) } else { padded_word(bytes, first) }
-  (word <<% (at & 7)) >> (64 - width)
+  (word_at(bytes, at >> 3) <<% (at & 7)) >> (64 - width)
+}
+
+inline fn word_at(bytes: [u8], first: Size) -> u64 {
+  if first + 8 <= bytes.size { bytes.load_be64(first) } else { padded_word(bytes, first) }
 }
 
 fn padded_word(bytes: [u8], first: Size) -> u64 {
@@ -15,6 +17,8 @@ fn padded_word(bytes: [u8], first: Size) -> u64 {
   for at in first..min(first + 8, bytes.size) { word |= u64(bytes[at]) << (56 - 8 * (at - first)) }
   word
 }
+
+pub fn set(edit bytes: [u8], at: Size) { bytes[at >> 3] |= u8(0x80) >> (at & 7) }
 
 pub fn flip(edit bytes: [u8], at: Size) { bytes[at >> 3] ^= u8(0x80) >> (at & 7) }
 
@@ -47,4 +51,24 @@ pub fn Writer.finish(take self) -> List<u8> {
   var bytes = take @bytes
   bytes.truncate(@size)
   bytes
+}
+
+// Gives the position of each one, in order.
+pub type Ones { bytes: [u8], start: Int = -64, word: u64 = 0 }
+
+pub fn ones(bytes: [u8]) -> Ones { Ones { bytes } }
+
+pub Ones is Iterator {
+  fn next(edit self) -> Int? {
+    while @word == 0 {
+      first = (@start + 64) / 8
+      if first >= @bytes.size { return none }
+      @start += 64
+      @word = word_at(@bytes, first).reverse_bits()
+    }
+
+    offset = @word.trailing_zeros()
+    @word &= @word - 1
+    @start + offset
+  }
 }

@@ -22,3 +22,8 @@ test "fields are written one after another, and cut off at the end" (
 
   expect bit_text(writer.finish()) == expected.pad_end(8 * Int(size), '0')[..8 * Int(size)]
 }
+
+test "the ones are found in order" (before: List<u8>, gap: u8, after: List<u8>) {
+  bytes = before + List.filled(gap, u8(0)) + after
+  expect ones(bytes).list() == bit_text(bytes).bytes.find_all_bytes("1")
+}
