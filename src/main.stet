@@ -2,13 +2,17 @@
 import cli
 import io
 import json
+import random
 import system
 import ./code { Code, Tables }
 import ./compiler
+import ./dictation
 import ./playback
 import ./recording
 import ./report
 import ./request { Footprint, Fraction, Refusal, Request }
+import ./simulation { Density, Setup }
+import ./wire { Amount, Wire }
 
 // Compiles run-length limits into line codes.
 type Command =
@@ -16,6 +20,7 @@ type Command =
   | show(code: cli.File)  // report on a saved code, and print its encoder
   | encode(code: cli.File, input: cli.FileOrDash?, Convert)  // turn bytes into a recording
   | decode(code: cli.File, input: cli.FileOrDash?, Convert)  // turn a recording back into bytes
+  | simulate(code: cli.File, Simulate)  // carry dictation over the simulated wire
 
 data Compile {
   shortest: Size,  // the fewest zeros between two ones
@@ -28,6 +33,17 @@ data Compile {
 
 data Convert {
   out: cli.File?,  // where to write, in place of standard output
+}
+
+data Simulate {
+  bytes: Size = 4_000_000,  // how much dictation to make up
+  input: cli.File?,         // carry this file instead
+  density: Density = 20.0,  // data bits in a millimeter of wire
+  blur: Amount = 60.0,      // reversals closer than this many micrometers cancel
+  noise: Amount = 1.5,      // random error in a reversal's place, in micrometers
+  drift: Amount = 0.5,      // random error in the wire's speed, in percent
+  flips: Size = 0,          // flip this many cells at random too
+  seed: Int = 1,            // the same seed gives the same run
 }
 
 type StateLimit = Int where 1 <= it <= request.max_states
@@ -43,6 +59,8 @@ Compile is cli.Cli {
 }
 
 Convert is cli.Cli { out as "-o --out FILE" }
+
+Simulate is cli.Cli
 
 // An input that was read, but can't be used.
 type Rejected { message: Text }
@@ -87,6 +105,24 @@ fn decode(code_file: cli.File, input: cli.FileOrDash?, options: Convert) {
   if recording.encode(line_code, data) != cells { fail Damaged {} }
 }
 
+fn simulate_wire(code_file: cli.File, options: Simulate) {
+  line_code = load(code_file)
+  var rng = random.new(options.seed)
+  data = if options.input is some(file) {
+    io.read(file.path())
+  } else {
+    dictation.make_up(options.bytes, edit rng)
+  }
+
+  steel = Wire { blur: options.blur, noise: options.noise, drift: options.drift }
+  setup = Setup { steel, density: options.density, flips: options.flips }
+  coded = simulation.coded(line_code, data, setup, edit rng)
+  uncoded = simulation.uncoded(data, setup, edit rng)
+  io.write_stdout(
+    report.summary(line_code.tables) + report.crossing(line_code.tables, data.size, coded, uncoded)
+  )
+}
+
 fn check_output(options: Convert, code_file: cli.File, input: cli.FileOrDash?) {
   out = options.out else return
   for file in [code_file, input?.file() else code_file] {
@@ -119,6 +155,7 @@ fn run(command: Command) {
     :show(file) => show(file)
     :encode(code_file, input, options) => encode(code_file, input, options)
     :decode(code_file, input, options) => decode(code_file, input, options)
+    :simulate(code_file, options) => simulate_wire(code_file, options)
   }
 }
 

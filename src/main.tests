@@ -126,3 +126,35 @@ test "a recording is decoded, with a warning if it's damaged" with scenarios {
       == refused("this code makes no recording of 15 bytes. Was it cut short?")
   })
 }
+
+test "a simulation reports how much of capacity came through" with scenarios {
+  with_tool(() => {
+    expect run_command("compile -d 1 -k 3 -r 1/2 -o mfm").exit_code == 0
+    write_file("in", "Dear Sir")
+    expect run_command("simulate mfm --input in --density 10 --noise 0").stdout.ends_with("""
+      dictation   8 bytes, 0 min 0 s, on 0.0 m of wire
+
+                                  coded        uncoded
+      cells                         128             64
+      cell length (um)            50.00         100.00
+      runs recorded              1 to 3         0 to 6
+      cells misread                   0              0
+      data bits wrong                 0              0
+        outside a window              0              0
+      bytes spoiled                   0              0
+      capacity delivered         90.67%        100.00%
+
+      """)
+    for options in [
+      "--bytes 0 --flips 3",
+      "--bytes 9 --density 1e-320",
+      "--bytes 9 --density 1e308 --drift 1e308",
+    ] {
+      expect run_command("simulate mfm {options}").exit_code == 0
+    }
+
+    for options in ["--density 0", "--blur -1", "--noise nan", "--bytes -1"] {
+      expect run_command("simulate mfm {options}").exit_code == 2
+    }
+  })
+}

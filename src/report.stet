@@ -1,5 +1,7 @@
 // What the commands print.
 import ./code { Tables }
+import ./dictation
+import ./simulation { Outcome }
 
 pub fn summary(tables: Tables) -> Text {
   Tables { limits, rate, encoder, decoder } = tables
@@ -43,6 +45,45 @@ pub fn encoder_table(tables: Tables) -> Text {
   }
 
   text
+}
+
+// Sets a code's crossing beside that of plain bits, whose capacity is one bit in a cell.
+pub fn crossing(tables: Tables, data_size: Size, coded: Outcome, uncoded: Outcome) -> Text {
+  both = [(coded, tables.limits.capacity()), (uncoded, 1.0)]
+  seconds = data_size / dictation.bytes_per_second
+  meters = F64(coded.cells) * coded.cell_length / 1e6
+  row(
+    "dictation",
+    "{data_size.with_commas()} bytes, {seconds / 60} min {seconds % 60} s, on {meters.to_fixed(1)} m of wire",
+  )
+    + "\n"
+    + columns("", ["coded", "uncoded"])
+    + columns("cells", both.map(((side, _)) => side.cells.with_commas()))
+    + columns("cell length (um)", both.map(((side, _)) => side.cell_length.to_fixed(2)))
+    + columns(
+      "runs recorded",
+      both.map(
+        ((side, _)) => side.runs.map(((low, high)) => "{low} to {high.with_commas()}") else "-"
+      ),
+    )
+    + columns("cells misread", both.map(((side, _)) => side.misread_cells.with_commas()))
+    + columns("data bits wrong", both.map(((side, _)) => side.wrong_bits.with_commas()))
+    + columns("  outside a window", both.map(((side, _)) => side.unexplained_bits.with_commas()))
+    + columns("bytes spoiled", both.map(((side, _)) => side.wrong_bytes.with_commas()))
+    + columns(
+      "capacity delivered",
+      both.map(((side, capacity)) => delivered(side, data_size, capacity)),
+    )
+}
+
+// The bits of the bytes that came through intact, as a share of what the cells could have carried.
+fn delivered(outcome: Outcome, data_size: Size, capacity: F64) -> Text {
+  if outcome.cells == 0 { return "-" }
+  percent(8.0 * F64(data_size - outcome.wrong_bytes) / F64(outcome.cells) / capacity)
+}
+
+fn columns(name: Str, values: [Text]) -> Text {
+  "{name.pad_end(18)}{values.map(value => " " + value.pad_start(14)).join("")}\n"
 }
 
 fn row(name: Str, value: Str) -> Text { "{name.pad_end(12)}{value}\n" }
