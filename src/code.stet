@@ -11,6 +11,7 @@ pub data Tables { limits: Limits, rate: Rate, encoder: Encoder, decoder: Decoder
 pub Tables is Json { is_saved = true }
 
 pub type Code { pub readonly tables: Tables }
+  claim @tables.encoder.is_safe(@tables.limits, @tables.rate)
 
 pub table Flaw       | message: Str {
   incomplete_encoder | "the encoder's table doesn't fit its rate"

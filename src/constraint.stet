@@ -23,6 +23,18 @@ pub Rate is Shown {
   fn text(self) -> Text { "{@data_bits}/{@word_bits}" }
 }
 
+// The limits in the engineer's words: no two ones are too close, and no run of zeros is too long.
+pub spec fn Limits.allow(self, cells: [Bool]) -> Bool {
+  (every later in 0..cells.size {
+    every earlier in 0..later {
+      if cells[earlier] and cells[later] { later - earlier > @shortest }
+    }
+  })
+    and (every end in @longest..cells.size {
+      any at in end - @longest..end + 1 { cells[at] }
+    })
+}
+
 // Follows the graph's edge for one bit. Returns none if the limits forbid that bit after `run`.
 pub fn Limits.step(self, run: Run, is_one: Bool) -> Run? {
   if is_one {

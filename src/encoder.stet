@@ -62,32 +62,107 @@ pub fn Encoder.is_complete(self, rate: Rate) -> Bool {
 }
 
 // Whether every edge is allowed after any zeros that its state admits, and leaves zeros that its
-// target admits. If so, no data can make the encoder break the limits.
+// target admits. If so, no data can make the encoder break the limits, as `encode_plainly` proves.
 pub fn Encoder.keeps(self, limits: Limits, rate: Rate) -> Bool {
   require @is_complete(rate)
+  claim if result { @is_safe(limits, rate) }
 
-  @states.all(state => {
+  for state in @states {
     if state.zeros.fewest > state.zeros.most { return false }
     for value, word in state.words {
       after = state.zeros.follow(limits, word, rate.word_bits) else return false
-      admitted = @states[state.next[value]].zeros
-      if after.fewest < admitted.fewest or after.most > admitted.most { return false }
+      if not @states[state.next[value]].zeros.admits(after) { return false }
     }
+  }
 
-    true
-  })
+  true
+}
+
+pub spec fn Encoder.is_safe(self, limits: Limits, rate: Rate) -> Bool {
+  @states.size > 0 and every state in @states {
+    state.zeros.fewest <= state.zeros.most
+      and state.words.size == state.next.size
+      and every value in 0..state.words.size {
+        state.next[value] < @states.size
+          and followed(state.zeros, limits, state.words[value], rate.word_bits) is some(after)
+          and @states[state.next[value]].zeros.admits(after)
+      }
+  }
+}
+
+fn Zeros.admits(self, other: Zeros) -> Bool { @fewest <= other.fewest and other.most <= @most }
+
+fn Zeros.step(self, limits: Limits, is_one: Bool) -> Zeros? {
+  Zeros { fewest: try limits.step(@fewest, is_one), most: try limits.step(@most, is_one) }
 }
 
 // Returns none if the word could break the limits.
 fn Zeros.follow(self, limits: Limits, word: u32, bits: Bits) -> Zeros? {
+  claim result == followed(self, limits, word, bits)
+
   var zeros = self
   for shift in reverse 0..bits {
-    is_one = (word >> shift) & 1 == 1
-    zeros = Zeros {
-      fewest: try limits.step(zeros.fewest, is_one),
-      most: try limits.step(zeros.most, is_one),
-    }
+    invariant followed(zeros, limits, word, shift) == followed(self, limits, word, bits)
+
+    zeros = try zeros.step(limits, has_one(word, shift))
   }
 
   zeros
+}
+
+spec fn followed(zeros: Zeros, limits: Limits, word: u32, bits: Int) -> Zeros? {
+  if not (0 < bits <= 32) { return zeros }
+  followed(try zeros.step(limits, has_one(word, bits - 1)), limits, word, bits - 1)
+}
+
+fn has_one(word: u32, shift: Int) -> Bool { (word >> shift) & 1 == 1 }
+
+// Encodes data words a cell at a time. The fast encoder in recording.stet is tested against this.
+pub fn Encoder.encode_plainly(self, limits: Limits, rate: Rate, values: [Size]) -> List<Bool> {
+  proved require @is_safe(limits, rate)
+  claim limits.allow(result)
+  claim result.size == values.size * rate.word_bits
+
+  var cells = List<Bool>(), state: Size = 0
+  spec var run: Int = @states[0].zeros.fewest
+  for done, value in values {
+    invariant state < @states.size and cells.size == done * rate.word_bits
+    invariant limits.allow(cells) and ends_with_run(cells, run)
+    invariant @states[state].zeros.fewest <= run <= @states[state].zeros.most
+
+    word = @states[state].words[value]
+    spec var zeros = @states[state].zeros
+    for shift in reverse 0..rate.word_bits {
+      invariant cells.size == (done + 1) * rate.word_bits - shift
+      invariant limits.allow(cells)
+        and ends_with_run(cells, run)
+        and zeros.fewest <= run <= zeros.most
+      invariant followed(zeros, limits, word, shift)
+        == followed(@states[state].zeros, limits, word, rate.word_bits)
+
+      is_one = has_one(word, shift)
+      proof one_more_cell(limits, cells, run, is_one)
+      cells.push(is_one)
+      spec zeros = zeros.step(limits, is_one) else zeros
+      spec run = if is_one { 0 } else { run + 1 }
+    }
+
+    state = @states[state].next[value]
+  }
+
+  cells
+}
+
+// A run that's longer than the cells is one that began before the recording did.
+spec fn ends_with_run(cells: [Bool], run: Int) -> Bool {
+  run >= 0 and (run >= cells.size or cells[cells.size - 1 - run]) and every at in 0..cells.size {
+    if at >= cells.size - run { not cells[at] }
+  }
+}
+
+proof fn one_more_cell(limits: Limits, cells: [Bool], run: Int, is_one: Bool) {
+  require limits.allow(cells), ends_with_run(cells, run)
+  require if is_one { run >= limits.shortest } else { run < limits.longest }
+  claim limits.allow(cells + [is_one])
+  claim ends_with_run(cells + [is_one], if is_one { 0 } else { run + 1 })
 }

@@ -37,3 +37,18 @@ test "a long stretch of one byte obeys the limits" {
     )
   }
 }
+
+test "the fast encoder records what the proved one does" (sample: Sample, data: List<u8>) {
+  line_code = sample.code()
+  tables = line_code.tables
+  cells = bit_text(encode(line_code, data))
+  lead_in = "0".repeat(tables.decoder.behind.size * sample.data_bits)
+  input = lead_in + bit_text(data) + "0".repeat(cells.size + sample.data_bits)
+  values: List<Size> = List.filled_by(cells.size.ceil_div(sample.word_bits), at => {
+    input[at * sample.data_bits..][..sample.data_bits].parse_digits(2) else panic("it's binary")
+  })
+
+  plain =
+    line_code.tables.encoder.encode_plainly(line_code.tables.limits, line_code.tables.rate, values)
+  expect cells.bytes.map(cell => cell == '1') == plain[..cells.size]
+}
