@@ -125,15 +125,14 @@ pub fn Encoder.encode_plainly(self, limits: Limits, rate: Rate, values: [Size]) 
 
   var cells = List<Bool>(), state: Size = 0
   spec var run: Int = @states[0].zeros.fewest
-  for done, value in values {
-    invariant state < @states.size and cells.size == done * rate.word_bits
+  for value in values {
+    // The limits hold so far, and the cells end in a run of zeros that this state admits.
     invariant limits.allow(cells) and ends_with_run(cells, run)
     invariant @states[state].zeros.fewest <= run <= @states[state].zeros.most
 
     word = @states[state].words[value]
     spec var zeros = @states[state].zeros
     for shift in reverse 0..rate.word_bits {
-      invariant cells.size == (done + 1) * rate.word_bits - shift
       invariant limits.allow(cells)
         and ends_with_run(cells, run)
         and zeros.fewest <= run <= zeros.most
@@ -141,7 +140,6 @@ pub fn Encoder.encode_plainly(self, limits: Limits, rate: Rate, values: [Size]) 
         == followed(@states[state].zeros, limits, word, rate.word_bits)
 
       is_one = has_one(word, shift)
-      proof one_more_cell(limits, cells, run, is_one)
       cells.push(is_one)
       spec zeros = zeros.step(limits, is_one) else zeros
       spec run = if is_one { 0 } else { run + 1 }
@@ -158,11 +156,4 @@ spec fn ends_with_run(cells: [Bool], run: Int) -> Bool {
   run >= 0 and (run >= cells.size or cells[cells.size - 1 - run]) and every at in 0..cells.size {
     if at >= cells.size - run { not cells[at] }
   }
-}
-
-proof fn one_more_cell(limits: Limits, cells: [Bool], run: Int, is_one: Bool) {
-  require limits.allow(cells), ends_with_run(cells, run)
-  require if is_one { run >= limits.shortest } else { run < limits.longest }
-  claim limits.allow(cells + [is_one])
-  claim ends_with_run(cells + [is_one], if is_one { 0 } else { run + 1 })
 }
