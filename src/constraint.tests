@@ -39,3 +39,23 @@ test "capacity is how fast the paths of the graph multiply" {
 test "no limits carry a whole bit in each cell" {
   expect not Limits { shortest: 0, longest: each(0, 1, 53, 255) }.can_carry(1.0)
 }
+
+// Rounding moves the sum by less than 1e-13, so it can't put a rate on the wrong side of capacity.
+test "no rate that can be compiled is within rounding of any capacity" {
+  set_time_limit(120s)
+  word_bits = each(2..=max_word_bits)
+  var nearest = 1.0
+  for data_bits in 1..word_bits {
+    rate = Rate { data_bits, word_bits }.fraction()
+    cycles = List.filled_by(max_run + 1, run => F64(2.0).pow(-rate * F64(run + 1)))
+    for shortest in 0..=max_run {
+      var sum = 0.0
+      for longest in shortest..=max_run {
+        sum += cycles[longest]
+        nearest = min(nearest, (sum - 1.0).abs())
+      }
+    }
+  }
+
+  expect nearest > 1e-9
+}

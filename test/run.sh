@@ -2,7 +2,33 @@
 # Tests the output and exit codes of the built program, $PROGRAM. It runs in an empty folder.
 set -eu
 
-code=0
-"$PROGRAM" compile -d 2 -k 7 -r 2/3 2> err || code=$?
-test "$code" = 1
-grep -q 'above capacity' err
+expect_refusal() {
+  message=$1
+  shift
+  code=0
+  "$PROGRAM" "$@" 2> err || code=$?
+  if [ "$code" != 1 ] || ! grep -qF "$message" err; then
+    echo "$*: expected '$message', but got exit code $code: $(cat err)"
+    exit 1
+  fi
+}
+
+expect_refusal 'above capacity' compile -d 2 -k 7 -r 2/3
+expect_refusal 'more than 256 states' compile -d 18 -k 51 -r 1/6
+expect_refusal 'more than 1,048,576 edges' compile -d 0 -k 3 -r 17/18
+expect_refusal 'more than 8,388,608 table entries' compile -d 1 -k 6 -r 16/24
+
+# The same request gives the same tables, and they work in a pipe.
+"$PROGRAM" compile -d 1 -k 7 -r 2/3 -o code > report
+"$PROGRAM" compile -d 1 -k 7 -r 2/3 -o again > report
+cmp code again
+test "$(echo 'Dear Sir' | "$PROGRAM" encode code | "$PROGRAM" decode code)" = 'Dear Sir'
+
+# Four megabytes of dictation cross the default wire unharmed, and flips stay in their windows.
+"$PROGRAM" simulate code > report
+grep -q 'dictation  *4,000,000 bytes' report
+grep -q 'runs recorded  *1 to 7 ' report
+grep -q 'bytes spoiled  *0 ' report
+"$PROGRAM" simulate code --flips 100000 > report
+grep -q 'bytes spoiled  *[1-9]' report
+grep -q 'outside a window  *0 ' report
