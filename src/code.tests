@@ -12,6 +12,17 @@ test "tables that claim tighter limits than they keep are refused" {
   }
 }
 
+test "tables that don't fit their rate, or whose zeros are out of order, are refused" {
+  var tables = Sample.mfm.code().tables
+  expect Code.new(Tables {
+    ..tables,
+    rate: Rate { data_bits: 2, word_bits: 4 },
+  }) fails :incomplete_encoder
+
+  tables.encoder.states[0].zeros.fewest = 3
+  expect Code.new(tables) fails :breaks_limits
+}
+
 test "an encoder with two edges swapped is refused" {
   var tables = each(Sample.all).code().tables
   tables.encoder.states[0].words.swap(0, 1)

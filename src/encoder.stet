@@ -81,7 +81,7 @@ pub fn Encoder.keeps(self, limits: Limits, rate: Rate) -> Bool {
 pub spec fn Encoder.is_safe(self, limits: Limits, rate: Rate) -> Bool {
   @states.size > 0 and every state in @states {
     state.zeros.fewest <= state.zeros.most
-      and state.words.size == state.next.size
+      and state.words.size == state.next.size == rate.data_words()
       and every value in 0..state.words.size {
         state.next[value] < @states.size
           and followed(state.zeros, limits, state.words[value], rate.word_bits) is some(after)
@@ -120,6 +120,7 @@ fn has_one(word: u32, shift: Int) -> Bool { (word >> shift) & 1 == 1 }
 // Encodes data words a cell at a time. The fast encoder in recording.stet is tested against this.
 pub fn Encoder.encode_plainly(self, limits: Limits, rate: Rate, values: [Size]) -> List<Bool> {
   proved require @is_safe(limits, rate)
+  require values.all(value => value < rate.data_words())
   claim limits.allow(result)
   claim result.size == values.size * rate.word_bits
 
