@@ -3,7 +3,7 @@
 ## Open questions about the spec
 - **What is a run?** It's taken to be the zeros between two ones, where a one is a reversal, as in
   the usual (d, k) notation. So `1 7` keeps reversals 2 to 8 cells apart.
-- **How large is the size limit?** The spec gives no number. README.md lists the ones chosen.
+- **How large is the size limit?** The spec gives no number. README.md lists the limits that were chosen.
 - **Is 8/16 the same rate as 1/2?** Here a rate also gives the sizes of the words, so it isn't reduced.
 
 ## Rules that must always hold
@@ -14,3 +14,12 @@
 5. A construction that's too large is refused, and I'm told which limit it passed. It never hangs.
 6. Saved tables that would break rule 1 or 2 are never used.
 7. A code with short words compiles in seconds and stays small, and megabytes cross the wire in seconds.
+
+## Other rules
+- A refused request leaves the file at `--out` alone. Files are written whole or not at all.
+- A recording that has lost or gained bytes is refused if no data gives its size. Otherwise it's
+  decoded as a shorter or longer one.
+- Damage is noticed by encoding the output again. So a flip that turns a recording into the recording
+  of other data isn't noticed, and one in the padding is reported though no data is wrong.
+- `simulate --input` overrides `--bytes`. `--flips` may pick a cell twice, which flips it back.
+- If `--max-states` or `--max-window` can't be met, the refusal gives the size of the best code found.

@@ -1,2 +1,92 @@
 # linecode
-Compiles run-length limits into a finite-state encoder and a sliding-block decoder.
+Compiles run-length limits into a finite-state encoder and a sliding-block decoder by state
+splitting, and reports how near capacity the code comes on a simulated steel-wire dictation machine.
+
+Build it with `stet build -o out/linecode`, and put out/ on your PATH.
+
+## Compiling a code
+A one on the wire is a magnetic reversal. `-d` is the fewest zeros between two ones, `-k` is the most
+zeros in a row, and a rate of 2/3 turns each 2 data bits into a codeword of 3 cells.
+
+    $ linecode compile -d 1 -k 7 -r 2/3 -o rll.json
+    limits      (1,7), so reversals are 2 to 8 cells apart
+    capacity    0.679286 data bits in a cell
+    rate        2/3 = 0.666667
+    efficiency  98.14% of capacity
+    states      4
+    window      3 words, 9 cells (memory 0, lookahead 2)
+    one flip    spoils at most 6 data bits
+    tables      16 encoder edges, 55 decoder entries
+
+    $ linecode show rll.json          # the same, and the encoder's table
+    $ linecode encode rll.json SPEC.md -o letter.wire
+    $ linecode decode rll.json letter.wire | cmp - SPEC.md
+
+`encode` and `decode` read standard input if no file is named, and hold their input in memory.
+
+The compiler tries many eigenvectors and ways of splitting, and keeps the code with the least states
+times window. That's a search, so a smaller code may exist. The same request always gives the same one.
+
+| Limits | Rate  | Efficiency | States | Window in words |
+|--------|-------|------------|--------|-----------------|
+| (0,2)  | 4/5   | 91.00%     | 1      | 1               |
+| (1,3)  | 1/2   | 90.67%     | 2      | 1               |
+| (1,6)  | 2/3   | 99.65%     | 25     | 6               |
+| (2,7)  | 1/2   | 96.64%     | 7      | 4               |
+| (2,10) | 8/15  | 98.44%     | 5      | 2               |
+
+Each of those compiles in under a second. The slowest of some 600 requests near capacity took 6 seconds.
+
+A rate above capacity is refused. So is a construction that needs runs over 255, codewords over 24
+bits, a decoder of over 8,388,608 entries or a window of over 32 words, or that has more than 256
+states or 1,048,576 edges at any stage. `--max-states` and `--max-window` ask for a smaller code.
+
+## The wire
+    $ linecode simulate rll.json --density 22
+    ...
+    dictation   4,000,000 bytes, 8 min 20 s, on 1454.5 m of wire
+
+                                coded        uncoded
+    cells                  48,000,008     32,000,000
+    cell length (um)            30.30          45.45
+    runs recorded              1 to 7    0 to 31,968
+    cells misread               9,790      8,273,434
+    data bits wrong             8,793      8,273,434
+      outside a window              0              0
+    bytes spoiled               5,302      1,940,090
+    capacity delivered         98.01%         51.50%
+
+This carries made-up 8-bit speech over the wire twice, with the code and as plain bits, in under a
+second. Near reversals push each other apart, and cancel if they're closer than `--blur`. The speed
+wanders by `--drift`, which matters more the longer a run is, and `--noise` moves each reversal at
+random. The machine misplaces reversals, but never loses count of the cells.
+
+"Outside a window" counts wrong bits that no misread cell explains. "Capacity delivered" is the bits
+of the intact bytes, as a share of what the cells could have carried.
+
+## Formats and exit codes
+A code's tables are JSON, described in src/encoder.stet and src/decoder.stet. A recording is packed
+cells, highest bit first. It has no header, since a flip there would spoil everything: the data's
+size is worked out from the recording's (src/layout.stet).
+
+| Exit code | Meaning |
+|-|-|
+| 1 | The request, the tables or the recording's size was refused, or the output is an input |
+| 2 | The command line is wrong, or a file can't be read or written |
+| 3 | The recording is damaged. It was decoded anyway, and all of the output was written |
+
+## What's proved, checked and tested
+**Proved:**
+- Following the encoder's table of any code that's accepted never breaks the limits, whatever the
+  data, within words or across them. The fast encoder that the commands use is only tested to follow
+  the table.
+- The formula for a recording's size gives back the data's size, and leaves room for the last word's
+  whole window. That's for any size at which the arithmetic doesn't overflow.
+
+**Checked each time that a code is compiled or loaded:** its encoder passes the check that the first
+proof rests on, and its decoder gives the right data for every window that the encoder can make. That
+the second check is right is only tested.
+
+**Only tested:** the round trip of bytes, that a flip spoils only its windows, the capacity and the
+refusals, that the construction succeeds and leaves no two states equivalent, and the wire. The
+scripts in test/ carry 4 MB through nine codes, and check the limits, the round trip and flips.
