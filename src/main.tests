@@ -26,6 +26,8 @@ test "a construction that's too large is refused with its limit" with scenarios 
       == refused("too large: the longest run can be at most 255")
     expect run_command("compile -d 0 -k 3 -r 1/25")
       == refused("too large: a codeword can have at most 24 bits")
+    expect run_command("compile -d 0 -k 255 -r 99999999999999999/100000000000000000")
+      == refused("too large: a codeword can have at most 24 bits")
     expect run_command("compile -d 5 -k 10 -r 6/19") == refused(
       "too large: the construction needs more than 256 states. A rate further from capacity needs less"
     )

@@ -74,6 +74,10 @@ fn explain_capacity(limits: Limits, rate: Fraction) -> Text {
     return "rate {rate} is above capacity: runs of only one length carry no data"
   }
 
+  if rate.numerator >= rate.denominator {
+    return "rate {rate} is above capacity: a codeword needs more bits than the data that it carries"
+  }
+
   "rate {rate} = {rate.value().to_fixed(6)} is above capacity: no code with the limits {limits} "
     + "can carry more than {limits.capacity().to_fixed(6)} data bits in a cell"
 }
@@ -88,7 +92,10 @@ pub fn Request.new(shortest: Size, longest: Size, rate: Fraction) -> Request {
   require shortest <= longest
 
   limits = Limits { longest: Run.of(longest) else fail Refusal.run_too_long, shortest }
-  if not limits.can_carry(rate.value()) { fail Refusal.above_capacity(limits, rate) }
+  if rate.numerator >= rate.denominator { fail Refusal.above_capacity(limits, rate) }
+
+  // This comes first, since a fraction of longer numbers can be too near capacity for a float.
   word_bits = Bits.of(rate.denominator) else fail Refusal.word_too_long
+  if not limits.can_carry(rate.value()) { fail Refusal.above_capacity(limits, rate) }
   Request { limits, rate: Rate { data_bits: rate.numerator, word_bits } }
 }
