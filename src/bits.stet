@@ -22,6 +22,11 @@ pub fn set(edit bytes: [u8], at: Size) { bytes[at >> 3] |= u8(0x80) >> (at & 7) 
 
 pub fn flip(edit bytes: [u8], at: Size) { bytes[at >> 3] ^= u8(0x80) >> (at & 7) }
 
+// For a buffer that's used again, and is about to be overwritten.
+pub fn resize(edit bytes: List<u8>, size: Size) {
+  if size <= bytes.size { bytes.truncate(size) } else { bytes.grow_to(size, 0) }
+}
+
 // Fills a known number of bytes. The last field may run past their end, and is cut off there.
 pub type Writer {
   bytes: List<u8>,

@@ -1,4 +1,4 @@
-// The command line. This is the only module that reads or writes anything.
+// The command line. Only this module and transfer.stet read or write anything.
 import cli
 import io
 import json
@@ -8,10 +8,11 @@ import ./code { Code, Tables }
 import ./compiler
 import ./dictation
 import ./playback
-import ./recording
+import ./recording { Recorder }
 import ./report
 import ./request { Footprint, Fraction, Refusal, Request }
 import ./simulation { Density, Setup }
+import ./transfer { Input }
 import ./wire { Amount, Wire }
 
 // Compiles run-length limits into line codes.
@@ -88,7 +89,8 @@ fn show(file: cli.File) {
 fn encode(code_file: cli.File, input: cli.FileOrDash?, options: Convert) {
   check_output(options, code_file, input)
   line_code = load(code_file)
-  write_output(options, recording.encode(line_code, read_input(input)))
+  data = Input.new(input?.path())
+  transfer.convert(Recorder.new(line_code, data.size()), data, options.out?.path())
 }
 
 fn decode(code_file: cli.File, input: cli.FileOrDash?, options: Convert) {

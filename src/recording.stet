@@ -1,54 +1,312 @@
-// Encodes bytes. layout.stet describes the result.
-import ./bits { Width, Writer }
+// Encodes bytes, a piece at a time. layout.stet describes the result.
+//
+// Each codeword depends on the state that the one before it left. But an encoder soon forgets where
+// it began, so a piece can start from a guess, and be mended in the rare case that it was wrong.
+import hint
+import ./bits { Writer }
 import ./code { Code }
-import ./constraint { Rate }
-import ./encoder { Encoder }
 
-pub fn encode(line_code: Code, data: [u8]) -> List<u8> {
-  rate = line_code.tables.rate
-  machine = line_code.tables.encoder
-  var cells = Writer.new(line_code.layout().recording_size(data.size))
+// A piece has about this many cells.
+pub const piece_cells = 1 << 20
 
-  // The lead-in encodes zeros, and so does all that follows the data.
-  var state: Size = 0
-  for _ in 0..line_code.tables.decoder.window().memory {
-    cells.add(u64(machine.states[state].words[0]), rate.word_bits)
-    state = machine.states[state].next[0]
-  }
+// A piece is encoded as this many stretches side by side, so that no lookup waits for the last.
+const strands = 4
 
-  Strides.new(machine, rate).run(state, data, edit cells)
-  cells.finish()
-}
+// A strand is a whole number of blocks, which have this many steps.
+const block_steps = 256
+type Block = [u32; block_steps]
 
-// The encoder, made to take several short words in one step.
-type Strides { data_bits: Width, cell_count: Width, moves: List<Move> }
+// A guess is made from this many bytes that differ from their neighbors. A run of one byte doesn't
+// count, since it can keep an encoder going around a cycle.
+const telling_bytes = 128
+
+// How far back a guess may look. It's more than any pause in the dictation.
+const lookbehind = 4608
+
+type StepBits = Int where 1 <= it <= 24
+type StepCells = Int where 1 <= it <= 32
 
 // `row` is where the next state's moves begin.
 data Move { cells: u32, row: u32 }
 
-fn Strides.new(machine: Encoder, rate: Rate) -> Strides {
+// The encoder, made to take several short words in one step.
+pub type Recorder {
+  step_bits: StepBits,
+  step_cells: StepCells,
+  moves: List<Move>,
+  lead_in_bits: Size,
+  pub readonly data_size: Size,
+  pub readonly recording_size: Size,
+  // A whole piece's bytes of data and of cells. Both are a whole number of eights of words.
+  pub readonly piece_data: Size,
+  pub readonly piece_size: Size,
+  // The bytes that an excerpt has before its piece's data, which are eights of words too.
+  pub readonly behind: Size,
+}
+
+pub fn Recorder.new(line_code: Code, data_size: Size, cells: Size = piece_cells) -> Recorder {
+  rate = line_code.tables.rate
+  machine = line_code.tables.encoder
   words = max(1, min(8 / rate.data_bits, 32 / rate.word_bits))
-  data_bits = words * rate.data_bits
-  moves = List.filled_by(machine.states.size << data_bits, index => {
-    var state = index >> data_bits, cells: u32 = 0
+  step_bits = words * rate.data_bits
+  step_cells = words * rate.word_bits
+  moves = List.filled_by(machine.states.size << step_bits, index => {
+    var state = index >> step_bits, word: u32 = 0
     for later in reverse 0..words {
-      value = (index >> (later * rate.data_bits)) % rate.data_words()
-      cells = (cells << rate.word_bits) | machine.states[state].words[value]
+      value = (index >> (later * rate.data_bits)) & (rate.data_words() - 1)
+      word = (word << rate.word_bits) | machine.states[state].words[value]
       state = machine.states[state].next[value]
     }
 
-    Move { cells, row: u32(state << data_bits) }
+    Move { cells: word, row: u32(state << step_bits) }
   })
 
-  Strides { data_bits, cell_count: words * rate.word_bits, moves }
+  lead_in_bits = line_code.tables.decoder.window().memory * rate.data_bits
+  steps = (cells / step_cells + 1).round_up(block_steps * strands)
+  Recorder {
+    step_bits,
+    step_cells,
+    moves,
+    lead_in_bits,
+    data_size,
+    recording_size: line_code.layout().recording_size(data_size),
+    piece_data: steps / 8 * step_bits,
+    piece_size: steps / 8 * step_cells,
+    behind: (lookbehind + lead_in_bits.ceil_div(8)).round_up(rate.data_bits),
+  }
 }
 
-fn Strides.run(self, state: Size, data: [u8], edit cells: Writer) {
-  var row = state << @data_bits, at: Size = 0
-  while not cells.is_full() {
-    move = @moves[row + Int(bits.field(data, at, @data_bits))]
-    cells.add(u64(move.cells), @cell_count)
-    row = move.row
-    at += @data_bits
+pub fn Recorder.pieces(self) -> Size { @recording_size.ceil_div(@piece_size) }
+
+// How many bytes of cells a piece has. Only the last has fewer than `piece_size`.
+pub fn Recorder.size_of(self, number: Size) -> Size {
+  min(@piece_size, @recording_size - number * @piece_size)
+}
+
+// A piece of a recording, and the data that it's made from. Its lists can be used again.
+pub type Piece {
+  // The piece's data and some on each side. The lead-in encodes zeros, and so does all that follows
+  // the data, so it has zeros there.
+  pub readonly excerpt: List<u8> = [],
+  pub readonly cells: List<u8> = [],
+  // The bytes of cells in each strand, and the rows where each began and ended. Only the last piece
+  // has cells of its own after its strands.
+  strand_size: Size = 0,
+  entries: [u32; strands] = [0; strands],
+  exits: [u32; strands] = [0; strands],
+}
+
+pub fn Piece.new() -> Piece { Piece {} }
+
+// The start and the end of the data that's in a piece's excerpt. It starts at a whole number of
+// eights of words.
+pub fn Recorder.data_range(self, number: Size, overhang: Size) -> (Size, Size) {
+  start = min(max(number * @piece_data - @behind, 0), @data_size)
+  (start, min(number * @piece_data - @behind + @excerpt_size(number, overhang), @data_size))
+}
+
+fn Recorder.excerpt_size(self, number: Size, overhang: Size) -> Size {
+  @behind + ((@size_of(number) + overhang) / @step_cells + 1) * @step_bits + 8
+}
+
+// Encodes a piece and `overhang` bytes of the next, from a guess at its state. `fetch` is given a
+// start in the data, and what to fill from there, which is the piece's `data_range`.
+pub fn Recorder.draft(
+  self,
+  number: Size,
+  overhang: Size,
+  edit piece: Piece,
+  fetch: fn(Size, edit [u8]),
+) {
+  bits.resize(edit piece.excerpt, @excerpt_size(number, overhang))
+  (start, end) = @data_range(number, overhang)
+  zeros = max(@behind - number * @piece_data, 0)
+  piece.excerpt[..zeros].fill(0)
+  fetch(start, edit piece.excerpt[zeros..][..end - start])
+  piece.excerpt[zeros + end - start..].fill(0)
+
+  left = @recording_size - number * @piece_size
+  bits.resize(edit piece.cells, min(@piece_size + overhang, left))
+  piece.strand_size = (@size_of(number) / strands).round_down(@block_size())
+  for strand in 0..strands {
+    piece.entries[strand] = @guess(piece.excerpt, @bit_for(strand * piece.strand_size))
   }
+
+  if number == 0 { piece.entries[0] = 0 }
+  piece.exits = piece.entries
+  @run(
+    edit piece.exits,
+    piece.excerpt,
+    @bit_for(0),
+    edit piece.cells[..strands * piece.strand_size],
+  )
+  @finish(edit piece)
+  @mend(edit piece, piece.entries[0])
+}
+
+// Where the encoder is between two pieces.
+pub type State { row: u32 = 0 }
+
+pub fn State.start() -> State { State {} }
+
+// Given the true state before a piece, mends the piece and moves the state past it. Returns whether
+// any of the piece had to be encoded again.
+pub fn Recorder.settle(self, edit piece: Piece, edit state: State) -> Bool {
+  was_wrong = piece.entries[0] != state.row
+  @mend(edit piece, state.row)
+  state.row = piece.exits[strands - 1]
+  was_wrong
+}
+
+fn Recorder.mend(self, edit piece: Piece, entry: u32) {
+  var row = entry
+  for strand in 0..strands {
+    if piece.entries[strand] != row {
+      piece.entries[strand] = row
+      var rows = [row]
+      at = strand * piece.strand_size
+      @run(edit rows, piece.excerpt, @bit_for(at), edit piece.cells[at..][..piece.strand_size])
+      piece.exits[strand] = rows[0]
+      if strand == strands - 1 { @finish(edit piece) }
+    }
+
+    row = piece.exits[strand]
+  }
+}
+
+// Where in an excerpt the data for a byte of cells is. That byte has to begin a step.
+fn Recorder.bit_for(self, byte: Size) -> Size {
+  8 * @behind - @lead_in_bits + 8 * byte / @step_cells * @step_bits
+}
+
+// Guesses the row for the step at bit `end`, by starting from state 0 some way before it.
+fn Recorder.guess(self, excerpt: [u8], end: Size) -> u32 {
+  var first = end / 8, seen = 0
+  while first > max(end / 8 - lookbehind, 0) and seen < telling_bytes {
+    first -= 1
+    seen += Int(excerpt[first] != excerpt[first + 1])
+  }
+
+  var row: u32 = 0
+  for steps in reverse 1..=(end - 8 * first) / @step_bits {
+    row = @moves[Int(row) + Int(bits.field(excerpt, end - steps * @step_bits, @step_bits))].row
+  }
+
+  row
+}
+
+// The bytes of cells in a block.
+fn Recorder.block_size(self) -> Size { block_steps / 8 * @step_cells }
+
+// Fills `cells` as n strands of equal length.
+fn Recorder.run<n>(self, edit rows: [u32; n], excerpt: [u8], first_bit: Size, edit cells: [u8]) {
+  count = cells.size / n / @block_size()
+  var blocks = [[u32(0); block_steps]; n]
+  for at in 0..count {
+    for k in 0..n {
+      unpack(
+        excerpt,
+        first_bit + (k * count + at) * block_steps * @step_bits,
+        @step_bits,
+        edit blocks[k],
+      )
+    }
+
+    follow(@moves, edit rows, edit blocks)
+    for k in 0..n {
+      pack(blocks[k], @step_cells, edit cells.chunk(k * count + at, @block_size()))
+    }
+  }
+}
+
+simd fn unpack(bytes: [u8], first_bit: Size, width: StepBits, edit values: Block) {
+  shift = 8 - (first_bit & 7)
+  if width == 8 {
+    source = bytes[first_bit >> 3..][..block_steps + 1]
+    for k in 0..block_steps {
+      values[k] = (((u32(source[k]) << 8) | u32(source[k + 1])) >> shift) & 0xff
+    }
+  } else {
+    source = bytes[first_bit >> 3..][..block_steps / 8 * width + 8]
+    mask = (u64(1) << width) - 1
+    for k in 0..block_steps / 2 {
+      at = (first_bit & 7) + 2 * k * width
+      pair = source.load_be64(at >> 3) >> (64 - 2 * width - (at & 7))
+      (values[2 * k], values[2 * k + 1]) = (u32((pair >> width) & mask), u32(pair & mask))
+    }
+  }
+}
+
+// Replaces each step's data with its cells.
+fn follow<n>(moves: [Move], edit rows: [u32; n], edit blocks: [Block; n]) {
+  hint.no_inline()
+  var now = copy rows
+  for at in 0..block_steps {
+    for k in 0..n {
+      // A row has zeros in the bits that the data takes.
+      move = moves[now[k] | blocks[k][at]]
+      (blocks[k][at], now[k]) = (move.cells, move.row)
+    }
+  }
+
+  rows = now
+}
+
+simd fn pack(values: Block, width: StepCells, edit cells: [u8]) {
+  var fields = [u64(0); block_steps / 2], size: Int = 2 * width, count = block_steps / 2
+  for k in 0..block_steps / 2 {
+    fields[k] = (u64(values[2 * k]) << width) | u64(values[2 * k + 1])
+  }
+
+  if width <= 16 {
+    for k in 0..block_steps / 4 {
+      fields[k] = (fields[2 * k] <<% (2 * width)) | fields[2 * k + 1]
+    }
+
+    (size, count) = (4 * width, block_steps / 4)
+  }
+
+  var pending: u64 = 0, held = 0, out = 0
+  for field in fields[..count] {
+    pending |= (field <<% (64 - size)) >> held
+    held += size
+    if held >= 64 {
+      cells.store_be64(out, pending)
+      (out, held) = (out + 8, held - 64)
+      pending = (field <<% 1) <<% (63 - held)
+    }
+  }
+}
+
+// Encodes whatever follows the strands.
+fn Recorder.finish(self, edit piece: Piece) {
+  start = strands * piece.strand_size
+  var writer = Writer.new(piece.cells.size - start)
+  var row = piece.exits[strands - 1], at = @bit_for(start)
+  while not writer.is_full() {
+    move = @moves[Int(row) + Int(bits.field(piece.excerpt, at, @step_bits))]
+    writer.add(u64(move.cells), @step_cells)
+    row = move.row
+    at += @step_bits
+  }
+
+  piece.cells[start..].copy_from(writer.finish())
+}
+
+// Encodes data that's in memory, on one core.
+pub fn encode(line_code: Code, data: [u8], cells: Size = piece_cells) -> List<u8> {
+  recorder = Recorder.new(line_code, data.size, cells)
+  var recording = List<u8>(), piece = Piece.new(), state = State.start()
+  for number in 0..recorder.pieces() {
+    recorder.draft(
+      number,
+      0,
+      edit piece,
+      (start, edit part) => part.copy_from(data[start..][..part.size]),
+    )
+    _ = recorder.settle(edit piece, edit state)
+    recording.extend(piece.cells)
+  }
+
+  recording
 }

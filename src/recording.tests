@@ -1,3 +1,4 @@
+import random
 import ./samples { Sample, bit_text, obeys }
 
 // Follows the encoder's table a word at a time, on strings of 0 and 1.
@@ -51,4 +52,14 @@ test "the fast encoder records what the proved one does" (sample: Sample, data: 
   plain =
     line_code.tables.encoder.encode_plainly(line_code.tables.limits, line_code.tables.rate, values)
   expect cells.bytes.map(cell => cell == '1') == plain[..cells.size]
+}
+
+// Zeros keep some encoders from forgetting their state, so the guesses there are wrong.
+test "small pieces join up, whether or not their states can be guessed" {
+  sample = each(Sample.all)
+  line_code = sample.code()
+  var rng = random.new(4)
+  data = rng.bytes(700) + List.filled(lookbehind + 900, u8(0)) + rng.bytes(301)
+  cells = bit_text(encode(line_code, data, each(0, 9000)))
+  expect cells == encode_slowly(line_code, data, cells.size)
 }

@@ -5,6 +5,7 @@ import random
 import re
 import subprocess
 import time
+from pathlib import Path
 
 CODES = [
     (1, 3, 1, 2),
@@ -47,6 +48,7 @@ assert obeys(b"\x24\x92", 2, 2) and not obeys(b"\x24\x92", 3, 9) and not obeys(b
 
 rng = random.Random(1)
 data = rng.randbytes(3_000_001) + bytes(500_000) + b"\xff" * 500_000
+Path("data").write_bytes(data)
 
 for shortest, longest, data_bits, word_bits in CODES:
     name = f"({shortest},{longest}) {data_bits}/{word_bits}"
@@ -56,6 +58,10 @@ for shortest, longest, data_bits, word_bits in CODES:
     recording = run("encode", "code", given=data)
     assert obeys(recording, shortest, longest), name
     assert run("decode", "code", given=recording) == data, name
+
+    # Files are read and written a piece at a time, by other code than pipes are.
+    run("encode", "code", "data", "-o", "recording")
+    assert Path("recording").read_bytes() == recording, name
 
     cell_count = 8 * len(recording)
     flips = {0, cell_count - 1, *rng.sample(range(cell_count), 2000)}
