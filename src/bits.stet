@@ -27,37 +27,6 @@ pub fn resize(edit bytes: List<u8>, size: Size) {
   if size <= bytes.size { bytes.truncate(size) } else { bytes.grow_to(size, 0) }
 }
 
-// Fills a known number of bytes. The last field may run past their end, and is cut off there.
-pub type Writer {
-  bytes: List<u8>,
-  pub readonly size: Size,
-  full: Size = 0,
-  pending: u64 = 0,
-  pending_bits: Pending = 0,
-}
-
-type Pending = Int where 0 <= it < 8
-
-pub fn Writer.new(size: Size) -> Writer { Writer { bytes: List.filled(size + 8, u8(0)), size } }
-
-pub inline fn Writer.is_full(self) -> Bool { @full >= @size }
-
-// The value has to fit in the width.
-pub inline fn Writer.add(edit self, value: u64, width: Width) {
-  // Storing a whole word each time is cheaper than a branch. Its end is overwritten by the next.
-  count = @pending_bits + width
-  @pending = (@pending <<% width) | value
-  @bytes.store_be64(@full, @pending <<% (64 - count))
-  @full += count >> 3
-  @pending_bits = count & 7
-}
-
-pub fn Writer.finish(take self) -> List<u8> {
-  var bytes = take @bytes
-  bytes.truncate(@size)
-  bytes
-}
-
 // Gives the position of each one, in order.
 pub type Ones { bytes: [u8], start: Int = -64, word: u64 = 0 }
 

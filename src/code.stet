@@ -32,6 +32,8 @@ pub fn Code.layout(self) -> Layout {
   Layout { rate: @tables.rate, margin: @tables.decoder.window().words() - 1 }
 }
 
+pub fn Code.window_cells(self) -> Size { @tables.decoder.window().words() * @tables.rate.word_bits }
+
 // Whether every window, even a damaged one, stays inside the tables and gives a data word.
 fn is_complete(reader: Decoder, rate: Rate) -> Bool {
   symbols = reader.codewords.size

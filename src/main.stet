@@ -6,9 +6,8 @@ import random
 import system
 import ./code { Code, Tables }
 import ./compiler
+import ./conversion { Conversion }
 import ./dictation
-import ./playback
-import ./recording { Recorder }
 import ./report
 import ./request { Footprint, Fraction, Refusal, Request }
 import ./simulation { Density, Setup }
@@ -90,21 +89,20 @@ fn encode(code_file: cli.File, input: cli.FileOrDash?, options: Convert) {
   check_output(options, code_file, input)
   line_code = load(code_file)
   data = Input.new(input?.path())
-  transfer.convert(Recorder.new(line_code, data.size()), data, options.out?.path())
+  _ = transfer.convert(Conversion.encoding(line_code, data.size()), data, options.out?.path())
 }
 
 fn decode(code_file: cli.File, input: cli.FileOrDash?, options: Convert) {
   check_output(options, code_file, input)
   line_code = load(code_file)
-  cells = read_input(input)
-  data = playback.decode(line_code, cells) catch _ {
+  cells = Input.new(input?.path())
+  decoding = Conversion.decoding(line_code, cells.size()) catch _ {
     fail Rejected {
-      message: "this code makes no recording of {cells.size.with_noun("byte", "bytes")}. Was it cut short?",
+      message: "this code makes no recording of {cells.size().with_noun("byte", "bytes")}. Was it cut short?",
     }
   }
 
-  write_output(options, data)
-  if recording.encode(line_code, data) != cells { fail Damaged {} }
+  if transfer.convert(decoding, cells, options.out?.path()).is_damaged { fail Damaged {} }
 }
 
 fn simulate_wire(code_file: cli.File, options: Simulate) {
@@ -132,12 +130,6 @@ fn check_output(options: Convert, code_file: cli.File, input: cli.FileOrDash?) {
       fail Rejected { message: "the output would overwrite {file.text()}" }
     }
   }
-}
-
-fn read_input(input: cli.FileOrDash?) -> List<u8> { io.reader_or_stdin(input?.path()).read_all() }
-
-fn write_output(options: Convert, bytes: [u8]) {
-  io.save_or_print(options.out?.path(), add => add(bytes))
 }
 
 fn load(file: cli.File) -> Code {

@@ -1,113 +1,220 @@
 // Decodes a recording. Each data word comes from its own window of cells and from nothing else.
-import ./bits { Width, Writer }
 import ./code { Code }
 import ./constraint { Rate }
 import ./decoder { Decoder, Table }
-
-// No data gives a recording of this size, so it has been cut short or added to.
-pub type WrongSize {}
-
-// Each core decodes this many words at a time. It's a multiple of 8, so they fill whole bytes.
-const chunk_words = 1 << 14
+import ./fields { Packer, Unpacker, Width }
 
 // A table for this many cells still fits in the cache.
 const max_span = 18
-type Span = Int where 0 <= it <= max_span
+pub type Span = Int where 0 <= it <= max_span
 
-pub fn decode(line_code: Code, cells: [u8]) -> List<u8> {
+pub type Player { lookup: Lookup, strides: Strides? }
+
+pub fn Player.new(line_code: Code, recording_size: Size) -> Player {
   // The table is only worth making if it's much smaller than the recording.
-  decode_with(line_code, cells, min(u64(cells.size / 16).bit_width(), max_span))
+  Player.with_span(line_code, min(u64(recording_size / 16).bit_width(), max_span))
 }
 
 // Uses a table of every pattern of up to `span` cells, if a whole window fits in that many.
-fn decode_with(line_code: Code, cells: [u8], span: Span) -> List<u8> {
-  size = line_code.layout().data_size(cells.size) else fail WrongSize {}
-  reader = line_code.tables.decoder
-  rate = line_code.tables.rate
-  if Strides.new(reader, rate, span) is some(strides) {
-    return by_chunks(
-      size,
-      rate,
-      (first, edit data) => strides.run(cells, first * rate.word_bits, edit data),
-    )
-  }
+fn Player.with_span(line_code: Code, span: Span) -> Player {
+  lookup = Lookup.new(line_code.tables.decoder, line_code.tables.rate)
+  strides = Strides.new(lookup, span)
+  Player { lookup, strides }
+}
 
+// Fills `data`, from cells that begin with its first word's window.
+pub fn Player.run(self, cells: [u8], edit data: [u8]) {
+  if @strides is some(strides) {
+    strides.run(cells, edit data)
+  } else {
+    @lookup.run(cells, edit data)
+  }
+}
+
+// The decoder, with each table in one list. An entry that gives a class has the place where that
+// class's row begins in the next table.
+type Lookup {
+  rate: Rate,
+  unpacker: Unpacker,
+  packer: Packer,
+  symbol_of: List<u32>,
+  behind: List<List<u32>>,
+  ahead: List<List<u32>>,
+  output: List<u32>,
+}
+
+fn Lookup.new(reader: Decoder, rate: Rate) -> Lookup {
   var symbol_of = List.filled(1 << rate.word_bits, u32(0))
   for symbol, word in reader.codewords { symbol_of[word] = u32(symbol) }
-  by_chunks(size, rate, (first, edit data) => {
-    count = (8 * data.size).ceil_div(rate.data_bits)
-    symbols = List.filled_by(count + reader.window().words() - 1, at => {
-      symbol_of[Int(bits.field(cells, (first + at) * rate.word_bits, rate.word_bits))]
-    })
+  symbols = reader.codewords.size
+  Lookup {
+    rate,
+    unpacker: Unpacker.new(rate.word_bits, rate.word_bits),
+    packer: Packer.new(rate.data_bits),
+    symbol_of,
+    behind: flattened(reader.behind, symbols, reader.output[0].size * symbols),
+    ahead: flattened(reader.ahead, symbols, symbols),
+    output: reader.output.flatten().flatten(),
+  }
+}
 
-    decode_symbols(reader, rate, symbols, edit data)
+fn flattened(tables: [Table], row_size: Size, last_row_size: Size) -> List<List<u32>> {
+  List.filled_by(tables.size, at => {
+    size = if at == tables.size - 1 { last_row_size } else { row_size }
+    tables[at].flat_map(row => row.map(class => u32(Int(class) * size)))
   })
 }
 
-// `fill` is given the number of a chunk's first word.
-fn by_chunks(size: Size, rate: Rate, fill: pure fn(Int, edit Writer)) -> List<u8> {
-  var data = List.filled(size, u8(0))
-  data.parallel_chunks(chunk_words / 8 * rate.data_bits, (start, edit chunk) => {
-    var writer = Writer.new(chunk.size)
-    fill(8 * start / rate.data_bits, edit writer)
-    chunk.copy_from(writer.finish())
-  })
+fn Lookup.margin(self) -> Size { @behind.size + @ahead.size }
 
-  data
+// How many lookups are made at a time. It's a whole number of rows.
+const block = 512
+
+// Takes a block of windows through one table at a time, so that no lookup waits for the last.
+fn Lookup.run(self, cells: [u8], edit data: [u8]) {
+  Rate { data_bits, word_bits } = @rate
+  words = (8 * data.size).ceil_div(data_bits).round_up(fields.row)
+  most = min(words, block)
+  margin = @margin().round_up(fields.row)
+  var scratch = List.filled(3 * most + margin, u32(0))
+  for first in 0..words by block {
+    count = min(words - first, block)
+    @decode_block(
+      cells[first / 8 * word_bits..],
+      edit scratch[2 * count..][..count + margin],
+      edit scratch[count..2 * count],
+      edit scratch[..count],
+    )
+    @packer.run(scratch[..count], edit data[first / 8 * data_bits..])
+  }
 }
 
-// For each pattern of `span` cells, the data of every window that's inside it.
-type Strides { span: Width, advance: Size, data_bits: Width, values: List<u32> }
+// Leaves the data words in `values`. The other lists are scratch space.
+simd fn Lookup.decode_block(
+  self,
+  cells: [u8],
+  edit symbols: [u32],
+  edit classes: [u32],
+  edit values: [u32],
+) {
+  @unpacker.run(cells, edit symbols)
+  fields.look_up(@symbol_of, edit symbols)
+  values.copy_from(symbols[@behind.size..][..values.size])
+  if not @behind.is_empty() {
+    classify(@behind, symbols, 0, 1, edit classes)
+    add(edit values, classes)
+  }
 
-fn Strides.new(reader: Decoder, rate: Rate, max_cells: Span) -> Strides? {
-  window = reader.window().words()
-  words = max_cells / rate.word_bits
-  if words < window { return none }
+  if not @ahead.is_empty() {
+    classify(@ahead, symbols, @margin(), -1, edit classes)
+    add(edit values, classes)
+  }
 
-  window_mask = (1 << (window * rate.word_bits)) - 1
-  by_window = List.filled_by(window_mask + 1, pattern => {
-    reader.look_up(List.filled_by(window, at => {
-      u32((pattern >> ((window - 1 - at) * rate.word_bits)) % (1 << rate.word_bits))
-    }))
-  })
+  fields.look_up(@output, edit values)
+}
 
-  count = words - window + 1
-  span = words * rate.word_bits
-  values = List.filled_by(1 << span, pattern => {
-    var value: u32 = 0
-    for later in reverse 0..count {
-      value =
-        (value << rate.data_bits) | by_window[(pattern >> (later * rate.word_bits)) & window_mask]
+// The first table reads each window's symbol at `furthest`, and the next ones move in by `step`.
+inline fn classify(
+  tables: [List<u32>],
+  symbols: [u32],
+  furthest: Size,
+  step: Int,
+  edit classes: [u32],
+) {
+  classes.copy_from(symbols[furthest..][..classes.size])
+  for at, table in tables {
+    if at > 0 { add(edit classes, symbols[furthest + at * step..]) }
+    fields.look_up(table, edit classes)
+  }
+}
+
+inline fn add(edit sums: [u32], terms: [u32]) {
+  require terms.size >= sums.size
+
+  for at in 0..sums.size { sums[at] += terms[at] }
+}
+
+// For each pattern of a window's cells, its data word.
+fn Lookup.by_window(self) -> List<u32> {
+  // The furthest word is read first. It's the highest of those behind, and the lowest of those
+  // ahead.
+  var pasts: List<u32> = [0], futures: List<u32> = [0]
+  for table in @behind {
+    pasts = pasts.flat_map(row => @symbol_of.map(symbol => table[row + symbol]))
+  }
+
+  for table in @ahead {
+    futures = @symbol_of.flat_map(symbol => futures.map(row => table[row + symbol]))
+  }
+
+  var values = List<u32>()
+  for past in pasts {
+    for symbol in @symbol_of {
+      for future in futures { values.push(@output[past + future + symbol]) }
+    }
+  }
+
+  values
+}
+
+// For each pattern of cells, the data of every window that's inside it. That's `data_bits` of data,
+// and the next pattern is `advance` cells on.
+type Strides {
+  advance: Width,
+  data_bits: Width,
+  unpacker: Unpacker,
+  packer: Packer,
+  values: List<u32>,
+}
+
+fn Strides.new(lookup: Lookup, max_cells: Span) -> Strides? {
+  Rate { data_bits, word_bits } = lookup.rate
+  count = max_cells / word_bits - lookup.margin()
+  if count < 1 { return none }
+
+  // Each round puts one more word in front of the patterns.
+  by_window = lookup.by_window()
+  var values = copy by_window
+  for later in 1..count {
+    var longer = List.filled(values.size << word_bits, u32(0))
+    tail = 1 << (later * word_bits)
+    for window, value in by_window {
+      rest = values[window * tail % values.size..][..tail]
+      for at, edit entry in longer.chunk(window, tail) {
+        entry = (value << (later * data_bits)) | rest[at]
+      }
     }
 
-    value
-  })
+    values = longer
+  }
 
-  Strides { span, advance: count * rate.word_bits, data_bits: count * rate.data_bits, values }
-}
-
-fn Strides.run(self, cells: [u8], first_cell: Size, edit data: Writer) {
-  var at = first_cell
-  while not data.is_full() {
-    data.add(u64(@values[Int(bits.field(cells, at, @span))]), @data_bits)
-    at += @advance
+  Strides {
+    unpacker: Unpacker.new((count + lookup.margin()) * word_bits, count * word_bits),
+    packer: Packer.new(count * data_bits),
+    advance: count * word_bits,
+    data_bits: count * data_bits,
+    values,
   }
 }
 
-// Takes all the windows through one table at a time, so that no lookup waits for the last.
-fn decode_symbols(reader: Decoder, rate: Rate, symbols: [u32], edit data: Writer) {
-  margin = reader.window().words() - 1
-  count = symbols.size - margin
-  var pasts = List.filled(count, u32(0)), futures = List.filled(count, u32(0))
-  for at, table in reader.behind { refine(edit pasts, table, symbols[at..]) }
-  for at, table in reader.ahead { refine(edit futures, table, symbols[margin - at..]) }
-  for at, symbol in symbols[reader.behind.size..][..count] {
-    data.add(u64(reader.output[pasts[at]][futures[at]][symbol]), rate.data_bits)
+fn Strides.run(self, cells: [u8], edit data: [u8]) {
+  steps = (8 * data.size).ceil_div(@data_bits).round_up(fields.row)
+  var scratch = [u32(0); block]
+  for first in 0..steps by block {
+    edit patterns = scratch[..min(steps - first, block)]
+    @unpacker.run(cells[first / 8 * @advance..], edit patterns)
+    fields.look_up(@values, edit patterns)
+    @packer.run(patterns, edit data[first / 8 * @data_bits..])
   }
 }
 
-fn refine(edit classes: [u32], table: Table, symbols: [u32]) {
-  require symbols.size >= classes.size
+// No data gives a recording of this size, so it has been cut short or added to.
+pub data WrongSize {}
 
-  for at in 0..classes.size { classes[at] = table[classes[at]][symbols[at]] }
+// Decodes a recording that's in memory, on one core.
+pub fn decode(line_code: Code, cells: [u8]) -> List<u8> {
+  size = line_code.layout().data_size(cells.size) else fail WrongSize {}
+  var data = List.filled(size, u8(0))
+  Player.new(line_code, cells.size).run(cells, edit data)
+  data
 }

@@ -1,6 +1,13 @@
 import random
 import ./recording
 import ./samples { Sample, bit_text }
+import ./bits
+
+fn decode_with(line_code: Code, cells: [u8], span: Span) -> List<u8> {
+  var data = List.filled(line_code.layout().data_size(cells.size) else fail WrongSize {}, u8(0))
+  Player.with_span(line_code, span).run(cells, edit data)
+  data
+}
 
 test "a recording decodes to what went in" (sample: Sample, data: List<u8>) {
   line_code = sample.code()
@@ -16,11 +23,11 @@ test "data of every small size comes back" {
   }
 }
 
-test "data of several chunks comes back, with and without the table" {
+test "data of several blocks comes back, with and without the table" {
   sample = each(Sample.all)
   line_code = sample.code()
   var rng = random.new(3)
-  data = rng.bytes(chunk_words / 4 * sample.data_bits + 5)
+  data = rng.bytes(2 * block * sample.data_bits + 5)
   cells = recording.encode(line_code, data)
   expect decode_with(line_code, cells, 0) == data and decode_with(line_code, cells, 15) == data
 }

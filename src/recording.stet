@@ -3,8 +3,9 @@
 // Each codeword depends on the state that the one before it left. But an encoder soon forgets where
 // it began, so a piece can start from a guess, and be mended in the rare case that it was wrong.
 import hint
-import ./bits { Writer }
+import ./bits
 import ./code { Code }
+import ./fields { Packer, Unpacker, Width }
 
 // A piece has about this many cells.
 pub const piece_cells = 1 << 20
@@ -14,7 +15,6 @@ const strands = 4
 
 // A strand is a whole number of blocks, which have this many steps.
 const block_steps = 256
-type Block = [u32; block_steps]
 
 // A guess is made from this many bytes that differ from their neighbors. A run of one byte doesn't
 // count, since it can keep an encoder going around a cycle.
@@ -23,16 +23,15 @@ const telling_bytes = 128
 // How far back a guess may look. It's more than any pause in the dictation.
 const lookbehind = 4608
 
-type StepBits = Int where 1 <= it <= 24
-type StepCells = Int where 1 <= it <= 32
-
 // `row` is where the next state's moves begin.
 data Move { cells: u32, row: u32 }
 
 // The encoder, made to take several short words in one step.
 pub type Recorder {
-  step_bits: StepBits,
-  step_cells: StepCells,
+  step_bits: Width,
+  step_cells: Width,
+  unpacker: Unpacker,
+  packer: Packer,
   moves: List<Move>,
   lead_in_bits: Size,
   pub readonly data_size: Size,
@@ -47,7 +46,7 @@ pub type Recorder {
 pub fn Recorder.new(line_code: Code, data_size: Size, cells: Size = piece_cells) -> Recorder {
   rate = line_code.tables.rate
   machine = line_code.tables.encoder
-  words = max(1, min(8 / rate.data_bits, 32 / rate.word_bits))
+  words = max(1, min(8 / rate.data_bits, 24 / rate.word_bits))
   step_bits = words * rate.data_bits
   step_cells = words * rate.word_bits
   moves = List.filled_by(machine.states.size << step_bits, index => {
@@ -66,6 +65,8 @@ pub fn Recorder.new(line_code: Code, data_size: Size, cells: Size = piece_cells)
   Recorder {
     step_bits,
     step_cells,
+    unpacker: Unpacker.new(step_bits, step_bits, (-lead_in_bits).floor_mod(8)),
+    packer: Packer.new(step_cells),
     moves,
     lead_in_bits,
     data_size,
@@ -144,6 +145,11 @@ pub fn Recorder.draft(
   @mend(edit piece, piece.entries[0])
 }
 
+// A piece's own data. The windows for it begin in the piece's own cells.
+pub fn Recorder.data_of(self, number: Size, piece: Piece) -> [u8] {
+  piece.excerpt[@behind..][..min(max(@data_size - number * @piece_data, 0), @piece_data)]
+}
+
 // Where the encoder is between two pieces.
 pub type State { row: u32 = 0 }
 
@@ -198,47 +204,26 @@ fn Recorder.guess(self, excerpt: [u8], end: Size) -> u32 {
 // The bytes of cells in a block.
 fn Recorder.block_size(self) -> Size { block_steps / 8 * @step_cells }
 
-// Fills `cells` as n strands of equal length.
+// Fills `cells` as n strands of equal length. They have to be whole blocks for `rows` to end right.
 fn Recorder.run<n>(self, edit rows: [u32; n], excerpt: [u8], first_bit: Size, edit cells: [u8]) {
-  count = cells.size / n / @block_size()
+  strand_size = cells.size / n
+  count = strand_size.ceil_div(@block_size())
   var blocks = [[u32(0); block_steps]; n]
   for at in 0..count {
     for k in 0..n {
-      unpack(
-        excerpt,
-        first_bit + (k * count + at) * block_steps * @step_bits,
-        @step_bits,
-        edit blocks[k],
-      )
+      start = first_bit / 8 + (k * count + at) * (block_steps / 8 * @step_bits)
+      @unpacker.run(excerpt[start..], edit blocks[k])
     }
 
     follow(@moves, edit rows, edit blocks)
     for k in 0..n {
-      pack(blocks[k], @step_cells, edit cells.chunk(k * count + at, @block_size()))
-    }
-  }
-}
-
-simd fn unpack(bytes: [u8], first_bit: Size, width: StepBits, edit values: Block) {
-  shift = 8 - (first_bit & 7)
-  if width == 8 {
-    source = bytes[first_bit >> 3..][..block_steps + 1]
-    for k in 0..block_steps {
-      values[k] = (((u32(source[k]) << 8) | u32(source[k + 1])) >> shift) & 0xff
-    }
-  } else {
-    source = bytes[first_bit >> 3..][..block_steps / 8 * width + 8]
-    mask = (u64(1) << width) - 1
-    for k in 0..block_steps / 2 {
-      at = (first_bit & 7) + 2 * k * width
-      pair = source.load_be64(at >> 3) >> (64 - 2 * width - (at & 7))
-      (values[2 * k], values[2 * k + 1]) = (u32((pair >> width) & mask), u32(pair & mask))
+      @packer.run(blocks[k], edit cells.chunk(k, strand_size)[at * @block_size()..])
     }
   }
 }
 
 // Replaces each step's data with its cells.
-fn follow<n>(moves: [Move], edit rows: [u32; n], edit blocks: [Block; n]) {
+fn follow<n>(moves: [Move], edit rows: [u32; n], edit blocks: [[u32; block_steps]; n]) {
   hint.no_inline()
   var now = copy rows
   for at in 0..block_steps {
@@ -252,45 +237,11 @@ fn follow<n>(moves: [Move], edit rows: [u32; n], edit blocks: [Block; n]) {
   rows = now
 }
 
-simd fn pack(values: Block, width: StepCells, edit cells: [u8]) {
-  var fields = [u64(0); block_steps / 2], size: Int = 2 * width, count = block_steps / 2
-  for k in 0..block_steps / 2 {
-    fields[k] = (u64(values[2 * k]) << width) | u64(values[2 * k + 1])
-  }
-
-  if width <= 16 {
-    for k in 0..block_steps / 4 {
-      fields[k] = (fields[2 * k] <<% (2 * width)) | fields[2 * k + 1]
-    }
-
-    (size, count) = (4 * width, block_steps / 4)
-  }
-
-  var pending: u64 = 0, held = 0, out = 0
-  for field in fields[..count] {
-    pending |= (field <<% (64 - size)) >> held
-    held += size
-    if held >= 64 {
-      cells.store_be64(out, pending)
-      (out, held) = (out + 8, held - 64)
-      pending = (field <<% 1) <<% (63 - held)
-    }
-  }
-}
-
 // Encodes whatever follows the strands.
 fn Recorder.finish(self, edit piece: Piece) {
   start = strands * piece.strand_size
-  var writer = Writer.new(piece.cells.size - start)
-  var row = piece.exits[strands - 1], at = @bit_for(start)
-  while not writer.is_full() {
-    move = @moves[Int(row) + Int(bits.field(piece.excerpt, at, @step_bits))]
-    writer.add(u64(move.cells), @step_cells)
-    row = move.row
-    at += @step_bits
-  }
-
-  piece.cells[start..].copy_from(writer.finish())
+  var rows = [piece.exits[strands - 1]]
+  @run(edit rows, piece.excerpt, @bit_for(start), edit piece.cells[start..])
 }
 
 // Encodes data that's in memory, on one core.

@@ -2,7 +2,7 @@
 import file_changes
 import io
 import parallel
-import ./recording { Piece, Recorder, State }
+import ./conversion { Conversion, Job, Progress }
 
 // A file that's no longer than this is read whole. Those in /proc don't know their size.
 const small_file = 1 << 16
@@ -43,35 +43,34 @@ fn Input.part(self, start: Size, end: Size) -> List<u8> {
 // How many pieces are drafted at a time.
 const batch_size = 12
 
-// A piece, and the input that it's made from.
-type Job { number: Size = 0, source: List<u8> = [], piece: Piece = Piece.new() }
-
-// `started` pieces have been read, and `state` is the encoder's after those that were written.
+// `started` pieces have been read.
 type Conveyor {
   loaded: List<Job> = [],
   drafted: List<Job> = [],
   started: Size = 0,
-  state: State = State.start(),
+  progress: Progress = Progress.new(),
 }
 
 // Prints if there's no path.
-pub fn convert(recorder: Recorder, input: Input, out: Path?) {
+pub fn convert(conversion: Conversion, input: Input, out: Path?) -> Progress {
   var conveyor = Conveyor {}
-  if out is some(path) and recorder.pieces() > 1 and is_plain_file(path) {
+  if out is some(path) and conversion.pieces() > 1 and is_plain_file(path) {
     file_changes.save_by_writer(path, (edit writer) => {
-      while conveyor.turn(recorder, input, bytes => writer.add(bytes)) {}
+      while conveyor.turn(conversion, input, bytes => writer.add(bytes)) {}
     })
   } else {
     // A write to a pipe may wait, which it can't do while the other cores are at work.
     io.save_or_print(out, add => {
       var batch = List<u8>(), is_busy = true
       while is_busy {
-        is_busy = conveyor.turn(recorder, input, bytes => batch.extend(bytes))
+        is_busy = conveyor.turn(conversion, input, bytes => batch.extend(bytes))
         add(batch)
         batch.clear()
       }
     })
   }
+
+  conveyor.progress
 }
 
 // Whether it's a regular file or a new name, and not a link, a pipe or a device.
@@ -83,33 +82,31 @@ fn is_plain_file(path: Path) -> Bool {
 // Drafts one batch, while it writes the last and reads the next. Returns false once all is written.
 fn Conveyor.turn(
   edit self,
-  recorder: Recorder,
+  conversion: Conversion,
   input: Input,
   emit: nonblocking fn([u8]) fails io.Error,
 ) -> Bool {
-  Conveyor { loaded, drafted, started, state } = replace(edit self, Conveyor {})
-  var drafting = loaded, jobs = drafted, carried = state
-  count = min(batch_size, recorder.pieces() - started)
+  Conveyor { loaded, drafted, started, progress } = replace(edit self, Conveyor {})
+  var drafting = loaded, jobs = drafted, carried = progress
+  count = min(batch_size, conversion.pieces() - started)
   _ = parallel.both_complete(
     () => {
       for edit job in jobs {
-        _ = recorder.settle(edit job.piece, edit carried)
-        emit(job.piece.cells)
+        conversion.finish(edit job, edit carried)
+        emit(conversion.output(job))
       }
 
       jobs.truncate(count)
-      jobs.grow_to(count, Job {})
+      jobs.grow_to(count, Job.new())
       for at, edit job in jobs {
         job.number = started + at
-        (start, end) = recorder.data_range(job.number, 0)
+        (start, end) = conversion.source_range(job.number)
         job.source = input.part(start, end)
       }
     },
-    () => drafting.parallel_each((_, edit job) => {
-      recorder.draft(job.number, 0, edit job.piece, (_, edit part) => part.copy_from(job.source))
-    }),
+    () => drafting.parallel_each((_, edit job) => conversion.draft(edit job)),
   )
 
-  self = Conveyor { loaded: jobs, drafted: drafting, started: started + count, state: carried }
+  self = Conveyor { loaded: jobs, drafted: drafting, started: started + count, progress: carried }
   @loaded.size + @drafted.size > 0
 }

@@ -62,6 +62,8 @@ for shortest, longest, data_bits, word_bits in CODES:
     # Files are read and written a piece at a time, by other code than pipes are.
     run("encode", "code", "data", "-o", "recording")
     assert Path("recording").read_bytes() == recording, name
+    run("decode", "code", "recording", "-o", "again")
+    assert Path("again").read_bytes() == data, name
 
     cell_count = 8 * len(recording)
     flips = {0, cell_count - 1, *rng.sample(range(cell_count), 2000)}

@@ -1,0 +1,129 @@
+// Moves between packed bits and lists of numbers, a row of 16 at a time. A row's bits fill whole
+// bytes, so every row takes the same shuffles.
+import hint
+
+pub const row = 16
+
+// So that a field fits in 32 bits, wherever in a byte it starts.
+pub type Width = Int where 1 <= it <= 24
+
+type Bytes64 = [u8; 64]
+
+// Reads fields that start `advance` bits apart, and so may overlap. `sources` has the bytes for
+// each field, and `shifts` has where it starts in the first of them.
+pub type Unpacker { width: Width, advance: Width, sources: Bytes64, shifts: [u32; row] }
+
+pub fn Unpacker.new(width: Width, advance: Width, first_bit: Int = 0) -> Unpacker {
+  require 0 <= first_bit < 8
+
+  var sources = [u8(0); 64], shifts = [u32(0); row]
+  for k in 0..row {
+    start = first_bit + k * advance
+    shifts[k] = u32(start % 8)
+    for byte in 0..4 { sources[4 * k + byte] = u8(start / 8 + 3 - byte) }
+  }
+
+  Unpacker { width, advance, sources, shifts }
+}
+
+// Fills `values`, which is whole rows. The bytes count as being followed by zeros.
+pub simd fn Unpacker.run(self, bytes: [u8], edit values: [u32]) {
+  var start: Size = 0
+  for at in 0..values.size / row {
+    if start + 64 <= bytes.size {
+      @unpack_row(bytes[start..][..64], edit values.chunk(at, row))
+    } else {
+      @unpack_row(padded(bytes, start), edit values.chunk(at, row))
+    }
+
+    start += row / 8 * @advance
+  }
+}
+
+fn padded(bytes: [u8], start: Size) -> Bytes64 {
+  hint.no_inline()
+  var window = [u8(0); 64]
+  if start < bytes.size { window[..bytes.size - start].copy_from(bytes[start..]) }
+  window
+}
+
+inline fn Unpacker.unpack_row(self, bytes: [u8], edit values: [u32]) {
+  require bytes.size == 64, values.size == row
+
+  var window = [u8(0); 64], picked = [u8(0); 64]
+  for k in 0..64 { window[k] = bytes[k] }
+  for k in 0..64 { picked[k] = window[@sources[k] & 63] }
+  for k in 0..row {
+    values[k] = (picked.load_le32(4 * k) <<% Int(@shifts[k] & 7)) >> (32 - @width)
+  }
+}
+
+// A byte can have bits of several fields, and gets those of one from each layer.
+pub type Packer { width: Width, shifts: [u32; row], layers: [Layer; 8], depth: Size }
+
+data Layer { sources: Bytes64, mask: Bytes64 }
+
+pub fn Packer.new(width: Width) -> Packer {
+  var shifts = [u32(0); row]
+  var layers = [Layer { sources: [0; 64], mask: [0; 64] }; 8]
+  var depths = [0; 64]
+  for k in 0..row {
+    start = k * width
+    shifts[k] = u32(32 - width - start % 8)
+    for byte in start / 8..(start + width).ceil_div(8) {
+      edit layer = layers[depths[byte]]
+      (layer.sources[byte], layer.mask[byte]) = (u8(4 * k + 3 - (byte - start / 8)), 0xff)
+      depths[byte] += 1
+    }
+  }
+
+  Packer { width, shifts, layers, depth: depths.max() else 0 }
+}
+
+// Writes `values`, which is whole rows of numbers that fit the width. They're cut off if `bytes`
+// ends first, and otherwise up to 64 bytes after them are overwritten.
+pub simd fn Packer.run(self, values: [u32], edit bytes: [u8]) {
+  match @depth {
+    1 => @pack<1>(values, edit bytes)
+    2 => @pack<2>(values, edit bytes)
+    3 | 4 => @pack<4>(values, edit bytes)
+    else => @pack<8>(values, edit bytes)
+  }
+}
+
+inline fn Packer.pack<depth>(self, values: [u32], edit bytes: [u8]) {
+  var start: Size = 0
+  for at in 0..values.size / row {
+    source = values.chunk(at, row)
+    var window = [u8(0); 64], packed = [u8(0); 64]
+    for k in 0..row { window.store_le32(4 * k, source[k] <<% Int(@shifts[k] & 31)) }
+    for level in 0..depth {
+      for k in 0..64 {
+        packed[k] |= window[@layers[level].sources[k] & 63] & @layers[level].mask[k]
+      }
+    }
+
+    if start + 64 <= bytes.size {
+      edit target = bytes[start..][..64]
+      for k in 0..64 { target[k] = packed[k] }
+    } else {
+      store_cut(packed, edit bytes, start)
+    }
+
+    start += row / 8 * @width
+  }
+}
+
+fn store_cut(packed: Bytes64, edit bytes: [u8], start: Size) {
+  hint.no_inline()
+  if start < bytes.size { bytes[start..].copy_from(packed[..bytes.size - start]) }
+}
+
+// Replaces each value with its entry in the table. `values` is whole rows.
+pub fn look_up(table: [u32], edit values: [u32]) {
+  hint.no_inline()
+  for at in 0..values.size / row {
+    edit part = values.chunk(at, row)
+    for k in 0..row { part[k] = table[part[k]] }
+  }
+}
