@@ -8,7 +8,7 @@ pub inline fn field(bytes: [u8], at: Size, width: Width) -> u64 {
   (word_at(bytes, at >> 3) <<% (at & 7)) >> (64 - width)
 }
 
-inline fn word_at(bytes: [u8], first: Size) -> u64 {
+pub inline fn word_at(bytes: [u8], first: Size) -> u64 {
   if first + 8 <= bytes.size { bytes.load_be64(first) } else { padded_word(bytes, first) }
 }
 
@@ -20,7 +20,44 @@ fn padded_word(bytes: [u8], first: Size) -> u64 {
 
 pub fn set(edit bytes: [u8], at: Size) { bytes[at >> 3] |= u8(0x80) >> (at & 7) }
 
+pub fn clear(edit bytes: [u8], at: Size) { bytes[at >> 3] &= ~(u8(0x80) >> (at & 7)) }
+
 pub fn flip(edit bytes: [u8], at: Size) { bytes[at >> 3] ^= u8(0x80) >> (at & 7) }
+
+// The first one at or after bit `start`.
+pub fn next_one(bytes: [u8], start: Size) -> Int? {
+  var at = start
+  while at < 8 * bytes.size {
+    found = field(bytes, at, 56)
+    if found != 0 { return at + found.leading_zeros() - 8 }
+    at += 56
+  }
+
+  none
+}
+
+// The last one before bit `end`.
+pub fn previous_one(bytes: [u8], end: Size) -> Int? {
+  var at = end
+  while at > 0 {
+    width = min(at, 56)
+    found = field(bytes, at - width, width)
+    if found != 0 { return at - 1 - found.trailing_zeros() }
+    at -= width
+  }
+
+  none
+}
+
+pub simd fn count_ones(bytes: [u8]) -> Int {
+  var sums = [u64(0); 8]
+  for at in 0..bytes.size / 64 {
+    row = bytes.chunk(at, 64)
+    for k in 0..8 { sums[k] += u64(row.load_le64(8 * k).count_ones()) }
+  }
+
+  Int(sums.sum()) + bytes[bytes.size.round_down(64)..].sum(byte => byte.count_ones())
+}
 
 // For a buffer that's used again, and is about to be overwritten.
 pub fn resize(edit bytes: List<u8>, size: Size) {
