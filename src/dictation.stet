@@ -140,10 +140,3 @@ inline fn raised_sample(voice: F64, draw: u64) -> u64 {
   breath = F64(draw >> 11) * (6.0 / F64(1 << 53)) - 3.0
   ((voice + breath).trunc() + F64((1 << 52) + 128)).bits() ^ F64(1 << 52).bits()
 }
-
-pub fn make_up(size: Size, edit rng: Rng) -> List<u8> {
-  dictation = Dictation.new(size, edit rng)
-  var samples = List.filled(size, u8(0))
-  samples.parallel_chunks(1 << 17, (start, edit chunk) => dictation.fill(start, edit chunk))
-  samples
-}

@@ -7,10 +7,10 @@ import system
 import ./code { Code, Tables }
 import ./compiler
 import ./conversion { Conversion }
-import ./dictation
+import ./dictation { Dictation }
 import ./report
 import ./request { Footprint, Fraction, Refusal, Request }
-import ./simulation { Density, Setup }
+import ./simulation { Density, Setup, Source }
 import ./transfer { Input }
 import ./wire { Amount, Wire }
 
@@ -108,10 +108,10 @@ fn decode(code_file: cli.File, input: cli.FileOrDash?, options: Convert) {
 fn simulate_wire(code_file: cli.File, options: Simulate) {
   line_code = load(code_file)
   var rng = random.new(options.seed)
-  data = if options.input is some(file) {
-    io.read(file.path())
+  data: Source = if options.input is some(file) {
+    :given(io.read(file.path()))
   } else {
-    dictation.make_up(options.bytes, edit rng)
+    :made_up(Dictation.new(options.bytes, edit rng))
   }
 
   steel = Wire { blur: options.blur, noise: options.noise, drift: options.drift }
@@ -119,7 +119,8 @@ fn simulate_wire(code_file: cli.File, options: Simulate) {
   coded = simulation.coded(line_code, data, setup, edit rng)
   uncoded = simulation.uncoded(data, setup, edit rng)
   io.write_stdout(
-    report.summary(line_code.tables) + report.crossing(line_code.tables, data.size, coded, uncoded)
+    report.summary(line_code.tables)
+      + report.crossing(line_code.tables, data.size(), coded, uncoded)
   )
 }
 

@@ -19,6 +19,11 @@ const max_drift = 5.81 / (1.0 - persistence)
 pub const jitter_error = 3e-5
 pub const drift_error = jitter_error / (1.0 - persistence)
 
+// A draw's jitter, and the error in the speed after it.
+pub data Errors { jitter: F64 = 0.0, speed: F64 = 0.0 }
+
+pub data Bounds { least: Errors = Errors {}, most: Errors = Errors {} }
+
 pub const batch = 1024
 const warm_up = 2 * batch
 
@@ -42,13 +47,22 @@ pub fn Estimates.new(rng: Rng, first: Int) -> Estimates {
     for _ in 0..warm_up / batch { made.advance() }
   } else if first > 0 {
     var exact = Exact.new(rng, 1.0)
-    made.drift[batch - 1] = F32(exact.at(first - 1, warm_up).slowest)
+    made.drift[batch - 1] = F32(exact.at(first - 1, warm_up).least.speed)
   }
 
   made
 }
 
 pub fn Estimates.advance(edit self) { estimate(@draws.next(batch), edit @jitter, edit @drift) }
+
+// `wander` is the standard deviation of a change in the speed.
+pub inline fn Estimates.bounds(self, index: Size, wander: F64) -> Bounds {
+  (jitter, drift) = (F64(@jitter[index]), F64(@drift[index]))
+  Bounds {
+    least: Errors { jitter: jitter - jitter_error, speed: wander * (drift - drift_error) },
+    most: Errors { jitter: jitter + jitter_error, speed: wander * (drift + drift_error) },
+  }
+}
 
 type Row = [F32; 16]
 
@@ -113,9 +127,6 @@ inline fn polynomial(x: F32, terms: [F32; 6]) -> F32 {
     .mul_add(x, terms[0])
 }
 
-// A draw's exact jitter, and bounds on the exact error in the speed after it.
-pub data Bounds { jitter: F64, slowest: F64, fastest: F64 }
-
 // Follows the speed from the worst that it could have been, in each direction. A step keeps two
 // speeds in order even as it rounds, so the true one stays between them as they close in.
 pub type Exact {
@@ -125,10 +136,9 @@ pub type Exact {
   // The bounds come from the draws from `start` up to `next`.
   start: Int = 0,
   next: Int = 0,
-  bounds: Bounds = Bounds { jitter: 0.0, slowest: 0.0, fastest: 0.0 },
+  bounds: Bounds = Bounds {},
 }
 
-// `wander` is the standard deviation of a change in the speed.
 pub fn Exact.new(rng: Rng, wander: F64) -> Exact { Exact { origin: rng, wander, rng } }
 
 // Follows at least `lead` draws before this one, which mustn't be before the last call's. If there
@@ -138,16 +148,16 @@ pub fn Exact.at(edit self, draw: Int, lead: Int) -> Bounds {
   if not (@start <= start <= @next) {
     worst = if start == 0 { 0.0 } else { max_drift * @wander }
     (@rng, @start, @next) = (draws.skip(@origin, start), start, start)
-    (@bounds.slowest, @bounds.fastest) = (-worst, worst)
+    (@bounds.least.speed, @bounds.most.speed) = (-worst, worst)
   }
 
   var rng = copy @rng, bounds = @bounds
   for _ in @next..=draw {
     (jitter, change) = rng.normal32_pair()
+    step = @wander * F64(change)
     bounds = Bounds {
-      jitter: F64(jitter),
-      slowest: persistence * bounds.slowest + @wander * F64(change),
-      fastest: persistence * bounds.fastest + @wander * F64(change),
+      least: Errors { jitter: F64(jitter), speed: persistence * bounds.least.speed + step },
+      most: Errors { jitter: F64(jitter), speed: persistence * bounds.most.speed + step },
     }
   }
 

@@ -44,8 +44,9 @@ test "estimates and bounds hold the exact numbers, from any draw on" (seed: Int,
     if at % 300 == 0 {
       for lead in [40, 700, draw] {
         bounds = exact.at(draw, lead)
-        expect bounds.jitter == F64(jitter) and bounds.slowest <= drift <= bounds.fastest
-        if lead == draw { expect bounds.slowest == bounds.fastest }
+        expect bounds.least.jitter == bounds.most.jitter == F64(jitter)
+        expect bounds.least.speed <= drift <= bounds.most.speed
+        if lead == draw { expect bounds.least == bounds.most }
       }
     }
   }

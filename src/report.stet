@@ -66,10 +66,13 @@ pub fn crossing(tables: Tables, data_size: Size, coded: Outcome, uncoded: Outcom
         ((side, _)) => side.runs.map(((low, high)) => "{low} to {high.with_commas()}") else "-"
       ),
     )
-    + columns("cells misread", both.map(((side, _)) => side.misread_cells.with_commas()))
-    + columns("data bits wrong", both.map(((side, _)) => side.wrong_bits.with_commas()))
-    + columns("  outside a window", both.map(((side, _)) => side.unexplained_bits.with_commas()))
-    + columns("bytes spoiled", both.map(((side, _)) => side.wrong_bytes.with_commas()))
+    + columns("cells misread", both.map(((side, _)) => side.tally.misread_cells.with_commas()))
+    + columns("data bits wrong", both.map(((side, _)) => side.tally.wrong_bits.with_commas()))
+    + columns(
+      "  outside a window",
+      both.map(((side, _)) => side.tally.unexplained_bits.with_commas()),
+    )
+    + columns("bytes spoiled", both.map(((side, _)) => side.tally.wrong_bytes.with_commas()))
     + columns(
       "capacity delivered",
       both.map(((side, capacity)) => delivered(side, data_size, capacity)),
@@ -79,7 +82,7 @@ pub fn crossing(tables: Tables, data_size: Size, coded: Outcome, uncoded: Outcom
 // The bits of the bytes that came through intact, as a share of what the cells could have carried.
 fn delivered(outcome: Outcome, data_size: Size, capacity: F64) -> Text {
   if outcome.cells == 0 { return "-" }
-  percent(8.0 * F64(data_size - outcome.wrong_bytes) / F64(outcome.cells) / capacity)
+  percent(8.0 * F64(data_size - outcome.tally.wrong_bytes) / F64(outcome.cells) / capacity)
 }
 
 fn columns(name: Str, values: [Text]) -> Text {

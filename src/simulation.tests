@@ -1,4 +1,5 @@
-import ./dictation
+import sim
+import ./plain
 import ./samples { Sample }
 
 const perfect = Wire { blur: 0.0, noise: 0.0, drift: 0.0 }
@@ -6,30 +7,30 @@ const perfect = Wire { blur: 0.0, noise: 0.0, drift: 0.0 }
 test "a perfect wire delivers everything, and flips only spoil their windows" {
   sample = each(Sample.all)
   var rng = random.new(1)
-  data = dictation.make_up(1000, edit rng)
+  data = Source.made_up(Dictation.new(1000, edit rng))
   clean = coded(sample.code(), data, Setup { steel: perfect, density: 20.0, flips: 0 }, edit rng)
-  expect clean.misread_cells == 0 and clean.wrong_bits == 0
+  expect clean.tally.misread_cells == 0 and clean.tally.wrong_bits == 0
   expect clean.runs is some((shortest, longest))
     and sample.shortest <= shortest <= longest <= sample.longest
 
   flipped = coded(sample.code(), data, Setup { steel: perfect, density: 20.0, flips: 21 }, edit rng)
-  expect 0 < flipped.misread_cells <= 21
-    and flipped.wrong_bits > 0
-    and flipped.unexplained_bits == 0
+  expect 0 < flipped.tally.misread_cells <= 21
+    and flipped.tally.wrong_bits > 0
+    and flipped.tally.unexplained_bits == 0
 }
 
 test "a code keeps reversals apart at a density that blurs plain bits" {
   setup = Setup { steel: Wire { ..perfect, blur: 60.0 }, density: 20.0, flips: 0 }
   var rng = random.new(1)
-  data = dictation.make_up(2000, edit rng)
-  expect coded(Sample.one_seven.code(), data, setup, edit rng).wrong_bits == 0
-  expect coded(Sample.mfm.code(), data, setup, edit rng).wrong_bytes > 500
-  expect uncoded(data, setup, edit rng).wrong_bytes > 500
+  data = Source.made_up(Dictation.new(2000, edit rng))
+  expect coded(Sample.one_seven.code(), data, setup, edit rng).tally.wrong_bits == 0
+  expect coded(Sample.mfm.code(), data, setup, edit rng).tally.wrong_bytes > 500
+  expect uncoded(data, setup, edit rng).tally.wrong_bytes > 500
 }
 
 test "the counts, worked by hand" {
   // Cell 2 is misread. That explains data bit 1, but not bit 6 or bit 8.
-  outcome = compare(
+  outcome = plain.compare(
     [0b10010100],
     [0b10110100],
     [0, 0],
@@ -41,9 +42,57 @@ test "the counts, worked by hand" {
     cells: 8,
     cell_length: 5.0,
     runs: (1, 2),
-    misread_cells: 1,
-    wrong_bits: 3,
-    wrong_bytes: 2,
-    unexplained_bits: 2,
+    tally: Tally { misread_cells: 1, wrong_bits: 3, wrong_bytes: 2, unexplained_bits: 2 },
   }
+}
+
+// Has speech, and stretches of one byte that are longer than a small piece.
+fn any_data(edit rng: Rng) -> List<u8> {
+  var data = List<u8>()
+  for _ in 0..Sim.below(5) {
+    size = rng.below(sim.one_of([3, 200, 1500]))
+    data.append(match Sim.below(3) {
+      0 => plain.make_up(size, edit rng)
+      1 => rng.bytes(size)
+      else => List.filled(size, sim.one_of([u8(0), 0, 0xff, 0x55]))
+    })
+  }
+
+  data
+}
+
+fn any_setup() -> Setup {
+  Setup {
+    steel: Wire {
+      blur: sim.one_of([0.0, 60.0, 60.0, 200.0, 5000.0, 1e308]),
+      noise: sim.one_of([0.0, 1.5, 1.5, 9.0, 90_000.0, 1e308]),
+      drift: sim.one_of([0.0, 0.5, 0.5, 20.0, 1e-320, 1e308]),
+    },
+    density: sim.one_of([22.0, 22.0, 22.0, 10.0, 31.0, 1e-320, 1e308]),
+    flips: sim.one_of([0, 0, 3, 400]),
+  }
+}
+
+test "small pieces give what the plain version does" (sample: Sample, seed: Int) {
+  line_code = sample.code()
+  var rng = random.new(seed)
+  (data, setup) = (any_data(edit rng), any_setup())
+  var plain_rng = copy rng
+  expect coded(line_code, :given(data), setup, edit rng, 0)
+    == plain.coded(line_code, data, setup, edit plain_rng)
+  expect uncoded(:given(data), setup, edit rng, Sim.below(3000))
+    == plain.uncoded(data, setup, edit plain_rng)
+  expect rng.next() == plain_rng.next()
+}
+
+test "so does dictation on the default wire" {
+  set_time_limit(120s)
+  line_code = each(Sample.all).code()
+  setup = Setup { steel: Wire { blur: 60.0, noise: 1.5, drift: 0.5 }, density: 22.0, flips: 0 }
+  var rng = random.new(1), plain_rng = random.new(1)
+  source = Source.made_up(Dictation.new(30_000, edit rng))
+  data = plain.make_up(30_000, edit plain_rng)
+  expect coded(line_code, source, setup, edit rng, 40_000)
+    == plain.coded(line_code, data, setup, edit plain_rng)
+  expect uncoded(source, setup, edit rng, 9000) == plain.uncoded(data, setup, edit plain_rng)
 }

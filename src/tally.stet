@@ -1,0 +1,134 @@
+// Counts what the wire did to a piece of a recording, and to its data.
+import masks
+import ./bits
+import ./code { Code }
+import ./constraint { Rate }
+import ./playback { Player }
+
+pub data Tally {
+  misread_cells: Int = 0,
+  wrong_bits: Int = 0,
+  wrong_bytes: Int = 0,
+  unexplained_bits: Int = 0,  // wrong bits with no misread cell in their window
+}
+
+pub fn Tally.add(edit self, other: Tally) {
+  @misread_cells += other.misread_cells
+  @wrong_bits += other.wrong_bits
+  @wrong_bytes += other.wrong_bytes
+  @unexplained_bits += other.unexplained_bits
+}
+
+// A plain bit is its own window.
+pub fn Tally.uncoded(cells: [u8], heard: [u8]) -> Tally {
+  (wrong_bits, wrong_bytes) = count_differences(cells, heard)
+  Tally { misread_cells: wrong_bits, wrong_bits, wrong_bytes }
+}
+
+// Returns how many bits differ, and how many bytes.
+simd fn count_differences(first: [u8], second: [u8]) -> (Int, Int) {
+  require first.size == second.size
+
+  var sums = [u64(0); 8], bit_count = 0, byte_count = 0
+  for at in 0..first.size / 64 {
+    (left, right) = (first.chunk(at, 64), second.chunk(at, 64))
+    for k in 0..8 {
+      sums[k] += u64((left.load_le64(8 * k) ^ right.load_le64(8 * k)).count_ones())
+    }
+
+    byte_count += masks.bitmask_x64(k => left[k] != right[k]).count_ones()
+  }
+
+  for at in first.size.round_down(64)..first.size {
+    bit_count += (first[at] ^ second[at]).count_ones()
+    byte_count += Int(first[at] != second[at])
+  }
+
+  (Int(sums.sum()) + bit_count, byte_count)
+}
+
+pub type Judge { rate: Rate, window_cells: Size, player: Player }
+
+pub fn Judge.new(line_code: Code, recording_size: Size) -> Judge {
+  Judge {
+    rate: line_code.tables.rate,
+    window_cells: line_code.window_cells(),
+    player: Player.new(line_code, recording_size),
+  }
+}
+
+// Misread bytes that are less than this far apart are decoded together.
+const stride = 32
+
+// The cells begin with the first window of `data`, and go on to its last. Only their first
+// `own_size` bytes are counted.
+//
+// It decodes just the data around the cells that were misread. Any other window is one that the
+// encoder made, and a Code has been checked to decode all of those rightly.
+pub fn Judge.tally(self, cells: [u8], heard: [u8], own_size: Size, data: [u8]) -> Tally {
+  Rate { data_bits, word_bits } = @rate
+  var tally = Tally {}, decoded = List<u8>(), at: Size = 0, eights_done = 0
+  loop {
+    first = at + cells[at..].common_prefix(heard[at..]).size
+    if first == cells.size { return tally }
+    at = first + 1
+    while cells[at..].first_items(stride) != heard[at..].first_items(stride) {
+      at = min(at + stride, cells.size)
+    }
+
+    (own_start, own_end) = (min(first, own_size), min(at, own_size))
+    tally.misread_cells += count_differences(cells[own_start..own_end], heard[own_start..own_end]).0
+
+    // Eight words fill whole bytes, of both cells and data.
+    eights = max((first - @window_cells.ceil_div(8)) / word_bits, eights_done)
+    eights_done = at.ceil_div(word_bits)
+    part = data[min(eights * data_bits, data.size)..min(eights_done * data_bits, data.size)]
+    if part.is_empty() { continue }
+    bits.resize(edit decoded, part.size)
+    tally.add(@check(cells[eights * word_bits..], heard[eights * word_bits..], part, edit decoded))
+  }
+}
+
+// `decoded` is scratch space.
+fn Judge.check(self, cells: [u8], heard: [u8], data: [u8], edit decoded: [u8]) -> Tally {
+  @player.run(heard, edit decoded)
+  (wrong_bits, wrong_bytes) = count_differences(data, decoded)
+
+  // A window with no misread cell decodes as it was recorded. So if those all give the right data,
+  // no bit is unexplained, and with many wrong bits that's quicker to find out.
+  if wrong_bits > 64 {
+    @player.run(cells, edit decoded)
+    if decoded == data { return Tally { wrong_bits, wrong_bytes } }
+    @player.run(heard, edit decoded)
+  }
+
+  Tally {
+    wrong_bits,
+    wrong_bytes,
+    unexplained_bits: @count_unexplained(cells, heard, data, decoded),
+  }
+}
+
+fn Judge.count_unexplained(self, cells: [u8], heard: [u8], data: [u8], decoded: [u8]) -> Int {
+  var count = 0
+  for at, byte in data {
+    var wrong = byte ^ decoded[at]
+    while wrong != 0 {
+      bit = 8 * at + 7 - wrong.trailing_zeros()
+      count += Int(@is_intact(cells, heard, bit / @rate.data_bits * @rate.word_bits))
+      wrong &= wrong - 1
+    }
+  }
+
+  count
+}
+
+// Whether the window that begins at this cell was heard as it was recorded.
+fn Judge.is_intact(self, cells: [u8], heard: [u8], first: Size) -> Bool {
+  for at in first..first + @window_cells by 56 {
+    width = min(first + @window_cells - at, 56)
+    if bits.field(cells, at, width) != bits.field(heard, at, width) { return false }
+  }
+
+  true
+}
