@@ -1,3 +1,5 @@
+import sim
+import ./plain_steps
 import ./request { Fraction }
 import ./samples { Sample }
 
@@ -43,4 +45,42 @@ test "each small request is compiled with no two states equivalent, unless it's 
       expect count_distinct_states(writer) == writer.states.size
     }
   }
+}
+
+// Besides the samples, these have codes of over 64 states, and of long windows.
+fn any_request() -> Request {
+  (shortest, longest, numerator, denominator) = sim.one_of(
+    Sample.all.map(sample => (sample.shortest, sample.longest, sample.data_bits, sample.word_bits))
+      + [(1, 6, 2, 3), (2, 10, 8, 15), (2, 13, 6, 11), (4, 16, 2, 5), (3, 6, 1, 3), (7, 15, 1, 4)]
+  )
+  Request.new(shortest, longest, Fraction { numerator, denominator }) catch _ {
+    panic("it's below capacity")
+  }
+}
+
+test "each step gives the graph that its plain version does" (seed: Int) {
+  set_time_limit(120s)
+  wanted = any_request()
+  degree = wanted.rate.data_words()
+  raised = Power.new(wanted.limits, wanted.rate.word_bits)
+  var rng = random.new(seed)
+  lightest = eigenvector.lightest(raised, degree, max_states) else panic("it has one")
+  start = Graph.new(wanted, raised, eigenvector.vary(raised, degree, lightest, edit rng))
+
+  var plain_rng = copy rng
+  split = splitting.split(start, degree, edit rng) catch refusal {
+    _ = plain_steps.split(start, degree, edit plain_rng) catch other {
+      expect other == refusal
+      return
+    }
+
+    panic("only the fast version was refused")
+  }
+
+  expect split == plain_steps.split(start, degree, edit plain_rng)
+    and rng.next() == plain_rng.next()
+  merged = merging.merge(split, degree)
+  expect merged == plain_steps.merge(split, degree)
+  max_words = sim.one_of([3, max_window, max_window])
+  expect labeling.label(merged, degree, max_words) == plain_steps.label(merged, degree, max_words)
 }

@@ -1,5 +1,6 @@
 // Which edges a decoder can't tell apart through a window. Those have to stand for the same data.
-import ./graph { Graph, indexes }
+import ./graph { Graph }
+import ./states { States }
 
 // The codewords that a decoder reads before and after the one that it's decoding.
 pub data Window { memory: Size, lookahead: Size }
@@ -7,14 +8,23 @@ pub data Window { memory: Size, lookahead: Size }
 pub fn Window.words(self) -> Size { @memory + 1 + @lookahead }
 
 // An edge, by the state that it leaves and its position there.
-pub data Arc { source: Size, index: Size, target: Size }
+pub data Arc { source: u32, index: u32 }
 
-// A relation on states, as a square matrix.
-type Pairs = List<List<Bool>>
+// A relation on states, as a row for each.
+type Pairs = List<States>
+
+// The sources and targets of a codeword's edges, in order. Long words are many, but most join the
+// same states as some other word does. `words` of them have this shape.
+type Shape { sources: List<u8>, targets: List<u8>, words: Int }
+
+// A codeword's edges start at `first` in the list of all.
+data Group { first: u32, shape: u32 }
 
 pub type Confusion {
-  // The edges of each codeword.
-  groups: List<List<Arc>>,
+  state_count: Size,
+  arcs: List<Arc>,
+  groups: List<Group>,
+  shapes: List<Shape>,
   // At n, the states that the same n words can lead to. It ends when more words change nothing.
   same_past: List<Pairs>,
   // At n, the states that the same n words can follow.
@@ -23,37 +33,121 @@ pub type Confusion {
 
 // Prepares for windows of up to `max_words`.
 pub fn Confusion.new(machine: Graph, max_words: Size) -> Confusion {
-  var by_word = Map<u32, List<Arc>>()
-  for source, state in machine.states {
-    for index, edge in state.edges {
-      by_word.get_or_insert(edge.word, []).push(Arc { source, index, target: edge.target })
+  (arcs, starts) = group_by_word(machine)
+  var numbers = Map<List<u8>, u32>(), shapes = List<Shape>(), key = List<u8>()
+  groups = List.filled_by(starts.size - 1, at => {
+    group = arcs[starts[at]..starts[at + 1]]
+    key.clear()
+    for arc in group { key.push(u8(arc.source)) }
+    for arc in group {
+      key.push(u8(machine.states[arc.source].edges[arc.index].target))
     }
-  }
 
-  groups = by_word.values()
+    shape = numbers.get(key[..]) else {
+      numbers[key] = u32(shapes.size)
+      shapes.push(Shape {
+        sources: copy key[..group.size],
+        targets: copy key[group.size..],
+        words: 0,
+      })
 
-  // Long words are many, but most join the same states as some other word does.
-  forward = Set.of(groups.map(arcs => arcs.map(arc => (arc.source, arc.target)))).keys()
-  backward = forward.map(steps => steps.map(((from, to)) => (to, from)))
+      u32(shapes.size - 1)
+    }
+
+    shapes[shape].words += 1
+    Group { first: starts[at], shape }
+  })
+
+  state_count = machine.states.size
   Confusion {
-    same_past: follow_pairs(forward, machine.states.size, max_words),
-    same_future: follow_pairs(backward, machine.states.size, max_words),
+    state_count,
+    same_past: follow_pairs(Steps.new(shapes, state_count, is_forward: true), max_words),
+    same_future: follow_pairs(Steps.new(shapes, state_count, is_forward: false), max_words),
+    arcs,
     groups,
+    shapes,
   }
 }
 
-// `words` has each word's steps from one state to another.
-fn follow_pairs(words: [List<(Size, Size)>], states: Size, max_words: Size) -> List<Pairs> {
-  var levels: List<Pairs> = [List.filled(states, List.filled(states, true))]
-  while levels.size < max_words {
-    last = levels[levels.size - 1]
-    var next = List.filled(states, List.filled(states, false))
-    for steps in words {
-      for (from, to) in steps {
-        for (other_from, other_to) in steps { next[to][other_to] |= last[from][other_from] }
-      }
+// Lists the edges with each codeword's together, in the order that the words first appear. Returns
+// them, and where each word's start and the last one's end.
+fn group_by_word(machine: Graph) -> (List<Arc>, List<u32>) {
+  var numbers = Map<u32, u32>(), group_of = List<u32>(), starts: List<u32> = [0]
+  for state in machine.states {
+    for edge in state.edges {
+      group: u32 = numbers.get_or_insert(edge.word, u32(numbers.size))
+      if group == starts.size - 1 { starts.push(0) }
+      starts[group + 1] += 1
+      group_of.push(group)
+    }
+  }
+
+  for at in 1..starts.size { starts[at] += starts[at - 1] }
+  var arcs = List.filled(group_of.size, Arc { source: 0, index: 0 }), next = copy starts, at = 0
+  for source, state in machine.states {
+    for index in 0..state.edges.size {
+      edit place = next[group_of[at]]
+      arcs[place] = Arc { source: u32(source), index: u32(index) }
+      (place, at) = (place + 1, at + 1)
+    }
+  }
+
+  (arcs, starts)
+}
+
+// The shapes' edges in one direction. A fan is a shape's edges from one state.
+type Steps { state_count: Size, shapes: List<Span>, fans: List<Fan>, edges: List<Step> }
+
+// A shape has the fans from `first` up to `end`, which leave these states.
+data Span { first: Size, end: Size, from: States }
+
+// The shape also leaves `partners`, which are paired with `from`, and leads from them to `reached`.
+data Fan { from: u8, to: States, partners: States = States {}, reached: States = States {} }
+
+data Step { fan: u32, to: u8 }
+
+fn Steps.new(shapes: [Shape], state_count: Size, is_forward: Bool) -> Steps {
+  var steps = Steps { state_count, shapes: [], fans: [], edges: [] }
+  for shape in shapes {
+    if is_forward {
+      steps.add(shape.sources, shape.targets)
+    } else {
+      steps.add(shape.targets, shape.sources)
+    }
+  }
+
+  steps
+}
+
+fn Steps.add(edit self, starts: [u8], ends: [u8]) {
+  var span = Span { first: @fans.size, end: 0, from: States {} }, fan_of = [u8(0); 256]
+  for at, start in starts {
+    if not span.from.has(start) {
+      span.from.add(start)
+      fan_of[start] = u8(@fans.size - span.first)
+      @fans.push(Fan { from: start, to: States {} })
     }
 
+    fan = span.first + fan_of[start]
+    @fans[fan].to.add(ends[at])
+    @edges.push(Step { fan: u32(fan), to: ends[at] })
+  }
+
+  span.end = @fans.size
+  @shapes.push(span)
+}
+
+fn follow_pairs(take start: Steps, max_words: Size) -> List<Pairs> {
+  var steps = start, rows = List.filled(steps.state_count, States {})
+  var levels: List<Pairs> = [List.filled(steps.state_count, States.below(steps.state_count))]
+  while levels.size < max_words {
+    last = levels[levels.size - 1]
+    for shape in steps.shapes {
+      follow_fans(edit steps.fans[shape.first..shape.end], shape.from, last, edit rows)
+    }
+
+    var next = List.filled(steps.state_count, States {})
+    for edge in steps.edges { next[edge.to].add_all(steps.fans[edge.fan].reached) }
     if next == last { break }
     levels.push(next)
   }
@@ -61,39 +155,145 @@ fn follow_pairs(words: [List<(Size, Size)>], states: Size, max_words: Size) -> L
   levels
 }
 
-// Lists the windows worth trying, narrowest first. Any other sees no more than one of these.
-pub fn Confusion.windows(self, max_words: Size) -> List<Window> {
-  var all = List<Window>()
-  for memory in 0..@same_past.size {
-    for lookahead in 0..@same_future.size { all.push(Window { memory, lookahead }) }
-  }
+// Brings one shape's fans up to date with the pairs. `rows` is scratch space.
+fn follow_fans(edit fans: [Fan], from: States, pairs: [States], edit rows: [States]) {
+  for fan in fans { rows[fan.from] = fan.to }
 
-  all.filter(window => window.words() <= max_words).sorted_by(window => window.words())
+  // A state is often paired with the same ones as before, or as its neighbor is.
+  var latest = States {}, reached = States {}
+  for edit fan in fans {
+    partners = pairs[fan.from].among(from)
+    if partners == fan.partners { continue }
+    if partners != latest { (latest, reached) = (partners, partners.image(rows)) }
+    (fan.partners, fan.reached) = (partners, reached)
+  }
 }
 
+// Lists the windows worth trying, narrowest first. Any other sees no more than one of these, or
+// leaves some state with fewer than `degree` classes of edges, however much memory it has.
+pub fn Confusion.windows(self, degree: Size, max_words: Size) -> List<Window> {
+  // A wider window only divides the classes further.
+  least_lookahead = graph.indexes(@same_future.size).partition_point(lookahead => {
+    not @has_enough(@partitions(Window { memory: @same_past.size - 1, lookahead }), degree)
+  })
+
+  var all = List<Window>()
+  for others in least_lookahead..max_words {
+    for memory in 0..min(@same_past.size, others - least_lookahead + 1) {
+      lookahead = others - memory
+      if lookahead < @same_future.size { all.push(Window { memory, lookahead }) }
+    }
+  }
+
+  all
+}
+
+// Lists of numbers or edges, one after another. List n is from `starts[n]` up to `starts[n + 1]`.
+pub data Classes<T> { members: List<T> = [], starts: List<u32> = [0] }
+
+pub inline fn Classes.count<T>(self) -> Size { @starts.size - 1 }
+
+pub inline fn Classes.at<T>(self, number: Size) -> [T] {
+  @members[@starts[number]..@starts[number + 1]]
+}
+
+// Each shape's edges, as positions in the shape, divided into classes. A shape has the classes from
+// its place in `firsts` up to the next.
+type Partitions { classes: Classes<u32>, firsts: List<Size> }
+
 // Divides the edges into classes, so that two that can look alike in the window are in one class.
-pub fn Confusion.classes(self, window: Window) -> List<List<Arc>> {
+// Returns none if that leaves some state with fewer than `degree`.
+pub fn Confusion.classes(self, window: Window, degree: Size) -> Classes<Arc>? {
+  partitions = @partitions(window)
+  if not @has_enough(partitions, degree) { return none }
+
+  var classes = Classes<Arc> {}
+  classes.members.reserve(@arcs.size)
+  for group in @groups {
+    for number in partitions.firsts[group.shape]..partitions.firsts[group.shape + 1] {
+      for position in partitions.classes.at(number) {
+        classes.members.push(@arcs[group.first + position])
+      }
+
+      classes.starts.push(u32(classes.members.size))
+    }
+  }
+
+  classes
+}
+
+fn Confusion.has_enough(self, partitions: Partitions, degree: Size) -> Bool {
+  var counts = List.filled(@state_count, 0), latest = List.filled(@state_count, -1)
+  for at, shape in @shapes {
+    for number in partitions.firsts[at]..partitions.firsts[at + 1] {
+      for position in partitions.classes.at(number) {
+        source = shape.sources[position]
+        if replace(edit latest[source], number) != number { counts[source] += shape.words }
+      }
+    }
+  }
+
+  counts.all(count => count >= degree)
+}
+
+// A shape's edges that aren't in a class yet. The lists have room for whole rows of 64.
+type Waiting {
+  count: Size = 0,
+  positions: List<u32> = [],
+  sources: List<u8> = [],
+  targets: List<u8> = [],
+}
+
+fn Waiting.refill(edit self, shape: Shape) {
+  @count = shape.sources.size
+  @positions.grow_to(@count, 0)
+  @sources.grow_to(@count.round_up(64), 0)
+  @targets.grow_to(@count.round_up(64), 0)
+  for at in 0..@count {
+    (@positions[at], @sources[at], @targets[at]) = (u32(at), shape.sources[at], shape.targets[at])
+  }
+}
+
+// Moves the last edge into the gap.
+inline fn Waiting.remove(edit self, at: Size) -> u32 {
+  position = @positions[at]
+  @count -= 1
+  (@positions[at], @sources[at], @targets[at]) =
+    (@positions[@count], @sources[@count], @targets[@count])
+  position
+}
+
+// The order of the classes, and of their members, decides which labels they get.
+simd fn Confusion.partitions(self, window: Window) -> Partitions {
   past = @same_past[window.memory]
   future = @same_future[window.lookahead]
-  var classes = List<List<Arc>>()
-  for group in @groups {
-    var waiting = copy group
-    while waiting.pop() is some(first) {
-      var class: List<Arc> = [first], done = 0
-      while done < class.size {
-        arc = class[done]
-        for at in reverse 0..waiting.size {
-          if past[arc.source][waiting[at].source] and future[arc.target][waiting[at].target] {
-            class.push(waiting.swap_remove(at))
+  var members = List<u32>(), starts: List<u32> = [0], firsts: List<Size> = [0], waiting = Waiting {}
+  for shape in @shapes {
+    waiting.refill(shape)
+    while waiting.count > 0 {
+      var done = members.size
+      members.push(waiting.remove(waiting.count - 1))
+      while done < members.size and waiting.count > 0 {
+        (source, target) = (shape.sources[members[done]], shape.targets[members[done]])
+        for row in reverse 0..waiting.count.ceil_div(64) {
+          var alike = past[source].has_each(waiting.sources.chunk(row, 64))
+            & future[target].has_each(waiting.targets.chunk(row, 64))
+            & (u64.max_value() >> max(64 * row + 64 - waiting.count, 0))
+          while alike != 0 {
+            lane = 63 - alike.leading_zeros()
+            members.push(waiting.remove(64 * row + lane))
+            alike ^= u64(1) << lane
           }
         }
 
         done += 1
       }
 
-      classes.push(class)
+      starts.push(u32(members.size))
     }
+
+    firsts.push(starts.size - 1)
   }
 
-  classes
+  Partitions { classes: Classes { members, starts }, firsts }
 }

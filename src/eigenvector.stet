@@ -51,9 +51,9 @@ pub fn largest_within(power: Power, degree: Size, ceilings: [Size]) -> List<Size
   loop {
     var is_settled = true
     for state, row in reverse power.rows {
-      affordable = target_weight(row, weights) / degree
-      if affordable < weights[state] {
-        weights[state] = affordable
+      total = target_weight(row, weights)
+      if total < weights[state] * degree {
+        weights[state] = total / degree
         is_settled = false
       }
     }

@@ -19,7 +19,7 @@ pub fn Encoder.new(machine: Graph, word_bits: Bits) -> Encoder {
     states: List.filled_by(machine.states.size, at => State {
       zeros: zeros[at] else panic("every state can be reached from a one"),
       words: machine.states[at].edges.map(edge => edge.word),
-      next: machine.states[at].edges.map(edge => edge.target),
+      next: machine.states[at].edges.map(edge => Int(edge.target)),
     }),
   }
 }

@@ -11,7 +11,7 @@ test "the raised graph keeps the limits, and has enough edges" {
   expect sample.allows_every_path(sample.graph()) and sample.has_enough_edges(sample.graph())
 }
 
-fn leading_to(targets: [Size]) -> State {
+fn leading_to(targets: [u32]) -> State {
   State { weight: 1, edges: targets.map(target => Edge { word: 0, target }) }
 }
 

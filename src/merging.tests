@@ -1,7 +1,7 @@
 import ./graph { Edge }
 import ./samples { Sample }
 
-fn state_with(edges: [(u32, Size)]) -> State {
+fn state_with(edges: [(u32, u32)]) -> State {
   State { weight: 1, edges: edges.map(((word, target)) => Edge { word, target }) }
 }
 

@@ -24,9 +24,10 @@ test "a part is found whenever some subset makes one" (items: Few, degree: Small
     }
   }
 
-  found = choose(weights, degree, 3, slack - 1)
-  expect found.map(((multiple, _)) => Int(multiple)) == least
-  if found is some((multiple, chosen)) {
+  var chosen = List<Size>()
+  found = choose(weights, degree, 3, slack - 1, edit chosen)
+  expect found.map(multiple => Int(multiple)) == least
+  if found is some(multiple) {
     expect Set.of(chosen).size == chosen.size
     expect 0 <= chosen.sum(at => weights[at]) - multiple * degree < slack
   }
