@@ -1,8 +1,9 @@
 // The whole construction, from a request to a checked code.
+import parallel
 import random { Rng }
 import ./code { Code, Tables }
 import ./decoder { Decoder }
-import ./eigenvector
+import ./eigenvector { Variations }
 import ./encoder { Encoder }
 import ./graph { Graph }
 import ./labeling { Labeled }
@@ -34,48 +35,139 @@ pub fn compile(wanted: Request, attempts: Positive = max_attempts) -> Code {
   }
 }
 
+// What an attempt that's refused costs.
+const refusal_work = work_budget / 16
+
 // Builds encoders from several eigenvectors and ways of splitting, and returns the best. If every
 // attempt is refused, it fails as the first did.
+//
+// Splitting takes random numbers, so it's done in order, on one core. Meanwhile the others merge
+// and label what it made before.
 fn search(wanted: Request, attempts: Positive) -> Labeled {
   degree = wanted.rate.data_words()
   raised = Power.new(wanted.limits, wanted.rate.word_bits)
   lightest = eigenvector.lightest(raised, degree, max_states) else fail Refusal.too_many_states
 
-  var rng = random.new(0), work = 0, best: Labeled? = none, first_refusal: Refusal? = none
-  for attempt in 0..attempts {
-    if work > work_budget { break }
-    weights = if attempt == 0 {
-      copy lightest
-    } else {
-      eigenvector.vary(raised, degree, lightest, edit rng)
-    }
-
-    found = build(wanted, raised, weights, edit rng, edit work) catch refusal {
-      first_refusal = first_refusal else refusal
-      work += work_budget / 16
-      continue
-    }
-
-    if best is none or best is some(known) and cost(found, wanted) < cost(known, wanted) {
-      best = found
-    }
+  var splitter = Splitter {
+    wanted,
+    variations: Variations.new(raised, degree, lightest),
+    left: attempts,
   }
 
-  best else fail (first_refusal else panic("an attempt was made"))
+  var standings = Standings {}, batch = splitter.next_batch(1)
+  while batch.attempts.size > 0 {
+    // The first attempt may settle it, so nothing more is split until that has been seen.
+    is_ahead = standings.best is not none or standings.first_refusal is not none
+    (next, labeled) = parallel.both_complete(
+      () => if is_ahead { splitter.next_batch(batch_attempts) } else { none },
+      () => parallel.map(
+        batch.graphs,
+        split => labeling.label(merging.merge(split, degree), degree, max_window),
+      ),
+    )
+
+    standings.add(batch.attempts, labeled, wanted)
+    if standings.is_final() { break }
+    batch = next else splitter.next_batch(batch_attempts)
+  }
+
+  take standings.best else fail (standings.first_refusal else panic("an attempt was made"))
 }
 
-fn build(
+// An attempt either gave the graph with this number, or was refused.
+type Attempt = split(number: Size, work: Int) | refused(Refusal)
+
+// `graphs` has those of the attempts' graphs that no earlier attempt gave.
+type Batch { attempts: List<Attempt> = [], graphs: List<Graph> = [] }
+
+// A batch ends at this many attempts, or at this much work.
+const batch_attempts = 96
+const batch_work = work_budget / 16
+
+// `work` leaves out attempts whose labeling failed, so it may go on for longer than the search
+// does.
+type Splitter {
   wanted: Request,
-  raised: Power,
-  weights: [Size],
-  edit rng: Rng,
-  edit work: Int,
-) -> Labeled {
-  degree = wanted.rate.data_words()
-  start = Graph.new(wanted, raised, weights)
-  split = splitting.split(start, degree, edit rng)
-  work += (start.edge_count() + split.edge_count()) * (split.states.size + 16)
-  labeling.label(merging.merge(split, degree), degree, max_window) else fail Refusal.window_too_wide
+  variations: Variations,
+  left: Int,
+  rng: Rng = random.new(0),
+  work: Int = 0,
+  numbers: Map<Graph, Size> = Map(),
+}
+
+fn Splitter.next_batch(edit self, most: Size) -> Batch {
+  var batch = Batch {}
+  end = min(@work + batch_work, work_budget)
+  while @left > 0 and batch.attempts.size < most and @work <= end {
+    @left -= 1
+    weights = if @work == 0 { copy @variations.lightest } else { @variations.next(edit @rng) }
+    attempt = @split(weights, edit batch.graphs) catch refusal {
+      @work += refusal_work
+      Attempt.refused(refusal)
+    }
+
+    batch.attempts.push(attempt)
+  }
+
+  batch
+}
+
+fn Splitter.split(edit self, weights: [Size], edit new_graphs: List<Graph>) -> Attempt {
+  start = Graph.new(@wanted, @variations.power, weights)
+  start_edges = start.edge_count()
+  split = splitting.split(start, @wanted.rate.data_words(), edit @rng)
+  work = (start_edges + split.edge_count()) * (split.states.size + 16)
+  @work += work
+
+  known = @numbers.size
+  number = @numbers.get_or_insert(split, known)
+  if number == known { new_graphs.push(split) }
+  :split(number, work)
+}
+
+// `has_labels` is by the graphs' numbers.
+type Standings {
+  best: Labeled? = none,
+  first_refusal: Refusal? = none,
+  work: Int = 0,
+  has_labels: List<Bool> = [],
+}
+
+// `labeled` is for the batch's new graphs.
+fn Standings.add(edit self, attempts: [Attempt], labeled: [Labeled?], wanted: Request) {
+  first_new = @has_labels.size
+  for attempt in attempts {
+    if @is_final() { return }
+    match attempt {
+      :refused(refusal) => @refuse(refusal)
+      :split(number, work) => {
+        @work += work
+        if number == @has_labels.size {
+          @has_labels.push(labeled[number - first_new] is not none)
+          if labeled[number - first_new] is some(found) { @consider(found, wanted) }
+        }
+
+        if not @has_labels[number] { @refuse(:window_too_wide) }
+      }
+    }
+  }
+}
+
+fn Standings.refuse(edit self, refusal: Refusal) {
+  @first_refusal = @first_refusal else refusal
+  @work += refusal_work
+}
+
+fn Standings.consider(edit self, found: Labeled, wanted: Request) {
+  if @best is none or @best is some(known) and cost(found, wanted) < cost(known, wanted) {
+    @best = found
+  }
+}
+
+// Nothing beats one state and a window of one word.
+fn Standings.is_final(self) -> Bool {
+  @work > work_budget
+    or @best is some(known) and footprint(known) == Footprint { states: 1, window: 1 }
 }
 
 // Of the codes that are allowed, halving the states is worth as much as halving the window. A tie

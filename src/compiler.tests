@@ -65,7 +65,7 @@ test "each step gives the graph that its plain version does" (seed: Int) {
   raised = Power.new(wanted.limits, wanted.rate.word_bits)
   var rng = random.new(seed)
   lightest = eigenvector.lightest(raised, degree, max_states) else panic("it has one")
-  start = Graph.new(wanted, raised, eigenvector.vary(raised, degree, lightest, edit rng))
+  start = Graph.new(wanted, raised, plain_steps.vary(raised, degree, lightest, edit rng))
 
   var plain_rng = copy rng
   split = splitting.split(start, degree, edit rng) catch refusal {
@@ -83,4 +83,67 @@ test "each step gives the graph that its plain version does" (seed: Int) {
   expect merged == plain_steps.merge(split, degree)
   max_words = sim.one_of([3, max_window, max_window])
   expect labeling.label(merged, degree, max_words) == plain_steps.label(merged, degree, max_words)
+}
+
+// The plain version of the search, which makes one attempt at a time.
+fn search_plainly(wanted: Request, attempts: Positive) -> Labeled {
+  degree = wanted.rate.data_words()
+  raised = Power.new(wanted.limits, wanted.rate.word_bits)
+  lightest = eigenvector.lightest(raised, degree, max_states) else fail Refusal.too_many_states
+
+  var rng = random.new(0), work = 0, best: Labeled? = none, first_refusal: Refusal? = none
+  for attempt in 0..attempts {
+    if work > work_budget { break }
+    weights = if attempt == 0 {
+      copy lightest
+    } else {
+      plain_steps.vary(raised, degree, lightest, edit rng)
+    }
+
+    found = build(wanted, raised, weights, edit rng, edit work) catch refusal {
+      first_refusal = first_refusal else refusal
+      work += work_budget / 16
+      continue
+    }
+
+    if best is none or best is some(known) and cost(found, wanted) < cost(known, wanted) {
+      best = found
+    }
+  }
+
+  best else fail (first_refusal else panic("an attempt was made"))
+}
+
+fn build(
+  wanted: Request,
+  raised: Power,
+  weights: [Size],
+  edit rng: Rng,
+  edit work: Int,
+) -> Labeled {
+  degree = wanted.rate.data_words()
+  start = Graph.new(wanted, raised, weights)
+  split = splitting.split(start, degree, edit rng)
+  work += (start.edge_count() + split.edge_count()) * (split.states.size + 16)
+  labeling.label(merging.merge(split, degree), degree, max_window) else fail Refusal.window_too_wide
+}
+
+fn outcome(run: fn() -> Labeled fails Refusal) -> (Labeled?, Refusal?) {
+  (run() catch refusal { return (none, refusal) }, none)
+}
+
+// The last three run out of work, and have attempts that are refused.
+test "the search finds what the plain one does" {
+  set_time_limit(120s)
+  (shortest, longest, numerator, denominator, attempts) = each(
+    (0, 2, 4, 5, 50),
+    (1, 3, 1, 2, 300),
+    (2, 7, 1, 2, 300),
+    (1, 6, 2, 3, 110),
+    (2, 10, 8, 15, 2000),
+    (9, 22, 1, 4, 40),
+    (18, 51, 1, 6, 2000),
+  )
+  wanted = Request.new(shortest, longest, Fraction { numerator, denominator })
+  expect outcome(() => search(wanted, attempts)) == outcome(() => search_plainly(wanted, attempts))
 }

@@ -4,6 +4,7 @@
 import random { Rng }
 import ./graph { indexes }
 import ./power { Bundle, Power }
+import ./request { Positive }
 
 const max_lowerings = 12
 
@@ -19,27 +20,64 @@ pub fn lightest(power: Power, degree: Size, max_weight: Size) -> List<Size>? {
   none
 }
 
-// Returns one near the lightest, at random. The lightest doesn't always give the best code: heavier
+// Gives ones near the lightest, at random. The lightest doesn't always give the best code: heavier
 // states can leave more edges to spare, and lighter ones need fewer parts.
-pub fn vary(power: Power, degree: Size, lightest: [Size], edit rng: Rng) -> List<Size> {
-  require degree > 0
+//
+// The same few come up again and again, so each is kept, with where each lowering of it leads.
+pub type Variations {
+  pub readonly power: Power,
+  degree: Positive,
+  pub readonly lightest: List<Size>,
+  known: List<Variation> = [],
+  numbers: Map<List<Size>, Size> = Map(),
+  by_ceiling: Map<Size, Size> = Map(),
+}
 
-  heaviest = lightest.max() else panic("a graph has a state")
+// `lowerings` has a state that's in use, and the number of the variation after it's lowered.
+type Variation { weights: List<Size>, lowerings: List<(Size, Size?)> }
+
+pub fn Variations.new(
+  take power: Power,
+  degree: Positive,
+  take lightest: List<Size>,
+) -> Variations {
+  Variations { power, degree, lightest }
+}
+
+pub fn Variations.next(edit self, edit rng: Rng) -> List<Size> {
+  heaviest = @lightest.max() else panic("a graph has a state")
   ceiling = heaviest + rng.below(2) * rng.below(heaviest / 2 + 3)
-  var weights = largest_within(power, degree, List.filled(lightest.size, ceiling))
-    else panic("the lightest is within the ceiling")
+  var number = @by_ceiling.get(ceiling)
+    else (@number_within(List.filled(@lightest.size, ceiling))
+      else panic("the lightest is within the ceiling"))
+  @by_ceiling[ceiling] = number
   for _ in 0..rng.below(max_lowerings) {
-    // The states after this one are lowered with it, so that it doesn't lose its stand-in.
-    in_use = indexes(weights.size).filter(state => weights[state] > 0)
-    lowered = in_use[rng.below(in_use.size)]
-    ceilings: List<Size> = List.filled_by(weights.size, state => {
-      weights[state] - Int(state >= lowered and weights[state] == weights[lowered])
-    })
-
-    if largest_within(power, degree, ceilings) is some(lighter) { weights = lighter }
+    at = rng.below(@known[number].lowerings.size)
+    (state, known) = @known[number].lowerings[at]
+    lowered = known else (@number_within(lower(@known[number].weights, state)) else number)
+    @known[number].lowerings[at] = (state, lowered)
+    number = lowered
   }
 
-  weights
+  @known[number].weights
+}
+
+// The states after this one are lowered with it, so that it doesn't lose its stand-in.
+fn lower(weights: [Size], lowered: Size) -> List<Size> {
+  List.filled_by(weights.size, state => {
+    weights[state] - Int(state >= lowered and weights[state] == weights[lowered])
+  })
+}
+
+fn Variations.number_within(edit self, ceilings: [Size]) -> Size? {
+  weights = try largest_within(@power, @degree, ceilings)
+  number = @numbers.get_or_insert(weights, @known.size)
+  if number == @known.size {
+    in_use = indexes(weights.size).filter(state => weights[state] > 0)
+    @known.push(Variation { lowerings: in_use.map(state => (state, none)), weights })
+  }
+
+  number
 }
 
 // Franaszek's algorithm. Returns the largest one that's nowhere above the ceilings, or none if only

@@ -1,9 +1,11 @@
-// The plain versions of splitting, merging and labeling. The fast ones have to give exactly the
-// graphs that these do, and their modules have the comments.
+// The plain versions of varying, splitting, merging and labeling. The fast ones have to give
+// exactly the graphs that these do, and their modules have the comments.
 import random { Rng }
 import ./confusion { Window }
+import ./eigenvector
 import ./graph { Edge, Graph, State, check_edge_count, indexes }
 import ./labeling { Labeled }
+import ./power { Power }
 import ./request { Refusal, max_states, max_window }
 
 fn without(state: State, part: State) -> State {
@@ -421,4 +423,24 @@ fn Labels.give(edit self, class: [Arc], label: Size) {
       @counts[arc.source] += 1
     }
   }
+}
+
+pub fn vary(power: Power, degree: Size, lightest: [Size], edit rng: Rng) -> List<Size> {
+  require degree > 0
+
+  heaviest = lightest.max() else panic("a graph has a state")
+  ceiling = heaviest + rng.below(2) * rng.below(heaviest / 2 + 3)
+  var weights = eigenvector.largest_within(power, degree, List.filled(lightest.size, ceiling))
+    else panic("the lightest is within the ceiling")
+  for _ in 0..rng.below(12) {
+    in_use = indexes(weights.size).filter(state => weights[state] > 0)
+    lowered = in_use[rng.below(in_use.size)]
+    ceilings: List<Size> = List.filled_by(weights.size, state => {
+      weights[state] - Int(state >= lowered and weights[state] == weights[lowered])
+    })
+
+    if eigenvector.largest_within(power, degree, ceilings) is some(lighter) { weights = lighter }
+  }
+
+  weights
 }
