@@ -25,14 +25,14 @@ pub type Confusion {
   arcs: List<Arc>,
   groups: List<Group>,
   shapes: List<Shape>,
-  // At n, the states that the same n words can lead to. It ends when more words change nothing.
-  same_past: List<Pairs>,
+  // At n, the states that the same n words can lead to.
+  same_past: Levels,
   // At n, the states that the same n words can follow.
-  same_future: List<Pairs>,
+  same_future: Levels,
 }
 
-// Prepares for windows of up to `max_words`.
-pub fn Confusion.new(machine: Graph, max_words: Size) -> Confusion {
+// Some edge has to lead to each of the states.
+pub fn Confusion.new(machine: Graph) -> Confusion {
   (arcs, starts) = group_by_word(machine)
   var numbers = Map<List<u8>, u32>(), shapes = List<Shape>(), key = List<u8>()
   groups = List.filled_by(starts.size - 1, at => {
@@ -61,8 +61,8 @@ pub fn Confusion.new(machine: Graph, max_words: Size) -> Confusion {
   state_count = machine.states.size
   Confusion {
     state_count,
-    same_past: follow_pairs(Steps.new(shapes, state_count, is_forward: true), max_words),
-    same_future: follow_pairs(Steps.new(shapes, state_count, is_forward: false), max_words),
+    same_past: Levels.new(state_count, is_forward: true),
+    same_future: Levels.new(state_count, is_forward: false),
     arcs,
     groups,
     shapes,
@@ -96,7 +96,7 @@ fn group_by_word(machine: Graph) -> (List<Arc>, List<u32>) {
 }
 
 // The shapes' edges in one direction. A fan is a shape's edges from one state.
-type Steps { state_count: Size, shapes: List<Span>, fans: List<Fan>, edges: List<Step> }
+type Steps { shapes: List<Span> = [], fans: List<Fan> = [], edges: List<Step> = [] }
 
 // A shape has the fans from `first` up to `end`, which leave these states.
 data Span { first: Size, end: Size, from: States }
@@ -105,19 +105,6 @@ data Span { first: Size, end: Size, from: States }
 data Fan { from: u8, to: States, partners: States = States {}, reached: States = States {} }
 
 data Step { fan: u32, to: u8 }
-
-fn Steps.new(shapes: [Shape], state_count: Size, is_forward: Bool) -> Steps {
-  var steps = Steps { state_count, shapes: [], fans: [], edges: [] }
-  for shape in shapes {
-    if is_forward {
-      steps.add(shape.sources, shape.targets)
-    } else {
-      steps.add(shape.targets, shape.sources)
-    }
-  }
-
-  steps
-}
 
 fn Steps.add(edit self, starts: [u8], ends: [u8]) {
   var span = Span { first: @fans.size, end: 0, from: States {} }, fan_of = [u8(0); 256]
@@ -137,22 +124,49 @@ fn Steps.add(edit self, starts: [u8], ends: [u8]) {
   @shapes.push(span)
 }
 
-fn follow_pairs(take start: Steps, max_words: Size) -> List<Pairs> {
-  var steps = start, rows = List.filled(steps.state_count, States {})
-  var levels: List<Pairs> = [List.filled(steps.state_count, States.below(steps.state_count))]
-  while levels.size < max_words {
-    last = levels[levels.size - 1]
-    for shape in steps.shapes {
-      follow_fans(edit steps.fans[shape.first..shape.end], shape.from, last, edit rows)
-    }
+// Relations that are made as they're needed. They end when more words change nothing.
+type Levels {
+  is_forward: Bool,
+  pairs: List<Pairs>,
+  has_ended: Bool = false,
+  steps: Steps = Steps {},
+}
 
-    var next = List.filled(steps.state_count, States {})
-    for edge in steps.edges { next[edge.to].add_all(steps.fans[edge.fan].reached) }
-    if next == last { break }
-    levels.push(next)
+fn Levels.new(state_count: Size, is_forward: Bool) -> Levels {
+  Levels { is_forward, pairs: [List.filled(state_count, States.below(state_count))] }
+}
+
+// Makes them as far as this one, and returns false if they end first.
+fn Levels.reach(edit self, level: Size, shapes: [Shape]) -> Bool {
+  if level > 0 and @pairs.size == 1 and not @has_ended {
+    for shape in shapes {
+      if @is_forward {
+        @steps.add(shape.sources, shape.targets)
+      } else {
+        @steps.add(shape.targets, shape.sources)
+      }
+    }
   }
 
-  levels
+  while level >= @pairs.size and not @has_ended {
+    next = @steps.follow(@pairs[@pairs.size - 1])
+    @has_ended = next == @pairs[@pairs.size - 1]
+    if not @has_ended { @pairs.push(next) }
+  }
+
+  level < @pairs.size
+}
+
+// The pairs that one more word leads to from these.
+fn Steps.follow(edit self, pairs: [States]) -> Pairs {
+  var next = List.filled(pairs.size, States {})
+  for shape in @shapes {
+    follow_fans(edit @fans[shape.first..shape.end], shape.from, pairs, edit next)
+  }
+
+  next.fill(States {})
+  for edge in @edges { next[edge.to].add_all(@fans[edge.fan].reached) }
+  next
 }
 
 // Brings one shape's fans up to date with the pairs. `rows` is scratch space.
@@ -163,29 +177,36 @@ fn follow_fans(edit fans: [Fan], from: States, pairs: [States], edit rows: [Stat
   var latest = States {}, reached = States {}
   for edit fan in fans {
     partners = pairs[fan.from].among(from)
-    if partners == fan.partners { continue }
-    if partners != latest { (latest, reached) = (partners, partners.image(rows)) }
+    if partners.matches(fan.partners) { continue }
+    if not partners.matches(latest) { (latest, reached) = (partners, partners.image(rows)) }
     (fan.partners, fan.reached) = (partners, reached)
   }
 }
 
-// Lists the windows worth trying, narrowest first. Any other sees no more than one of these, or
-// leaves some state with fewer than `degree` classes of edges, however much memory it has.
-pub fn Confusion.windows(self, degree: Size, max_words: Size) -> List<Window> {
-  // A wider window only divides the classes further.
-  least_lookahead = graph.indexes(@same_future.size).partition_point(lookahead => {
-    not @has_enough(@partitions(Window { memory: @same_past.size - 1, lookahead }), degree)
-  })
+// With any less lookahead, some state can't tell `degree` of its own edges apart, however much
+// memory there is. Returns none if no window of up to `max_words` has enough.
+pub fn Confusion.least_lookahead(edit self, degree: Size, max_words: Size) -> Size? {
+  for lookahead in 0..max_words {
+    if not @same_future.reach(lookahead, @shapes) { break }
+    if @may_have_enough(@same_future.pairs[lookahead], degree) { return lookahead }
+  }
 
-  var all = List<Window>()
-  for others in least_lookahead..max_words {
-    for memory in 0..min(@same_past.size, others - least_lookahead + 1) {
-      lookahead = others - memory
-      if lookahead < @same_future.size { all.push(Window { memory, lookahead }) }
+  none
+}
+
+// An edge is in no class of its own if it looks like an earlier one from the same state.
+fn Confusion.may_have_enough(self, future: [States], degree: Size) -> Bool {
+  var counts = List.filled(@state_count, 0)
+  for shape in @shapes {
+    var earlier = States {}, latest = -1
+    for at, source in shape.sources {
+      if replace(edit latest, source) != source { earlier = States {} }
+      if future[shape.targets[at]].among(earlier).is_empty() { counts[source] += shape.words }
+      earlier.add(shape.targets[at])
     }
   }
 
-  all
+  counts.all(count => count >= degree)
 }
 
 // Lists of numbers or edges, one after another. List n is from `starts[n]` up to `starts[n + 1]`.
@@ -202,8 +223,11 @@ pub inline fn Classes.at<T>(self, number: Size) -> [T] {
 type Partitions { classes: Classes<u32>, firsts: List<Size> }
 
 // Divides the edges into classes, so that two that can look alike in the window are in one class.
-// Returns none if that leaves some state with fewer than `degree`.
-pub fn Confusion.classes(self, window: Window, degree: Size) -> Classes<Arc>? {
+// Returns none if that leaves some state with fewer than `degree`, or if a narrower window sees as
+// much.
+pub fn Confusion.classes(edit self, window: Window, degree: Size) -> Classes<Arc>? {
+  if not @same_past.reach(window.memory, @shapes) { return none }
+  if not @same_future.reach(window.lookahead, @shapes) { return none }
   partitions = @partitions(window)
   if not @has_enough(partitions, degree) { return none }
 
@@ -265,8 +289,8 @@ inline fn Waiting.remove(edit self, at: Size) -> u32 {
 
 // The order of the classes, and of their members, decides which labels they get.
 simd fn Confusion.partitions(self, window: Window) -> Partitions {
-  past = @same_past[window.memory]
-  future = @same_future[window.lookahead]
+  past = @same_past.pairs[window.memory]
+  future = @same_future.pairs[window.lookahead]
   var members = List<u32>(), starts: List<u32> = [0], firsts: List<Size> = [0], waiting = Waiting {}
   for shape in @shapes {
     waiting.refill(shape)

@@ -23,12 +23,17 @@ pub fn label(machine: Graph, degree: Size, max_words: Size) -> Labeled? {
   best
 }
 
+// Tries the narrowest windows first.
 fn label_once(machine: Graph, degree: Size, max_words: Size) -> Labeled? {
-  alike = Confusion.new(machine, max_words)
-  for window in alike.windows(degree, max_words) {
-    classes = alike.classes(window, degree) else continue
-    if label_classes(machine, classes, degree) is some(labeled) {
-      return Labeled { machine: labeled.smallest_sink(), window }
+  var alike = Confusion.new(machine)
+  least_lookahead = try alike.least_lookahead(degree, max_words)
+  for others in least_lookahead..max_words {
+    for memory in 0..=others - least_lookahead {
+      window = Window { memory, lookahead: others - memory }
+      classes = alike.classes(window, degree) else continue
+      if label_classes(machine, classes, degree) is some(labeled) {
+        return Labeled { machine: labeled.smallest_sink(), window }
+      }
     }
   }
 

@@ -1,4 +1,5 @@
 // A set of a graph's states.
+import arrays
 import masks
 import ./request { max_states }
 
@@ -26,7 +27,12 @@ pub inline fn States.has_each(self, states: [u8]) -> u64 {
   masks.bitmask_x64(k => found[k] != 0)
 }
 
-pub inline fn States.add(edit self, state: Size) { @words[state >> 6] |= u64(1) << (state & 63) }
+// Writing one word would stall the next read of all four, so this writes them all.
+pub inline fn States.add(edit self, state: Size) { @add_all(singles[state]) }
+
+const singles: [States; max_states] = arrays.filled_by(state => States {
+  words: arrays.filled_by(k => if k == state / 64 { u64(1) << (state % 64) } else { 0 }),
+})
 
 pub inline fn States.add_all(edit self, other: States) {
   for k in 0..@words.size { @words[k] |= other.words[k] }
@@ -44,7 +50,14 @@ pub inline fn States.without(self, other: States) -> States {
   rest
 }
 
-pub inline fn States.is_empty(self) -> Bool { self == States {} }
+pub inline fn States.is_empty(self) -> Bool { @matches(States {}) }
+
+// It's `==`, with no branch for each word.
+pub inline fn States.matches(self, other: States) -> Bool {
+  var differences: u64 = 0
+  for k in 0..@words.size { differences |= @words[k] ^ other.words[k] }
+  differences == 0
+}
 
 // Visits them in ascending order.
 pub inline fn States.each(self, visit: fn(Size)) {
