@@ -6,9 +6,16 @@ import ./code { Code }
 import ./constraint { Rate }
 import ./playback { Player, WrongSize }
 import ./recording { Piece, Recorder, State }
+import ./retracing { Retracer }
 
-// It decodes if it has a player.
-pub type Conversion { rate: Rate, window_cells: Size, recorder: Recorder, player: Player? }
+// It decodes if it has a player. `overhang` is the bytes that a piece's last windows reach past it.
+pub type Conversion {
+  rate: Rate,
+  recorder: Recorder,
+  overhang: Size = 0,
+  player: Player? = none,
+  retracer: Retracer? = none,
+}
 
 pub fn Conversion.encoding(
   line_code: Code,
@@ -17,9 +24,7 @@ pub fn Conversion.encoding(
 ) -> Conversion {
   Conversion {
     rate: line_code.tables.rate,
-    window_cells: line_code.window_cells(),
     recorder: Recorder.new(line_code, data_size, piece_cells),
-    player: none,
   }
 }
 
@@ -30,7 +35,18 @@ pub fn Conversion.decoding(
 ) -> Conversion {
   data_size = line_code.layout().data_size(recording_size) else fail WrongSize {}
   var conversion = Conversion.encoding(line_code, data_size, piece_cells)
-  conversion.player = Player.new(line_code, recording_size)
+  conversion.overhang = line_code.window_cells().ceil_div(8)
+  player = Player.new(line_code, recording_size)
+
+  // A retracer's step costs about three lookups, and has up to eight words.
+  if conversion.pieces() > 4
+      and player.lookups() > 3.0 / 8.0
+      and Retracer.new(line_code) is some(retracer)
+      and player.lookups() > 3.0 / F64(retracer.words) {
+    conversion.retracer = retracer
+  }
+
+  conversion.player = player
   conversion
 }
 
@@ -38,14 +54,14 @@ pub fn Conversion.pieces(self) -> Size { @recorder.pieces() }
 
 // The start and the end of the input that a piece is made from.
 pub fn Conversion.source_range(self, number: Size) -> (Size, Size) {
-  (start, end) = @recorder.data_range(number, 0)
+  (start, end) = @recorder.data_range(number, @overhang)
   if @player is none { return (start, end) }
 
   // The last piece's own cells may all come after the data's.
   own_start = number * @recorder.piece_size
-  own_end = own_start + @recorder.size_of(number)
-  windows_end = end.ceil_div(@rate.data_bits) * @rate.word_bits + @window_cells.ceil_div(8)
-  (min(@cells_for(start), own_start), min(max(windows_end, own_end), @recorder.recording_size))
+  last_window =
+    max(end.ceil_div(@rate.data_bits) * @rate.word_bits, own_start + @recorder.piece_size)
+  (min(@cells_for(start), own_start), min(last_window + @overhang, @recorder.recording_size))
 }
 
 // Where the windows begin for the data at this byte, which begins an eight of words.
@@ -64,13 +80,28 @@ pub type Job {
 pub fn Job.new() -> Job { Job {} }
 
 pub fn Conversion.draft(self, edit job: Job) {
-  source = job.source[..]
-  @recorder.draft(job.number, 0, edit job.piece, (start, edit data) => {
-    if @player is some(player) {
-      player.run(source[@cells_for(start) - @source_range(job.number).0..], edit data)
-    } else {
-      data.copy_from(source)
-    }
+  // If what's retraced encodes to the same cells, window for window, it's what the decoder gives.
+  if @retracer is some(retracer) {
+    @draft_by(edit job, (cells, edit data) => retracer.run(cells, edit data))
+    if not job.differs { return }
+  }
+
+  @draft_exactly(edit job)
+}
+
+fn Conversion.draft_exactly(self, edit job: Job) {
+  if @player is some(player) {
+    @draft_by(edit job, (cells, edit data) => player.run(cells, edit data))
+  } else {
+    source = job.source[..]
+    @recorder.draft(job.number, 0, edit job.piece, (_, edit data) => data.copy_from(source))
+  }
+}
+
+fn Conversion.draft_by(self, edit job: Job, decode: fn([u8], edit [u8])) {
+  (source, source_start) = (job.source[..], @source_range(job.number).0)
+  @recorder.draft(job.number, @overhang, edit job.piece, (start, edit data) => {
+    decode(source[@cells_for(start) - source_start..], edit data)
   })
 
   job.differs = @differs(job)
@@ -78,7 +109,6 @@ pub fn Conversion.draft(self, edit job: Job) {
 
 // Whether a recording's piece isn't what its data gave when it was encoded again.
 fn Conversion.differs(self, job: Job) -> Bool {
-  if @player is none { return false }
   own_start = job.number * @recorder.piece_size - @source_range(job.number).0
   job.source[own_start..][..job.piece.cells.size] != job.piece.cells
 }
@@ -91,8 +121,20 @@ pub fn Progress.new() -> Progress { Progress {} }
 pub fn Conversion.finish(self, edit job: Job, edit progress: Progress) {
   // Once damage is found, there's nothing more to learn from encoding.
   if progress.is_damaged { return }
-  was_mended = @recorder.settle(edit job.piece, edit progress.state)
-  progress.is_damaged = if was_mended { @differs(job) } else { job.differs }
+  before = progress.state
+  if @recorder.settle(edit job.piece, edit progress.state) and @player is not none {
+    job.differs = @differs(job)
+
+    // A wrong guess could have hidden a slip in retracing the data that comes before the piece's.
+    if job.differs and @retracer is not none {
+      @draft_exactly(edit job)
+      progress.state = before
+      _ = @recorder.settle(edit job.piece, edit progress.state)
+      job.differs = @differs(job)
+    }
+  }
+
+  progress.is_damaged = job.differs
 }
 
 // What to write for a piece that's finished.

@@ -21,7 +21,7 @@ test "data of any size comes back, wherever the last piece ends" {
   line_code = sample.code()
   piece = Recorder.new(line_code, 0, 0).piece_data
   var rng = random.new(1)
-  for size in [0, 1, piece - 9, piece - 3, piece - 2, piece - 1, piece, piece + 1, 6000] {
+  for size in [0, 1, piece - 9, piece - 3, piece - 2, piece - 1, piece, piece + 1, 5 * piece + 7] {
     data = rng.bytes(size)
     cells = recording.encode(line_code, data)
     expect convert(Conversion.encoding(line_code, size, 0), data) == (cells, false)
@@ -36,7 +36,7 @@ test "a flip is damage exactly if the data that's decoded has another recording"
 ) {
   line_code = sample.code()
   var rng = random.new(place)
-  var cells = recording.encode(line_code, rng.bytes(size % 8000 + 1))
+  var cells = recording.encode(line_code, rng.bytes(size % 16_000 + 1))
   bits.flip(edit cells, 8 * cells.size - 1 - Int(place) % (8 * cells.size))
   data = playback.decode(line_code, cells)
   is_damaged = recording.encode(line_code, data) != cells

@@ -22,6 +22,12 @@ fn Player.with_span(line_code: Code, span: Span) -> Player {
   Player { lookup, strides }
 }
 
+// How many table lookups it makes for each data word.
+pub fn Player.lookups(self) -> F64 {
+  if @strides is some(strides) { return F64(@lookup.rate.data_bits) / F64(strides.data_bits) }
+  F64(@lookup.margin() + 2)
+}
+
 // Fills `data`, from cells that begin with its first word's window.
 pub fn Player.run(self, cells: [u8], edit data: [u8]) {
   if @strides is some(strides) {

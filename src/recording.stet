@@ -11,7 +11,7 @@ import ./fields { Packer, Unpacker, Width }
 pub const piece_cells = 1 << 20
 
 // A piece is encoded as this many stretches side by side, so that no lookup waits for the last.
-const strands = 4
+const strands = 8
 
 // A strand is a whole number of blocks, which have this many steps.
 const block_steps = 256
