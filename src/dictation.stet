@@ -30,7 +30,6 @@ pub type Dictation {
 
 pub fn Dictation.new(size: Size, edit rng: Rng) -> Dictation {
   first_rng = copy rng
-  leaps = draws.short_leaps(max_period * max_pulses + 1)
   var syllables = List<Syllable>(), start = 0, drawn = 0
   var is_used = List.filled(highest_vowel - lowest_vowel + 1, false)
   while start < size {
@@ -42,7 +41,7 @@ pub fn Dictation.new(size: Size, edit rng: Rng) -> Dictation {
       syllable = Syllable { start, first_draw: drawn, vowel, period, pulses, loudness }
       syllables.push(syllable)
       is_used[vowel - lowest_vowel] = true
-      rng = leaps[syllable.size()].apply(rng)
+      rng = draws.skip(rng, syllable.size())
       start += syllable.size()
       drawn += syllable.size()
     }
@@ -50,10 +49,10 @@ pub fn Dictation.new(size: Size, edit rng: Rng) -> Dictation {
     start += between(edit rng, edit drawn, bytes_per_second / 20, bytes_per_second / 2)
   }
 
-  fading = List.filled_by(max_period, at => (-F64(at) / 25.0).exp())
+  fading = List.filled_by(max_period.round_up(8), at => (-F64(at) / 25.0).exp())
   pulses = parallel.filled_by(is_used.size, above_lowest => {
     vowel = F64(lowest_vowel + above_lowest) * tau / F64(bytes_per_second)
-    count = if is_used[above_lowest] { max_period } else { 0 }
+    count = if is_used[above_lowest] { fading.size } else { 0 }
     List.filled_by(count, at => (vowel * F64(at)).sin() * fading[at])
   })
 
@@ -74,8 +73,8 @@ fn between(edit rng: Rng, edit drawn: Int, low: u16, high: u16) -> Int {
   number
 }
 
-// Writes the samples from `start` on.
-pub fn Dictation.fill(self, start: Size, edit samples: [u8]) {
+// Writes the samples from `start` on. `breaths` is scratch space.
+pub fn Dictation.fill(self, start: Size, edit samples: [u8], edit breaths: Draws) {
   require start + samples.size <= @size
 
   samples.fill(0)
@@ -83,7 +82,7 @@ pub fn Dictation.fill(self, start: Size, edit samples: [u8]) {
   heard =
     @syllables[@syllables.partition_point(syllable => syllable.start + syllable.size() <= start)..]
   var drawn = heard.first()?.first_draw else return
-  var breaths = Draws.new(draws.skip(@rng, drawn))
+  breaths.start(draws.skip(@rng, drawn))
   var voice = [0.0; max_period * max_pulses + 8]
   for syllable in heard {
     if syllable.start >= end { break }
@@ -106,12 +105,16 @@ pub fn Dictation.fill(self, start: Size, edit samples: [u8]) {
 }
 
 simd fn buzz(syllable: Syllable, pulse: [F64], edit voice: [F64]) {
-  heights = pulse[..syllable.period]
   for at in 0..Int(syllable.pulses) {
     progress = (F64(at) + 0.5) / F64(syllable.pulses)
     level = 4.0 * progress * (1.0 - progress) * F64(syllable.loudness)
-    edit part = voice.chunk(at, heights.size)
-    for k in 0..heights.size { part[k] = level * heights[k] }
+
+    // The last row runs over, into what the next pulse will write.
+    for first in 0..Int(syllable.period) by 8 {
+      heights = pulse[first..][..8]
+      edit row = voice[at * Int(syllable.period) + first..][..8]
+      for k in 0..8 { row[k] = level * heights[k] }
+    }
   }
 }
 

@@ -2,10 +2,12 @@
 //
 // The generator is xoshiro256**, whose step is linear in the bits of its state. So n steps are the
 // same as the polynomial x^n in one step, and that can be reduced to 256 terms.
+import arrays
+import masks
 import random { Rng }
 
 // Bit i is the coefficient of x^i.
-pub type Leap { terms: [u64; 4] }
+type Leap { terms: [u64; 4] }
 
 // x^256, reduced by the step's characteristic polynomial.
 const overflow: [u64; 4] = [
@@ -15,14 +17,11 @@ const overflow: [u64; 4] = [
 const standstill = Leap { terms: [1, 0, 0, 0] }
 
 // The leaps of 1, 2, 4 and so on.
-const doublings: List<Leap> = series(standstill.one_more(), 63, leap => leap.then(leap))
+const doublings: List<Leap> = double(standstill.one_more())
 
-// The leaps of 0 to `count - 1` steps.
-pub fn short_leaps(count: Size) -> List<Leap> { series(standstill, count, leap => leap.one_more()) }
-
-fn series(first: Leap, count: Size, next: fn(Leap) -> Leap) -> List<Leap> {
-  var leap = first
-  List.filled_by(count, _ => replace(edit leap, next(leap)))
+fn double(first: Leap) -> List<Leap> {
+  var leap = copy first
+  List.filled_by(63, _ => replace(edit leap, leap.then(leap)))
 }
 
 fn Leap.one_more(self) -> Leap {
@@ -48,7 +47,7 @@ fn Leap.then(self, other: Leap) -> Leap {
   Leap { terms }
 }
 
-pub fn Leap.apply(self, rng: Rng) -> Rng {
+fn Leap.apply(self, rng: Rng) -> Rng {
   var moving = rng, a: u64 = 0, b: u64 = 0, c: u64 = 0, d: u64 = 0
   for word in @terms {
     for bit in 0..64 {
@@ -60,16 +59,69 @@ pub fn Leap.apply(self, rng: Rng) -> Rng {
     }
   }
 
-  Rng.from_stand_in((a, b, c, d)) else panic("no step leads to a state of zeros")
+  from_words([a, b, c, d])
 }
+
+fn words_of(rng: Rng) -> [u64; 4] {
+  (a, b, c, d) = rng.stand_in()
+  [a, b, c, d]
+}
+
+fn from_words(words: [u64; 4]) -> Rng {
+  Rng.from_stand_in((words[0], words[1], words[2], words[3]))
+    else panic("no step leads to a state of zeros")
+}
+
+// A leap as a table, which is far quicker. For each four bits of a state, and each value of them,
+// it has where those bits alone lead.
+type Hop { parts: List<[u64; 4]> }
+
+fn Hop.new(leap: Leap) -> Hop {
+  var parts = List.filled(64 * 16, [u64(0); 4])
+  for bit in 0..256 {
+    single = from_words(arrays.filled_by(k => if k == bit / 64 { u64(1) << (bit % 64) } else { 0 }))
+    image = words_of(leap.apply(single))
+    for value in 0..16 {
+      if (value >> (bit % 4)) & 1 == 0 { continue }
+      for k in 0..4 { parts[bit / 4 * 16 + value][k] ^= image[k] }
+    }
+  }
+
+  Hop { parts }
+}
+
+simd fn Hop.apply(self, rng: Rng) -> Rng {
+  parts = @parts[..64 * 16]
+  var sum = [u64(0); 4]
+  for at, word in words_of(rng) {
+    for nibble in 0..16 {
+      part = parts[(16 * at + nibble) * 16 + Int((word >> (4 * nibble)) & 15)]
+      for k in 0..4 { sum[k] ^= part[k] }
+    }
+  }
+
+  from_words(sum)
+}
+
+// These are for 64 to 2,048 steps. Fewer are quicker to take one by one, and more are rare.
+const first_hop = 6
+const hops: List<Hop> = List.filled_by(6, at => Hop.new(doublings[first_hop + at]))
 
 // Returns the generator as it would be after `count` draws.
 pub fn skip(rng: Rng, count: Int) -> Rng {
   require count >= 0
 
-  var moved = rng
-  for power, leap in doublings {
-    if (count >> power) & 1 == 1 { moved = leap.apply(moved) }
+  var moved = rng, powers = u64(count) >> first_hop
+  for _ in 0..count % (1 << first_hop) { _ = moved.next() }
+  while powers != 0 {
+    at = masks.first_set_bit(powers)
+    moved = if at < hops.size {
+      hops[at].apply(moved)
+    } else {
+      doublings[first_hop + at].apply(moved)
+    }
+
+    powers = masks.clear_first_set_bit(powers)
   }
 
   moved
@@ -77,36 +129,25 @@ pub fn skip(rng: Rng, count: Int) -> Rng {
 
 // Eight generators run side by side, and each makes an eighth of a block.
 const lanes = 8
-const lane_power = 11
-const lane_size = 1 << lane_power
+const lane_size = 2048
 pub const block_size = lanes * lane_size
-
-const lane_leap = doublings[lane_power]
-
-const leap_over_other_lanes =
-  lane_leap.then(doublings[lane_power + 1]).then(doublings[lane_power + 2])
 
 type Row = [u64; lanes]
 data States { a: Row, b: Row, c: Row, d: Row }
-const zeros = States { a: [0; lanes], b: [0; lanes], c: [0; lanes], d: [0; lanes] }
 
-// `used` of the draws in `block` have been handed out.
-pub type Draws { states: States, block: List<u64>, used: Size }
+// `used` of the draws in `block` have been handed out, and `rng` gives those that follow it.
+pub type Draws { rng: Rng = random.new(0), block: List<u64> = [], used: Size = block_size }
 
-pub fn Draws.new(rng: Rng) -> Draws {
-  var states = zeros, moved = rng
-  for k in 0..lanes {
-    (states.a[k], states.b[k], states.c[k], states.d[k]) = moved.stand_in()
-    moved = lane_leap.apply(moved)
-  }
+pub fn Draws.new() -> Draws { Draws {} }
 
-  Draws { states, block: List.filled(block_size, u64(0)), used: block_size }
-}
+// Starts again from this generator, in the same memory.
+pub fn Draws.start(edit self, rng: Rng) { (@rng, @used) = (rng, block_size) }
 
 // Returns the next `wanted` draws, or as many of them as are left in this block.
 pub fn Draws.next(edit self, wanted: Size) -> edit [u64] {
   if @used == block_size {
-    fill(edit @states, edit @block)
+    @block.grow_to(block_size, 0)
+    fill(edit @rng, edit @block)
     @used = 0
   }
 
@@ -120,11 +161,15 @@ pub fn Draws.skip(edit self, count: Size) {
   while left > 0 { left -= @next(left).size }
 }
 
-// Leaves each lane at the start of its part of the next block.
-simd fn fill(edit saved: States, edit block: [u64]) {
+simd fn fill(edit rng: Rng, edit block: [u64]) {
   require block.size == block_size
 
-  var states = copy saved
+  var states = States { a: [0; lanes], b: [0; lanes], c: [0; lanes], d: [0; lanes] }
+  for k in 0..lanes {
+    (states.a[k], states.b[k], states.c[k], states.d[k]) = rng.stand_in()
+    rng = skip(rng, lane_size)
+  }
+
   for at in 0..lane_size / lanes {
     var rows = [[u64(0); lanes]; lanes]
     for step in 0..lanes {
@@ -138,21 +183,6 @@ simd fn fill(edit saved: States, edit block: [u64]) {
       for k in 0..lanes { block[lane * lane_size + lanes * at + k] = columns[lane][k] }
     }
   }
-
-  var sum = zeros
-  for word in leap_over_other_lanes.terms {
-    for bit in 0..64 {
-      mask = 0 -% ((word >> bit) & 1)
-      for k in 0..lanes {
-        (sum.a[k], sum.b[k]) = (sum.a[k] ^ (states.a[k] & mask), sum.b[k] ^ (states.b[k] & mask))
-        (sum.c[k], sum.d[k]) = (sum.c[k] ^ (states.c[k] & mask), sum.d[k] ^ (states.d[k] & mask))
-      }
-
-      states.step()
-    }
-  }
-
-  saved = sum
 }
 
 inline fn States.step(edit self) {

@@ -9,10 +9,12 @@ test "skipping is the same as drawing" (seed: Int, count: u16) {
   expect skip(rng, count).stand_in() == stepped(rng, count).stand_in()
 }
 
-test "so is a short leap" {
-  rng = random.new(5)
-  for count, leap in short_leaps(600) {
-    expect leap.apply(rng).stand_in() == stepped(rng, count).stand_in()
+test "so is every short skip" {
+  first = random.new(5)
+  var rng = copy first
+  for count in 0..4200 {
+    expect skip(first, count).stand_in() == rng.stand_in()
+    _ = rng.next()
   }
 }
 
@@ -23,7 +25,8 @@ test "two long skips add up" (seed: Int, first: Size, second: Size) {
 
 test "blocks have the generator's own numbers, however they're taken" {
   wanted = each(1, 1000, block_size, 3 * block_size)
-  var rng = random.new(7), draws = Draws.new(rng), count = 0
+  var rng = random.new(7), draws = Draws.new(), count = 0
+  draws.start(rng)
   while count < 3 * block_size {
     for draw in draws.next(wanted) {
       expect draw == rng.next()

@@ -29,23 +29,19 @@ const warm_up = 2 * batch
 
 // `drift` is the speed's error, for changes whose standard deviation is 1.
 pub type Estimates {
-  pub readonly jitter: [F32; batch],
-  pub readonly drift: [F32; batch],
-  draws: Draws,
+  pub readonly jitter: [F32; batch] = [0.0; batch],
+  pub readonly drift: [F32; batch] = [0.0; batch],
 }
 
-// The first batch will start at draw `first`.
-pub fn Estimates.new(rng: Rng, first: Int) -> Estimates {
-  start = if first < warm_up { first } else { first - warm_up }
-  var made = Estimates {
-    jitter: [0.0; batch],
-    drift: [0.0; batch],
-    draws: Draws.new(draws.skip(rng, start)),
-  }
-
+// The first batch will start at draw `first`. It starts `numbers`, which each batch is then taken
+// from.
+pub fn Estimates.new(rng: Rng, first: Int, edit numbers: Draws) -> Estimates {
+  var made = Estimates {}
   if first >= warm_up {
-    for _ in 0..warm_up / batch { made.advance() }
-  } else if first > 0 {
+    numbers.start(draws.skip(rng, first - warm_up))
+    for _ in 0..warm_up / batch { made.advance(edit numbers) }
+  } else {
+    numbers.start(draws.skip(rng, first))
     var exact = Exact.new(rng, 1.0)
     made.drift[batch - 1] = F32(exact.at(first - 1, warm_up).least.speed)
   }
@@ -53,7 +49,9 @@ pub fn Estimates.new(rng: Rng, first: Int) -> Estimates {
   made
 }
 
-pub fn Estimates.advance(edit self) { estimate(@draws.next(batch), edit @jitter, edit @drift) }
+pub fn Estimates.advance(edit self, edit numbers: Draws) {
+  estimate(numbers.next(batch), edit @jitter, edit @drift)
+}
 
 // `wander` is the standard deviation of a change in the speed.
 pub inline fn Estimates.bounds(self, index: Size, wander: F64) -> Bounds {
@@ -73,12 +71,21 @@ simd fn estimate(numbers: [u64], edit jitter: [F32; batch], edit drift: [F32; ba
   require numbers.size == batch
 
   var latest = [drift[batch - 1]; 16]
+
+  // The drift's changes come first, in a loop of their own, so that more rows are under way at
+  // once.
   for at in 0..batch / 16 {
-    var high = [u32(0); 16], low = [u32(0); 16], changes = [F32(0); 16]
+    var high = [u32(0); 16], low = [u32(0); 16]
     for k in 0..16 { high[k] = u32(numbers[16 * at + k] >> 32) }
     for k in 0..16 { low[k] = u32.wrap(numbers[16 * at + k]) }
-    for k in 0..16 { (jitter[16 * at + k], changes[k]) = normals(high[k], low[k]) }
+    for k in 0..16 {
+      (jitter[16 * at + k], drift[16 * at + k]) = normals(high[k], low[k])
+    }
+  }
 
+  for at in 0..batch / 16 {
+    var changes = [F32(0); 16]
+    for k in 0..16 { changes[k] = drift[16 * at + k] }
     sums = carried(carried(carried(carried(changes, 1), 2), 4), 8)
     before = latest[15]
     for k in 0..16 { latest[k] = fading[k].mul_add(before, sums[k]) }
@@ -101,8 +108,9 @@ inline fn carried(sums: Row, distance: Int) -> Row {
 inline fn normals(high: u32, low: u32) -> (F32, F32) {
   // The radius is the root of -2 ln(u), where u is 2^exponent * (1 + f), and 1 + f is near 1.
   scaled = F32(i32((1 << 24) - (high >> 8))).bits()
-  exponent = i32.wrap(scaled -% F32(0.70710678 * 16_777_216.0).bits()) >> 23
-  f = F32.from_bits(scaled -% (u32.wrap(exponent) <<% 23)) / 16_777_216.0 - 1.0
+  offset = scaled -% F32(0.70710678 * 16_777_216.0).bits()
+  exponent = i32.wrap(offset) >> 23
+  f = F32.from_bits((offset & 0x7f_ffff) + F32(0.70710678).bits()) - 1.0
   slope =
     polynomial(f, [-2.00001107, 0.999828092, -0.664965453, 0.507183192, -0.44337459, 0.293247411])
   radius = slope.mul_add(f, F32(exponent) * -1.38629436).sqrt()
@@ -151,16 +159,38 @@ pub fn Exact.at(edit self, draw: Int, lead: Int) -> Bounds {
     (@bounds.least.speed, @bounds.most.speed) = (-worst, worst)
   }
 
-  var rng = copy @rng, bounds = @bounds
-  for _ in @next..=draw {
-    (jitter, change) = rng.normal32_pair()
-    step = @wander * F64(change)
-    bounds = Bounds {
-      least: Errors { jitter: F64(jitter), speed: persistence * bounds.least.speed + step },
-      most: Errors { jitter: F64(jitter), speed: persistence * bounds.most.speed + step },
-    }
+  if draw >= @next {
+    @bounds = follow(edit @rng, draw + 1 - @next, @wander, @bounds)
   }
 
-  (@rng, @bounds, @next) = (rng, bounds, draw + 1)
-  bounds
+  @next = draw + 1
+  @bounds
+}
+
+simd fn follow(edit rng: Rng, count: Int, wander: F64, start: Bounds) -> Bounds {
+  var least = start.least.speed, most = start.most.speed, jitter = 0.0
+  for done in 0..count by 16 {
+    // A draw depends only on the second word of the state, so 16 can be turned into normals at
+    // once.
+    size = min(count - done, 16)
+    var words = [u64(0); 16], jitters = [F32(0); 16], changes = [F32(0); 16]
+    for k in 0..size {
+      words[k] = rng.stand_in().1
+      _ = rng.next()
+    }
+
+    for k in 0..16 {
+      var single = Rng.from_stand_in((1, words[k], 0, 0)) else panic("it isn't all zeros")
+      (jitters[k], changes[k]) = single.normal32_pair()
+    }
+
+    for change in changes[..size] {
+      (least, most) =
+        (persistence * least + wander * F64(change), persistence * most + wander * F64(change))
+    }
+
+    jitter = F64(jitters[size - 1])
+  }
+
+  Bounds { least: Errors { jitter, speed: least }, most: Errors { jitter, speed: most } }
 }

@@ -28,9 +28,10 @@ test "the normals are within half of the allowance, for every radius and every a
 test "estimates and bounds hold the exact numbers, from any draw on" (seed: Int, first: u16) {
   origin = random.new(seed)
   start = Int(first) % 6000
+  var numbers = Draws.new()
   var rng = copy origin
   var drift = 0.0
-  var estimates = Estimates.new(origin, start)
+  var estimates = Estimates.new(origin, start, edit numbers)
   var exact = Exact.new(origin, 1.0)
   for draw in 0..start + 2 * batch {
     (jitter, change) = rng.normal32_pair()
@@ -38,7 +39,7 @@ test "estimates and bounds hold the exact numbers, from any draw on" (seed: Int,
     if draw < start { continue }
 
     at = (draw - start) % batch
-    if at == 0 { estimates.advance() }
+    if at == 0 { estimates.advance(edit numbers) }
     expect F64((estimates.jitter[at] - jitter).abs()) < jitter_error / 2.0
     expect (F64(estimates.drift[at]) - drift).abs() < drift_error / 10.0
     if at % 300 == 0 {

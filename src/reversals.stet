@@ -244,25 +244,45 @@ fn measure(cells: [u8], start: Size, marked: Row, edit range: (Int, Int)?) {
   }
 }
 
-// The places of a byte's ones, followed by zeros.
-const ones_of: List<[u32; 8]> = List.filled_by(256, byte => {
-  places = bits.ones([u8(byte)]).list()
-  arrays.filled_by(k => u32(places.get(k) else 0))
+// For each byte, and each two bytes that have no two ones in a row, the places of its ones.
+const ones_of_byte: List<[u8; 8]> = List.filled_by(1 << 8, byte => places_of([u8(byte)]))
+
+const ones_of_pair: List<[u8; 8]> = List.filled_by(1 << 16, pair => {
+  cells = u16(pair).swap_bytes()
+  if cells & (cells >> 1) == 0 { places_of(cells.be_bytes()) } else { [0; 8] }
 })
 
+fn places_of(bytes: [u8]) -> [u8; 8] {
+  places = bits.ones(bytes).list()
+  arrays.filled_by(k => u8(places.get(k) else 0))
+}
+
 // Writes the cell of each reversal, counting the first as `start`, and returns how many there are.
-// It may write 8 more. The cells are numbered modulo 2^32.
-pub simd fn list(cells: [u8], start: u32, edit places: [u32]) -> Size {
+// It may write 8 more. The cells are numbered modulo 2^32, and are sparse if no two ones are in a
+// row.
+pub simd fn list(cells: [u8], start: u32, is_sparse: Bool, edit places: [u32]) -> Size {
   require places.size >= 8 * cells.size + 8
 
-  table = ones_of[..256]
+  (of_byte, of_pair) = (ones_of_byte[..1 << 8], ones_of_pair[..1 << 16])
+  pairs = if is_sparse { cells.size / 2 } else { 0 }
   var count: Size = 0, offset = [start; 8]
-  for byte in cells {
-    edit target = places[count..count + 8]
-    for k in 0..8 { target[k] = table[byte][k] +% offset[k] }
-    for k in 0..8 { offset[k] +%= 8 }
+  for at in 0..pairs {
+    pair = cells.load_le16(2 * at)
+    add_places(of_pair[pair], edit offset, 16, edit places[count..count + 8])
+    count += pair.count_ones()
+  }
+
+  for byte in cells[2 * pairs..] {
+    add_places(of_byte[byte], edit offset, 8, edit places[count..count + 8])
     count += byte.count_ones()
   }
 
   count
+}
+
+inline fn add_places(ones: [u8; 8], edit offset: [u32; 8], width: u32, edit places: [u32]) {
+  require places.size == 8
+
+  for k in 0..8 { places[k] = u32(ones[k]) +% offset[k] }
+  for k in 0..8 { offset[k] +%= width }
 }

@@ -50,8 +50,9 @@ test "the runs of two stretches join into those of the whole" (seed: Int, cut: u
   }
 }
 
-test "reversals are listed in order" (cells: List<u8>) {
+test "reversals are listed in order" (noise: List<u8>, is_sparse: Bool) {
+  cells = if is_sparse { noise.map(byte => byte & ~(byte >> 1) & 0xfe) } else { noise }
   var places = List.filled(8 * cells.size + 8, u32(0))
-  count = list(cells, 40, edit places)
+  count = list(cells, 40, is_sparse, edit places)
   expect places[..count].map(place => Int(place) - 40) == bits.ones(cells).list()
 }

@@ -9,7 +9,7 @@ import ./bits
 import ./code { Code }
 import ./constraint
 import ./dictation { Dictation }
-import ./draws
+import ./draws { Draws }
 import ./recording { Piece, Recorder, State }
 import ./tally { Judge, Tally }
 import ./wire { History, Machine, Stretch, Wire }
@@ -36,19 +36,19 @@ pub fn Source.size(self) -> Size {
   }
 }
 
-fn Source.fill(self, start: Size, edit part: [u8]) {
+fn Source.fill(self, start: Size, edit part: [u8], edit scratch: Draws) {
   match self {
     :given(bytes) => part.copy_from(bytes[start..][..part.size])
-    :made_up(dictation) => dictation.fill(start, edit part)
+    :made_up(dictation) => dictation.fill(start, edit part, edit scratch)
   }
 }
 
 // The first one at or after this byte, counting from there.
-fn Source.next_one(self, start: Size) -> Int? {
+fn Source.next_one(self, start: Size, edit scratch: Draws) -> Int? {
   var part = [u8(0); 4096]
   for at in start..@size() by part.size {
     size = min(part.size, @size() - at)
-    @fill(at, edit part[..size])
+    @fill(at, edit part[..size], edit scratch)
     if bits.next_one(part[..size], 0) is some(bit) { return 8 * (at - start) + bit }
   }
 
@@ -69,7 +69,13 @@ pub fn coded(
     size: recorder.recording_size,
     piece_size: recorder.piece_size,
     overlap: line_code.window_cells().ceil_div(8),
-    machine: Machine.new(setup.steel, cell_length, 8 * recorder.recording_size, rng),
+    machine: Machine.new(
+      setup.steel,
+      cell_length,
+      8 * recorder.recording_size,
+      rng,
+      line_code.tables.limits.shortest,
+    ),
     coder: Coder { judge: Judge.new(line_code, recorder.recording_size), recorder },
   }
 
@@ -119,6 +125,7 @@ type Leg {
   piece: Piece = Piece.new(),
   uncoded: List<u8> = [],
   stretch: Stretch = Stretch.new(),
+  scratch: Draws = Draws.new(),
   tally: Tally = Tally {},
   // The cells where its reversals were heard, if another piece has them.
   strays: List<Int> = [],
@@ -246,11 +253,11 @@ fn Crossing.record(self, edit leg: Leg) {
       leg.number,
       overhang,
       edit leg.piece,
-      (start, edit data) => @source.fill(start, edit data),
+      (start, edit data) => @source.fill(start, edit data, edit leg.scratch),
     )
   } else {
     bits.resize(edit leg.uncoded, @own_size(leg.number))
-    @source.fill(leg.number * @piece_size, edit leg.uncoded)
+    @source.fill(leg.number * @piece_size, edit leg.uncoded, edit leg.scratch)
   }
 
   @survey(edit leg)
@@ -262,7 +269,7 @@ fn Crossing.survey(self, edit leg: Leg) {
   following = if @coder is not none {
     bits.next_one(cells, 8 * size)
   } else if bits.next_one(cells, 0) is not none {
-    @source.next_one(start + size).map(bit => 8 * size + bit)
+    @source.next_one(start + size, edit leg.scratch).map(bit => 8 * size + bit)
   } else {
     // Silence has no use for it, and a long one mustn't be searched once for each of its pieces.
     none
@@ -283,7 +290,7 @@ fn Crossing.join(self, edit leg: Leg, edit entry: Entry) {
 fn Crossing.play(self, edit leg: Leg, marks: Marks) {
   (start, own_size) = (8 * leg.number * @piece_size, @own_size(leg.number))
   cells = if @coder is none { leg.uncoded[..] } else { leg.piece.cells[..@played_size(leg.number)] }
-  leg.strays = @machine.play(cells, edit leg.stretch)
+  leg.strays = @machine.play(cells, edit leg.stretch, edit leg.scratch)
 
   edit heard = leg.stretch.heard
   for cell in leg.strays {

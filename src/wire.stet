@@ -14,6 +14,7 @@ import arrays
 import masks
 import random { Rng }
 import ./bits
+import ./draws { Draws }
 import ./noise { Bounds, Errors, Estimates, Exact, batch, persistence }
 import ./reversals { Runs }
 
@@ -30,12 +31,19 @@ pub type Machine {
   blur: F64,
   noise: F64,
   wander: F64,
-  close: Size,  // the widest gap across which two reversals cancel
+  close: Size,         // the widest gap across which two reversals cancel
+  shortest_run: Size,  // the fewest zeros that the recording has between reversals, if that's known
   pushes: List<F64>,
 }
 
 // `cell_length` is in micrometers.
-pub fn Machine.new(steel: Wire, cell_length: F64, cell_count: Size, rng: Rng) -> Machine {
+pub fn Machine.new(
+  steel: Wire,
+  cell_length: F64,
+  cell_count: Size,
+  rng: Rng,
+  shortest_run: Size = 0,
+) -> Machine {
   blur = steel.blur / cell_length
   Machine {
     cell_count,
@@ -44,6 +52,7 @@ pub fn Machine.new(steel: Wire, cell_length: F64, cell_count: Size, rng: Rng) ->
     noise: steel.noise / cell_length,
     wander: steel.drift / 100.0 * (1.0 - persistence * persistence).sqrt(),
     close: (blur.ceil() - 1.0).to_int_clamped(0, cell_count),
+    shortest_run,
     pushes: List.filled_by(256, gap => push(gap, blur)),
   }
 }
@@ -109,22 +118,28 @@ pub fn Stretch.join(edit self, edit history: History) {
 }
 
 // How many bytes of cells are listed at a time.
-const gulp = 64
+const gulp = 128
 
 // The cells of a batch of reversals, after that of the one before them. At least one more follows.
 type Places = [u32; batch + 8 * gulp + 16]
 
 // Takes the reversals that are misplaced out of `heard`, and returns the cells where they're heard
-// instead. Those can be anywhere in the recording.
-pub fn Machine.play(self, cells: [u8], edit stretch: Stretch) -> List<Int> {
-  screen = Screen.new(self, has_cancels: stretch.heard != cells)
-  var estimates = Estimates.new(@rng, stretch.history.draws), exact = Exact.new(@rng, @wander)
+// instead. Those can be anywhere in the recording. `numbers` is scratch space.
+pub fn Machine.play(self, cells: [u8], edit stretch: Stretch, edit numbers: Draws) -> List<Int> {
+  own = stretch.own_size
+  screen = Screen.new(
+    self,
+    has_cancels: stretch.kept < stretch.recorded or stretch.heard[own..] != cells[own..],
+  )
+  is_sparse = @close > 0 or @shortest_run > 0
+  var estimates = Estimates.new(@rng, stretch.history.draws, edit numbers)
+  var exact = Exact.new(@rng, @wander)
   var places: Places = [0; batch + 8 * gulp + 16], listed = 1, read_size = 0, done = 0
   var landings = List<Int>(), doubtful = [u64(0); batch / 64]
   loop {
     while listed < batch + 2 and read_size < cells.size {
       part = stretch.heard[read_size..].first_items(gulp)
-      listed += reversals.list(part, u32(8 * read_size), edit places[listed..])
+      listed += reversals.list(part, u32(8 * read_size), is_sparse, edit places[listed..])
       read_size += part.size
     }
 
@@ -134,7 +149,7 @@ pub fn Machine.play(self, cells: [u8], edit stretch: Stretch) -> List<Int> {
     // The first and the last have a neighbor in another stretch. A gap of 0 marks them as doubtful.
     if done == 0 { places[0] = places[1] }
     places[listed] = places[listed - 1]
-    estimates.advance()
+    estimates.advance(edit numbers)
     screen.run(places, estimates, edit doubtful)
     for word, marks in doubtful {
       var left = marks

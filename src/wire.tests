@@ -5,11 +5,11 @@ const perfect = Wire { blur: 0.0, noise: 0.0, drift: 0.0 }
 
 // Plays the cells as one stretch, and checks that against the plain version.
 fn hear(steel: Wire, cells: [u8]) -> List<u8> {
-  var rng = random.new(1), stretch = Stretch.new(), history = History {}
+  var rng = random.new(1), stretch = Stretch.new(), history = History {}, numbers = Draws.new()
   machine = Machine.new(steel, 10.0, 8 * cells.size, rng)
   machine.survey(cells, 0, cells.size, none, edit stretch)
   stretch.join(edit history)
-  for cell in machine.play(cells, edit stretch) { bits.set(edit stretch.heard, cell) }
+  for cell in machine.play(cells, edit stretch, edit numbers) { bits.set(edit stretch.heard, cell) }
   expect stretch.heard == plain.play(steel, cells, 10.0, edit rng)
   stretch.heard
 }
