@@ -2,8 +2,9 @@
 // in the compiler nor an edited file can lead to a recording that's wrong.
 import json { Json }
 import ./constraint { Limits, Rate }
-import ./decoder { Decoder, Table }
+import ./decoder { Decoder, Edges, Side, Table }
 import ./encoder { Encoder }
+import ./graph
 import ./layout { Layout }
 
 // What's saved in a code's file.
@@ -39,14 +40,21 @@ fn is_complete(reader: Decoder, rate: Rate) -> Bool {
   symbols = reader.codewords.size
   futures = reader.output.first()?.size else return false
   symbols > 0
-    and reader.codewords.is_sorted()
-    and Set.of(reader.codewords).size == symbols
+    and is_ascending(reader.codewords)
     and reader.codewords.all(word => Int(word) < 1 << rate.word_bits)
     and leads_to(reader.behind, reader.output.size, symbols)
     and leads_to(reader.ahead, futures, symbols)
     and reader.output.all(
       table => table.size == futures and fits(table, symbols, rate.data_words())
     )
+}
+
+fn is_ascending(words: [u32]) -> Bool {
+  for at in 1..words.size {
+    if words[at - 1] >= words[at] { return false }
+  }
+
+  true
 }
 
 // Whether each table gives classes that the next has rows for, and the last gives one of `classes`.
@@ -68,30 +76,46 @@ fn fits(table: Table, symbols: Size, limit: Size) -> Bool {
 // comes before an edge is independent of what comes after, so it's enough to know which classes can
 // be seen behind each state, and which ahead of it.
 fn undoes(reader: Decoder, writer: Encoder) -> Bool {
-  var edges = List<Move>()
-  for from, state in writer.states {
-    for value, word in state.words {
-      edges.push(Move { from, to: state.next[value], symbol: reader.symbol(word), value })
+  edges = Edges.of(writer)
+
+  // They're the same words, unless the tables were edited.
+  symbols = if edges.words == reader.codewords {
+    graph.indexes(edges.words.size)
+  } else {
+    edges.words.map(word => reader.symbol(word))
+  }
+
+  pasts = classes_seen(reader.behind, edges, symbols, writer.states.size, :behind)
+  futures = classes_seen(reader.ahead, edges, symbols, writer.states.size, :ahead)
+  for at, symbol in symbols {
+    for edge in edges.with_word(at) {
+      for past in pasts[edge.from] {
+        for future in futures[edge.to] {
+          if reader.output[past][future][symbol] != edge.value { return false }
+        }
+      }
     }
   }
 
-  pasts = classes_seen(reader.behind, edges, writer.states.size)
-  reversed = edges.map(edge => Move { ..edge, from: edge.to, to: edge.from })
-  futures = classes_seen(reader.ahead, reversed, writer.states.size)
-  edges.all(edge => pasts[edge.from].all(past => futures[edge.to].all(future => {
-    reader.output[past][future][edge.symbol] == edge.value
-  })))
+  true
 }
 
-data Move { from: Size, to: Size, symbol: Size, value: Size }
-
-// For each state, the classes that the tables give for the paths that end there.
-fn classes_seen(tables: [Table], edges: [Move], states: Size) -> List<Set<u32>> {
+// For each state, the classes that the tables give for the paths on that side of it.
+fn classes_seen(
+  tables: [Table],
+  edges: Edges,
+  symbols: [Size],
+  states: Size,
+  side: Side,
+) -> List<Set<u32>> {
   var seen = List.filled(states, Set.of([u32(0)]))
   for table in tables {
     var next = List.filled(states, Set<u32>())
-    for edge in edges {
-      for class in seen[edge.from] { _ = next[edge.to].add(table[class][edge.symbol]) }
+    for at, symbol in symbols {
+      for edge in edges.with_word(at) {
+        (far, near) = edge.ends(side)
+        for class in seen[far] { _ = next[near].add(table[class][symbol]) }
+      }
     }
 
     seen = next

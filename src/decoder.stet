@@ -48,35 +48,64 @@ pub fn Decoder.look_up(self, words: [u32]) -> u32 {
   @output[past][future][@symbol(words[@behind.size])]
 }
 
-// One of the encoder's edges, in the direction that it's being followed.
-data Step { from: Size, to: Size, value: u32 }
+// One of the encoder's edges.
+pub data Step { from: u32, to: u32, value: u32 }
+
+// Where a word is, from the one being decoded.
+pub type Side = behind | ahead
+
+// The end that's further from the word being decoded, and the one that's nearer.
+pub inline fn Step.ends(self, side: Side) -> (u32, u32) {
+  if side is :behind { (@from, @to) } else { (@to, @from) }
+}
+
+// The encoder's edges by their codewords, which are in ascending order.
+pub type Edges { pub readonly words: List<u32>, starts: List<u32>, steps: List<Step> }
+
+// Each of its states has to have as many edges as the first.
+pub fn Edges.of(machine: Encoder) -> Edges {
+  degree = machine.states[0].words.size
+  all_words = machine.states.flat_map(state => state.words)
+  var order = List.filled_by(all_words.size, at => u32(at))
+  var edges = Edges { words: [], starts: [], steps: [] }
+  order.sort_by_int(at => all_words[at])
+  edges.steps.reserve(order.size)
+  for at in order {
+    if edges.words.last() != all_words[at] {
+      edges.words.push(all_words[at])
+      edges.starts.push(u32(edges.steps.size))
+    }
+
+    (from, value) = (at / u32(degree), at % u32(degree))
+    edges.steps.push(Step { from, to: u32(machine.states[from].next[value]), value })
+  }
+
+  edges.starts.push(u32(edges.steps.size))
+  edges
+}
+
+pub inline fn Edges.with_word(self, at: Size) -> [Step] { @steps[@starts[at]..@starts[at + 1]] }
 
 // The encoder's labels have to suit the window.
 pub fn Decoder.derive(machine: Encoder, window: Window) -> Decoder {
-  codewords = Set.of(machine.states.flat_map(state => state.words)).keys().sorted()
-  var made = Decoder { codewords, behind: [], ahead: [], output: [] }
-  var forward = List.filled(codewords.size, List<Step>())
-  for from, state in machine.states {
-    for value, word in state.words {
-      forward[made.symbol(word)].push(Step { from, to: state.next[value], value: u32(value) })
-    }
-  }
-
-  backward = forward.map(steps => steps.map(step => Step { ..step, from: step.to, to: step.from }))
+  edges = Edges.of(machine)
+  var made = Decoder { codewords: edges.words, behind: [], ahead: [], output: [] }
   var pasts: List<BitSet> = [BitSet.of(indexes(machine.states.size))]
   var futures = copy pasts
   for _ in 0..window.memory {
     made.check_room(pasts.size)
-    made.behind.push(narrow(edit pasts, forward))
+    made.behind.push(narrow(edit pasts, edges, :behind))
   }
 
   for _ in 0..window.lookahead {
     made.check_room(futures.size)
-    made.ahead.push(narrow(edit futures, backward))
+    made.ahead.push(narrow(edit futures, edges, :ahead))
   }
 
   made.check_room(pasts.size * futures.size)
-  made.output = pasts.map(past => futures.map(future => forward.map(steps => {
+  made.output = pasts.map(past => futures.map(future => List.filled_by(edges.words.size, symbol => {
+    steps = edges.with_word(symbol)
+
     // If no edge fits, the window is damaged, and any edge with the right word is a fair guess.
     (steps.first_where(step => past.has(step.from) and future.has(step.to)) else steps[0]).value
   })))
@@ -89,12 +118,13 @@ fn Decoder.check_room(self, rows: Int) {
 }
 
 // Replaces the classes with those after one more word, and returns the table from old to new.
-fn narrow(edit classes: List<BitSet>, steps_by_symbol: [List<Step>]) -> Table {
+fn narrow(edit classes: List<BitSet>, edges: Edges, side: Side) -> Table {
   var numbers = Map<List<u64>, u32>(), reached = BitSet.new()
-  table = classes.map(class => steps_by_symbol.map(steps => {
+  table = classes.map(class => List.filled_by(edges.words.size, symbol => {
     reached.clear()
-    for step in steps {
-      if class.has(step.from) { _ = reached.add(step.to) }
+    for step in edges.with_word(symbol) {
+      (far, near) = step.ends(side)
+      if class.has(far) { _ = reached.add(near) }
     }
 
     if reached.is_empty() { return u32(0) }

@@ -154,6 +154,7 @@ fn Lookup.by_window(self) -> List<u32> {
   }
 
   var values = List<u32>()
+  values.reserve(pasts.size * @symbol_of.size * futures.size)
   for past in pasts {
     for symbol in @symbol_of {
       for future in futures { values.push(@output[past + future + symbol]) }
@@ -179,8 +180,8 @@ fn Strides.new(lookup: Lookup, max_cells: Span) -> Strides? {
   if count < 1 { return none }
 
   // Each round puts one more word in front of the patterns.
-  by_window = lookup.by_window()
-  var values = copy by_window
+  var values = lookup.by_window()
+  by_window = if count > 1 { copy values } else { List<u32>() }
   for later in 1..count {
     var longer = List.filled(values.size << word_bits, u32(0))
     tail = 1 << (later * word_bits)
