@@ -8,6 +8,9 @@ import ./playback { Player, WrongSize }
 import ./recording { Piece, Recorder, State }
 import ./retracing { Retracer }
 
+// How many cells a piece has. Larger ones are no quicker, since writing them takes the most time.
+const usual_piece = 1 << 19
+
 // It decodes if it has a player. `overhang` is the bytes that a piece's last windows reach past it.
 pub type Conversion {
   rate: Rate,
@@ -20,7 +23,7 @@ pub type Conversion {
 pub fn Conversion.encoding(
   line_code: Code,
   data_size: Size,
-  piece_cells: Size = recording.piece_cells,
+  piece_cells: Size = usual_piece,
 ) -> Conversion {
   Conversion {
     rate: line_code.tables.rate,
@@ -31,7 +34,7 @@ pub fn Conversion.encoding(
 pub fn Conversion.decoding(
   line_code: Code,
   recording_size: Size,
-  piece_cells: Size = recording.piece_cells,
+  piece_cells: Size = usual_piece,
 ) -> Conversion {
   data_size = line_code.layout().data_size(recording_size) else fail WrongSize {}
   var conversion = Conversion.encoding(line_code, data_size, piece_cells)

@@ -136,7 +136,7 @@ type Marks { strays: List<u8> = [], flips: List<u8> = [] }
 
 // How many pieces may be worked on at once, and how many may wait for their turn to be joined.
 const max_running = 8
-const max_waiting = 8
+const max_waiting = 2
 
 // The first `entries.size` pieces have been joined, and `entry` is for the next.
 type Agenda {

@@ -2,6 +2,8 @@
 import file_changes
 import io
 import parallel
+import system
+import ./bits
 import ./conversion { Conversion, Job, Progress }
 
 // A file that's no longer than this is read whole. Those in /proc don't know their size.
@@ -33,10 +35,15 @@ pub fn Input.size(self) -> Size {
   }
 }
 
-fn Input.part(self, start: Size, end: Size) -> List<u8> {
+// `File.read_at` may wait, and `read_exact` makes and clears a new list, so this uses what's below
+// them.
+fn Input.fetch(self, start: Size, edit part: [u8]) {
   match self {
-    :held(bytes) => copy bytes[start..end]
-    :open(file, _) => file.read_exact(start, end - start) else fail file.error(:changed)
+    :held(bytes) => part.copy_from(bytes[start..][..part.size])
+    :open(file, _) => match Disk.read_at(file.handle, start, edit part) {
+      :ok(count) => if count < part.size { fail file.error(:changed) }
+      :failed(reason) => fail file.error(reason)
+    }
   }
 }
 
@@ -101,7 +108,8 @@ fn Conveyor.turn(
       for at, edit job in jobs {
         job.number = started + at
         (start, end) = conversion.source_range(job.number)
-        job.source = input.part(start, end)
+        bits.resize(edit job.source, end - start)
+        input.fetch(start, edit job.source)
       }
     },
     () => drafting.parallel_each((_, edit job) => conversion.draft(edit job)),
