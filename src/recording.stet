@@ -61,7 +61,9 @@ pub fn Recorder.new(line_code: Code, data_size: Size, cells: Size = piece_cells)
   })
 
   lead_in_bits = line_code.tables.decoder.window().memory * rate.data_bits
-  steps = (cells / step_cells + 1).round_up(block_steps * strands)
+
+  // At a low rate it has more cells, so that it still has far more data than a guess looks at.
+  steps = (cells / min(step_cells, 3 * step_bits) + 1).round_up(block_steps * strands)
   Recorder {
     step_bits,
     step_cells,
@@ -90,8 +92,8 @@ pub type Piece {
   // the data, so it has zeros there.
   pub readonly excerpt: List<u8> = [],
   pub readonly cells: List<u8> = [],
-  // The bytes of cells in each strand, and the rows where each began and ended. Only the last piece
-  // has cells of its own after its strands.
+  // The bytes of cells in each strand, and the rows where each began and ended. All that follows
+  // the strands is the overhang, except in the last piece.
   strand_size: Size = 0,
   entries: [u32; strands] = [0; strands],
   exits: [u32; strands] = [0; strands],
@@ -193,6 +195,8 @@ fn Recorder.guess(self, excerpt: [u8], end: Size) -> u32 {
     seen += Int(excerpt[first] != excerpt[first + 1])
   }
 
+  // With nothing but one byte to go on, a longer walk would tell no more.
+  if seen == 0 { first = max(end / 8 - telling_bytes, 0) }
   var row: u32 = 0
   for steps in reverse 1..=(end - 8 * first) / @step_bits {
     row = @moves[Int(row) + Int(bits.field(excerpt, end - steps * @step_bits, @step_bits))].row

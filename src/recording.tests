@@ -63,3 +63,8 @@ test "small pieces join up, whether or not their states can be guessed" {
   cells = bit_text(encode(line_code, data, each(0, 9000)))
   expect cells == encode_slowly(line_code, data, cells.size)
 }
+
+test "a piece has far more data than a guess looks at, even at a low rate" {
+  recorder = Recorder.new(Sample.long_runs.code(), 0)
+  expect recorder.piece_data > strands * lookbehind
+}
