@@ -2,7 +2,6 @@
 // weigh at least `degree` times as much as it does. A state of weight w will be split into w states
 // that have `degree` edges each, and one of weight 0 is left out.
 import random { Rng }
-import ./graph { indexes }
 import ./power { Bundle, Power }
 import ./request { Positive }
 
@@ -23,18 +22,18 @@ pub fn lightest(power: Power, degree: Size, max_weight: Size) -> List<Size>? {
 // Gives ones near the lightest, at random. The lightest doesn't always give the best code: heavier
 // states can leave more edges to spare, and lighter ones need fewer parts.
 //
-// The same few come up again and again, so each is kept, with where each lowering of it leads.
+// The same few often come up again and again, so each is numbered, and each lowering is done once.
 pub type Variations {
   pub readonly power: Power,
   degree: Positive,
   pub readonly lightest: List<Size>,
-  known: List<Variation> = [],
-  numbers: Map<List<Size>, Size> = Map(),
+  // Thousands may be kept, so their weights are narrow. No weight is much over `max_states`.
+  known: List<List<u16>> = [],
+  numbers: Map<List<u16>, Size> = Map(),
   by_ceiling: Map<Size, Size> = Map(),
+  // From a variation's number and a state, to the number after that state is lowered.
+  lowerings: Map<(Size, Size), Size> = Map(),
 }
-
-// `lowerings` has a state that's in use, and the number of the variation after it's lowered.
-type Variation { weights: List<Size>, lowerings: List<(Size, Size?)> }
 
 pub fn Variations.new(
   take power: Power,
@@ -52,14 +51,28 @@ pub fn Variations.next(edit self, edit rng: Rng) -> List<Size> {
       else panic("the lightest is within the ceiling"))
   @by_ceiling[ceiling] = number
   for _ in 0..rng.below(max_lowerings) {
-    at = rng.below(@known[number].lowerings.size)
-    (state, known) = @known[number].lowerings[at]
-    lowered = known else (@number_within(lower(@known[number].weights, state)) else number)
-    @known[number].lowerings[at] = (state, lowered)
+    state = pick_in_use(@known[number], edit rng)
+    lowered = @lowerings.get((number, state))
+      else (@number_within(lower(@weights_of(number), state)) else number)
+    @lowerings[(number, state)] = lowered
     number = lowered
   }
 
-  @known[number].weights
+  @weights_of(number)
+}
+
+fn pick_in_use(weights: [u16], edit rng: Rng) -> Size {
+  var skips: Int = rng.below(weights.count(weight => weight > 0))
+  for state, weight in weights {
+    skips -= Int(weight > 0)
+    if skips < 0 { return state }
+  }
+
+  panic("fewer were skipped than are in use")
+}
+
+fn Variations.weights_of(self, number: Size) -> List<Size> {
+  @known[number].map(weight => Int(weight))
 }
 
 // The states after this one are lowered with it, so that it doesn't lose its stand-in.
@@ -70,13 +83,9 @@ fn lower(weights: [Size], lowered: Size) -> List<Size> {
 }
 
 fn Variations.number_within(edit self, ceilings: [Size]) -> Size? {
-  weights = try largest_within(@power, @degree, ceilings)
+  weights = (try largest_within(@power, @degree, ceilings)).map(weight => u16(weight))
   number = @numbers.get_or_insert(weights, @known.size)
-  if number == @known.size {
-    in_use = indexes(weights.size).filter(state => weights[state] > 0)
-    @known.push(Variation { lowerings: in_use.map(state => (state, none)), weights })
-  }
-
+  if number == @known.size { @known.push(weights) }
   number
 }
 
