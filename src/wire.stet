@@ -94,6 +94,8 @@ pub fn Machine.survey(
   following: Int?,
   edit stretch: Stretch,
 ) {
+  require own_size <= cells.size
+
   (stretch.start, stretch.own_size, stretch.following) = (start, own_size, following)
   stretch.first_end = reversals.cancel(cells, following, @close, edit stretch.heard)
   stretch.recorded = bits.count_ones(cells[..own_size])
@@ -124,8 +126,11 @@ const gulp = 128
 type Places = [u32; batch + 8 * gulp + 16]
 
 // Takes the reversals that are misplaced out of `heard`, and returns the cells where they're heard
-// instead. Those can be anywhere in the recording. `numbers` is scratch space.
+// instead. Those can be anywhere in the recording. `cells` are those that were surveyed, and
+// `numbers` is scratch space.
 pub fn Machine.play(self, cells: [u8], edit stretch: Stretch, edit numbers: Draws) -> List<Int> {
+  require cells.size == stretch.heard.size
+
   own = stretch.own_size
   screen = Screen.new(
     self,
