@@ -2,7 +2,6 @@
 //
 // The generator is xoshiro256**, whose step is linear in the bits of its state. So n steps are the
 // same as the polynomial x^n in one step, and that can be reduced to 256 terms.
-import arrays
 import masks
 import random { Rng }
 
@@ -79,8 +78,9 @@ type Hop { parts: List<[u64; 4]> }
 fn Hop.new(leap: Leap) -> Hop {
   var parts = List.filled(64 * 16, [u64(0); 4])
   for bit in 0..256 {
-    single = from_words(arrays.filled_by(k => if k == bit / 64 { u64(1) << (bit % 64) } else { 0 }))
-    image = words_of(leap.apply(single))
+    var single = [u64(0); 4]
+    single[bit / 64] = u64(1) << (bit % 64)
+    image = words_of(leap.apply(from_words(single)))
     for value in 0..16 {
       if (value >> (bit % 4)) & 1 == 0 { continue }
       for k in 0..4 { parts[bit / 4 * 16 + value][k] ^= image[k] }

@@ -1,6 +1,5 @@
 // Moves between packed bits and lists of numbers, a row of 16 at a time. A row's bits fill whole
 // bytes, so every row takes the same shuffles.
-import hint
 
 pub const row = 16
 
@@ -41,7 +40,6 @@ pub simd fn Unpacker.run(self, bytes: [u8], edit values: [u32]) {
 }
 
 fn padded(bytes: [u8], start: Size) -> Bytes64 {
-  hint.no_inline()
   var window = [u8(0); 64]
   if start < bytes.size { window[..bytes.size - start].copy_from(bytes[start..]) }
   window
@@ -115,13 +113,11 @@ inline fn Packer.pack<depth>(self, values: [u32], edit bytes: [u8]) {
 }
 
 fn store_cut(packed: Bytes64, edit bytes: [u8], start: Size) {
-  hint.no_inline()
   if start < bytes.size { bytes[start..].copy_from(packed[..bytes.size - start]) }
 }
 
 // Replaces each value with its entry in the table. `values` is whole rows.
 pub fn look_up(table: [u32], edit values: [u32]) {
-  hint.no_inline()
   for at in 0..values.size / row {
     edit part = values.chunk(at, row)
     for k in 0..row { part[k] = table[part[k]] }

@@ -3,7 +3,6 @@
 //
 // Nearly every reversal is so far from a cell's edge that estimates of those will do, and
 // `Estimates` makes them 16 at a time. `Exact` is for the rest.
-import arrays
 import random { Rng }
 import ./draws { Draws }
 
@@ -65,7 +64,13 @@ pub inline fn Estimates.bounds(self, index: Size, wander: F64) -> Bounds {
 type Row = [F32; 16]
 
 // The powers of the persistence, from the first on.
-const fading: Row = arrays.filled_by(k => F32(persistence.powi(k + 1)))
+const fading: Row = list_fading()
+
+fn list_fading() -> Row {
+  var powers = [F32(0); 16]
+  for k in 0..16 { powers[k] = F32(persistence.powi(k + 1)) }
+  powers
+}
 
 simd fn estimate(numbers: [u64], edit jitter: [F32; batch], edit drift: [F32; batch]) {
   require numbers.size == batch

@@ -2,7 +2,6 @@
 //
 // Each codeword depends on the state that the one before it left. But an encoder soon forgets where
 // it began, so a piece can start from a guess, and be mended in the rare case that it was wrong.
-import hint
 import ./bits
 import ./code { Code }
 import ./fields { Packer, Unpacker, Width }
@@ -228,7 +227,6 @@ fn Recorder.run<n>(self, edit rows: [u32; n], excerpt: [u8], first_bit: Size, ed
 
 // Replaces each step's data with its cells.
 fn follow<n>(moves: [Move], edit rows: [u32; n], edit blocks: [[u32; block_steps]; n]) {
-  hint.no_inline()
   var now = copy rows
   for at in 0..block_steps {
     for k in 0..n {

@@ -5,7 +5,6 @@
 // in. Once it has read as far as the decoder looks ahead, all of those agree on the data. The sets
 // that can come up are few, so they're numbered, and a step of several words takes one move in a
 // table.
-import hint
 import ./code { Code, Tables }
 import ./constraint { Rate }
 import ./encoder { Encoder }
@@ -153,7 +152,6 @@ pub fn Retracer.run(self, cells: [u8], edit data: [u8]) {
 
 // Replaces each step's id with its data.
 fn retrace(moves: [Move], edit blocks: Blocks) {
-  hint.no_inline()
   var rows = [0; strands]
   for at in reverse 0..block + warm_up {
     for k in 0..strands {

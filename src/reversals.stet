@@ -1,7 +1,5 @@
 // What can be told about the reversals in a stretch of cells without any draws: which of them
 // cancel, and how far apart they are. Both look at a row of 512 cells at a time.
-import arrays
-import hint
 import masks
 import ./bits
 
@@ -22,8 +20,12 @@ inline fn load_row(cells: [u8], start: Int) -> Row {
 }
 
 fn padded_row(cells: [u8], start: Int) -> Row {
-  hint.no_inline()
-  arrays.filled_by(k => if start + 8 * k < 0 { 0 } else { bits.word_at(cells, start + 8 * k) })
+  var row = [u64(0); 8]
+  for k in 0..8 {
+    if start + 8 * k >= 0 { row[k] = bits.word_at(cells, start + 8 * k) }
+  }
+
+  row
 }
 
 // The most cells that `near` can look across.
@@ -137,7 +139,6 @@ simd fn cancel_by_rows(cells: [u8], close: Reach, edit kept: [u8]) -> Int? {
 }
 
 fn first_one(row: Row) -> Int? {
-  hint.no_inline()
   k = try row.find_where(word => word != 0)
   64 * k + row[k].leading_zeros()
 }
@@ -233,7 +234,6 @@ simd fn run_range(cells: [u8]) -> (Int, Int)? {
 
 // Widens the range by the run before each of the marked reversals.
 fn measure(cells: [u8], start: Size, marked: Row, edit range: (Int, Int)?) {
-  hint.no_inline()
   for k, word in marked {
     var left = word.reverse_bits()
     while left != 0 {
@@ -253,8 +253,9 @@ const ones_of_pair: List<[u8; 8]> = List.filled_by(1 << 16, pair => {
 })
 
 fn places_of(bytes: [u8]) -> [u8; 8] {
-  places = bits.ones(bytes).list()
-  arrays.filled_by(k => u8(places.get(k) else 0))
+  var places = [u8(0); 8]
+  for k, place in bits.ones(bytes).list() { places[k] = u8(place) }
+  places
 }
 
 // Writes the cell of each reversal, counting the first as `start`, and returns how many there are.

@@ -1,5 +1,4 @@
 // A set of a graph's states.
-import arrays
 import masks
 import ./request { max_states }
 
@@ -30,9 +29,13 @@ pub inline fn States.has_each(self, states: [u8]) -> u64 {
 // Writing one word would stall the next read of all four, so this writes them all.
 pub inline fn States.add(edit self, state: Size) { @add_all(singles[state]) }
 
-const singles: [States; max_states] = arrays.filled_by(state => States {
-  words: arrays.filled_by(k => if k == state / 64 { u64(1) << (state % 64) } else { 0 }),
-})
+const singles: [States; max_states] = list_singles()
+
+fn list_singles() -> [States; max_states] {
+  var sets = [States {}; max_states]
+  for state in 0..max_states { sets[state].words[state / 64] = u64(1) << (state % 64) }
+  sets
+}
 
 pub inline fn States.add_all(edit self, other: States) {
   for k in 0..@words.size { @words[k] |= other.words[k] }

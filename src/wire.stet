@@ -10,7 +10,6 @@
 //
 // A recording is played in stretches, which can be surveyed in any order, are then joined in their
 // own, and can then be played in any order. plain.tests has the model as one simple loop.
-import arrays
 import masks
 import random { Rng }
 import ./bits
@@ -241,14 +240,16 @@ type Screen { pushes: [F32; 16], noise: F32, wander: F32, room: F32 }
 fn Screen.new(machine: Machine, has_cancels: Bool) -> Screen {
   known = if has_cancels { 0 } else { 15 }
   unknown_push = machine.push(max(known, machine.close + 1))
+  var pushes = [F32(0); 16]
+  pushes[0] = F32.nan()
+  for gap in 1..known {
+    if machine.push(gap) > 1e-6 { pushes[gap] = F32(machine.push(gap)) }
+  }
 
   // This is for pushes that are too small to keep, for the screen's rounding, and for the model's.
   rounding = 1e-3 + F64(machine.cell_count) * F64.epsilon() * 2.0
   Screen {
-    pushes: arrays.filled_by(gap => {
-      if gap == 0 { return F32.nan() }
-      if gap < known and machine.push(gap) > 1e-6 { F32(machine.push(gap)) } else { 0.0 }
-    }),
+    pushes,
     noise: F32(machine.noise),
     wander: F32(machine.wander),
     room: F32(0.5 - unknown_push - machine.noise * noise.jitter_error - rounding),
