@@ -58,6 +58,39 @@ fn any_request() -> Request {
   }
 }
 
+// Checks that the plain version gives the same graph and takes the same numbers, or is refused too.
+fn split_both_ways(start: Graph, degree: Size, edit rng: Rng) -> Graph {
+  var plain_rng = copy rng
+  split = splitting.split(start, degree, edit rng) catch refusal {
+    _ = plain_steps.split(start, degree, edit plain_rng) catch other {
+      expect other == refusal
+      fail refusal
+    }
+
+    panic("only the fast version was refused")
+  }
+
+  expect split == (plain_steps.split(start, degree, edit plain_rng) catch _ {
+    panic("only the plain version was refused")
+  })
+
+  expect rng.next() == plain_rng.next()
+  split
+}
+
+test "a graph that splits into too many states is refused, as in the plain version" {
+  wanted = Request.new(13, 29, Fraction { numerator: 1, denominator: 5 })
+  raised = Power.new(wanted.limits, wanted.rate.word_bits)
+  lightest = eigenvector.lightest(raised, 2, max_states) else panic("it has one")
+  var rng = random.new(0)
+  _ = split_both_ways(Graph.new(wanted, raised, lightest), 2, edit rng) catch refusal {
+    expect refusal is :too_many_states
+    return
+  }
+
+  panic("it wasn't refused")
+}
+
 test "each step gives the graph that its plain version does" (seed: Int) {
   set_time_limit(120s)
   wanted = any_request()
@@ -67,18 +100,7 @@ test "each step gives the graph that its plain version does" (seed: Int) {
   lightest = eigenvector.lightest(raised, degree, max_states) else panic("it has one")
   start = Graph.new(wanted, raised, plain_steps.vary(raised, degree, lightest, edit rng))
 
-  var plain_rng = copy rng
-  split = splitting.split(start, degree, edit rng) catch refusal {
-    _ = plain_steps.split(start, degree, edit plain_rng) catch other {
-      expect other == refusal
-      return
-    }
-
-    panic("only the fast version was refused")
-  }
-
-  expect split == plain_steps.split(start, degree, edit plain_rng)
-    and rng.next() == plain_rng.next()
+  split = split_both_ways(start, degree, edit rng) catch _ { return }
   merged = merging.merge(split, degree)
   expect merged == plain_steps.merge(split, degree)
   max_words = sim.one_of([3, max_window, max_window])
