@@ -23,3 +23,5 @@
   of other data isn't noticed, and one in the padding is reported though no data is wrong.
 - `simulate --input` overrides `--bytes`. `--flips` may pick a cell twice, which flips it back.
 - If `--max-states` or `--max-window` can't be met, the refusal gives the size of the best code found.
+- A long file that gets shorter while `encode` or `decode` reads it is a read error, with exit code 2.
+  What's added to it meanwhile is left out.

@@ -22,7 +22,8 @@ zeros in a row, and a rate of 2/3 turns each 2 data bits into a codeword of 3 ce
     $ linecode encode rll.json SPEC.md -o letter.wire
     $ linecode decode rll.json letter.wire | cmp - SPEC.md
 
-`encode` and `decode` read standard input if no file is named, and hold their input in memory.
+`encode` and `decode` read standard input if no file is named, and hold that or any other pipe in
+memory. A file of any length goes through a piece at a time, on several cores.
 
 The compiler tries many eigenvectors and ways of splitting, and keeps the code with the least states
 times window. That's a search, so a smaller code may exist. The same request always gives the same one.
@@ -35,7 +36,7 @@ times window. That's a search, so a smaller code may exist. The same request alw
 | (2,7)  | 1/2   | 96.64%     | 7      | 4               |
 | (2,10) | 8/15  | 98.44%     | 5      | 2               |
 
-Each of those compiles in under a second. The slowest of some 600 requests near capacity took 6 seconds.
+Each of those compiles in under 0.2 seconds. The slowest of some 270 requests took 0.7 seconds.
 
 A rate above capacity is refused. So is a construction that needs runs over 255, codewords over 24
 bits, a decoder of over 8,388,608 entries or a window of over 32 words, or that has more than 256
@@ -56,13 +57,15 @@ states or 1,048,576 edges at any stage. `--max-states` and `--max-window` ask fo
     bytes spoiled               5,302      1,940,090
     capacity delivered         98.01%         51.50%
 
-This carries made-up 8-bit speech over the wire twice, with the code and as plain bits, in under a
-second. Near reversals push each other apart, and cancel if they're closer than `--blur`. The speed
-wanders by `--drift`, which matters more the longer a run is, and `--noise` moves each reversal at
-random. The machine misplaces reversals, but never loses count of the cells.
+This carries made-up 8-bit speech over the wire twice, with the code and as plain bits. An hour
+of it takes about 0.2 seconds and 15 MB on four cores. Near reversals push each other apart, and
+cancel if they're closer than `--blur`. The speed wanders by `--drift`, which matters more the longer
+a run is, and `--noise` moves each reversal at random. The machine misplaces reversals, but never
+loses count of the cells.
 
-"Outside a window" counts wrong bits that no misread cell explains. "Capacity delivered" is the bits
-of the intact bytes, as a share of what the cells could have carried.
+"Outside a window" counts wrong bits that no misread cell explains. Only the data around misread
+cells is decoded and counted, since loading the code checks that every other window decodes rightly.
+"Capacity delivered" is the bits of the intact bytes, as a share of what the cells could have carried.
 
 ## Formats and exit codes
 A code's tables are JSON, described in src/encoder.stet and src/decoder.stet. A recording is packed
@@ -90,3 +93,13 @@ the second check is right is only tested.
 **Only tested:** the round trip of bytes, that a flip spoils only its windows, the capacity and the
 refusals, that the construction succeeds and leaves no two states equivalent, and the wire. The
 scripts in test/ carry 4 MB through nine codes, and check the limits, the round trip and flips.
+
+It's also only tested that the fast code gives exactly what its plain versions do. Those are in
+src/plain_steps.tests for the compiler, and in src/plain.tests for the dictation and the wire. That
+covers joining pieces, and the shortcuts:
+- The wire's noise is estimated, and is worked out exactly only for a reversal that's near a cell's
+  edge. The bounds on the estimates are tested (src/noise.stet).
+- Any piece can find its own random numbers, by skipping ahead (src/draws.stet). This and the estimates
+  depend on how Stet's `random` makes its numbers, and their tests fail if that changes.
+- Long windows are decoded by retracing the encoder's states (src/retracing.stet). The answer is
+  checked on every piece by encoding it again, and the decoder's tables are used if it differs.

@@ -84,8 +84,7 @@ type Batch { attempts: List<Attempt> = [], graphs: List<Graph> = [] }
 const batch_attempts = 96
 const batch_work = work_budget / 16
 
-// `work` leaves out attempts whose labeling failed, so it may go on for longer than the search
-// does.
+// `work` leaves out attempts whose labeling failed, so it may go on longer than the search does.
 type Splitter {
   wanted: Request,
   variations: Variations,

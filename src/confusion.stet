@@ -223,8 +223,7 @@ pub inline fn Classes.at<T>(self, number: Size) -> [T] {
 type Partitions { classes: Classes<u32>, firsts: List<Size> }
 
 // Divides the edges into classes, so that two that can look alike in the window are in one class.
-// Returns none if that leaves some state with fewer than `degree`, or if a narrower window sees as
-// much.
+// Returns none if that leaves a state with fewer than `degree`, or a narrower window sees as much.
 pub fn Confusion.classes(edit self, window: Window, degree: Size) -> Classes<Arc>? {
   if not @same_past.reach(window.memory, @shapes) { return none }
   if not @same_future.reach(window.lookahead, @shapes) { return none }

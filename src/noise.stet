@@ -32,8 +32,7 @@ pub type Estimates {
   pub readonly drift: [F32; batch] = [0.0; batch],
 }
 
-// The first batch will start at draw `first`. It starts `numbers`, which each batch is then taken
-// from.
+// The first batch will start at draw `first`. It starts `numbers`, which the batches come from.
 pub fn Estimates.new(rng: Rng, first: Int, edit numbers: Draws) -> Estimates {
   var made = Estimates {}
   if first >= warm_up {
@@ -77,8 +76,7 @@ simd fn estimate(numbers: [u64], edit jitter: [F32; batch], edit drift: [F32; ba
 
   var latest = [drift[batch - 1]; 16]
 
-  // The drift's changes come first, in a loop of their own, so that more rows are under way at
-  // once.
+  // The drift's changes get a loop of their own, so that more rows are under way at once.
   for at in 0..batch / 16 {
     var high = [u32(0); 16], low = [u32(0); 16]
     for k in 0..16 { high[k] = u32(numbers[16 * at + k] >> 32) }
@@ -175,8 +173,7 @@ pub fn Exact.at(edit self, draw: Int, lead: Int) -> Bounds {
 simd fn follow(edit rng: Rng, count: Int, wander: F64, start: Bounds) -> Bounds {
   var least = start.least.speed, most = start.most.speed, jitter = 0.0
   for done in 0..count by 16 {
-    // A draw depends only on the second word of the state, so 16 can be turned into normals at
-    // once.
+    // A draw needs only the state's second word, so 16 can be turned into normals at once.
     size = min(count - done, 16)
     var words = [u64(0); 16], jitters = [F32(0); 16], changes = [F32(0); 16]
     for k in 0..size {

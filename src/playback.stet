@@ -142,8 +142,7 @@ inline fn add(edit sums: [u32], terms: [u32]) {
 
 // For each pattern of a window's cells, its data word.
 fn Lookup.by_window(self) -> List<u32> {
-  // The furthest word is read first. It's the highest of those behind, and the lowest of those
-  // ahead.
+  // The furthest word is read first: the highest of those behind, and the lowest of those ahead.
   var pasts: List<u32> = [0], futures: List<u32> = [0]
   for table in @behind {
     pasts = pasts.flat_map(row => @symbol_of.map(symbol => table[row + symbol]))

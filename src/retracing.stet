@@ -1,10 +1,8 @@
-// A quicker way to decode long windows of short words, which is right unless the recording is
-// damaged.
+// A quicker way to decode long windows of short words. It's right unless the recording is damaged.
 //
 // It reads the recording backward, and keeps track of the states that the encoder could have been
 // in. Once it has read as far as the decoder looks ahead, all of those agree on the data. The sets
-// that can come up are few, so they're numbered, and a step of several words takes one move in a
-// table.
+// that can come up are few, so they're numbered, and a step of several words takes one lookup.
 import ./code { Code, Tables }
 import ./constraint { Rate }
 import ./encoder { Encoder }
@@ -124,8 +122,7 @@ fn find_moves(paths_to: [List<Path>], id_count: Size) -> List<Move>? {
   moves
 }
 
-// Blocks of steps are retraced side by side. Each starts from any state, `warm_up` steps past its
-// end.
+// Blocks are retraced side by side. Each starts from any state, `warm_up` steps past its end.
 const strands = 8
 const block = 512
 const warm_up = fields.row

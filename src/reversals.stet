@@ -109,8 +109,7 @@ fn cancel_singly(cells: [u8], close: Size, edit kept: [u8]) -> Int? {
 }
 
 simd fn cancel_by_rows(cells: [u8], close: Reach, edit kept: [u8]) -> Int? {
-  // A lane of `pending` is all ones if a cluster goes on past its word, and has an odd number so
-  // far.
+  // A lane of `pending` is all ones if a cluster goes on past its word with an odd number so far.
   var first_end: Int? = none, pending = [u64(0); 8]
   for at in 0..kept.size / row_size {
     row = load_row(cells, at * row_size)
@@ -146,8 +145,7 @@ fn first_one(row: Row) -> Int? {
 // Marks the cells where their cluster has had an odd number of reversals. A cell is `linked` if its
 // cluster goes on to the next.
 inline fn odd_so_far(row: Row, linked: Row, edit pending: Row) -> Row {
-  // First each word is done by itself. `broken` ends up marking what its first cluster doesn't
-  // reach.
+  // First each word is done alone. `broken` ends up marking what its first cluster doesn't reach.
   var odd = row, broken = [u64(0); 8]
   for k in 0..8 { broken[k] = ~linked[k] >> 1 }
   for power in 0..6 {
@@ -259,8 +257,7 @@ fn places_of(bytes: [u8]) -> [u8; 8] {
 }
 
 // Writes the cell of each reversal, counting the first as `start`, and returns how many there are.
-// It may write 8 more. The cells are numbered modulo 2^32, and are sparse if no two ones are in a
-// row.
+// It may write 8 more. The cells are numbered modulo 2^32, and are sparse if no two ones touch.
 pub simd fn list(cells: [u8], start: u32, is_sparse: Bool, edit places: [u32]) -> Size {
   require places.size >= 8 * cells.size + 8
 

@@ -104,8 +104,7 @@ pub fn uncoded(
 
 type Coder { recorder: Recorder, judge: Judge }
 
-// The sizes are in bytes of cells. A piece is played with `overlap` of the next, for its last
-// windows.
+// Sizes are in bytes of cells. A piece is played with `overlap` of the next, for its last windows.
 type Crossing {
   source: read Source,
   size: Size,

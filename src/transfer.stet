@@ -35,8 +35,7 @@ pub fn Input.size(self) -> Size {
   }
 }
 
-// `File.read_at` may wait, and `read_exact` makes and clears a new list, so this uses what's below
-// them.
+// `File.read_at` may wait, and `read_exact` makes and clears a new list, so this goes below them.
 fn Input.fetch(self, start: Size, edit part: [u8]) {
   match self {
     :held(bytes) => part.copy_from(bytes[start..][..part.size])

@@ -232,8 +232,7 @@ fn Machine.land_exactly(self, reversal: Reversal, draw: Int, edit exact: Exact) 
 }
 
 // A quick test that clears the reversals which are sure to be heard in their own cells. It knows
-// the pushes of the shortest gaps, and `room` is how far a reversal may move, less what that leaves
-// out.
+// the pushes of the shortest gaps, and `room` is how far a reversal may move, less any others.
 type Screen { pushes: [F32; 16], noise: F32, wander: F32, room: F32 }
 
 // Neighbors that are canceled aren't listed, so if there are any, no push is known.
