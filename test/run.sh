@@ -32,3 +32,12 @@ grep -q 'bytes spoiled  *0 ' report
 "$PROGRAM" simulate code --flips 100000 > report
 grep -q 'bytes spoiled  *[1-9]' report
 grep -q 'outside a window  *0 ' report
+
+# An hour is hundreds of pieces, which the cores share. The counts are those that the wire gave when
+# it was played in order, by what's now src/plain.tests.
+"$PROGRAM" simulate code --bytes 28800000 --density 22 --flips 1000 > report
+grep -q 'runs recorded  *1 to 7  *0 to 32,030$' report
+grep -q 'cells misread  *71,280  *59,196,036$' report
+grep -q 'data bits wrong  *65,662  *59,196,036$' report
+grep -q 'outside a window  *0  *0$' report
+grep -q 'bytes spoiled  *39,124  *13,860,213$' report
