@@ -160,3 +160,16 @@ test "a simulation reports how much of capacity came through" with scenarios {
     }
   })
 }
+
+test "a kill, a power loss or a failing disk leaves the old output or all of the new"
+    with scenarios {
+  set_time_limit(120s)
+  command = each("compile -d 0 -k 2 -r 4/5", "encode mfm in", "decode mfm wire")
+  with_tool(() => {
+    expect run_command("compile -d 1 -k 3 -r 1/2 -o mfm").exit_code == 0
+    write_file("in", "Dear Sir, ".repeat(7000))
+    expect run_command("encode mfm in -o wire") == CommandResult {}
+    write_file("out", "old")
+    scenarios.check_all_or_nothing("{command} -o out")
+  })
+}
