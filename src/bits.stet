@@ -1,7 +1,32 @@
 // Packed bits. The highest bit of a byte comes first, and so does the highest bit of a field.
+part proofs/bits
 
 // So that a field always fits in one 64-bit load or store, wherever in a byte it starts.
 pub type Width = Int where 1 <= it <= 56
+
+// The bytes count as having zeros before and after them.
+pub spec fn bit_at(bytes: [u8], at: Int) -> Bool {
+  0 <= at < 8 * bytes.size and bit_of(bytes[at / 8], 8, at % 8)
+}
+
+// A bit of a field that has this width, counting from its highest.
+pub spec fn bit_of(value: u32, width: Int, at: Int) -> Bool {
+  0 <= at < width and has_bit32(value, width - 1 - at)
+}
+
+pub spec fn fits(value: u32, width: Int) -> Bool { 0 <= width <= 32 and Int(value) < 1 << width }
+
+// The number that `width` bits spell, from bit `start` on.
+pub spec fn number_at(bytes: [u8], start: Int, width: Int) -> u32 {
+  opaque
+
+  require 0 <= width <= 32
+  claim fits(result, width)
+  claim every at in 0..width { bit_of(result, width, at) == bit_at(bytes, start + at) }
+
+  if width == 0 { return 0 }
+  (number_at(bytes, start, width - 1) <<% 1) | if bit_at(bytes, start + width - 1) { 1 } else { 0 }
+}
 
 // Reads the field that starts at bit `at`. The bytes count as being followed by zeros.
 pub inline fn field(bytes: [u8], at: Size, width: Width) -> u64 {

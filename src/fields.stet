@@ -1,5 +1,8 @@
 // Moves between packed bits and lists of numbers, a row of 16 at a time. A row's bits fill whole
 // bytes, so every row takes the same shuffles.
+import ./bits { bit_at, bit_of, number_at }
+
+part proofs/fields
 
 pub const row = 16
 
@@ -10,29 +13,59 @@ type Bytes64 = [u8; 64]
 
 // Reads fields that start `advance` bits apart, and so may overlap. `sources` has the bytes for
 // each field, and `shifts` has where it starts in the first of them.
-pub type Unpacker { width: Width, advance: Width, sources: Bytes64, shifts: [u32; row] }
+pub type Unpacker {
+  pub readonly width: Width,
+  pub readonly advance: Width,
+  pub readonly first_bit: Int,
+  sources: Bytes64,
+  shifts: [u32; row],
+}
+  claim 0 <= @first_bit < 8
+  claim every k in 0..row { picks(@sources, @shifts, k, @first_bit + k * @advance) }
+
+// Whether lane `k` gets the four bytes from the one that has bit `start`, the first one highest.
+spec fn picks(sources: Bytes64, shifts: [u32; row], k: Int, start: Int) -> Bool {
+  0 <= k < row
+    and shifts[k] == start % 8
+    and every byte in 0..4 { sources[4 * k + byte] == start / 8 + 3 - byte }
+}
 
 pub fn Unpacker.new(width: Width, advance: Width, first_bit: Int = 0) -> Unpacker {
   require 0 <= first_bit < 8
+  claim result.width == width and result.advance == advance and result.first_bit == first_bit
 
   var sources = [u8(0); 64], shifts = [u32(0); row]
   for k in 0..row {
+    invariant every done in 0..k { picks(sources, shifts, done, first_bit + done * advance) }
+
     start = first_bit + k * advance
     shifts[k] = u32(start % 8)
     for byte in 0..4 { sources[4 * k + byte] = u8(start / 8 + 3 - byte) }
   }
 
-  Unpacker { width, advance, sources, shifts }
+  Unpacker { width, advance, first_bit, sources, shifts }
+}
+
+pub spec fn Unpacker.field(self, bytes: [u8], number: Int) -> u32 {
+  number_at(bytes, @first_bit + number * @advance, @width)
 }
 
 // Fills `values`, which is whole rows. The bytes count as being followed by zeros.
 pub simd fn Unpacker.run(self, bytes: [u8], edit values: [u32]) {
+  claim every number in 0..values.size / row * row { values[number] == @field(bytes, number) }
+
   var start: Size = 0
   for at in 0..values.size / row {
+    invariant start == 2 * at * @advance
+    invariant every number in 0..at * row { values[number] == @field(bytes, number) }
+
     if start + 64 <= bytes.size {
       @unpack_row(bytes[start..][..64], edit values.chunk(at, row))
+      proof row_is_in_place(self, bytes, bytes[start..][..64], at)
     } else {
-      @unpack_row(padded(bytes, start), edit values.chunk(at, row))
+      window = padded(bytes, start)
+      @unpack_row(window, edit values.chunk(at, row))
+      proof row_is_in_place(self, bytes, window, at)
     }
 
     start += row / 8 * @advance
@@ -40,6 +73,8 @@ pub simd fn Unpacker.run(self, bytes: [u8], edit values: [u32]) {
 }
 
 fn padded(bytes: [u8], start: Size) -> Bytes64 {
+  claim every k in 0..64 { result[k] == (bytes.get(start + k) else 0) }
+
   var window = [u8(0); 64]
   if start < bytes.size { window[..bytes.size - start].copy_from(bytes[start..]) }
   window
@@ -47,11 +82,18 @@ fn padded(bytes: [u8], start: Size) -> Bytes64 {
 
 inline fn Unpacker.unpack_row(self, bytes: [u8], edit values: [u32]) {
   require bytes.size == 64, values.size == row
+  claim every k in 0..row { values[k] == @field(bytes, k) }
 
   var window = [u8(0); 64], picked = [u8(0); 64]
   for k in 0..64 { window[k] = bytes[k] }
   for k in 0..64 { picked[k] = window[@sources[k] & 63] }
   for k in 0..row {
+    invariant every done in 0..k { values[done] == @field(bytes, done) }
+
+    spec start = @first_bit + k * @advance
+    prove 0 <= start <= 400 and picks(@sources, @shifts, k, start)
+    prove every byte in 0..4 { picked[4 * k + byte] == bytes[start / 8 + 3 - byte] }
+    proof lane_has_field(bytes, start, @width, picked.load_le32(4 * k))
     values[k] = (picked.load_le32(4 * k) <<% Int(@shifts[k] & 7)) >> (32 - @width)
   }
 }
