@@ -22,6 +22,8 @@ pub table Flaw       | message: Str {
 }
 
 pub fn Code.new(take tables: Tables) -> Code {
+  claim if succeeds { result.tables == tables }
+
   if not tables.encoder.is_complete(tables.rate) { fail Flaw.incomplete_encoder }
   if not tables.encoder.keeps(tables.limits, tables.rate) { fail Flaw.breaks_limits }
   if not is_complete(tables.decoder, tables.rate) { fail Flaw.incomplete_decoder }

@@ -17,8 +17,18 @@ import ./splitting
 const work_budget = 30_000_000
 const max_attempts = 2000
 
-pub fn compile(wanted: Request, attempts: Positive = max_attempts) -> Code {
-  best = search(wanted, attempts)
+// No request is known that needs a window of over `max_window`, so tests pass a smaller `widest`.
+pub fn compile(
+  wanted: Request,
+  attempts: Positive = max_attempts,
+  widest: Size = max_window,
+) -> Code {
+  // The code has the limits and the rate that were asked for.
+  claim if succeeds {
+    result.tables.limits == wanted.limits and result.tables.rate == wanted.rate
+  }
+
+  best = search(wanted, attempts, widest)
   if not footprint(best).is_within(wanted.allowed) {
     fail Refusal.over_allowance(wanted.allowed, footprint(best))
   }
@@ -43,7 +53,7 @@ const refusal_work = work_budget / 16
 //
 // Splitting takes random numbers, so it's done in order, on one core. Meanwhile the others merge
 // and label what it made before.
-fn search(wanted: Request, attempts: Positive) -> Labeled {
+fn search(wanted: Request, attempts: Positive, widest: Size = max_window) -> Labeled {
   degree = wanted.rate.data_words()
   raised = Power.new(wanted.limits, wanted.rate.word_bits)
   lightest = eigenvector.lightest(raised, degree, max_states) else fail Refusal.too_many_states
@@ -62,7 +72,7 @@ fn search(wanted: Request, attempts: Positive) -> Labeled {
       () => if is_ahead { splitter.next_batch(batch_attempts) } else { none },
       () => parallel.map(
         batch.graphs,
-        split => labeling.label(merging.merge(split, degree), degree, max_window),
+        split => labeling.label(merging.merge(split, degree), degree, widest),
       ),
     )
 

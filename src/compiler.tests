@@ -16,6 +16,24 @@ test "well-known codes come out as small as the published ones" {
   expect states_and_window(:two_seven) == (7, 4)
 }
 
+test "a code whose window is too wide is refused with the limit, and one that just fits isn't" {
+  wanted = Sample.two_seven.request()
+  expect compile(wanted, attempts: 300, widest: 4).tables.decoder.window().words() == 4
+  expect compile(wanted, attempts: 300, widest: 3) fails :window_too_wide
+  expect Refusal.window_too_wide.explanation()
+    == "too large: the decoder needs a window of more than 32 words. A rate further from capacity needs less"
+}
+
+test "a code that's just within what's allowed is compiled, and one that's just over is refused" {
+  wanted = Sample.one_seven.request()
+  best = Footprint { states: 4, window: 3 }
+  tables = compile(Request { ..wanted, allowed: best }, attempts: 300).tables
+  expect tables.encoder.states.size == 4 and tables.decoder.window().words() == 3
+  for allowed in [Footprint { ..best, states: 3 }, Footprint { ..best, window: 1 }] {
+    expect compile(Request { ..wanted, allowed }, attempts: 300) fails :over_allowance(_, _)
+  }
+}
+
 // Refines a partition of the states until it's stable, as in Moore's algorithm.
 fn count_distinct_states(writer: Encoder) -> Int {
   var blocks = writer.states.map(_ => 0)
