@@ -14,6 +14,10 @@ pub spec fn bit_of(value: u32, width: Int, at: Int) -> Bool {
   0 <= at < width and has_bit32(value, width - 1 - at)
 }
 
+pub spec fn unpacked(bytes: [u8]) -> [Bool] {
+  range_list(0, 8 * bytes.size).map(at => bit_at(bytes, at))
+}
+
 pub spec fn fits(value: u32, width: Int) -> Bool { 0 <= width <= 32 and Int(value) < 1 << width }
 
 // The number that `width` bits spell, from bit `start` on.

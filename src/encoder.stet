@@ -1,5 +1,6 @@
 // A finite-state encoder, and the check that it keeps the run-length limits.
 import json { Json }
+import ./bits { fits }
 import ./constraint { Bits, Limits, Rate, Run }
 import ./graph { Graph }
 
@@ -53,12 +54,31 @@ fn zeros_after(before: Zeros?, word: u32, word_bits: Bits) -> Zeros? {
 
 // Whether each state has a codeword and a next state for each data word.
 pub fn Encoder.is_complete(self, rate: Rate) -> Bool {
+  claim result == @is_whole(rate)
+
   @states.size > 0 and @states.all(state => {
     state.words.size == rate.data_words()
       and state.next.size == rate.data_words()
       and state.words.all(word => Int(word) < 1 << rate.word_bits)
       and state.next.all(next => next < @states.size)
   })
+}
+
+pub spec fn Encoder.is_whole(self, rate: Rate) -> Bool {
+  @states.size > 0 and every state in @states {
+    state.words.size == state.next.size == rate.data_words()
+      and (every word in state.words { fits(word, rate.word_bits) })
+      and every next in state.next { next < @states.size }
+  }
+}
+
+// The codeword of an edge, and the state that it leads to. Both are 0 if there's no such edge.
+pub spec fn Encoder.word(self, state: Int, value: Int) -> u32 {
+  if @states.get(state) is some(from) { from.words.get(value) else 0 } else { 0 }
+}
+
+pub spec fn Encoder.next_state(self, state: Int, value: Int) -> Int {
+  if @states.get(state) is some(from) { from.next.get(value) else 0 } else { 0 }
 }
 
 // Whether every edge is allowed after any zeros that its state admits, and leaves zeros that its
@@ -92,7 +112,7 @@ pub spec fn Encoder.is_safe(self, limits: Limits, rate: Rate) -> Bool {
 
 fn Zeros.admits(self, other: Zeros) -> Bool { @fewest <= other.fewest and other.most <= @most }
 
-fn Zeros.step(self, limits: Limits, is_one: Bool) -> Zeros? {
+pub fn Zeros.step(self, limits: Limits, is_one: Bool) -> Zeros? {
   Zeros { fewest: try limits.step(@fewest, is_one), most: try limits.step(@most, is_one) }
 }
 
@@ -110,7 +130,7 @@ fn Zeros.follow(self, limits: Limits, word: u32, bits: Bits) -> Zeros? {
   zeros
 }
 
-spec fn followed(zeros: Zeros, limits: Limits, word: u32, bits: Int) -> Zeros? {
+pub spec fn followed(zeros: Zeros, limits: Limits, word: u32, bits: Int) -> Zeros? {
   if not (0 < bits <= 32) { return zeros }
   followed(try zeros.step(limits, has_one(word, bits - 1)), limits, word, bits - 1)
 }
@@ -153,7 +173,7 @@ pub fn Encoder.encode_plainly(self, limits: Limits, rate: Rate, values: [Size]) 
 }
 
 // A run that's longer than the cells is one that began before the recording did.
-spec fn ends_with_run(cells: [Bool], run: Int) -> Bool {
+pub spec fn ends_with_run(cells: [Bool], run: Int) -> Bool {
   run >= 0 and (run >= cells.size or cells[cells.size - 1 - run]) and every at in 0..cells.size {
     if at >= cells.size - run { not cells[at] }
   }

@@ -10,11 +10,21 @@ pub data Layout { rate: Rate, margin: Size }
 
 // Both sizes are in bytes.
 pub fn Layout.recording_size(self, data_size: Int) -> Int {
+  claim result == @exact_size(data_size)
+
   (8 * data_size * @rate.word_bits + @overhead()).ceil_div(8 * @rate.data_bits)
+}
+
+// The same, with arithmetic that can't overflow.
+pub spec fn Layout.exact_size(self, data_size: Int) -> Int {
+  padded_bits = 8 * data_size + (@margin + 1) * @rate.data_bits - 1
+  (padded_bits * @rate.word_bits).ceil_div(8 * @rate.data_bits)
 }
 
 // Returns none if no recording has this size.
 pub fn Layout.data_size(self, recording_size: Int) -> Int? {
+  claim if result is some(size) { size >= 0 and @exact_size(size) == recording_size }
+
   room = 8 * recording_size * @rate.data_bits - @overhead()
   if room < 0 { return none }
   size = room / (8 * @rate.word_bits)
@@ -31,8 +41,15 @@ pub proof fn size_is_recovered(layout: Layout, size: Size) {
   claim layout.data_size(layout.recording_size(size)) == size
 }
 
+// Nor do they by the exact arithmetic.
+pub proof fn sizes_differ(layout: Layout, size: Int, larger: Int) {
+  require 0 <= size < larger
+  claim layout.exact_size(size) < layout.exact_size(larger)
+}
+
 // The last data word has its whole window.
-pub proof fn every_window_fits(layout: Layout, size: Size) {
-  claim 8 * layout.recording_size(size)
+pub proof fn every_window_fits(layout: Layout, size: Int) {
+  require size >= 0
+  claim 8 * layout.exact_size(size)
     >= ((8 * size).ceil_div(layout.rate.data_bits) + layout.margin) * layout.rate.word_bits
 }

@@ -1,0 +1,103 @@
+// Facts about tapes.
+part of tape
+
+pub proof fn has_cells(tape: Tape, cells: [u8]) {
+  require tape.starts_with(cells)
+  claim every at in 0..8 * cells.size { bit_at(cells, at) == tape.cell(at) } by {
+    prove tape.has_byte(at / 8, cells[at / 8])
+  }
+}
+
+pub proof fn cell_of_word(tape: Tape, n: Int, at: Int) {
+  require 0 <= n, 0 <= at < tape.rate.word_bits
+  claim tape.cell(n * tape.rate.word_bits + at) == bit_of(tape.word(n), tape.rate.word_bits, at)
+}
+
+// The table has each edge that a sound tape takes.
+pub proof fn takes_edge(tape: Tape, n: Int) {
+  require tape.is_sound(), n >= 0
+  claim 0 <= tape.state(n) < tape.machine.states.size
+  claim tape.value(n) < tape.rate.data_words()
+  claim tape.word(n) == tape.machine.states[tape.state(n)].words[tape.value(n)]
+  claim tape.state(n + 1) == tape.machine.states[tape.state(n)].next[tape.value(n)]
+  claim bits.fits(tape.word(n), tape.rate.word_bits)
+
+  if n > 0 { takes_edge(tape, n - 1) }
+  unfold tape.state(n)
+  unfold tape.state(n + 1)
+}
+
+// The zeros before a cell. Those before the first are the fewest that the first state admits.
+spec fn Tape.run(self, at: Int) -> Int {
+  claim result >= 0
+
+  if at <= 0 { return @machine.states.get(@start)?.zeros.fewest else 0 }
+  if @cell(at - 1) { 0 } else { @run(at - 1) + 1 }
+}
+
+spec fn Tape.is_allowed(self, limits: Limits, at: Int) -> Bool {
+  if @cell(at) { @run(at) >= limits.shortest } else { @run(at) < limits.longest }
+}
+
+// The last `left` cells of word n are allowed, if the check of that word passed.
+proof fn rest_of_word_is_allowed(tape: Tape, limits: Limits, n: Int, left: Int, zeros: Zeros) {
+  spec end = (n + 1) * tape.rate.word_bits
+
+  require n >= 0, 0 <= left <= tape.rate.word_bits
+  require zeros.fewest <= tape.run(end - left) <= zeros.most
+  require followed(zeros, limits, tape.word(n), left) is not none
+  decreases left
+
+  claim every at in end - left..end { tape.is_allowed(limits, at) }
+  claim followed(zeros, limits, tape.word(n), left) is some(after)
+    and after.fewest <= tape.run(end) <= after.most
+
+  if left > 0 {
+    cell_of_word(tape, n, tape.rate.word_bits - left)
+    prove end - left >= 0
+    if zeros.step(limits, tape.cell(end - left)) is some(next) {
+      rest_of_word_is_allowed(tape, limits, n, left - 1, next)
+    }
+  }
+}
+
+proof fn words_are_allowed(tape: Tape, limits: Limits, count: Int) {
+  require tape.is_sound(), tape.machine.is_safe(limits, tape.rate), count >= 0
+  claim every at in 0..count * tape.rate.word_bits { tape.is_allowed(limits, at) }
+  claim tape.machine.states.get(tape.state(count)) is some(state)
+    and state.zeros.fewest <= tape.run(count * tape.rate.word_bits) <= state.zeros.most
+
+  takes_edge(tape, count)
+  if count == 0 {
+    unfold tape.state(0)
+  } else {
+    words_are_allowed(tape, limits, count - 1)
+    takes_edge(tape, count - 1)
+    rest_of_word_is_allowed(
+      tape,
+      limits,
+      count - 1,
+      tape.rate.word_bits,
+      tape.machine.states[tape.state(count - 1)].zeros,
+    )
+  }
+}
+
+proof fn steps_keep_limits(tape: Tape, limits: Limits, cells: [Bool]) {
+  require every at, cell in cells { cell == tape.cell(at) and tape.is_allowed(limits, at) }
+  claim limits.allow(cells) and ends_with_run(cells, tape.run(cells.size))
+
+  if cells.size > 0 {
+    spec last = cells.size - 1
+    steps_keep_limits(tape, limits, cells[..last])
+    one_more_cell(limits, cells[..last], tape.run(last), cells[last])
+    prove cells == cells[..last] + [cells[last]]
+  }
+}
+
+proof fn one_more_cell(limits: Limits, cells: [Bool], run: Int, is_one: Bool) {
+  require limits.allow(cells), ends_with_run(cells, run)
+  require if is_one { run >= limits.shortest } else { run < limits.longest }
+  claim limits.allow(cells + [is_one])
+  claim ends_with_run(cells + [is_one], if is_one { 0 } else { run + 1 })
+}
