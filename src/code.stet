@@ -16,6 +16,7 @@ pub Tables is Json { is_saved = true }
 pub type Code { pub readonly tables: Tables }
   claim @tables.encoder.is_safe(@tables.limits, @tables.rate)
   claim @tables.encoder.is_whole(@tables.rate)
+  claim @tables.decoder.is_whole(@tables.rate)
 
 pub table Flaw       | message: Str {
   incomplete_encoder | "the encoder's table doesn't fit its rate"
@@ -64,8 +65,9 @@ pub proof fn recording_keeps_limits(line_code: Code, data: [u8], cells: [u8]) {
   tape.keeps_limits(line_code.tape(data), line_code.tables.limits, cells)
 }
 
-// Whether every window, even a damaged one, stays inside the tables and gives a data word.
 fn is_complete(reader: Decoder, rate: Rate) -> Bool {
+  claim result == reader.is_whole(rate)
+
   symbols = reader.codewords.size
   futures = reader.output.first()?.size else return false
   symbols > 0
@@ -79,17 +81,27 @@ fn is_complete(reader: Decoder, rate: Rate) -> Bool {
 }
 
 fn is_ascending(words: [u32]) -> Bool {
+  claim result == decoder.is_in_order(words)
+
   for at in 1..words.size {
+    invariant decoder.is_in_order(words.first_items(at))
+
     if words[at - 1] >= words[at] { return false }
   }
 
   true
 }
 
-// Whether each table gives classes that the next has rows for, and the last gives one of `classes`.
 fn leads_to(tables: [Table], classes: Size, symbols: Size) -> Bool {
+  claim result == decoder.is_chain(tables, classes, symbols)
+
   var rows = classes
-  for table in reverse tables {
+  for at, table in reverse tables {
+    invariant rows == decoder.rows_at(tables, at, classes)
+    invariant every later in at..tables.size {
+      decoder.is_table(tables[later], symbols, decoder.rows_at(tables, later + 1, classes))
+    }
+
     if not fits(table, symbols, rows) { return false }
     rows = table.size
   }
@@ -98,6 +110,8 @@ fn leads_to(tables: [Table], classes: Size, symbols: Size) -> Bool {
 }
 
 fn fits(table: Table, symbols: Size, limit: Size) -> Bool {
+  claim result == decoder.is_table(table, symbols, limit)
+
   table.all(row => row.size == symbols and row.all(entry => entry < limit))
 }
 

@@ -8,7 +8,8 @@
 import bitset { BitSet }
 import json { Json }
 import ./confusion { Window }
-import ./encoder { Encoder }
+import ./constraint { Rate }
+import ./encoder { Encoder, Path }
 import ./graph { indexes }
 import ./request { Refusal, max_decoder_entries }
 
@@ -32,19 +33,121 @@ pub fn Decoder.entries(self) -> Int {
   rows * @codewords.size
 }
 
+// Whether every window, even a damaged one, stays inside the tables and gives a data word.
+pub spec fn Decoder.is_whole(self, rate: Rate) -> Bool {
+  @codewords.size > 0
+    and is_in_order(@codewords)
+    and (every word in @codewords { Int(word) < 1 << rate.word_bits })
+    and @output.size > 0
+    and is_chain(@behind, @output.size, @codewords.size)
+    and is_chain(@ahead, @output[0].size, @codewords.size)
+    and every table in @output {
+      table.size == @output[0].size and is_table(table, @codewords.size, rate.data_words())
+    }
+}
+
+pub spec fn is_in_order(words: [u32]) -> Bool {
+  every later in 0..words.size {
+    every earlier in 0..later { words[earlier] < words[later] }
+  }
+}
+
+// Whether each table gives classes that the next has rows for, and the last gives one of `classes`.
+pub spec fn is_chain(tables: [Table], classes: Int, symbols: Int) -> Bool {
+  rows_at(tables, 0, classes) > 0
+    and every at, table in tables { is_table(table, symbols, rows_at(tables, at + 1, classes)) }
+}
+
+pub spec fn rows_at(tables: [Table], at: Int, classes: Int) -> Int {
+  if 0 <= at < tables.size { tables[at].size } else { classes }
+}
+
+pub spec fn is_table(table: Table, symbols: Int, limit: Int) -> Bool {
+  every row in table {
+    row.size == symbols and every entry in row { entry < limit }
+  }
+}
+
 // A word that isn't a codeword can only come from damage, and is read as the first one.
+pub spec fn Decoder.symbol_of(self, word: u32) -> Int {
+  opaque
+
+  claim result == 0 or 0 <= result < @codewords.size
+
+  @codewords.find(word) else 0
+}
+
+pub proof fn symbol_is_position(reader: Decoder, word: u32) {
+  require is_in_order(reader.codewords)
+  claim every at, codeword in reader.codewords {
+    if codeword == word { reader.symbol_of(word) == at }
+  }
+
+  claim reader.codewords.has(word) or reader.symbol_of(word) == 0
+}
+
 pub fn Decoder.symbol(self, word: u32) -> Size {
+  claim if is_in_order(@codewords) { result == @symbol_of(word) }
+
   at = @codewords.partition_point(codeword => codeword < word)
   if @codewords.get(at) == word { at } else { 0 }
+}
+
+pub fn Decoder.tables(self, side: Side) -> [Table] {
+  if side is :behind { @behind } else { @ahead }
+}
+
+pub spec fn entry(tables: [Table], at: Int, row: Int, symbol: Int) -> u32 {
+  if 0 <= at < tables.size and 0 <= row < tables[at].size and 0 <= symbol < tables[at][row].size {
+    tables[at][row][symbol]
+  } else {
+    0
+  }
+}
+
+// The class after `count` words on one side of a window, the furthest first.
+pub spec fn Decoder.class(self, side: Side, window: [u32], count: Int) -> u32 {
+  if count <= 0 { return 0 }
+  word = window.get(if side is :behind { count - 1 } else { window.size - count }) else 0
+  entry(@tables(side), count - 1, @class(side, window, count - 1), @symbol_of(word))
+}
+
+// The data word that a window of codewords decodes to.
+pub spec fn Decoder.value_of(self, window: [u32]) -> u32 {
+  opaque
+  past = @class(:behind, window, @behind.size)
+  future = @class(:ahead, window, @ahead.size)
+  entry(@output, past, future, @symbol_of(window.get(@behind.size) else 0))
+}
+
+// Whether every window that the encoder can make, from any state, decodes to the right data.
+pub spec fn Decoder.undoes(self, machine: Encoder) -> Bool {
+  opaque
+  every path: Path {
+    if machine.has_path(path, @behind.size + 1 + @ahead.size) {
+      @value_of(path.words) == path.values[@behind.size]
+    }
+  }
 }
 
 // Decodes the word at `memory` in one window. This is the plain version of what playback does.
 pub fn Decoder.look_up(self, words: [u32]) -> u32 {
   require words.size == @window().words()
+  claim if is_in_order(@codewords) { result == @value_of(words) }
 
   var past: u32 = 0, future: u32 = 0
-  for at, table in @behind { past = table[past][@symbol(words[at])] }
-  for at, table in @ahead { future = table[future][@symbol(words[words.size - 1 - at])] }
+  for at, table in @behind {
+    invariant if is_in_order(@codewords) { past == @class(:behind, words, at) }
+
+    past = table[past][@symbol(words[at])]
+  }
+
+  for at, table in @ahead {
+    invariant if is_in_order(@codewords) { future == @class(:ahead, words, at) }
+
+    future = table[future][@symbol(words[words.size - 1 - at])]
+  }
+
   @output[past][future][@symbol(words[@behind.size])]
 }
 

@@ -81,6 +81,19 @@ pub spec fn Encoder.next_state(self, state: Int, value: Int) -> Int {
   if @states.get(state) is some(from) { from.next.get(value) else 0 } else { 0 }
 }
 
+// Edge n leaves `states[n]`, and records `values[n]` as `words[n]`.
+pub spec data Path { states: List<Int>, values: List<Int>, words: List<u32> }
+
+pub spec fn Encoder.has_path(self, path: Path, length: Int) -> Bool {
+  path.words.size == path.values.size == length == path.states.size - 1
+    and (every state in path.states { 0 <= state < @states.size })
+    and every n in 0..length {
+      0 <= path.values[n] < @states[path.states[n]].words.size
+        and path.words[n] == @word(path.states[n], path.values[n])
+        and path.states[n + 1] == @next_state(path.states[n], path.values[n])
+    }
+}
+
 // Whether every edge is allowed after any zeros that its state admits, and leaves zeros that its
 // target admits. If so, no data can make the encoder break the limits, as `encode_plainly` proves.
 pub fn Encoder.keeps(self, limits: Limits, rate: Rate) -> Bool {
