@@ -3,11 +3,13 @@
 import json { Json }
 import ./bits
 import ./constraint { Limits, Rate }
-import ./decoder { Decoder, Edges, Side, Table }
-import ./encoder { Encoder }
+import ./decoder { Decoder, Edges, Side, Step, Table }
+import ./encoder { Encoder, Path }
 import ./graph
 import ./layout { Layout }
 import ./tape { Tape }
+
+part proofs/code
 
 // What's saved in a code's file.
 pub data Tables { limits: Limits, rate: Rate, encoder: Encoder, decoder: Decoder }
@@ -17,6 +19,7 @@ pub type Code { pub readonly tables: Tables }
   claim @tables.encoder.is_safe(@tables.limits, @tables.rate)
   claim @tables.encoder.is_whole(@tables.rate)
   claim @tables.decoder.is_whole(@tables.rate)
+  claim @tables.decoder.undoes(@tables.encoder)
 
 pub table Flaw       | message: Str {
   incomplete_encoder | "the encoder's table doesn't fit its rate"
@@ -119,6 +122,9 @@ fn fits(table: Table, symbols: Size, limit: Size) -> Bool {
 // comes before an edge is independent of what comes after, so it's enough to know which classes can
 // be seen behind each state, and which ahead of it.
 fn undoes(reader: Decoder, writer: Encoder) -> Bool {
+  proved require writer.is_regular() and decoder.is_in_order(reader.codewords)
+  claim if result { reader.undoes(writer) }
+
   edges = Edges.of(writer)
 
   // They're the same words, unless the tables were edited.
@@ -128,41 +134,87 @@ fn undoes(reader: Decoder, writer: Encoder) -> Bool {
     edges.words.map(word => reader.symbol(word))
   }
 
-  pasts = classes_seen(reader.behind, edges, symbols, writer.states.size, :behind)
-  futures = classes_seen(reader.ahead, edges, symbols, writer.states.size, :ahead)
+  prove every at, word in edges.words { symbols.get(at) == reader.symbol_of(word) } by {
+    decoder.symbol_is_position(reader, word)
+  }
+
+  pasts = classes_seen(reader, writer, edges, symbols, :behind)
+  futures = classes_seen(reader, writer, edges, symbols, :ahead)
   for at, symbol in symbols {
-    for edge in edges.with_word(at) {
+    invariant every done in 0..at {
+      every edge in edges.listed(done) { is_decoded(reader, edge, symbols[done], pasts, futures) }
+    }
+
+    for count, edge in edges.with_word(at) {
+      invariant every done in edges.listed(at)[..count] {
+        is_decoded(reader, done, symbol, pasts, futures)
+      }
+
       for past in pasts[edge.from] {
         for future in futures[edge.to] {
           if reader.output[past][future][symbol] != edge.value { return false }
         }
       }
+
+      prove is_decoded(reader, edge, symbol, pasts, futures)
     }
   }
 
+  proof every_path_is_decoded(reader, writer, edges, symbols, pasts, futures)
   true
 }
 
 // For each state, the classes that the tables give for the paths on that side of it.
 fn classes_seen(
-  tables: [Table],
+  reader: Decoder,
+  writer: Encoder,
   edges: Edges,
   symbols: [Size],
-  states: Size,
   side: Side,
 ) -> List<Set<u32>> {
-  var seen = List.filled(states, Set.of([u32(0)]))
-  for table in tables {
-    var next = List.filled(states, Set<u32>())
+  proved require are_edges_of(reader, writer, edges, symbols)
+  claim has_classes(reader, writer, result, side, reader.tables(side).size)
+
+  var seen = List.filled(writer.states.size, Set.of([u32(0)]))
+  for level, table in reader.tables(side) {
+    invariant has_classes(reader, writer, seen, side, level)
+
+    var next = List.filled(writer.states.size, Set<u32>())
     for at, symbol in symbols {
-      for edge in edges.with_word(at) {
+      invariant every done in 0..at {
+        every edge in edges.listed(done) {
+          is_followed(reader, side, level, edge, symbols[done], seen, next)
+        }
+      }
+
+      spec earlier = next
+      for count, edge in edges.with_word(at) {
+        invariant has_all(next, earlier)
+        invariant every done in edges.listed(at)[..count] {
+          is_followed(reader, side, level, done, symbol, seen, next)
+        }
+
         (far, near) = edge.ends(side)
-        for class in seen[far] { _ = next[near].add(table[class][symbol]) }
+        spec before = next
+        add_classes(edit next[near], seen[far], table, symbol)
+        prove has_all(next, before)
+        prove is_followed(reader, side, level, edge, symbol, seen, next)
       }
     }
 
+    proof one_more_word(reader, writer, edges, symbols, side, level, seen, next)
     seen = next
   }
 
   seen
+}
+
+// Adds the classes that a word leads to from those that were seen.
+inline fn add_classes(edit next: Set<u32>, seen: Set<u32>, table: Table, symbol: Size) {
+  claim every class in old next { next.has(class) }
+  claim every class in seen {
+    class < table.size and symbol < table[class].size and next.has(table[class][symbol])
+  }
+
+  for class in seen { _ = next.add(table[class][symbol]) }
 }

@@ -9,9 +9,11 @@ import bitset { BitSet }
 import json { Json }
 import ./confusion { Window }
 import ./constraint { Rate }
-import ./encoder { Encoder, Path }
+import ./encoder { Encoder, Path, State }
 import ./graph { indexes }
 import ./request { Refusal, max_decoder_entries }
+
+part proofs/decoder
 
 // By class and then by symbol. A word's symbol is its position in `Decoder.codewords`.
 pub type Table = List<List<u32>>
@@ -75,15 +77,6 @@ pub spec fn Decoder.symbol_of(self, word: u32) -> Int {
   claim result == 0 or 0 <= result < @codewords.size
 
   @codewords.find(word) else 0
-}
-
-pub proof fn symbol_is_position(reader: Decoder, word: u32) {
-  require is_in_order(reader.codewords)
-  claim every at, codeword in reader.codewords {
-    if codeword == word { reader.symbol_of(word) == at }
-  }
-
-  claim reader.codewords.has(word) or reader.symbol_of(word) == 0
 }
 
 pub fn Decoder.symbol(self, word: u32) -> Size {
@@ -167,13 +160,22 @@ pub type Edges { pub readonly words: List<u32>, starts: List<u32>, steps: List<S
 
 // Each of its states has to have as many edges as the first.
 pub fn Edges.of(machine: Encoder) -> Edges {
+  claim if machine.is_regular() { result.has_all_of(machine) }
+
   degree = machine.states[0].words.size
   all_words = machine.states.flat_map(state => state.words)
   var order = List.filled_by(all_words.size, at => u32(at))
   var edges = Edges { words: [], starts: [], steps: [] }
+  spec unsorted = order
   order.sort_by_int(at => all_words[at])
   edges.steps.reserve(order.size)
-  for at in order {
+  spec var groups: List<Int> = []
+  for done, at in order {
+    invariant edges.steps.size == groups.size == done and edges.starts.size == edges.words.size
+    invariant every start in edges.starts { start <= done }
+    invariant every n in 0..done { edges.is_in_group(n, groups[n], all_words[order[n]]) }
+    invariant every n in 0..done { is_numbered(edges.steps[n], order[n], degree, machine) }
+
     if edges.words.last() != all_words[at] {
       edges.words.push(all_words[at])
       edges.starts.push(u32(edges.steps.size))
@@ -181,13 +183,56 @@ pub fn Edges.of(machine: Encoder) -> Edges {
 
     (from, value) = (at / u32(degree), at % u32(degree))
     edges.steps.push(Step { from, to: u32(machine.states[from].next[value]), value })
+    spec groups = groups + [edges.words.size - 1]
   }
 
   edges.starts.push(u32(edges.steps.size))
+  prove every from in 0..machine.states.size {
+    every value in 0..degree {
+      if machine.is_regular() { edges.has(machine, from, value) }
+    }
+  } by {
+    word_is_in_place(machine.states, degree, from, value)
+    prove unsorted[from * degree + value] == from * degree + value
+    if order.find(unsorted[from * degree + value]) is some(n) {
+      prove edges.steps[n].from == from and edges.steps[n].value == value
+      prove edges.is_in_group(n, groups[n], machine.word(from, value))
+      step_is_listed(edges, machine, n, groups[n])
+    }
+  }
+
   edges
 }
 
-pub inline fn Edges.with_word(self, at: Size) -> [Step] { @steps[@starts[at]..@starts[at + 1]] }
+pub spec fn Edges.has_all_of(self, machine: Encoder) -> Bool {
+  every from, state in machine.states {
+    every value in 0..state.words.size { @has(machine, from, value) }
+  }
+}
+
+pub spec fn Edges.has(self, machine: Encoder, from: Int, value: Int) -> Bool {
+  opaque
+  any group, word in @words {
+    word == machine.word(from, value) and any step in @listed(group) {
+      step.from == from and step.value == value and step.to == machine.next_state(from, value)
+    }
+  }
+}
+
+pub inline fn Edges.with_word(self, at: Size) -> [Step] {
+  claim result == @listed(at)
+
+  @steps[@starts[at]..@starts[at + 1]]
+}
+
+pub spec fn Edges.listed(self, group: Int) -> [Step] {
+  opaque
+  if 0 <= group < @starts.size - 1 and @starts[group] <= @starts[group + 1] <= @steps.size {
+    @steps[@starts[group]..@starts[group + 1]]
+  } else {
+    []
+  }
+}
 
 // The encoder's labels have to suit the window.
 pub fn Decoder.derive(machine: Encoder, window: Window) -> Decoder {

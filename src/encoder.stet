@@ -72,6 +72,10 @@ pub spec fn Encoder.is_whole(self, rate: Rate) -> Bool {
   }
 }
 
+pub spec fn Encoder.is_regular(self) -> Bool {
+  every state in @states { state.words.size == @states[0].words.size }
+}
+
 // The codeword of an edge, and the state that it leads to. Both are 0 if there's no such edge.
 pub spec fn Encoder.word(self, state: Int, value: Int) -> u32 {
   if @states.get(state) is some(from) { from.words.get(value) else 0 } else { 0 }
@@ -145,7 +149,7 @@ fn Zeros.follow(self, limits: Limits, word: u32, bits: Bits) -> Zeros? {
 
 pub spec fn followed(zeros: Zeros, limits: Limits, word: u32, bits: Int) -> Zeros? {
   if not (0 < bits <= 32) { return zeros }
-  followed(try zeros.step(limits, has_one(word, bits - 1)), limits, word, bits - 1)
+  followed(try zeros.step(limits, has_bit32(word, bits - 1)), limits, word, bits - 1)
 }
 
 fn has_one(word: u32, shift: Int) -> Bool { (word >> shift) & 1 == 1 }
