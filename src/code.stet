@@ -1,7 +1,7 @@
 // A code whose tables have passed every check. There's no other way to make one, so neither a slip
 // in the compiler nor an edited file can lead to a recording that's wrong.
 import json { Json }
-import ./bits
+import ./bits { bit_at, bit_of, number_at }
 import ./constraint { Limits, Rate }
 import ./decoder { Decoder, Edges, Side, Step, Table }
 import ./encoder { Encoder, Path }
@@ -9,7 +9,7 @@ import ./graph
 import ./layout { Layout }
 import ./tape { Tape }
 
-part proofs/code
+part rules, proofs/code, proofs/rules
 
 // What's saved in a code's file.
 pub data Tables { limits: Limits, rate: Rate, encoder: Encoder, decoder: Decoder }
@@ -43,30 +43,6 @@ pub fn Code.layout(self) -> Layout {
 }
 
 pub fn Code.window_cells(self) -> Size { @tables.decoder.window().words() * @tables.rate.word_bits }
-
-// What the encoder makes of some data, after a lead-in of zeros for the decoder's memory.
-pub spec fn Code.tape(self, data: [u8]) -> Tape {
-  Tape {
-    machine: @tables.encoder,
-    rate: @tables.rate,
-    start: 0,
-    data,
-    first_bit: -@tables.decoder.behind.size * @tables.rate.data_bits,
-  }
-}
-
-// Whether the cells are the recording of the data.
-pub spec fn Code.records(self, data: [u8], cells: [u8]) -> Bool {
-  cells.size == @layout().exact_size(data.size) and @tape(data).starts_with(cells)
-}
-
-// A recording obeys the limits everywhere, from its first bit to its last.
-pub proof fn recording_keeps_limits(line_code: Code, data: [u8], cells: [u8]) {
-  require line_code.records(data, cells)
-  claim line_code.tables.limits.allow(bits.unpacked(cells))
-
-  tape.keeps_limits(line_code.tape(data), line_code.tables.limits, cells)
-}
 
 fn is_complete(reader: Decoder, rate: Rate) -> Bool {
   claim result == reader.is_whole(rate)

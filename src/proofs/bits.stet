@@ -32,3 +32,24 @@ pub proof fn shifted_bytes(bytes: [u8], part: [u8], start: Int) {
     bit_at(bytes, at) == bit_at(part, at - 8 * start)
   }
 }
+
+pub proof fn same_bits_are_same_bytes(bytes: [u8], others: [u8]) {
+  require bytes.size == others.size
+  require every at in 0..8 * bytes.size { bit_at(bytes, at) == bit_at(others, at) }
+  claim bytes == others
+
+  prove every at, byte in bytes { byte == others[at] } by {
+    prove every k in 0..8 { bit_of(byte, 8, k) == bit_of(others[at], 8, k) } by {
+      prove bit_at(bytes, 8 * at + k) == bit_at(others, 8 * at + k)
+    }
+
+    same_bits_are_equal(byte, others[at], 8)
+  }
+}
+
+// Which field a bit is in, and where, after `count` whole fields.
+pub proof fn whole_fields(count: Int, width: Int, at: Int) {
+  require count >= 0, width > 0, at >= 0
+  claim (count * width + at) / width == count + at / width
+  claim (count * width + at) % width == at % width
+}

@@ -27,6 +27,50 @@ pub proof fn takes_edge(tape: Tape, n: Int) {
   unfold tape.state(n + 1)
 }
 
+pub proof fn has_word(tape: Tape, cells: [u8], n: Int) {
+  spec width = tape.rate.word_bits
+
+  require tape.is_sound(), tape.starts_with(cells), n >= 0, (n + 1) * width <= 8 * cells.size
+
+  claim number_at(cells, n * width, width) == tape.word(n)
+
+  has_cells(tape, cells)
+  takes_edge(tape, n)
+  prove every at in 0..width {
+    bit_of(number_at(cells, n * width, width), width, at) == bit_of(tape.word(n), width, at)
+  } by {
+    cell_of_word(tape, n, at)
+  }
+
+  bits.same_bits_are_equal(number_at(cells, n * width, width), tape.word(n), width)
+}
+
+// The edges that it takes from word `first` on.
+pub spec fn Tape.path(self, first: Int, length: Int) -> Path {
+  Path {
+    states: range_list(0, length + 1).map(n => @state(first + n)),
+    values: range_list(0, length).map(n => Int(@value(first + n))),
+    words: range_list(0, length).map(n => @word(first + n)),
+  }
+}
+
+pub proof fn has_path(tape: Tape, first: Int, length: Int) {
+  require tape.is_sound(), first >= 0, length >= 0
+  claim tape.machine.has_path(tape.path(first, length), length)
+
+  spec path = tape.path(first, length)
+  prove every n in 0..length + 1 { 0 <= path.states[n] < tape.machine.states.size } by {
+    takes_edge(tape, first + n)
+  }
+
+  prove every n in 0..length {
+    path.values[n] < tape.rate.data_words()
+      and path.states[n + 1] == tape.machine.next_state(path.states[n], path.values[n])
+  } by {
+    takes_edge(tape, first + n)
+  }
+}
+
 // The zeros before a cell. Those before the first are the fewest that the first state admits.
 spec fn Tape.run(self, at: Int) -> Int {
   claim result >= 0

@@ -1,0 +1,90 @@
+// Facts about windows.
+part of code
+
+// Whether it's a tape of this code's encoder, from one of its states.
+pub spec fn Code.has_tape(self, given: Tape) -> Bool {
+  given.machine == @tables.encoder
+    and given.rate == @tables.rate
+    and 0 <= given.start < @tables.encoder.states.size
+}
+
+pub proof fn window_is_inside(line_code: Code, data_size: Int, bit: Int) {
+  require 0 <= bit < 8 * data_size
+  claim 0 <= line_code.window_start(bit)
+  claim line_code.window_end(bit) <= 8 * line_code.layout().exact_size(data_size)
+
+  spec rate = line_code.tables.rate
+  layout.every_window_fits(line_code.layout(), data_size)
+  mul_monotonic(bit / rate.data_bits + 1, (8 * data_size).ceil_div(rate.data_bits), rate.word_bits)
+}
+
+pub proof fn same_value(line_code: Code, cells: [u8], first: Int, others: [u8], other_first: Int) {
+  spec width = line_code.tables.rate.word_bits
+
+  require every at in first..first + line_code.window_words() * width {
+    bit_at(cells, at) == bit_at(others, at - first + other_first)
+  }
+
+  claim line_code.value_at(cells, first) == line_code.value_at(others, other_first)
+
+  prove every n in 0..line_code.window_words() {
+    line_code.window_at(cells, first)[n] == line_code.window_at(others, other_first)[n]
+  } by {
+    mul_monotonic(n + 1, line_code.window_words(), width)
+    bits.same_number(cells, first + n * width, others, other_first + n * width, width)
+  }
+
+  prove line_code.window_at(cells, first) == line_code.window_at(others, other_first)
+}
+
+// A data bit depends only on its window. `part` is like the cells without their first `words`.
+pub proof fn same_window(line_code: Code, cells: [u8], part: [u8], words: Int, bit: Int) {
+  spec rate = line_code.tables.rate
+
+  require words >= 0, bit >= 0
+  require every at in line_code.window_start(bit)..line_code.window_end(bit) {
+    bit_at(cells, words * rate.word_bits + at) == bit_at(part, at)
+  }
+
+  claim line_code.decoded_bit(cells, words * rate.data_bits + bit)
+    == line_code.decoded_bit(part, bit)
+
+  bits.whole_fields(words, rate.data_bits, bit)
+  same_value(
+    line_code,
+    part,
+    line_code.window_start(bit),
+    cells,
+    line_code.window_start(words * rate.data_bits + bit),
+  )
+  unfold line_code.decoded_bit(cells, words * rate.data_bits + bit)
+  unfold line_code.decoded_bit(part, bit)
+}
+
+// Each whole window of a tape decodes to its data, whatever state the tape began in.
+pub proof fn tape_is_decoded(line_code: Code, given: Tape, cells: [u8], bit: Int) {
+  spec rate = line_code.tables.rate
+  spec memory = line_code.tables.decoder.behind.size
+
+  require line_code.has_tape(given), given.starts_with(cells)
+  require bit >= 0, line_code.window_end(bit) <= 8 * cells.size
+
+  claim line_code.decoded_bit(cells, bit)
+    == bit_at(given.data, given.first_bit + memory * rate.data_bits + bit)
+
+  spec first = bit / rate.data_bits
+  spec length = line_code.window_words()
+  spec path = given.path(first, length)
+  tape.has_path(given, first, length)
+  prove every n in 0..length {
+    line_code.window_at(cells, first * rate.word_bits)[n] == path.words[n]
+  } by {
+    mul_monotonic(first + n + 1, first + length, rate.word_bits)
+    tape.has_word(given, cells, first + n)
+  }
+
+  prove line_code.window_at(cells, first * rate.word_bits) == path.words
+  unfold line_code.tables.decoder.undoes(line_code.tables.encoder)
+  prove line_code.value_at(cells, first * rate.word_bits) == given.value(first + memory)
+  unfold line_code.decoded_bit(cells, bit)
+}
