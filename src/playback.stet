@@ -1,8 +1,11 @@
 // Decodes a recording. Each data word comes from its own window of cells and from nothing else.
+import ./bits { bit_of, fits, number_at }
 import ./code { Code }
 import ./constraint { Rate }
-import ./decoder { Decoder, Table }
+import ./decoder { Side, Table }
 import ./fields { Packer, Unpacker, Width }
+
+part proofs/playback
 
 // A table for this many cells still fits in the cache.
 const max_span = 18
@@ -17,7 +20,7 @@ pub fn Player.new(line_code: Code, recording_size: Size) -> Player {
 
 // Uses a table of every pattern of up to `span` cells, if a whole window fits in that many.
 fn Player.with_span(line_code: Code, span: Span) -> Player {
-  lookup = Lookup.new(line_code.tables.decoder, line_code.tables.rate)
+  lookup = Lookup.new(line_code)
   strides = Strides.new(lookup, span)
   Player { lookup, strides }
 }
@@ -40,6 +43,7 @@ pub fn Player.run(self, cells: [u8], edit data: [u8]) {
 // The decoder, with each table in one list. An entry that gives a class has the place where that
 // class's row begins in the next table.
 type Lookup {
+  line_code: ProofOnly<Code>,
   rate: Rate,
   unpacker: Unpacker,
   packer: Packer,
@@ -48,27 +52,73 @@ type Lookup {
   ahead: List<List<u32>>,
   output: List<u32>,
 }
+  claim @rate == @line_code.tables.rate and @packer.width == @rate.data_bits
+  claim @unpacker.width == @unpacker.advance == @rate.word_bits and @unpacker.first_bit == 0
+  claim has_symbols(@line_code, @symbol_of)
+  claim is_flattened(@line_code, :behind, @behind) and is_flattened(@line_code, :ahead, @ahead)
+  claim @output == @line_code.tables.decoder.output.flat_map(table => table).flat_map(row => row)
 
-fn Lookup.new(reader: Decoder, rate: Rate) -> Lookup {
-  var symbol_of = List.filled(1 << rate.word_bits, u32(0))
-  for symbol, word in reader.codewords { symbol_of[word] = u32(symbol) }
-  symbols = reader.codewords.size
+fn Lookup.new(line_code: Code) -> Lookup {
+  claim result.line_code == line_code
+
+  (reader, rate) = (line_code.tables.decoder, line_code.tables.rate)
   Lookup {
+    line_code: proof_only(line_code),
     rate,
     unpacker: Unpacker.new(rate.word_bits, rate.word_bits),
     packer: Packer.new(rate.data_bits),
-    symbol_of,
-    behind: flattened(reader.behind, symbols, reader.output[0].size * symbols),
-    ahead: flattened(reader.ahead, symbols, symbols),
+    symbol_of: list_symbols(line_code),
+    behind: flattened(line_code, :behind),
+    ahead: flattened(line_code, :ahead),
     output: reader.output.flatten().flatten(),
   }
 }
 
-fn flattened(tables: [Table], row_size: Size, last_row_size: Size) -> List<List<u32>> {
-  List.filled_by(tables.size, at => {
-    size = if at == tables.size - 1 { last_row_size } else { row_size }
-    tables[at].flat_map(row => row.map(class => u32(Int(class) * size)))
-  })
+fn list_symbols(line_code: Code) -> List<u32> {
+  claim has_symbols(line_code, result)
+
+  reader = line_code.tables.decoder
+  var symbol_of = List.filled(1 << line_code.tables.rate.word_bits, u32(0))
+  for symbol, word in reader.codewords {
+    invariant every done in 0..symbol { symbol_of[reader.codewords[done]] == done }
+    invariant every other, found in symbol_of { found == 0 or reader.codewords.get(found) == other }
+
+    symbol_of[word] = u32(symbol)
+  }
+
+  prove every word, symbol in symbol_of { symbol == reader.symbol_of(u32(word)) } by {
+    decoder.symbol_is_position(reader, u32(word))
+  }
+
+  symbol_of
+}
+
+fn flattened(line_code: Code, side: Side) -> List<List<u32>> {
+  claim is_flattened(line_code, side, result)
+
+  reader = line_code.tables.decoder
+  tables = reader.tables(side)
+  var flat = List<List<u32>>()
+  for at, table in tables {
+    invariant flat.size == at
+    invariant every done in 0..at {
+      is_flat(flat[done], tables[done], row_size(line_code, side, done + 1))
+    }
+
+    is_before_output = side is :behind and at == tables.size - 1
+    size = reader.codewords.size * if is_before_output { reader.output[0].size } else { 1 }
+    flat.push(scaled(table, size))
+  }
+
+  flat
+}
+
+fn scaled(table: Table, size: Size) -> List<u32> {
+  claim is_flat(result, table, size)
+
+  var entries = table.flatten()
+  for edit class in entries { class = u32(Int(class) * size) }
+  entries
 }
 
 fn Lookup.margin(self) -> Size { @behind.size + @ahead.size }
@@ -78,20 +128,35 @@ const block = 512
 
 // Takes a block of windows through one table at a time, so that no lookup waits for the last.
 fn Lookup.run(self, cells: [u8], edit data: [u8]) {
+  claim @line_code.decodes_first(cells, data)
+
   Rate { data_bits, word_bits } = @rate
   words = (8 * data.size).ceil_div(data_bits).round_up(fields.row)
   most = min(words, block)
   margin = @margin().round_up(fields.row)
   var scratch = List.filled(3 * most + margin, u32(0))
-  for first in 0..words by block {
+  for number in 0..words.ceil_div(block) {
+    invariant @line_code.decodes_first(
+      cells,
+      data.first_items(min(number * block, words) / 8 * data_bits),
+    )
+
+    first = number * block
     count = min(words - first, block)
+    part = cells[first / 8 * word_bits..]
     @decode_block(
-      cells[first / 8 * word_bits..],
+      part,
       edit scratch[2 * count..][..count + margin],
       edit scratch[count..2 * count],
       edit scratch[..count],
     )
+    prove every at in 0..count { is_stride(@line_code, part, at * word_bits, 1, scratch[at]) } by {
+      value_is_stride(@line_code, part, at * word_bits)
+    }
+
+    spec before = data
     @packer.run(scratch[..count], edit data[first / 8 * data_bits..])
+    proof block_is_decoded(@line_code, cells, first / 8, 1, scratch[..count], @packer, before, data)
   }
 }
 
@@ -103,8 +168,13 @@ simd fn Lookup.decode_block(
   edit classes: [u32],
   edit values: [u32],
 ) {
+  proved require values.size % fields.row == 0 and symbols.size % fields.row == 0
+  proved require classes.size == values.size and symbols.size >= values.size + @margin()
+  claim every at, value in values { value == @line_code.value_at(cells, at * @rate.word_bits) }
+
   @unpacker.run(cells, edit symbols)
   fields.look_up(@symbol_of, edit symbols)
+  prove are_symbols(@line_code, cells, symbols)
   values.copy_from(symbols[@behind.size..][..values.size])
   if not @behind.is_empty() {
     classify(@behind, symbols, 0, 1, edit classes)
@@ -114,6 +184,14 @@ simd fn Lookup.decode_block(
   if not @ahead.is_empty() {
     classify(@ahead, symbols, @margin(), -1, edit classes)
     add(edit values, classes)
+  }
+
+  prove every at, value in values {
+    @output.get(value) == @line_code.value_at(cells, at * @rate.word_bits)
+  } by {
+    walk_finds_place(self, cells, symbols, at, :behind, @behind.size)
+    walk_finds_place(self, cells, symbols, at, :ahead, @ahead.size)
+    output_is_value(self, cells, at * @rate.word_bits)
   }
 
   fields.look_up(@output, edit values)
@@ -127,8 +205,18 @@ inline fn classify(
   step: Int,
   edit classes: [u32],
 ) {
+  proved require tables.size > 0 and classes.size % fields.row == 0
+  claim every n, class in classes {
+    class == walk(tables, symbols, furthest + n, step, tables.size)
+  }
+
   classes.copy_from(symbols[furthest..][..classes.size])
   for at, table in tables {
+    invariant if at == 0 { classes == symbols[furthest..][..classes.size] }
+    invariant if at > 0 {
+      every n, class in classes { class == walk(tables, symbols, furthest + n, step, at) }
+    }
+
     if at > 0 { add(edit classes, symbols[furthest + at * step..]) }
     fields.look_up(table, edit classes)
   }
@@ -136,6 +224,7 @@ inline fn classify(
 
 inline fn add(edit sums: [u32], terms: [u32]) {
   require terms.size >= sums.size
+  claim every at, sum in sums { sum == (old sums)[at] + terms[at] }
 
   for at in 0..sums.size { sums[at] += terms[at] }
 }

@@ -10,6 +10,23 @@ pub proof fn symbol_is_position(reader: Decoder, word: u32) {
   claim reader.codewords.has(word) or reader.symbol_of(word) == 0
 }
 
+pub proof fn class_has_row(reader: Decoder, rate: Rate, side: Side, window: [u32], count: Int) {
+  require reader.is_whole(rate), 0 <= count <= reader.tables(side).size
+
+  spec classes = if side is :behind { reader.output.size } else { reader.output[0].size }
+  claim reader.class(side, window, count) < rows_at(reader.tables(side), count, classes)
+
+  prove is_chain(reader.tables(side), classes, reader.codewords.size)
+  if count > 0 { class_has_row(reader, rate, side, window, count - 1) }
+}
+
+pub proof fn value_fits(reader: Decoder, rate: Rate, window: [u32]) {
+  require reader.is_whole(rate)
+  claim reader.value_of(window) < rate.data_words()
+
+  unfold reader.value_of(window)
+}
+
 // Whether step n is listed under this word. The last word's steps may not have their end yet.
 spec fn Edges.is_in_group(self, n: Int, group: Int, word: u32) -> Bool {
   0 <= n < @steps.size

@@ -61,6 +61,45 @@ pub proof fn same_window(line_code: Code, cells: [u8], part: [u8], words: Int, b
   unfold line_code.decoded_bit(part, bit)
 }
 
+// A part of the cells decodes as they do, if it starts at an eight of words and has the windows.
+pub proof fn part_decodes_alike(
+  line_code: Code,
+  cells: [u8],
+  eights: Int,
+  end: Int,
+  at: Int,
+  byte: u8,
+) {
+  spec rate = line_code.tables.rate
+  spec start = eights * rate.word_bits
+
+  require eights >= 0, at >= 0, start <= end <= cells.size
+  require end == cells.size or line_code.window_end(8 * at + 7) <= 8 * (end - start)
+  require line_code.has_decoded(cells[start..end], at, byte)
+
+  claim line_code.has_decoded(cells, eights * rate.data_bits + at, byte)
+
+  spec part = cells[start..end]
+  spec place = eights * rate.data_bits + at
+  unfold line_code.has_decoded(part, at, byte)
+  prove every bit in 8 * place..8 * place + 8 {
+    bit_of(byte, 8, bit - 8 * place) == line_code.decoded_bit(cells, bit)
+  } by {
+    spec own = bit - 8 * eights * rate.data_bits
+    windows_are_in_order(line_code, own, 8 * at + 7)
+    prove every cell in line_code.window_start(own)..line_code.window_end(own) {
+      bit_at(cells, 8 * start + cell) == bit_at(part, cell)
+    }
+
+    same_window(line_code, cells, part, 8 * eights, own)
+  }
+}
+
+pub proof fn windows_are_in_order(line_code: Code, bit: Int, later: Int) {
+  require 0 <= bit <= later
+  claim 0 <= line_code.window_start(bit) <= line_code.window_start(later)
+}
+
 // Each whole window of a tape decodes to its data, whatever state the tape began in.
 pub proof fn tape_is_decoded(line_code: Code, given: Tape, cells: [u8], bit: Int) {
   spec rate = line_code.tables.rate
