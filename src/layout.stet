@@ -24,6 +24,9 @@ pub spec fn Layout.exact_size(self, data_size: Int) -> Int {
 // Returns none if no recording has this size.
 pub fn Layout.data_size(self, recording_size: Int) -> Int? {
   claim if result is some(size) { size >= 0 and @exact_size(size) == recording_size }
+  claim every size: Size {
+    if @exact_size(size) == recording_size { result == size }
+  }
 
   room = 8 * recording_size * @rate.data_bits - @overhead()
   if room < 0 { return none }

@@ -5,21 +5,28 @@ import ./constraint { Rate }
 import ./decoder { Side, Table }
 import ./fields { Packer, Unpacker, Width }
 
-part proofs/playback
+part proofs/playback, proofs/strides
 
 // A table for this many cells still fits in the cache.
 const max_span = 18
 pub type Span = Int where 0 <= it <= max_span
 
 pub type Player { lookup: Lookup, strides: Strides? }
+  claim if @strides is some(strides) { strides.line_code == @lookup.line_code }
+
+pub spec fn Player.line_code(self) -> Code { @lookup.line_code }
 
 pub fn Player.new(line_code: Code, recording_size: Size) -> Player {
+  claim result.line_code() == line_code
+
   // The table is only worth making if it's much smaller than the recording.
   Player.with_span(line_code, min(u64(recording_size / 16).bit_width(), max_span))
 }
 
 // Uses a table of every pattern of up to `span` cells, if a whole window fits in that many.
 fn Player.with_span(line_code: Code, span: Span) -> Player {
+  claim result.line_code() == line_code
+
   lookup = Lookup.new(line_code)
   strides = Strides.new(lookup, span)
   Player { lookup, strides }
@@ -33,6 +40,8 @@ pub fn Player.lookups(self) -> F64 {
 
 // Fills `data`, from cells that begin with its first word's window.
 pub fn Player.run(self, cells: [u8], edit data: [u8]) {
+  claim @line_code().decodes_first(cells, data)
+
   if @strides is some(strides) {
     strides.run(cells, edit data)
   } else {
@@ -231,59 +240,96 @@ inline fn add(edit sums: [u32], terms: [u32]) {
 
 // For each pattern of a window's cells, its data word.
 fn Lookup.by_window(self) -> List<u32> {
+  proved require @line_code.window_words() * @rate.word_bits <= max_span
+  claim has_strides(@line_code, result, 1)
+
   // The furthest word is read first: the highest of those behind, and the lowest of those ahead.
   var pasts: List<u32> = [0], futures: List<u32> = [0]
-  for table in @behind {
-    pasts = pasts.flat_map(row => @symbol_of.map(symbol => table[row + symbol]))
+  for count, table in @behind {
+    invariant has_places(@line_code, pasts, :behind, count)
+
+    spec shorter = pasts
+    pasts = look_up_sums(table, pasts, @symbol_of)
+    proof one_more_word(self, shorter, pasts, :behind, count)
   }
 
-  for table in @ahead {
-    futures = @symbol_of.flat_map(symbol => futures.map(row => table[row + symbol]))
+  for count, table in @ahead {
+    invariant has_places(@line_code, futures, :ahead, count)
+
+    spec shorter = futures
+    futures = look_up_sums(table, @symbol_of, futures)
+    proof one_more_word(self, shorter, futures, :ahead, count)
   }
 
-  var values = List<u32>()
-  values.reserve(pasts.size * @symbol_of.size * futures.size)
-  for past in pasts {
-    for symbol in @symbol_of {
-      for future in futures { values.push(@output[past + future + symbol]) }
-    }
-  }
-
+  starts = sums(pasts, @symbol_of)
+  values = look_up_sums(@output, starts, futures)
+  proof windows_are_listed(self, pasts, starts, futures, values)
   values
+}
+
+// Each of `highs` added to each of `lows`.
+fn sums(highs: [u32], lows: [u32]) -> List<u32> {
+  claim are_sums(result, highs, lows)
+
+  var found = List.filled(highs.size * lows.size, u32(0))
+  for i, high in highs {
+    invariant every at in 0..i * lows.size {
+      found[at] == highs[at / lows.size] + lows[at % lows.size]
+    }
+
+    for j, edit sum in found.chunk(i, lows.size) { sum = high + lows[j] }
+  }
+
+  found
+}
+
+fn look_up_sums(table: [u32], highs: [u32], lows: [u32]) -> List<u32> {
+  claim are_entries(result, table, highs, lows)
+
+  var found = sums(highs, lows)
+  for edit entry in found { entry = table[entry] }
+  found
 }
 
 // For each pattern of cells, the data of every window that's inside it. That's `data_bits` of data,
 // and the next pattern is `advance` cells on.
 type Strides {
+  line_code: ProofOnly<Code>,
+  count: Size,
   advance: Width,
   data_bits: Width,
   unpacker: Unpacker,
   packer: Packer,
   values: List<u32>,
 }
+  claim @count > 0 and has_strides(@line_code, @values, @count)
+  claim @data_bits == @packer.width == @count * @line_code.tables.rate.data_bits
+  claim @advance == @unpacker.advance == @count * @line_code.tables.rate.word_bits
+  claim @unpacker.width == span_of(@line_code, @count) and @unpacker.first_bit == 0
 
 fn Strides.new(lookup: Lookup, max_cells: Span) -> Strides? {
+  claim if result is some(strides) { strides.line_code == lookup.line_code }
+
   Rate { data_bits, word_bits } = lookup.rate
   count = max_cells / word_bits - lookup.margin()
   if count < 1 { return none }
+  prove span_of(lookup.line_code, 1) <= span_of(lookup.line_code, count) <= max_span
 
   // Each round puts one more word in front of the patterns.
   var values = lookup.by_window()
   by_window = if count > 1 { copy values } else { List<u32>() }
   for later in 1..count {
-    var longer = List.filled(values.size << word_bits, u32(0))
-    tail = 1 << (later * word_bits)
-    for window, value in by_window {
-      rest = values[window * tail % values.size..][..tail]
-      for at, edit entry in longer.chunk(window, tail) {
-        entry = (value << (later * data_bits)) | rest[at]
-      }
-    }
+    invariant has_strides(lookup.line_code, values, later)
 
+    longer = lengthened(by_window, values, 1 << (later * word_bits), later * data_bits)
+    prove span_of(lookup.line_code, later + 1) <= max_span
+    proof one_more_window(lookup.line_code, by_window, values, later, longer)
     values = longer
   }
 
   Strides {
+    line_code: lookup.line_code,
+    count,
     unpacker: Unpacker.new((count + lookup.margin()) * word_bits, count * word_bits),
     packer: Packer.new(count * data_bits),
     advance: count * word_bits,
@@ -292,14 +338,63 @@ fn Strides.new(lookup: Lookup, max_cells: Span) -> Strides? {
   }
 }
 
+// Each window can be followed by `tail` patterns of cells. Its data goes above the others' `shift`
+// bits.
+fn lengthened(by_window: [u32], values: [u32], tail: Size, shift: Int) -> List<u32> {
+  require 0 <= shift < 32, tail > 0
+  claim result.size == by_window.size * tail
+  claim every pattern, entry in result {
+    is_lengthened(by_window, values, tail, shift, pattern, entry)
+  }
+
+  var longer = List.filled(by_window.size * tail, u32(0))
+  for window, value in by_window {
+    invariant every pattern in 0..window * tail {
+      is_lengthened(by_window, values, tail, shift, pattern, longer[pattern])
+    }
+
+    rest = values[window * tail % values.size..][..tail]
+    for at, edit entry in longer.chunk(window, tail) { entry = (value <<% shift) | rest[at] }
+    prove every pattern in window * tail..window * tail + tail {
+      is_lengthened(by_window, values, tail, shift, pattern, longer[pattern])
+    } by {
+      bits.whole_fields(window, tail, pattern - window * tail)
+      bits.whole_fields(
+        window * tail / values.size,
+        values.size,
+        window * tail % values.size + pattern - window * tail,
+      )
+    }
+  }
+
+  longer
+}
+
 fn Strides.run(self, cells: [u8], edit data: [u8]) {
+  claim @line_code.decodes_first(cells, data)
+
   steps = (8 * data.size).ceil_div(@data_bits).round_up(fields.row)
   var scratch = [u32(0); block]
-  for first in 0..steps by block {
+  for number in 0..steps.ceil_div(block) {
+    invariant @line_code.decodes_first(
+      cells,
+      data.first_items(min(number * block, steps) / 8 * @data_bits),
+    )
+
+    first = number * block
+    part = cells[first / 8 * @advance..]
     edit patterns = scratch[..min(steps - first, block)]
-    @unpacker.run(cells[first / 8 * @advance..], edit patterns)
+    @unpacker.run(part, edit patterns)
     fields.look_up(@values, edit patterns)
+    prove every at, value in patterns {
+      is_stride(@line_code, part, at * @count * @line_code.tables.rate.word_bits, @count, value)
+    } by {
+      stride_is_listed(@line_code, @values, @count, part, at * @advance)
+    }
+
+    spec before = data
     @packer.run(patterns, edit data[first / 8 * @data_bits..])
+    proof block_is_decoded(@line_code, cells, first / 8, @count, patterns, @packer, before, data)
   }
 }
 
@@ -308,6 +403,11 @@ pub data WrongSize {}
 
 // Decodes a recording that's in memory, on one core.
 pub fn decode(line_code: Code, cells: [u8]) -> List<u8> {
+  claim if succeeds { line_code.plays(cells, result) }
+  claim if fails {
+    every size: Size { line_code.layout().exact_size(size) != cells.size }
+  }
+
   size = line_code.layout().data_size(cells.size) else fail WrongSize {}
   var data = List.filled(size, u8(0))
   Player.new(line_code, cells.size).run(cells, edit data)

@@ -26,6 +26,35 @@ pub proof fn same_number(bytes: [u8], start: Int, others: [u8], other_start: Int
   same_bits_are_equal(number_at(bytes, start, width), number_at(others, other_start, width), width)
 }
 
+// A number's high bits, and its `low` ones, are numbers too.
+pub proof fn split_number(bytes: [u8], start: Int, high: Int, low: Int) {
+  require high >= 0, low >= 0, high + low < 32
+
+  spec whole = number_at(bytes, start, high + low)
+  claim Int(whole)
+    == Int(number_at(bytes, start, high)) * (1 << low) + number_at(bytes, start + high, low)
+  claim Int(whole) / (1 << low) == number_at(bytes, start, high)
+  claim Int(whole) % (1 << low) == number_at(bytes, start + high, low)
+
+  spec first = number_at(bytes, start, high)
+  spec second = number_at(bytes, start + high, low)
+  joined_fields(first, high, second, low)
+  same_bits_are_equal(whole, (first <<% low) | second, high + low)
+  whole_fields(first, 1 << low, second)
+}
+
+pub proof fn joined_fields(first: u32, high: Int, second: u32, low: Int) {
+  require fits(first, high), fits(second, low), high + low < 32
+
+  spec joined = (first <<% low) | second
+  claim fits(joined, high + low)
+  claim Int(joined) == Int(first) * (1 << low) + second
+  claim every at in 0..high + low {
+    bit_of(joined, high + low, at)
+      == if at < high { bit_of(first, high, at) } else { bit_of(second, low, at - high) }
+  }
+}
+
 pub proof fn shifted_bytes(bytes: [u8], part: [u8], start: Int) {
   require every at, byte in part { byte == (bytes.get(start + at) else 0) }
   claim every at in 8 * start..8 * (start + part.size) {
