@@ -2,9 +2,12 @@
 //
 // Each codeword depends on the state that the one before it left. But an encoder soon forgets where
 // it began, so a piece can start from a guess, and be mended in the rare case that it was wrong.
-import ./bits
+import ./bits { bit_at, bit_of, number_at }
 import ./code { Code }
 import ./fields { Packer, Unpacker, Width }
+import ./tape { Tape }
+
+part proofs/steps
 
 // A piece has about this many cells.
 pub const piece_cells = 1 << 20
@@ -27,6 +30,8 @@ data Move { cells: u32, row: u32 }
 
 // The encoder, made to take several short words in one step.
 pub type Recorder {
+  pub readonly line_code: ProofOnly<Code>,
+  step_words: Size,
   step_bits: Width,
   step_cells: Width,
   unpacker: Unpacker,
@@ -41,29 +46,34 @@ pub type Recorder {
   // The bytes that an excerpt has before its piece's data, which are eights of words too.
   pub readonly behind: Size,
 }
+  claim @step_words > 0 and has_moves(@line_code, @step_words, @moves)
+  claim @step_bits
+    == @unpacker.width
+    == @unpacker.advance
+    == @step_words * @line_code.tables.rate.data_bits
+  claim @step_cells == @packer.width == @step_words * @line_code.tables.rate.word_bits
+  claim @lead_in_bits == @line_code.tables.decoder.behind.size * @line_code.tables.rate.data_bits
+  claim @lead_in_bits <= 8 * @behind and @unpacker.first_bit == (8 * @behind - @lead_in_bits) % 8
 
 pub fn Recorder.new(line_code: Code, data_size: Size, cells: Size = piece_cells) -> Recorder {
+  claim result.line_code == line_code and result.data_size == data_size
+
   rate = line_code.tables.rate
   machine = line_code.tables.encoder
   words = max(1, min(8 / rate.data_bits, 24 / rate.word_bits))
   step_bits = words * rate.data_bits
   step_cells = words * rate.word_bits
-  moves = List.filled_by(machine.states.size << step_bits, index => {
-    var state = index >> step_bits, word: u32 = 0
-    for later in reverse 0..words {
-      value = (index >> (later * rate.data_bits)) & (rate.data_words() - 1)
-      word = (word << rate.word_bits) | machine.states[state].words[value]
-      state = machine.states[state].next[value]
-    }
-
-    Move { cells: word, row: u32(state << step_bits) }
-  })
+  moves =
+    List.filled_by(machine.states.size << step_bits, index => find_move(line_code, words, index))
+  prove has_moves(line_code, words, moves)
 
   lead_in_bits = line_code.tables.decoder.window().memory * rate.data_bits
 
   // At a low rate it has more cells, so that it still has far more data than a guess looks at.
   steps = (cells / min(step_cells, 3 * step_bits) + 1).round_up(block_steps * strands)
   Recorder {
+    line_code: proof_only(line_code),
+    step_words: words,
     step_bits,
     step_cells,
     unpacker: Unpacker.new(step_bits, step_bits, (-lead_in_bits).floor_mod(8)),
@@ -76,6 +86,29 @@ pub fn Recorder.new(line_code: Code, data_size: Size, cells: Size = piece_cells)
     piece_size: steps / 8 * step_cells,
     behind: (lookbehind + lead_in_bits.ceil_div(8)).round_up(rate.data_bits),
   }
+}
+
+// `index` has a state, and below it the data of a step of this many words.
+fn find_move(line_code: Code, words: Size, index: Size) -> Move {
+  proved require is_step_size(line_code, words)
+  proved require index
+    < line_code.tables.encoder.states.size << (words * line_code.tables.rate.data_bits)
+  claim is_move(line_code, words, index, result)
+
+  (machine, rate) = (line_code.tables.encoder, line_code.tables.rate)
+  step_bits = words * rate.data_bits
+  var state = index >> step_bits, cells: u32 = 0
+  proof nothing_is_taken(line_code, words, index)
+  for later in reverse 0..words {
+    invariant has_taken(line_code, words, index, words - later, state, cells)
+
+    value = (index >> (later * rate.data_bits)) & (rate.data_words() - 1)
+    proof one_more_word(line_code, words, index, words - later - 1, state, cells, value)
+    cells = (cells <<% rate.word_bits) | machine.states[state].words[value]
+    state = machine.states[state].next[value]
+  }
+
+  Move { cells, row: u32(state << step_bits) }
 }
 
 pub fn Recorder.pieces(self) -> Size { @recording_size.ceil_div(@piece_size) }

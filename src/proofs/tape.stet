@@ -71,6 +71,75 @@ pub proof fn has_path(tape: Tape, first: Int, length: Int) {
   }
 }
 
+// Whether it starts where `tape` is after `skipped` words, and has its next `count` of data.
+pub spec fn Tape.continues(self, tape: Tape, skipped: Int, count: Int) -> Bool {
+  @machine == tape.machine
+    and @rate == tape.rate
+    and skipped >= 0
+    and count >= 0
+    and @start == tape.state(skipped)
+    and every at in @first_bit..@first_bit + count * @rate.data_bits {
+      bit_at(@data, at)
+        == bit_at(tape.data, at - @first_bit + tape.first_bit + skipped * @rate.data_bits)
+    }
+}
+
+pub proof fn same_cells(later: Tape, tape: Tape, skipped: Int, count: Int) {
+  spec rate = tape.rate
+
+  require later.continues(tape, skipped, count)
+
+  claim later.state(count) == tape.state(skipped + count)
+  claim every at in 0..count * rate.word_bits {
+    later.cell(at) == tape.cell(skipped * rate.word_bits + at)
+  }
+
+  unfold later.state(count)
+  if count > 0 {
+    spec last = count - 1
+    same_cells(later, tape, skipped, last)
+    bits.same_number(
+      later.data,
+      later.first_bit + last * rate.data_bits,
+      tape.data,
+      tape.first_bit + (skipped + last) * rate.data_bits,
+      rate.data_bits,
+    )
+    unfold tape.state(skipped + count)
+    prove later.word(last) == tape.word(skipped + last)
+    prove every at in last * rate.word_bits..count * rate.word_bits {
+      later.cell(at) == tape.cell(skipped * rate.word_bits + at)
+    } by {
+      cell_of_word(later, last, at - last * rate.word_bits)
+      cell_of_word(tape, skipped + last, at - last * rate.word_bits)
+    }
+  }
+}
+
+// The same for bytes, after whole eights of words.
+pub proof fn same_bytes(later: Tape, tape: Tape, eights: Int, count: Int, cells: [u8]) {
+  spec start = eights * tape.rate.word_bits
+
+  require later.continues(tape, 8 * eights, count), 8 * cells.size <= count * tape.rate.word_bits
+  require later.starts_with(cells)
+
+  claim every at, byte in cells { tape.has_byte(start + at, byte) } by {
+    same_cells(later, tape, 8 * eights, count)
+    unfold later.has_byte(at, byte)
+    prove every cell in 8 * (start + at)..8 * (start + at) + 8 {
+      tape.cell(cell) == later.cell(cell - 8 * start)
+    }
+
+    unfold tape.has_byte(start + at, byte)
+  }
+}
+
+// Whether a number is the `width` cells from `first` on.
+pub spec fn Tape.has_field(self, first: Int, width: Int, cells: u32) -> Bool {
+  opaque
+  bits.fits(cells, width) and every at in 0..width { bit_of(cells, width, at) == @cell(first + at) }
+}
+
 // The zeros before a cell. Those before the first are the fewest that the first state admits.
 spec fn Tape.run(self, at: Int) -> Int {
   claim result >= 0
