@@ -7,7 +7,7 @@ import ./code { Code }
 import ./fields { Packer, Unpacker, Width }
 import ./tape { Tape }
 
-part proofs/steps
+part proofs/steps, proofs/strands
 
 // A piece has about this many cells.
 pub const piece_cells = 1 << 20
@@ -124,9 +124,9 @@ pub type Piece {
   // the data, so it has zeros there.
   pub readonly excerpt: List<u8> = [],
   pub readonly cells: List<u8> = [],
-  // The bytes of cells in each strand, and the rows where each began and ended. All that follows
+  // The blocks in each strand, and the rows where each began and ended. All that follows
   // the strands is the overhang, except in the last piece.
-  strand_size: Size = 0,
+  strand_blocks: Size = 0,
   entries: [u32; strands] = [0; strands],
   exits: [u32; strands] = [0; strands],
 }
@@ -162,9 +162,9 @@ pub fn Recorder.draft(
 
   left = @recording_size - number * @piece_size
   bits.resize(edit piece.cells, min(@piece_size + overhang, left))
-  piece.strand_size = (@size_of(number) / strands).round_down(@block_size())
+  piece.strand_blocks = @size_of(number) / strands / @block_size()
   for strand in 0..strands {
-    piece.entries[strand] = @guess(piece.excerpt, @bit_for(strand * piece.strand_size))
+    piece.entries[strand] = @guess(piece.excerpt, @bit_for(strand * piece.strand_blocks))
   }
 
   if number == 0 { piece.entries[0] = 0 }
@@ -172,8 +172,8 @@ pub fn Recorder.draft(
   @run(
     edit piece.exits,
     piece.excerpt,
-    @bit_for(0),
-    edit piece.cells[..strands * piece.strand_size],
+    0,
+    edit piece.cells[..strands * piece.strand_blocks * @block_size()],
   )
   @finish(edit piece)
   @mend(edit piece, piece.entries[0])
@@ -204,8 +204,13 @@ fn Recorder.mend(self, edit piece: Piece, entry: u32) {
     if piece.entries[strand] != row {
       piece.entries[strand] = row
       var rows = [row]
-      at = strand * piece.strand_size
-      @run(edit rows, piece.excerpt, @bit_for(at), edit piece.cells[at..][..piece.strand_size])
+      size = piece.strand_blocks * @block_size()
+      @run(
+        edit rows,
+        piece.excerpt,
+        strand * piece.strand_blocks,
+        edit piece.cells.chunk(strand, size),
+      )
       piece.exits[strand] = rows[0]
       if strand == strands - 1 { @finish(edit piece) }
     }
@@ -214,9 +219,9 @@ fn Recorder.mend(self, edit piece: Piece, entry: u32) {
   }
 }
 
-// Where in an excerpt the data for a byte of cells is. That byte has to begin a step.
-fn Recorder.bit_for(self, byte: Size) -> Size {
-  8 * @behind - @lead_in_bits + 8 * byte / @step_cells * @step_bits
+// Where in an excerpt the data for a block is.
+fn Recorder.bit_for(self, block: Size) -> Size {
+  8 * @behind - @lead_in_bits + block * block_steps * @step_bits
 }
 
 // Guesses the row for the step at bit `end`, by starting from state 0 some way before it.
@@ -241,28 +246,134 @@ fn Recorder.guess(self, excerpt: [u8], end: Size) -> u32 {
 fn Recorder.block_size(self) -> Size { block_steps / 8 * @step_cells }
 
 // Fills `cells` as n strands of equal length. They have to be whole blocks for `rows` to end right.
-fn Recorder.run<n>(self, edit rows: [u32; n], excerpt: [u8], first_bit: Size, edit cells: [u8]) {
+fn Recorder.run<n>(self, edit rows: [u32; n], excerpt: [u8], first_block: Size, edit cells: [u8]) {
+  spec size = (old cells).size / n
+  spec length = size.ceil_div(@block_size())
+  claim every k in 0..n {
+    @is_strand(
+      excerpt,
+      first_block + k * length,
+      length,
+      (old rows)[k],
+      strand_of(cells, size, k),
+      rows[k],
+    )
+  }
+
   strand_size = cells.size / n
   count = strand_size.ceil_div(@block_size())
+  first_byte = @bit_for(first_block) / 8
   var blocks = [[u32(0); block_steps]; n]
+  prove every k in 0..n {
+    @is_strand(excerpt, first_block + k * count, 0, rows[k], [], rows[k])
+  } by {
+    strand_begins(self, excerpt, first_block + k * count, rows[k])
+  }
+
   for at in 0..count {
-    for k in 0..n {
-      start = first_bit / 8 + (k * count + at) * (block_steps / 8 * @step_bits)
-      @unpacker.run(excerpt[start..], edit blocks[k])
+    invariant every k in 0..n {
+      @is_strand(
+        excerpt,
+        first_block + k * count,
+        at,
+        (old rows)[k],
+        strand_of(cells, size, k).first_items(at * @block_size()),
+        rows[k],
+      )
     }
 
-    follow(@moves, edit rows, edit blocks)
     for k in 0..n {
-      @packer.run(blocks[k], edit cells.chunk(k, strand_size)[at * @block_size()..])
+      invariant every done in 0..k {
+        @is_unpacked(excerpt, first_block + done * count + at, blocks[done])
+      }
+
+      start = first_byte + (k * count + at) * (block_steps / 8 * @step_bits)
+      @unpacker.run(excerpt[start..], edit blocks[k])
+      proof block_is_unpacked(self, excerpt, first_block + k * count + at, start, blocks[k])
     }
+
+    spec (entries, steps) = (rows, blocks)
+    follow(@moves, edit rows, edit blocks)
+    spec before = cells
+    for k in 0..n {
+      invariant every done in 0..k {
+        @is_strand(
+          excerpt,
+          first_block + done * count,
+          at + 1,
+          (old rows)[done],
+          strand_of(cells, size, done).first_items((at + 1) * @block_size()),
+          rows[done],
+        )
+      }
+
+      invariant every left in k..n {
+        strand_of(cells, size, left) == strand_of(before, size, left)
+      }
+
+      spec earlier = cells
+      @packer.run(blocks[k], edit cells.chunk(k, strand_size)[at * @block_size()..])
+      prove every other in 0..n {
+        if other != k {
+          strand_of(cells, size, other) == strand_of(earlier, size, other)
+        }
+      } by {
+        other_strand_is_kept(earlier, cells, size, k, other)
+      }
+
+      prove @is_block(excerpt, first_block + k * count + at, entries[k], blocks[k], rows[k]) by {
+        block_is_followed(
+          self,
+          excerpt,
+          first_block + k * count + at,
+          entries[k],
+          steps[k],
+          blocks[k],
+          rows[k],
+        )
+      }
+
+      proof strand_grows(
+        self,
+        excerpt,
+        first_block + k * count,
+        at,
+        (old rows)[k],
+        entries[k],
+        blocks[k],
+        rows[k],
+        strand_of(before, size, k),
+        strand_of(cells, size, k),
+      )
+    }
+  }
+
+  prove every k in 0..n {
+    strand_of(cells, size, k).first_items(count * @block_size()) == strand_of(cells, size, k)
   }
 }
 
 // Replaces each step's data with its cells.
 fn follow<n>(moves: [Move], edit rows: [u32; n], edit blocks: [[u32; block_steps]; n]) {
+  claim every k in 0..n {
+    is_followed(moves, (old rows)[k], (old blocks)[k], block_steps, blocks[k], rows[k])
+  }
+
   var now = copy rows
   for at in 0..block_steps {
+    invariant every k in 0..n {
+      is_followed(moves, rows[k], (old blocks)[k], at, blocks[k], now[k])
+    }
+
     for k in 0..n {
+      invariant every done in 0..k {
+        is_followed(moves, rows[done], (old blocks)[done], at + 1, blocks[done], now[done])
+      }
+
+      invariant every left in k..n {
+        is_followed(moves, rows[left], (old blocks)[left], at, blocks[left], now[left])
+      }
+
       // A row has zeros in the bits that the data takes.
       move = moves[now[k] | blocks[k][at]]
       (blocks[k][at], now[k]) = (move.cells, move.row)
@@ -274,9 +385,9 @@ fn follow<n>(moves: [Move], edit rows: [u32; n], edit blocks: [[u32; block_steps
 
 // Encodes whatever follows the strands.
 fn Recorder.finish(self, edit piece: Piece) {
-  start = strands * piece.strand_size
+  first = strands * piece.strand_blocks
   var rows = [piece.exits[strands - 1]]
-  @run(edit rows, piece.excerpt, @bit_for(start), edit piece.cells[start..])
+  @run(edit rows, piece.excerpt, first, edit piece.cells[first * @block_size()..])
 }
 
 // Encodes data that's in memory, on one core.
