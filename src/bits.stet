@@ -90,6 +90,8 @@ pub simd fn count_ones(bytes: [u8]) -> Int {
 
 // For a buffer that's used again, and is about to be overwritten.
 pub fn resize(edit bytes: List<u8>, size: Size) {
+  claim bytes.size == size
+
   if size <= bytes.size { bytes.truncate(size) } else { bytes.grow_to(size, 0) }
 }
 

@@ -7,7 +7,7 @@ import ./code { Code }
 import ./fields { Packer, Unpacker, Width }
 import ./tape { Tape }
 
-part proofs/steps, proofs/strands
+part proofs/steps, proofs/strands, proofs/pieces
 
 // A piece has about this many cells.
 pub const piece_cells = 1 << 20
@@ -40,6 +40,8 @@ pub type Recorder {
   lead_in_bits: Size,
   pub readonly data_size: Size,
   pub readonly recording_size: Size,
+  // The blocks in each strand of a whole piece.
+  strand_blocks: Size,
   // A whole piece's bytes of data and of cells. Both are a whole number of eights of words.
   pub readonly piece_data: Size,
   pub readonly piece_size: Size,
@@ -54,6 +56,10 @@ pub type Recorder {
   claim @step_cells == @packer.width == @step_words * @line_code.tables.rate.word_bits
   claim @lead_in_bits == @line_code.tables.decoder.behind.size * @line_code.tables.rate.data_bits
   claim @lead_in_bits <= 8 * @behind and @unpacker.first_bit == (8 * @behind - @lead_in_bits) % 8
+  claim @recording_size == @line_code.layout().exact_size(@data_size)
+  claim @strand_blocks > 0 and @behind % @line_code.tables.rate.data_bits == 0
+  claim @piece_data == @strand_blocks * strands * block_steps / 8 * @step_bits
+  claim @piece_size == @strand_blocks * strands * block_steps / 8 * @step_cells
 
 pub fn Recorder.new(line_code: Code, data_size: Size, cells: Size = piece_cells) -> Recorder {
   claim result.line_code == line_code and result.data_size == data_size
@@ -82,6 +88,7 @@ pub fn Recorder.new(line_code: Code, data_size: Size, cells: Size = piece_cells)
     lead_in_bits,
     data_size,
     recording_size: line_code.layout().recording_size(data_size),
+    strand_blocks: steps / (block_steps * strands),
     piece_data: steps / 8 * step_bits,
     piece_size: steps / 8 * step_cells,
     behind: (lookbehind + lead_in_bits.ceil_div(8)).round_up(rate.data_bits),
@@ -146,7 +153,7 @@ fn Recorder.excerpt_size(self, number: Size, overhang: Size) -> Size {
 
 // Encodes a piece and `overhang` bytes of the next, from a guess at its state. `fetch` is given a
 // start in the data, and what to fill from there, which is the piece's `data_range`.
-pub fn Recorder.draft(
+pub inline fn Recorder.draft(
   self,
   number: Size,
   overhang: Size,
@@ -159,22 +166,34 @@ pub fn Recorder.draft(
   piece.excerpt[..zeros].fill(0)
   fetch(start, edit piece.excerpt[zeros..][..end - start])
   piece.excerpt[zeros + end - start..].fill(0)
+  @encode_excerpt(number, overhang, edit piece)
+}
+
+fn Recorder.encode_excerpt(self, number: Size, overhang: Size, edit piece: Piece) {
+  proved require piece.excerpt.size == @excerpt_size(number, overhang)
+  claim piece.excerpt == old piece.excerpt
+  claim @has_drafted(piece, number, overhang)
 
   left = @recording_size - number * @piece_size
   bits.resize(edit piece.cells, min(@piece_size + overhang, left))
   piece.strand_blocks = @size_of(number) / strands / @block_size()
   for strand in 0..strands {
+    invariant strand == 0 or @is_row(piece.entries[0])
+
     piece.entries[strand] = @guess(piece.excerpt, @bit_for(strand * piece.strand_blocks))
   }
 
   if number == 0 { piece.entries[0] = 0 }
   piece.exits = piece.entries
-  @run(
-    edit piece.exits,
-    piece.excerpt,
-    0,
-    edit piece.cells[..strands * piece.strand_blocks * @block_size()],
-  )
+  size = piece.strand_blocks * @block_size()
+  @run(edit piece.exits, piece.excerpt, 0, edit piece.cells[..strands * size])
+  prove size.ceil_div(@block_size()) == piece.strand_blocks
+  prove every k in 0..strands { @has_strand(piece, k) } by {
+    prove strand_of(piece.cells[..strands * size], size, k) == strand_of(piece.cells, size, k) by {
+      cases k
+    }
+  }
+
   @finish(edit piece)
   @mend(edit piece, piece.entries[0])
 }
@@ -192,6 +211,9 @@ pub fn State.start() -> State { State {} }
 // Given the true state before a piece, mends the piece and moves the state past it. Returns whether
 // any of the piece had to be encoded again.
 pub fn Recorder.settle(self, edit piece: Piece, edit state: State) -> Bool {
+  claim piece.is_like(old piece) and piece.leads(old state, state)
+  claim if @has_strands(old piece) { @has_strands(piece) and @is_joined(piece) }
+
   was_wrong = piece.entries[0] != state.row
   @mend(edit piece, state.row)
   state.row = piece.exits[strands - 1]
@@ -199,24 +221,59 @@ pub fn Recorder.settle(self, edit piece: Piece, edit state: State) -> Bool {
 }
 
 fn Recorder.mend(self, edit piece: Piece, entry: u32) {
+  claim piece.is_like(old piece) and piece.entries[0] == entry
+  claim if @has_strands(old piece) { @has_strands(piece) and @is_joined(piece) }
+
   var row = entry
   for strand in 0..strands {
-    if piece.entries[strand] != row {
-      piece.entries[strand] = row
-      var rows = [row]
-      size = piece.strand_blocks * @block_size()
-      @run(
-        edit rows,
-        piece.excerpt,
-        strand * piece.strand_blocks,
-        edit piece.cells.chunk(strand, size),
-      )
-      piece.exits[strand] = rows[0]
-      if strand == strands - 1 { @finish(edit piece) }
+    invariant piece.is_like(old piece)
+    invariant if strand == 0 {
+      row == entry
+    } else {
+      piece.entries[0] == entry and row == piece.exits[strand - 1]
     }
 
+    invariant every k in 1..strand { piece.entries[k] == piece.exits[k - 1] }
+    invariant if @has_strands(old piece) { @has_strands(piece) }
+
+    if piece.entries[strand] != row { @redo(edit piece, strand, row) }
     row = piece.exits[strand]
   }
+
+  proof if @has_strands(piece) { piece_is_joined(self, piece) }
+}
+
+// Encodes a strand again, from another row.
+fn Recorder.redo(self, edit piece: Piece, strand: Size, entry: u32) {
+  require strand < strands
+  claim piece.is_like(old piece) and piece.entries[strand] == entry
+  claim every k in 0..strand {
+    piece.entries[k] == old piece.entries[k] and piece.exits[k] == old piece.exits[k]
+  }
+
+  claim if @has_strands(old piece) { @has_strands(piece) }
+
+  var rows = [entry]
+  size = piece.strand_blocks * @block_size()
+  @run(edit rows, piece.excerpt, strand * piece.strand_blocks, edit piece.cells.chunk(strand, size))
+  (piece.entries[strand], piece.exits[strand]) = (entry, rows[0])
+  prove size.ceil_div(@block_size()) == piece.strand_blocks
+  prove strand_of(strand_of(piece.cells, size, strand), size, 0)
+    == strand_of(piece.cells, size, strand)
+  prove @has_strand(piece, strand)
+  prove every k in 0..strands {
+    if k != strand and @has_strand(old piece, k) { @has_strand(piece, k) }
+  } by {
+    other_strand_is_kept(old piece.cells, piece.cells, size, strand, k)
+  }
+
+  prove if strands * size <= piece.cells.size {
+    piece.cells[strands * size..] == old piece.cells[strands * size..]
+  } by {
+    mul_monotonic(strand + 1, strands, size)
+  }
+
+  if strand == strands - 1 { @finish(edit piece) }
 }
 
 // Where in an excerpt the data for a block is.
@@ -226,6 +283,8 @@ fn Recorder.bit_for(self, block: Size) -> Size {
 
 // Guesses the row for the step at bit `end`, by starting from state 0 some way before it.
 fn Recorder.guess(self, excerpt: [u8], end: Size) -> u32 {
+  claim @is_row(result)
+
   var first = end / 8, seen = 0
   while first > max(end / 8 - lookbehind, 0) and seen < telling_bytes {
     first -= 1
@@ -235,8 +294,11 @@ fn Recorder.guess(self, excerpt: [u8], end: Size) -> u32 {
   // With nothing but one byte to go on, a longer walk would tell no more.
   if seen == 0 { first = max(end / 8 - telling_bytes, 0) }
   var row: u32 = 0
-  for steps in reverse 1..=(end - 8 * first) / @step_bits {
+  for steps in reverse 1..(end - 8 * first) / @step_bits + 1 {
+    invariant @is_row(row)
+
     row = @moves[Int(row) + Int(bits.field(excerpt, end - steps * @step_bits, @step_bits))].row
+    proof moves_lead_to_rows(self)
   }
 
   row
@@ -385,23 +447,54 @@ fn follow<n>(moves: [Move], edit rows: [u32; n], edit blocks: [[u32; block_steps
 
 // Encodes whatever follows the strands.
 fn Recorder.finish(self, edit piece: Piece) {
+  claim piece.is_like(old piece)
+    and piece.entries == old piece.entries
+    and piece.exits == old piece.exits
+  claim @has_rest(piece)
+  claim every k in 0..strands {
+    if @has_strand(old piece, k) { @has_strand(piece, k) }
+  } by {
+    spec size = piece.strand_blocks * @block_size()
+    mul_monotonic(k + 1, strands, size)
+    prove strand_of(piece.cells, size, k) == strand_of(old piece.cells, size, k)
+  }
+
   first = strands * piece.strand_blocks
   var rows = [piece.exits[strands - 1]]
   @run(edit rows, piece.excerpt, first, edit piece.cells[first * @block_size()..])
+  spec rest = piece.cells[first * @block_size()..]
+  prove strand_of(rest, rest.size, 0) == rest
+  proof exit_is_ignored(
+    self,
+    piece.excerpt,
+    first,
+    rest.size.ceil_div(@block_size()),
+    piece.exits[strands - 1],
+    rest,
+    rows[0],
+  )
 }
 
 // Encodes data that's in memory, on one core.
 pub fn encode(line_code: Code, data: [u8], cells: Size = piece_cells) -> List<u8> {
+  claim line_code.records(data, result)
+
   recorder = Recorder.new(line_code, data.size, cells)
   var recording = List<u8>(), piece = Piece.new(), state = State.start()
+  proof starts_at_first_piece(recorder, data)
   for number in 0..recorder.pieces() {
+    invariant recorder.has_recorded(data, number, recording, state)
+
     recorder.draft(
       number,
       0,
       edit piece,
       (start, edit part) => part.copy_from(data[start..][..part.size]),
     )
+    prove recorder.has_data(piece, number, data)
+    spec before = state
     _ = recorder.settle(edit piece, edit state)
+    proof one_more_piece(recorder, data, number, recording, before, piece, state)
     recording.extend(piece.cells)
   }
 
