@@ -48,6 +48,11 @@ pub spec fn Recorder.is_joined(self, piece: Piece) -> Bool {
   )
 }
 
+pub spec fn Recorder.excerpt_length(self, number: Int, overhang: Int) -> Int {
+  own = min(@piece_size, @recording_size - number * @piece_size)
+  @behind + ((own + overhang) / @step_cells + 1) * @step_bits + 8
+}
+
 pub spec fn Recorder.has_sizes(self, piece: Piece, number: Int, overhang: Int) -> Bool {
   left = @recording_size - number * @piece_size
   own = min(@piece_size, left)
@@ -56,7 +61,7 @@ pub spec fn Recorder.has_sizes(self, piece: Piece, number: Int, overhang: Int) -
     and overhang >= 0
     and piece.cells.size == min(@piece_size + overhang, left)
     and piece.strand_blocks == own / strands / @block_size()
-    and piece.excerpt.size == @behind + ((own + overhang) / @step_cells + 1) * @step_bits + 8
+    and piece.excerpt.size == @excerpt_length(number, overhang)
 }
 
 pub spec fn Recorder.has_drafted(self, piece: Piece, number: Int, overhang: Int) -> Bool {
@@ -287,4 +292,79 @@ proof fn whole_piece_leads_on(recorder: Recorder, data: [u8], number: Int, piece
     == 8 * (number * recorder.piece_eights()) + steps * recorder.step_words
   unfold recorder.row_after(later, steps)
   unfold recorder.row_after(given, (number + 1) * steps)
+}
+
+// Whatever state a piece began in, each of its whole windows decodes to its excerpt's data.
+pub proof fn piece_is_decoded(
+  recorder: Recorder,
+  piece: Piece,
+  number: Int,
+  overhang: Int,
+  at: Int,
+) {
+  spec line_code = recorder.line_code
+
+  require recorder.has_drafted(piece, number, overhang),
+    0 <= at,
+    recorder.behind + at < piece.excerpt.size
+  require line_code.window_end(8 * at + 7) <= 8 * piece.cells.size
+
+  claim line_code.has_decoded(piece.cells, at, piece.excerpt[recorder.behind + at])
+
+  spec given = recorder.tape(piece.excerpt, 0, piece.entries[0])
+  spec byte = piece.excerpt[recorder.behind + at]
+  row_is_state(recorder, piece.excerpt, 0, piece.entries[0])
+  unfold recorder.is_strand(
+    piece.excerpt,
+    0,
+    strands * piece.strand_blocks,
+    piece.entries[0],
+    piece.cells,
+    piece.exits[strands - 1],
+  )
+  prove every bit in 8 * at..8 * at + 8 {
+    bit_of(byte, 8, bit - 8 * at) == line_code.decoded_bit(piece.cells, bit)
+  } by {
+    code.windows_are_in_order(line_code, bit, 8 * at + 7)
+    code.tape_is_decoded(line_code, given, piece.cells, bit)
+  }
+
+  unfold line_code.has_decoded(piece.cells, at, byte)
+}
+
+// A piece's own data is in its excerpt, and the windows for it are in its cells.
+pub proof fn own_data_is_inside(
+  recorder: Recorder,
+  piece: Piece,
+  number: Int,
+  overhang: Int,
+  at: Int,
+) {
+  spec line_code = recorder.line_code
+  spec rate = line_code.tables.rate
+
+  require recorder.has_sizes(piece, number, overhang),
+    8 * overhang >= line_code.window_words() * rate.word_bits
+  require 0 <= at < recorder.piece_data, number * recorder.piece_data + at < recorder.data_size
+
+  claim recorder.behind + at < piece.excerpt.size
+  claim line_code.window_end(8 * at + 7) <= 8 * piece.cells.size
+
+  spec skipped = number * recorder.piece_eights()
+  spec word = (8 * at + 7) / rate.data_bits
+  code.window_is_inside(line_code, recorder.data_size, 8 * skipped * rate.data_bits + 8 * at + 7)
+  bits.whole_fields(8 * skipped, rate.data_bits, 8 * at + 7)
+  prove line_code.window_end(8 * at + 7)
+    <= 8 * (recorder.recording_size - number * recorder.piece_size)
+  prove word < 8 * recorder.piece_eights()
+  mul_monotonic(word, 8 * recorder.piece_eights(), rate.word_bits)
+
+  spec eights = (
+    min(recorder.piece_size, recorder.recording_size - number * recorder.piece_size) + overhang
+  ) / recorder.step_cells + 1
+  prove word * rate.word_bits < 8 * eights * recorder.step_cells
+  prove word * rate.word_bits < 8 * eights * recorder.step_words * rate.word_bits
+  prove word < 8 * eights * recorder.step_words
+  mul_monotonic(word + 1, 8 * eights * recorder.step_words, rate.data_bits)
+  prove at < eights * recorder.step_bits
 }
