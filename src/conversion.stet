@@ -195,21 +195,21 @@ pub fn Progress.new() -> Progress { Progress {} }
 
 pub fn Conversion.finish(self, edit job: Job, edit progress: Progress) {
   claim every input: List<u8> {
-    every written: List<u8> {
+    every written: Written {
       if @has_drafted(old job, input)
-          and @has_output(input, old job.number, written, old progress) {
-        @has_output(input, old job.number + 1, written + @output_of(job), progress)
+          and @has_output(input, old job.number, written.bytes, old progress) {
+        @has_output(input, old job.number + 1, written.bytes + @output_of(job), progress)
       }
     }
   } by {
     if @is_decoding() {
-      one_more_decoded(self, job, input, written)
+      one_more_decoded(self, job, input, written.bytes)
     } else {
       recording.one_more_piece(
         @recorder,
         input,
         job.number,
-        written,
+        written.bytes,
         (old progress).state,
         job.piece,
         progress.state,

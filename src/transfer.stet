@@ -4,7 +4,9 @@ import io
 import parallel
 import system
 import ./bits
-import ./conversion { Conversion, Job, Progress }
+import ./conversion { Conversion, Job, Progress, Written, all_is_output, nothing_is_output }
+
+part proofs/transfer
 
 // A file that's no longer than this is read whole. Those in /proc don't know their size.
 const small_file = 1 << 16
@@ -37,6 +39,8 @@ pub fn Input.size(self) -> Size {
 
 // `File.read_at` may wait, and `read_exact` makes and clears a new list, so this goes below them.
 fn Input.fetch(self, start: Size, edit part: [u8]) {
+  claim if self is :held(bytes) { appears_at(bytes, part, start) }
+
   match self {
     :held(bytes) => part.copy_from(bytes[start..][..part.size])
     :open(file, _) => match Disk.read_at(file.handle, start, edit part) {
@@ -55,29 +59,87 @@ type Conveyor {
   drafted: List<Job> = [],
   started: Size = 0,
   progress: Progress = Progress.new(),
+  log: ProofOnly<Log> = proof_only(Log {}),
+}
+
+// What each read of the input gave, and all the bytes that were passed on to be written.
+pub spec data Log { reads: List<Read> = [], written: List<u8> = [] }
+
+pub spec data Read { start: Int, bytes: List<u8> }
+
+// Whether every read agrees with this content. Some content does, unless a file changed meanwhile.
+pub spec fn Log.has_read(self, conversion: Conversion, content: [u8]) -> Bool {
+  content.size == conversion.input_size()
+    and every each in @reads { appears_at(content, each.bytes, each.start) }
+}
+
+pub spec fn Log.is_right(self, conversion: Conversion) -> Bool {
+  every content: List<u8> {
+    if @has_read(conversion, content) { conversion.gives(content, @written) }
+  }
+}
+
+// An input that's held in memory is what was read.
+pub spec fn Log.is_of(self, conversion: Conversion, input: Input) -> Bool {
+  if input is :held(bytes) and bytes.size == conversion.input_size() {
+    @has_read(conversion, bytes)
+  } else {
+    true
+  }
+}
+
+pub data Report { is_damaged: Bool, log: ProofOnly<Log> }
+
+pub spec fn Report.is_right(self, conversion: Conversion, input: Input) -> Bool {
+  @log.is_right(conversion) and @log.is_of(conversion, input)
 }
 
 // Prints if there's no path.
-pub fn convert(conversion: Conversion, input: Input, out: Path?) -> Progress {
-  var conveyor = Conveyor {}
+pub fn convert(conversion: Conversion, input: Input, out: Path?) -> Report {
+  proved require input.size() == conversion.input_size()
+  claim if succeeds { result.is_right(conversion, input) }
+
+  var report: Report? = none
   if out is some(path) and conversion.pieces() > 1 and is_plain_file(path) {
     file_changes.save_by_writer(path, (edit writer) => {
-      while conveyor.turn(conversion, input, bytes => writer.add(bytes)) {}
+      report = to_file(conversion, input, edit writer)
     })
   } else {
-    // A write to a pipe may wait, which it can't do while the other cores are at work.
-    io.save_or_print(out, add => {
-      var batch = List<u8>(), is_busy = true
-      while is_busy {
-        is_busy = conveyor.turn(conversion, input, bytes => batch.extend(bytes))
-        add(batch)
-        batch.clear()
-      }
-    })
+    io.save_or_print(out, add => { report = to_stream(conversion, input, add) })
   }
 
-  conveyor.progress
+  report else panic("the output was written")
 }
+
+fn to_file(conversion: Conversion, input: Input, edit writer: file_changes.Writer) -> Report {
+  claim if succeeds { result.is_right(conversion, input) }
+
+  var conveyor = Conveyor {}
+  proof nothing_is_carried(conversion)
+  loop {
+    invariant conveyor.is_right(conversion) and conveyor.log.is_of(conversion, input)
+
+    if not conveyor.turn(conversion, input, bytes => writer.add(bytes)) { return conveyor.report() }
+  }
+}
+
+// A write to a pipe may wait, which it can't do while the other cores are at work.
+fn to_stream(conversion: Conversion, input: Input, add: fn([u8]) fails io.Error) -> Report {
+  claim if succeeds { result.is_right(conversion, input) }
+
+  var conveyor = Conveyor {}, batch = List<u8>()
+  proof nothing_is_carried(conversion)
+  loop {
+    invariant conveyor.is_right(conversion) and conveyor.log.is_of(conversion, input)
+
+    is_busy = conveyor.turn(conversion, input, bytes => batch.extend(bytes))
+    add(batch)
+    batch.clear()
+    if not is_busy { return conveyor.report() }
+  }
+}
+
+fn Conveyor.report(self) -> Report { Report { is_damaged: @progress.is_damaged, log: @log } }
 
 // Whether it's a regular file or a new name, and not a link, a pipe or a device.
 fn is_plain_file(path: Path) -> Bool {
@@ -92,28 +154,140 @@ fn Conveyor.turn(
   input: Input,
   emit: nonblocking fn([u8]) fails io.Error,
 ) -> Bool {
-  Conveyor { loaded, drafted, started, progress } = replace(edit self, Conveyor {})
-  var drafting = loaded, jobs = drafted, carried = progress
+  claim if succeeds and (old self).is_right(conversion) {
+    @is_right(conversion) and (result or @log.is_right(conversion))
+  }
+
+  claim if succeeds and (old @log).is_of(conversion, input) { @log.is_of(conversion, input) }
+
+  spec before = self
+  Conveyor { loaded, drafted, started, progress, log } = replace(edit self, Conveyor {})
+  var drafting = loaded, jobs = drafted, carried = progress, logged = log
   count = min(batch_size, conversion.pieces() - started)
   _ = parallel.both_complete(
     () => {
-      for edit job in jobs {
-        conversion.finish(edit job, edit carried)
-        emit(conversion.output(job))
-      }
-
-      jobs.truncate(count)
-      jobs.grow_to(count, Job.new())
-      for at, edit job in jobs {
-        job.number = started + at
-        (start, end) = conversion.source_range(job.number)
-        bits.resize(edit job.source, end - start)
-        input.fetch(start, edit job.source)
-      }
+      write(conversion, edit jobs, edit carried, edit logged, emit)
+      load(conversion, input, started, count, edit jobs, edit logged)
     },
-    () => drafting.parallel_each((_, edit job) => conversion.draft(edit job)),
+    () => draft(conversion, edit drafting),
   )
 
-  self = Conveyor { loaded: jobs, drafted: drafting, started: started + count, progress: carried }
+  self = Conveyor {
+    loaded: jobs,
+    drafted: drafting,
+    started: started + count,
+    progress: carried,
+    log: logged,
+  }
+
+  prove every content: List<u8> {
+    if before.is_right(conversion) and @log.has_read(conversion, content) {
+      @has_carried(conversion, content)
+    }
+  } by {
+    prove before.log.has_read(conversion, content)
+    prove before.has_carried(conversion, content)
+  }
+
+  proof if before.is_right(conversion) and @loaded.size + @drafted.size == 0 {
+    all_is_carried(self, conversion)
+  }
+
   @loaded.size + @drafted.size > 0
+}
+
+fn write(
+  conversion: Conversion,
+  edit jobs: [Job],
+  edit progress: Progress,
+  edit log: ProofOnly<Log>,
+  emit: nonblocking fn([u8]) fails io.Error,
+) {
+  claim log.reads == old log.reads
+  claim every content: List<u8> {
+    every first: Size {
+      if succeeds
+          and are_drafted(conversion, old jobs, first, content)
+          and conversion.has_output(content, first, old log.written, old progress) {
+        conversion.has_output(content, first + jobs.size, log.written, progress)
+      }
+    }
+  }
+
+  for at, edit job in jobs {
+    invariant log.reads == old log.reads
+    invariant every left in at..jobs.size { jobs[left] == (old jobs)[left] }
+    invariant every content: List<u8> {
+      every first: Size {
+        if are_drafted(conversion, old jobs, first, content)
+            and conversion.has_output(content, first, old log.written, old progress) {
+          conversion.has_output(content, first + at, log.written, progress)
+        }
+      }
+    }
+
+    prove job == (old jobs)[at]
+    spec (drafted, earlier, written) = (job, progress, Written { bytes: log.written })
+    conversion.finish(edit job, edit progress)
+    output = conversion.output(job)
+    emit(output)
+    log = proof_only(Log { ..log, written: log.written + output })
+    prove every content: List<u8> {
+      if conversion.has_drafted(drafted, content)
+          and conversion.has_output(content, drafted.number, written.bytes, earlier) {
+        conversion.has_output(content, drafted.number + 1, log.written, progress)
+      }
+    }
+  }
+}
+
+// Makes `jobs` the `count` pieces from `first` on, and reads their input.
+fn load(
+  conversion: Conversion,
+  input: Input,
+  first: Size,
+  count: Size,
+  edit jobs: List<Job>,
+  edit log: ProofOnly<Log>,
+) {
+  claim if succeeds { jobs.size == count and log.written == old log.written }
+  claim if succeeds and (old log).is_of(conversion, input) { log.is_of(conversion, input) }
+  claim every content: List<u8> {
+    if succeeds
+        and first + count <= conversion.piece_count()
+        and log.has_read(conversion, content) {
+      (old log).has_read(conversion, content) and are_loaded(conversion, jobs, first, content)
+    }
+  }
+
+  jobs.truncate(count)
+  jobs.grow_to(count, Job.new())
+  for at, edit job in jobs {
+    invariant log.written == old log.written
+    invariant if (old log).is_of(conversion, input) { log.is_of(conversion, input) }
+    invariant every content: List<u8> {
+      if first + count <= conversion.piece_count() and log.has_read(conversion, content) {
+        (old log).has_read(conversion, content)
+          and are_loaded(conversion, jobs[..at], first, content)
+      }
+    }
+
+    job.number = first + at
+    (start, end) = conversion.source_range(job.number)
+    bits.resize(edit job.source, end - start)
+    input.fetch(start, edit job.source)
+    log = proof_only(Log { ..log, reads: log.reads + [Read { start, bytes: job.source }] })
+  }
+}
+
+fn draft(conversion: Conversion, edit jobs: [Job]) {
+  claim every content: List<u8> {
+    every at, job in jobs {
+      if conversion.has_source((old jobs)[at], content) {
+        job.number == (old jobs)[at].number and conversion.has_drafted(job, content)
+      }
+    }
+  }
+
+  jobs.parallel_each((_, edit job) => conversion.draft(edit job))
 }

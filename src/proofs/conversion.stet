@@ -43,6 +43,7 @@ pub spec fn Conversion.output_of(self, job: Job) -> [u8] {
 }
 
 pub spec fn Conversion.has_drafted(self, job: Job, input: [u8]) -> Bool {
+  opaque
   @has_source(job, input)
     and if @is_decoding() {
       @has_decoded(input, job.number, job.piece.excerpt)
@@ -62,6 +63,9 @@ spec fn Conversion.has_decoded(self, input: [u8], number: Int, excerpt: [u8]) ->
   }
 }
 
+// Any bytes at all. A `List<u8>` would be only as many as memory can hold.
+pub spec data Written { bytes: List<u8> }
+
 // Whether this is the output of the input's first `count` pieces, and the progress that they leave.
 pub spec fn Conversion.has_output(
   self,
@@ -70,6 +74,7 @@ pub spec fn Conversion.has_output(
   written: [u8],
   progress: Progress,
 ) -> Bool {
+  opaque
   if @is_decoding() {
     written.size == min(count * @recorder.piece_data, @recorder.data_size)
       and @line_code().decodes_first(input, written)
