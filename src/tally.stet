@@ -5,6 +5,8 @@ import ./code { Code }
 import ./constraint { Rate }
 import ./playback { Player }
 
+part proofs/tally
+
 pub data Tally {
   misread_cells: Int = 0,
   wrong_bits: Int = 0,
@@ -25,21 +27,56 @@ pub fn Tally.uncoded(cells: [u8], heard: [u8]) -> Tally {
   Tally { misread_cells: wrong_bits, wrong_bits, wrong_bytes }
 }
 
+// How many bits differ among the first `size` bytes, and how many bytes.
+spec fn bits_apart(first: [u8], second: [u8], size: Int) -> Int {
+  if not (0 < size <= min(first.size, second.size)) { return 0 }
+  bits_apart(first, second, size - 1) + (first[size - 1] ^ second[size - 1]).count_ones()
+}
+
+spec fn bytes_apart(first: [u8], second: [u8], size: Int) -> Int {
+  if not (0 < size <= min(first.size, second.size)) { return 0 }
+  bytes_apart(first, second, size - 1) + Int(first[size - 1] != second[size - 1])
+}
+
+// Whether it has the wrong bits and bytes among the first `size` bytes that were played back.
+spec fn Tally.counts(self, data: [u8], played: [u8], size: Int) -> Bool {
+  @wrong_bits == bits_apart(data, played, size) and @wrong_bytes == bytes_apart(data, played, size)
+}
+
 // Returns how many bits differ, and how many bytes.
 simd fn count_differences(first: [u8], second: [u8]) -> (Int, Int) {
   require first.size == second.size
+  claim result.0 == bits_apart(first, second, first.size)
+  claim result.1 == bytes_apart(first, second, first.size)
 
   var sums = [u64(0); 8], bit_count = 0, byte_count = 0
   for at in 0..first.size / 64 {
+    invariant sums.sum() == bits_apart(first, second, 64 * at)
+    invariant byte_count == bytes_apart(first, second, 64 * at)
+
     (left, right) = (first.chunk(at, 64), second.chunk(at, 64))
     for k in 0..8 {
+      invariant sums.sum() == bits_apart(first, second, 64 * at + 8 * k)
+
+      proof word_has_its_bytes(
+        first,
+        second,
+        64 * at + 8 * k,
+        left.load_le64(8 * k),
+        right.load_le64(8 * k),
+      )
       sums[k] += u64((left.load_le64(8 * k) ^ right.load_le64(8 * k)).count_ones())
     }
 
-    byte_count += masks.bitmask_x64(k => left[k] != right[k]).count_ones()
+    differing = masks.bitmask_x64(k => left[k] != right[k])
+    proof mask_has_its_bytes(first, second, 64 * at, differing, 64)
+    byte_count += differing.count_ones()
   }
 
   for at in first.size.round_down(64)..first.size {
+    invariant sums.sum() + bit_count == bits_apart(first, second, at)
+    invariant byte_count == bytes_apart(first, second, at)
+
     bit_count += (first[at] ^ second[at]).count_ones()
     byte_count += Int(first[at] != second[at])
   }
@@ -48,6 +85,17 @@ simd fn count_differences(first: [u8], second: [u8]) -> (Int, Int) {
 }
 
 pub type Judge { rate: Rate, window_cells: Size, player: Player }
+  claim @rate == @player.line_code().tables.rate
+  claim @window_cells == @player.line_code().window_words() * @rate.word_bits
+
+// Whether `played` is all that the cells decode to as they were heard, and `data` as they were
+// recorded.
+spec fn Judge.is_playback(self, cells: [u8], heard: [u8], data: [u8], played: [u8]) -> Bool {
+  cells.size == heard.size
+    and data.size == played.size
+    and @player.line_code().decodes_first(cells, data)
+    and @player.line_code().decodes_first(heard, played)
+}
 
 pub fn Judge.new(line_code: Code, recording_size: Size) -> Judge {
   Judge {
@@ -66,11 +114,34 @@ const stride = 32
 // It decodes just the data around the cells that were misread. Any other window is one that the
 // encoder made, and a Code has been checked to decode all of those rightly.
 pub fn Judge.tally(self, cells: [u8], heard: [u8], own_size: Size, data: [u8]) -> Tally {
+  // The counts are those that decoding everything would give.
+  claim every played: List<u8> {
+    if @is_playback(cells, heard, data, played) { result.counts(data, played, data.size) }
+  }
+
   Rate { data_bits, word_bits } = @rate
   var tally = Tally {}, decoded = List<u8>(), at: Size = 0, eights_done = 0
   loop {
+    invariant 0 <= at <= eights_done * word_bits and eights_done >= 0
+    invariant every played: List<u8> {
+      if @is_playback(cells, heard, data, played) {
+        tally.counts(data, played, min(eights_done * data_bits, data.size))
+      }
+    }
+
     first = at + cells[at..].common_prefix(heard[at..]).size
-    if first == cells.size { return tally }
+    prove every same in at..first { cells[same] == heard[same] }
+    spec counted = eights_done
+    if first == cells.size {
+      prove every played: List<u8> {
+        if @is_playback(cells, heard, data, played) { tally.counts(data, played, data.size) }
+      } by {
+        intact_data_is_right(self, cells, heard, data, played, counted, first, data.size)
+      }
+
+      return tally
+    }
+
     at = first + 1
     while cells[at..].first_items(stride) != heard[at..].first_items(stride) {
       at = min(at + stride, cells.size)
@@ -83,23 +154,46 @@ pub fn Judge.tally(self, cells: [u8], heard: [u8], own_size: Size, data: [u8]) -
     eights = max((first - @window_cells.ceil_div(8)) / word_bits, eights_done)
     eights_done = at.ceil_div(word_bits)
     part = data[min(eights * data_bits, data.size)..min(eights_done * data_bits, data.size)]
+    prove counted <= eights <= eights_done
+    spec skipped = min(eights * data_bits, data.size)
+    prove every played: List<u8> {
+      if @is_playback(cells, heard, data, played) { tally.counts(data, played, skipped) }
+    } by {
+      if eights > counted {
+        windows_end_before(self, eights, first, skipped)
+        intact_data_is_right(self, cells, heard, data, played, counted, first, skipped)
+      }
+    }
+
     if part.is_empty() { continue }
     bits.resize(edit decoded, part.size)
-    tally.add(@check(cells[eights * word_bits..], heard[eights * word_bits..], part, edit decoded))
+    found = @check(cells[eights * word_bits..], heard[eights * word_bits..], part, edit decoded)
+    tally.add(found)
+    prove every played: List<u8> {
+      if @is_playback(cells, heard, data, played) {
+        tally.counts(data, played, skipped + part.size)
+      }
+    } by {
+      part_is_played(@player.line_code(), heard, played, eights, decoded)
+      counts_add_up(data, played, skipped, part, decoded, part.size)
+    }
   }
 }
 
-// `decoded` is scratch space.
+// Leaves what was heard in `decoded`.
 fn Judge.check(self, cells: [u8], heard: [u8], data: [u8], edit decoded: [u8]) -> Tally {
+  claim decoded.size == data.size and result.counts(data, decoded, data.size)
+  claim @player.line_code().decodes_first(heard, decoded)
+
   @player.run(heard, edit decoded)
   (wrong_bits, wrong_bytes) = count_differences(data, decoded)
 
   // A window with no misread cell decodes as it was recorded. So if those all give the right data,
   // no bit is unexplained, and with many wrong bits that's quicker to find out.
   if wrong_bits > 64 {
-    @player.run(cells, edit decoded)
-    if decoded == data { return Tally { wrong_bits, wrong_bytes } }
-    @player.run(heard, edit decoded)
+    var recorded = List.filled(data.size, u8(0))
+    @player.run(cells, edit recorded)
+    if recorded == data { return Tally { wrong_bits, wrong_bytes } }
   }
 
   Tally {
