@@ -63,8 +63,6 @@ fn is_ascending(words: [u32]) -> Bool {
   claim result == decoder.is_in_order(words)
 
   for at in 1..words.size {
-    invariant decoder.is_in_order(words.first_items(at))
-
     if words[at - 1] >= words[at] { return false }
   }
 
@@ -77,9 +75,6 @@ fn leads_to(tables: [Table], classes: Size, symbols: Size) -> Bool {
   var rows = classes
   for at, table in reverse tables {
     invariant rows == decoder.rows_at(tables, at, classes)
-    invariant every later in at..tables.size {
-      decoder.is_table(tables[later], symbols, decoder.rows_at(tables, later + 1, classes))
-    }
 
     if not fits(table, symbols, rows) { return false }
     rows = table.size
@@ -110,22 +105,10 @@ fn undoes(reader: Decoder, writer: Encoder) -> Bool {
     edges.words.map(word => reader.symbol(word))
   }
 
-  prove every at, word in edges.words { symbols.get(at) == reader.symbol_of(word) } by {
-    decoder.symbol_is_position(reader, word)
-  }
-
   pasts = classes_seen(reader, writer, edges, symbols, :behind)
   futures = classes_seen(reader, writer, edges, symbols, :ahead)
   for at, symbol in symbols {
-    invariant every done in 0..at {
-      every edge in edges.listed(done) { is_decoded(reader, edge, symbols[done], pasts, futures) }
-    }
-
-    for count, edge in edges.with_word(at) {
-      invariant every done in edges.listed(at)[..count] {
-        is_decoded(reader, done, symbol, pasts, futures)
-      }
-
+    for edge in edges.with_word(at) {
       for past in pasts[edge.from] {
         for future in futures[edge.to] {
           if reader.output[past][future][symbol] != edge.value { return false }

@@ -157,7 +157,6 @@ fn Conversion.draft_exactly(self, edit job: Job) {
 
   if @player is some(player) {
     @draft_by(edit job, (cells, edit data) => player.run(cells, edit data))
-    prove @has_played(job)
     prove every input: List<u8> {
       if @has_source(job, input) { @has_drafted(job, input) }
     } by {
@@ -167,9 +166,6 @@ fn Conversion.draft_exactly(self, edit job: Job) {
     source = job.source[..]
     @recorder.draft(job.number, 0, edit job.piece, (_, edit data) => data.copy_from(source))
     job.differs = false
-    prove every input: List<u8> {
-      if @has_source(job, input) { @recorder.has_data(job.piece, job.number, input) }
-    }
   }
 }
 

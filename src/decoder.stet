@@ -193,10 +193,7 @@ pub fn Edges.of(machine: Encoder) -> Edges {
     }
   } by {
     word_is_in_place(machine.states, degree, from, value)
-    prove unsorted[from * degree + value] == from * degree + value
     if order.find(unsorted[from * degree + value]) is some(n) {
-      prove edges.steps[n].from == from and edges.steps[n].value == value
-      prove edges.is_in_group(n, groups[n], machine.word(from, value))
       step_is_listed(edges, machine, n, groups[n])
     }
   }

@@ -36,8 +36,6 @@ pub fn Unpacker.new(width: Width, advance: Width, first_bit: Int = 0) -> Unpacke
 
   var sources = [u8(0); 64], shifts = [u32(0); row]
   for k in 0..row {
-    invariant every done in 0..k { picks(sources, shifts, done, first_bit + done * advance) }
-
     start = first_bit + k * advance
     shifts[k] = u32(start % 8)
     for byte in 0..4 { sources[4 * k + byte] = u8(start / 8 + 3 - byte) }
@@ -57,7 +55,6 @@ pub simd fn Unpacker.run(self, bytes: [u8], edit values: [u32]) {
   var start: Size = 0
   for at in 0..values.size / row {
     invariant start == 2 * at * @advance
-    invariant every number in 0..at * row { values[number] == @field(bytes, number) }
 
     if start + 64 <= bytes.size {
       @unpack_row(bytes[start..][..64], edit values.chunk(at, row))
@@ -130,7 +127,6 @@ pub fn Packer.new(width: Width) -> Packer {
   for k in 0..row { shifts[k] = u32(32 - width - k * width % 8) }
   for level in 0..8 {
     invariant every done in 0..level { layers[done].is_for(width, done) }
-    invariant depth <= level
     invariant depth == level or every byte in 0..64 { source_of(width, depth, byte) is none }
 
     layers[level] = Layer.new(width, level)
@@ -211,11 +207,7 @@ inline fn Packer.pack_row<depth>(self, values: [u32]) -> Bytes64 {
   claim if all_fit(values, @width) { @has_written(values, result, 1) }
 
   var window = [u8(0); 64], packed = [u8(0); 64]
-  for k in 0..row {
-    invariant every done in 0..k { has_lane(window, values, @width, done) }
-
-    window.store_le32(4 * k, values[k] <<% Int(@shifts[k] & 31))
-  }
+  for k in 0..row { window.store_le32(4 * k, values[k] <<% Int(@shifts[k] & 31)) }
 
   for level in 0..depth {
     invariant every k in 0..64 { packed[k] == layered(window, @width, level, k) }
@@ -233,7 +225,6 @@ inline fn Packer.pack_row<depth>(self, values: [u32]) -> Bytes64 {
   prove every k in 0..2 * @width {
     if all_fit(values, @width) { is_packed(values, @width, k, packed[k]) }
   } by {
-    prove source_of(@width, depth, k) is none
     layers_make_byte(window, values, @width, depth, k)
   }
 

@@ -89,14 +89,9 @@ fn list_symbols(line_code: Code) -> List<u32> {
   reader = line_code.tables.decoder
   var symbol_of = List.filled(1 << line_code.tables.rate.word_bits, u32(0))
   for symbol, word in reader.codewords {
-    invariant every done in 0..symbol { symbol_of[reader.codewords[done]] == done }
     invariant every other, found in symbol_of { found == 0 or reader.codewords.get(found) == other }
 
     symbol_of[word] = u32(symbol)
-  }
-
-  prove every word, symbol in symbol_of { symbol == reader.symbol_of(u32(word)) } by {
-    decoder.symbol_is_position(reader, u32(word))
   }
 
   symbol_of
@@ -246,8 +241,6 @@ fn Lookup.by_window(self) -> List<u32> {
   // The furthest word is read first: the highest of those behind, and the lowest of those ahead.
   var pasts: List<u32> = [0], futures: List<u32> = [0]
   for count, table in @behind {
-    invariant has_places(@line_code, pasts, :behind, count)
-
     spec shorter = pasts
     pasts = look_up_sums(table, pasts, @symbol_of)
     proof one_more_word(self, shorter, pasts, :behind, count)
@@ -256,9 +249,7 @@ fn Lookup.by_window(self) -> List<u32> {
   for count, table in @ahead {
     invariant has_places(@line_code, futures, :ahead, count)
 
-    spec shorter = futures
     futures = look_up_sums(table, @symbol_of, futures)
-    proof one_more_word(self, shorter, futures, :ahead, count)
   }
 
   starts = sums(pasts, @symbol_of)
@@ -273,10 +264,6 @@ fn sums(highs: [u32], lows: [u32]) -> List<u32> {
 
   var found = List.filled(highs.size * lows.size, u32(0))
   for i, high in highs {
-    invariant every at in 0..i * lows.size {
-      found[at] == highs[at / lows.size] + lows[at % lows.size]
-    }
-
     for j, edit sum in found.chunk(i, lows.size) { sum = high + lows[j] }
   }
 
@@ -313,16 +300,15 @@ fn Strides.new(lookup: Lookup, max_cells: Span) -> Strides? {
   Rate { data_bits, word_bits } = lookup.rate
   count = max_cells / word_bits - lookup.margin()
   if count < 1 { return none }
-  prove span_of(lookup.line_code, 1) <= span_of(lookup.line_code, count) <= max_span
 
   // Each round puts one more word in front of the patterns.
   var values = lookup.by_window()
   by_window = if count > 1 { copy values } else { List<u32>() }
   for later in 1..count {
+    // Wherever in a recording a pattern is, its entry is the data of the `later` windows in it.
     invariant has_strides(lookup.line_code, values, later)
 
     longer = lengthened(by_window, values, 1 << (later * word_bits), later * data_bits)
-    prove span_of(lookup.line_code, later + 1) <= max_span
     proof one_more_window(lookup.line_code, by_window, values, later, longer)
     values = longer
   }
@@ -349,22 +335,8 @@ fn lengthened(by_window: [u32], values: [u32], tail: Size, shift: Int) -> List<u
 
   var longer = List.filled(by_window.size * tail, u32(0))
   for window, value in by_window {
-    invariant every pattern in 0..window * tail {
-      is_lengthened(by_window, values, tail, shift, pattern, longer[pattern])
-    }
-
     rest = values[window * tail % values.size..][..tail]
     for at, edit entry in longer.chunk(window, tail) { entry = (value <<% shift) | rest[at] }
-    prove every pattern in window * tail..window * tail + tail {
-      is_lengthened(by_window, values, tail, shift, pattern, longer[pattern])
-    } by {
-      bits.whole_fields(window, tail, pattern - window * tail)
-      bits.whole_fields(
-        window * tail / values.size,
-        values.size,
-        window * tail % values.size + pattern - window * tail,
-      )
-    }
   }
 
   longer

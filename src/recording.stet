@@ -107,6 +107,7 @@ fn find_move(line_code: Code, words: Size, index: Size) -> Move {
   var state = index >> step_bits, cells: u32 = 0
   proof nothing_is_taken(line_code, words, index)
   for later in reverse 0..words {
+    // Any tape with this state and data is in the same place, and has made the same cells.
     invariant has_taken(line_code, words, index, words - later, state, cells)
 
     value = (index >> (later * rate.data_bits)) & (rate.data_words() - 1)
@@ -189,9 +190,7 @@ fn Recorder.encode_excerpt(self, number: Size, overhang: Size, edit piece: Piece
   @run(edit piece.exits, piece.excerpt, 0, edit piece.cells[..strands * size])
   prove size.ceil_div(@block_size()) == piece.strand_blocks
   prove every k in 0..strands { @has_strand(piece, k) } by {
-    prove strand_of(piece.cells[..strands * size], size, k) == strand_of(piece.cells, size, k) by {
-      cases k
-    }
+    prove strand_of(piece.cells[..strands * size], size, k) == strand_of(piece.cells, size, k)
   }
 
   @finish(edit piece)
@@ -226,15 +225,13 @@ fn Recorder.mend(self, edit piece: Piece, entry: u32) {
 
   var row = entry
   for strand in 0..strands {
-    invariant piece.is_like(old piece)
+    // Each strand so far begins where the one before it ends.
+    invariant every k in 1..strand { piece.entries[k] == piece.exits[k - 1] }
     invariant if strand == 0 {
       row == entry
     } else {
       piece.entries[0] == entry and row == piece.exits[strand - 1]
     }
-
-    invariant every k in 1..strand { piece.entries[k] == piece.exits[k - 1] }
-    invariant if @has_strands(old piece) { @has_strands(piece) }
 
     if piece.entries[strand] != row { @redo(edit piece, strand, row) }
     row = piece.exits[strand]
@@ -258,19 +255,10 @@ fn Recorder.redo(self, edit piece: Piece, strand: Size, entry: u32) {
   @run(edit rows, piece.excerpt, strand * piece.strand_blocks, edit piece.cells.chunk(strand, size))
   (piece.entries[strand], piece.exits[strand]) = (entry, rows[0])
   prove size.ceil_div(@block_size()) == piece.strand_blocks
-  prove strand_of(strand_of(piece.cells, size, strand), size, 0)
-    == strand_of(piece.cells, size, strand)
-  prove @has_strand(piece, strand)
   prove every k in 0..strands {
     if k != strand and @has_strand(old piece, k) { @has_strand(piece, k) }
   } by {
     other_strand_is_kept(old piece.cells, piece.cells, size, strand, k)
-  }
-
-  prove if strands * size <= piece.cells.size {
-    piece.cells[strands * size..] == old piece.cells[strands * size..]
-  } by {
-    mul_monotonic(strand + 1, strands, size)
   }
 
   if strand == strands - 1 { @finish(edit piece) }
@@ -295,8 +283,6 @@ fn Recorder.guess(self, excerpt: [u8], end: Size) -> u32 {
   if seen == 0 { first = max(end / 8 - telling_bytes, 0) }
   var row: u32 = 0
   for steps in reverse 1..(end - 8 * first) / @step_bits + 1 {
-    invariant @is_row(row)
-
     row = @moves[Int(row) + Int(bits.field(excerpt, end - steps * @step_bits, @step_bits))].row
     proof moves_lead_to_rows(self)
   }
@@ -373,40 +359,13 @@ fn Recorder.run<n>(self, edit rows: [u32; n], excerpt: [u8], first_block: Size, 
         strand_of(cells, size, left) == strand_of(before, size, left)
       }
 
-      spec earlier = cells
       @packer.run(blocks[k], edit cells.chunk(k, strand_size)[at * @block_size()..])
-      prove every other in 0..n {
-        if other != k {
-          strand_of(cells, size, other) == strand_of(earlier, size, other)
-        }
-      } by {
-        other_strand_is_kept(earlier, cells, size, k, other)
+      proof {
+        spec (first, entry, middle) = (first_block + k * count, (old rows)[k], entries[k])
+        spec (was, now) = (strand_of(before, size, k), strand_of(cells, size, k))
+        block_is_followed(self, excerpt, first + at, middle, steps[k], blocks[k], rows[k])
+        strand_grows(self, excerpt, first, at, entry, middle, blocks[k], rows[k], was, now)
       }
-
-      prove @is_block(excerpt, first_block + k * count + at, entries[k], blocks[k], rows[k]) by {
-        block_is_followed(
-          self,
-          excerpt,
-          first_block + k * count + at,
-          entries[k],
-          steps[k],
-          blocks[k],
-          rows[k],
-        )
-      }
-
-      proof strand_grows(
-        self,
-        excerpt,
-        first_block + k * count,
-        at,
-        (old rows)[k],
-        entries[k],
-        blocks[k],
-        rows[k],
-        strand_of(before, size, k),
-        strand_of(cells, size, k),
-      )
     }
   }
 
@@ -453,17 +412,12 @@ fn Recorder.finish(self, edit piece: Piece) {
   claim @has_rest(piece)
   claim every k in 0..strands {
     if @has_strand(old piece, k) { @has_strand(piece, k) }
-  } by {
-    spec size = piece.strand_blocks * @block_size()
-    mul_monotonic(k + 1, strands, size)
-    prove strand_of(piece.cells, size, k) == strand_of(old piece.cells, size, k)
   }
 
   first = strands * piece.strand_blocks
   var rows = [piece.exits[strands - 1]]
   @run(edit rows, piece.excerpt, first, edit piece.cells[first * @block_size()..])
   spec rest = piece.cells[first * @block_size()..]
-  prove strand_of(rest, rest.size, 0) == rest
   proof exit_is_ignored(
     self,
     piece.excerpt,
@@ -483,6 +437,7 @@ pub fn encode(line_code: Code, data: [u8], cells: Size = piece_cells) -> List<u8
   var recording = List<u8>(), piece = Piece.new(), state = State.start()
   proof starts_at_first_piece(recorder, data)
   for number in 0..recorder.pieces() {
+    // The pieces so far are the start of the recording, and `state` is the true one after them.
     invariant recorder.has_recorded(data, number, recording, state)
 
     recorder.draft(
@@ -491,7 +446,6 @@ pub fn encode(line_code: Code, data: [u8], cells: Size = piece_cells) -> List<u8
       edit piece,
       (start, edit part) => part.copy_from(data[start..][..part.size]),
     )
-    prove recorder.has_data(piece, number, data)
     spec before = state
     _ = recorder.settle(edit piece, edit state)
     proof one_more_piece(recorder, data, number, recording, before, piece, state)

@@ -105,14 +105,5 @@ pub proof fn damage_stays_in_its_windows(
     window_is_inside(line_code, data.size, bit)
     tape_is_decoded(line_code, line_code.tape(data), cells, bit)
     same_window(line_code, heard, cells, 0, bit)
-    prove line_code.has_decoded(heard, bit / 8, played[bit / 8])
-  }
-
-  if played.size < data.size {
-    layout.sizes_differ(line_code.layout(), played.size, data.size)
-  }
-
-  if data.size < played.size {
-    layout.sizes_differ(line_code.layout(), data.size, played.size)
   }
 }

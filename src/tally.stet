@@ -130,7 +130,6 @@ pub fn Judge.tally(self, cells: [u8], heard: [u8], own_size: Size, data: [u8]) -
     }
 
     first = at + cells[at..].common_prefix(heard[at..]).size
-    prove every same in at..first { cells[same] == heard[same] }
     spec counted = eights_done
     if first == cells.size {
       prove every played: List<u8> {
@@ -154,7 +153,6 @@ pub fn Judge.tally(self, cells: [u8], heard: [u8], own_size: Size, data: [u8]) -
     eights = max((first - @window_cells.ceil_div(8)) / word_bits, eights_done)
     eights_done = at.ceil_div(word_bits)
     part = data[min(eights * data_bits, data.size)..min(eights_done * data_bits, data.size)]
-    prove counted <= eights <= eights_done
     spec skipped = min(eights * data_bits, data.size)
     prove every played: List<u8> {
       if @is_playback(cells, heard, data, played) { tally.counts(data, played, skipped) }

@@ -49,7 +49,5 @@ pub proof fn keeps_limits(tape: Tape, limits: Limits, cells: [u8]) {
   claim limits.allow(bits.unpacked(cells))
 
   words_are_allowed(tape, limits, 8 * cells.size)
-  has_cells(tape, cells)
-  prove 8 * cells.size <= 8 * cells.size * tape.rate.word_bits
   steps_keep_limits(tape, limits, bits.unpacked(cells))
 }

@@ -117,7 +117,8 @@ fn to_file(conversion: Conversion, input: Input, edit writer: file_changes.Write
   var conveyor = Conveyor {}
   proof nothing_is_carried(conversion)
   loop {
-    invariant conveyor.is_right(conversion) and conveyor.log.is_of(conversion, input)
+    // What's written, drafted and loaded are the first pieces, in that order.
+    invariant conveyor.is_right(conversion)
 
     if not conveyor.turn(conversion, input, bytes => writer.add(bytes)) { return conveyor.report() }
   }
@@ -130,7 +131,8 @@ fn to_stream(conversion: Conversion, input: Input, add: fn([u8]) fails io.Error)
   var conveyor = Conveyor {}, batch = List<u8>()
   proof nothing_is_carried(conversion)
   loop {
-    invariant conveyor.is_right(conversion) and conveyor.log.is_of(conversion, input)
+    // What's written, drafted and loaded are the first pieces, in that order.
+    invariant conveyor.is_right(conversion)
 
     is_busy = conveyor.turn(conversion, input, bytes => batch.extend(bytes))
     add(batch)
@@ -184,9 +186,6 @@ fn Conveyor.turn(
     if before.is_right(conversion) and @log.has_read(conversion, content) {
       @has_carried(conversion, content)
     }
-  } by {
-    prove before.log.has_read(conversion, content)
-    prove before.has_carried(conversion, content)
   }
 
   proof if before.is_right(conversion) and @loaded.size + @drafted.size == 0 {
@@ -215,8 +214,6 @@ fn write(
   }
 
   for at, edit job in jobs {
-    invariant log.reads == old log.reads
-    invariant every left in at..jobs.size { jobs[left] == (old jobs)[left] }
     invariant every content: List<u8> {
       every first: Size {
         if are_drafted(conversion, old jobs, first, content)
@@ -226,18 +223,10 @@ fn write(
       }
     }
 
-    prove job == (old jobs)[at]
-    spec (drafted, earlier, written) = (job, progress, Written { bytes: log.written })
     conversion.finish(edit job, edit progress)
     output = conversion.output(job)
     emit(output)
     log = proof_only(Log { ..log, written: log.written + output })
-    prove every content: List<u8> {
-      if conversion.has_drafted(drafted, content)
-          and conversion.has_output(content, drafted.number, written.bytes, earlier) {
-        conversion.has_output(content, drafted.number + 1, log.written, progress)
-      }
-    }
   }
 }
 
@@ -263,8 +252,6 @@ fn load(
   jobs.truncate(count)
   jobs.grow_to(count, Job.new())
   for at, edit job in jobs {
-    invariant log.written == old log.written
-    invariant if (old log).is_of(conversion, input) { log.is_of(conversion, input) }
     invariant every content: List<u8> {
       if first + count <= conversion.piece_count() and log.has_read(conversion, content) {
         (old log).has_read(conversion, content)

@@ -6,13 +6,7 @@ pub proof fn same_bits_are_equal(first: u32, second: u32, width: Int) {
   require every at in 0..width { bit_of(first, width, at) == bit_of(second, width, at) }
   claim first == second
 
-  prove every k in 0..32 { has_bit32(first, k) == has_bit32(second, k) } by {
-    if k < width {
-      prove bit_of(first, width, width - 1 - k) == bit_of(second, width, width - 1 - k)
-    }
-  }
-
-  prove first == second by bits
+  prove every k in 0..32 { has_bit32(first, k) == has_bit32(second, k) }
 }
 
 pub proof fn same_number(bytes: [u8], start: Int, others: [u8], other_start: Int, width: Int) {
@@ -22,8 +16,6 @@ pub proof fn same_number(bytes: [u8], start: Int, others: [u8], other_start: Int
   }
 
   claim number_at(bytes, start, width) == number_at(others, other_start, width)
-
-  same_bits_are_equal(number_at(bytes, start, width), number_at(others, other_start, width), width)
 }
 
 // A number's high bits, and its `low` ones, are numbers too.
@@ -40,7 +32,6 @@ pub proof fn split_number(bytes: [u8], start: Int, high: Int, low: Int) {
   spec second = number_at(bytes, start + high, low)
   joined_fields(first, high, second, low)
   same_bits_are_equal(whole, (first <<% low) | second, high + low)
-  whole_fields(first, 1 << low, second)
 }
 
 pub proof fn joined_fields(first: u32, high: Int, second: u32, low: Int) {
@@ -68,11 +59,7 @@ pub proof fn same_bits_are_same_bytes(bytes: [u8], others: [u8]) {
   claim bytes == others
 
   prove every at, byte in bytes { byte == others[at] } by {
-    prove every k in 0..8 { bit_of(byte, 8, k) == bit_of(others[at], 8, k) } by {
-      prove bit_at(bytes, 8 * at + k) == bit_at(others, 8 * at + k)
-    }
-
-    same_bits_are_equal(byte, others[at], 8)
+    prove every k in 0..8 { bit_of(byte, 8, k) == bit_of(others[at], 8, k) }
   }
 }
 

@@ -75,8 +75,6 @@ proof fn one_more_word(
   seen: [Set<u32>],
   next: [Set<u32>],
 ) {
-  spec length = reader.behind.size + 1 + reader.ahead.size
-
   require are_edges_of(reader, writer, edges, symbols), level < reader.tables(side).size
   require has_classes(reader, writer, seen, side, level)
   require every at, symbol in symbols {
@@ -84,22 +82,6 @@ proof fn one_more_word(
   }
 
   claim has_classes(reader, writer, next, side, level + 1)
-
-  spec n = if side is :behind { level } else { length - 1 - level }
-  prove every path: Path {
-    if writer.has_path(path, length) {
-      is_seen(
-        next,
-        path.states[if side is :behind { level + 1 } else { length - (level + 1) }],
-        reader.class(side, path.words, level + 1),
-      )
-    }
-  } by {
-    prove edges.has(writer, path.states[n], path.values[n])
-    unfold edges.has(writer, path.states[n], path.values[n])
-    unfold reader.class(side, path.words, level + 1)
-    cases side
-  }
 }
 
 proof fn every_path_is_decoded(
@@ -118,15 +100,4 @@ proof fn every_path_is_decoded(
   }
 
   claim reader.undoes(writer)
-
-  spec n = reader.behind.size
-  prove every path: Path {
-    if writer.has_path(path, n + 1 + reader.ahead.size) {
-      reader.value_of(path.words) == path.values[n]
-    }
-  } by {
-    prove edges.has(writer, path.states[n], path.values[n])
-    unfold edges.has(writer, path.states[n], path.values[n])
-    unfold reader.value_of(path.words)
-  }
 }

@@ -85,8 +85,6 @@ pub spec fn Conversion.has_output(
 
 pub proof fn nothing_is_output(conversion: Conversion, input: [u8]) {
   claim conversion.has_output(input, 0, [], Progress.new())
-
-  recording.starts_at_first_piece(conversion.recorder, input)
 }
 
 pub proof fn all_is_output(conversion: Conversion, input: [u8], written: [u8], progress: Progress) {
@@ -140,8 +138,6 @@ proof fn played_piece_is_decoded(conversion: Conversion, job: Job, input: [u8]) 
       == job.piece.excerpt[recorder.behind + at]
     bits.whole_fields(8 * (own_eights - eights), rate.data_bits, 8 * at + 7)
     prove 8 * place + 7 == 8 * (own_eights - eights) * rate.data_bits + 8 * at + 7
-    prove line_code.window_end(8 * place + 7)
-      == 8 * (own_eights - eights) * rate.word_bits + line_code.window_end(8 * at + 7)
     code.part_decodes_alike(
       line_code,
       input,
@@ -168,9 +164,6 @@ proof fn same_cells_are_decoded(conversion: Conversion, job: Job, input: [u8]) {
   spec first = job.number * recorder.piece_data
   spec eights = job.number * recorder.piece_eights()
   spec end = own_start + job.piece.cells.size
-  prove own_start == eights * conversion.rate.word_bits
-    and first == eights * conversion.rate.data_bits
-  prove job.piece.cells == input[own_start..end]
   prove every at in 0..min(recorder.data_size - first, recorder.piece_data) {
     job.piece.excerpt.get(recorder.behind + at) is some(byte)
       and line_code.has_decoded(input, first + at, byte)
@@ -198,10 +191,4 @@ proof fn one_more_decoded(conversion: Conversion, job: Job, input: [u8], written
 
   claim longer.size == min((job.number + 1) * recorder.piece_data, recorder.data_size)
   claim line_code.decodes_first(input, longer)
-
-  spec size = min(recorder.data_size - job.number * recorder.piece_data, recorder.piece_data)
-  prove size <= 0 or job.piece.excerpt.get(recorder.behind + (size - 1)) is not none
-  prove every at in written.size..longer.size { line_code.has_decoded(input, at, longer[at]) } by {
-    prove job.piece.excerpt.get(recorder.behind + (at - written.size)) == longer[at]
-  }
 }

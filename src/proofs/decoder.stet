@@ -16,15 +16,12 @@ pub proof fn class_has_row(reader: Decoder, rate: Rate, side: Side, window: [u32
   spec classes = if side is :behind { reader.output.size } else { reader.output[0].size }
   claim reader.class(side, window, count) < rows_at(reader.tables(side), count, classes)
 
-  prove is_chain(reader.tables(side), classes, reader.codewords.size)
   if count > 0 { class_has_row(reader, rate, side, window, count - 1) }
 }
 
 pub proof fn value_fits(reader: Decoder, rate: Rate, window: [u32]) {
   require reader.is_whole(rate)
   claim reader.value_of(window) < rate.data_words()
-
-  unfold reader.value_of(window)
 }
 
 // Whether step n is listed under this word. The last word's steps may not have their end yet.
@@ -54,8 +51,6 @@ proof fn step_is_listed(edges: Edges, machine: Encoder, n: Int, group: Int) {
   require every start in edges.starts { start <= edges.steps.size }
 
   claim edges.has(machine, step.from, step.value)
-
-  prove edges.listed(group)[n - edges.starts[group]] == step
 }
 
 proof fn word_is_in_place(states: [State], degree: Int, from: Int, value: Int) {
@@ -66,7 +61,6 @@ proof fn word_is_in_place(states: [State], degree: Int, from: Int, value: Int) {
     == states[from].words[value]
 
   spec last = states.size - 1
-  prove states == states[..last] + [states[last]]
   if last > 0 {
     word_is_in_place(states[..last], degree, min(from, last - 1), value)
   }

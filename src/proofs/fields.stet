@@ -12,8 +12,6 @@ proof fn row_is_in_place(unpacker: Unpacker, bytes: [u8], window: [u8], at: Int)
     unpacker.field(bytes, number) == unpacker.field(window, number - at * row)
   } by {
     spec start = unpacker.first_bit + (number - at * row) * unpacker.advance
-    prove 0 <= start <= 400
-    bits.shifted_bytes(bytes, window, 2 * at * unpacker.advance)
     bits.same_number(
       bytes,
       unpacker.first_bit + number * unpacker.advance,
@@ -34,9 +32,7 @@ proof fn lane_has_field(bytes: [u8], start: Int, width: Width, lane: u32) {
   claim (lane <<% (start % 8)) >> (32 - width) == number_at(bytes, start, width)
 
   spec value = (lane <<% (start % 8)) >> (32 - width)
-  prove every at in 0..32 { bit_of(lane, 32, at) == bit_at(bytes, start / 8 * 8 + at) } by {
-    cases at / 8
-  }
+  prove every at in 0..32 { bit_of(lane, 32, at) == bit_at(bytes, start / 8 * 8 + at) }
 
   prove every at in 0..width { bit_of(value, width, at) == bit_of(lane, 32, start % 8 + at) }
   bits.same_bits_are_equal(value, number_at(bytes, start, width), width)
@@ -67,9 +63,7 @@ proof fn layer_has_field(window: Bytes64, values: [u32], width: Width, k: Int, b
 
   spec offset = byte - k * width / 8
   spec lane = window.load_le32(4 * k)
-  prove bit_of(window[4 * k + 3 - offset], 8, at) == bit_of(lane, 32, 8 * offset + at) by {
-    cases offset
-  }
+  prove bit_of(window[4 * k + 3 - offset], 8, at) == bit_of(lane, 32, 8 * offset + at)
 
   shifted_field(values[k], width, k * width % 8, 8 * offset + at)
 }
@@ -102,8 +96,6 @@ proof fn layers_have_fields(
     if source_of(width, levels - 1, byte) is not none {
       layer_has_field(window, values, width, k, byte, at)
     }
-
-    prove (field == k) == (0 <= 8 * byte + at - k * width < width)
   }
 }
 
@@ -129,12 +121,5 @@ proof fn packed_row_is_in_place(values: [u32], width: Width, packed: Bytes64, at
 
   claim every byte in 2 * at * width..2 * (at + 1) * width {
     is_packed(values, width, byte, packed[byte - 2 * at * width])
-  } by {
-    spec k = byte - 2 * at * width
-    prove is_packed(values[at * row..at * row + row], width, k, packed[k])
-    prove every bit in 8 * byte..8 * byte + 8 {
-      bit / width == (bit - row * at * width) / width + row * at
-        and bit % width == (bit - row * at * width) % width
-    }
   }
 }

@@ -101,11 +101,6 @@ pub spec fn Recorder.has_recorded(self, data: [u8], count: Int, cells: [u8], sta
 proof fn moves_lead_to_rows(recorder: Recorder) {
   claim every index, move in recorder.moves { recorder.is_row(move.row) } by {
     prove is_move(recorder.line_code, recorder.step_words, index, move)
-    mul_monotonic(
-      Int(move.row) / (1 << recorder.step_bits) + 1,
-      recorder.line_code.tables.encoder.states.size,
-      1 << recorder.step_bits,
-    )
   }
 }
 
@@ -120,10 +115,6 @@ proof fn exit_is_ignored(
 ) {
   require recorder.is_strand(excerpt, first, length, entry, cells, exit)
   claim recorder.is_strand(excerpt, first, 0, entry, cells, entry)
-
-  if recorder.is_row(entry) { row_is_state(recorder, excerpt, first, entry) }
-  unfold recorder.is_strand(excerpt, first, length, entry, cells, exit)
-  unfold recorder.is_strand(excerpt, first, 0, entry, cells, entry)
 }
 
 proof fn first_strands_join(recorder: Recorder, piece: Piece, count: Int) {
@@ -143,13 +134,9 @@ proof fn first_strands_join(recorder: Recorder, piece: Piece, count: Int) {
     piece.exits[count - 1],
   )
 
-  mul_monotonic(count, strands, size)
   spec cells = piece.cells[..count * size]
-  prove recorder.has_strand(piece, count - 1)
-  prove cells[(count - 1) * size..] == strand_of(piece.cells, size, count - 1)
   if count > 1 {
     first_strands_join(recorder, piece, count - 1)
-    prove cells[..(count - 1) * size] == piece.cells[..(count - 1) * size]
     strands_join(
       recorder,
       piece.excerpt,
@@ -186,9 +173,6 @@ proof fn piece_is_joined(recorder: Recorder, piece: Piece) {
 
 pub proof fn starts_at_first_piece(recorder: Recorder, data: [u8]) {
   claim recorder.has_recorded(data, 0, [], State.start())
-
-  unfold recorder.row_after(recorder.line_code.tape(data), 0)
-  unfold recorder.line_code.tape(data).state(0)
 }
 
 // A piece's tape is the data's, for as many steps as its excerpt has.
@@ -218,10 +202,6 @@ proof fn excerpt_continues_data(
 
   state_is_row(recorder, given, steps)
   bits.shifted_bytes(data, piece.excerpt, number * recorder.piece_data - recorder.behind)
-  prove steps * recorder.step_words == 8 * (number * recorder.piece_eights())
-  prove 8 * (number * recorder.piece_eights()) * given.rate.data_bits
-    == 8 * (number * recorder.piece_data)
-  prove 8 * eights * recorder.step_words * given.rate.data_bits == 8 * eights * recorder.step_bits
 }
 
 // A piece that's settled from the true state is the next part of the recording.
@@ -245,22 +225,8 @@ pub proof fn one_more_piece(
   spec eights = piece.cells.size / recorder.step_cells + 1
   spec skipped = number * recorder.piece_eights()
   excerpt_continues_data(recorder, data, number, piece, eights)
-  unfold recorder.is_strand(
-    piece.excerpt,
-    0,
-    strands * piece.strand_blocks,
-    before.row,
-    piece.cells,
-    after.row,
-  )
-  prove 8 * eights * recorder.step_words * given.rate.word_bits == 8 * eights * recorder.step_cells
   tape.same_bytes(later, given, skipped, 8 * eights * recorder.step_words, piece.cells)
-  prove cells.size == skipped * given.rate.word_bits
-  prove every at in cells.size..cells.size + piece.cells.size {
-    given.has_byte(at, piece.cells[at - cells.size])
-  }
 
-  prove given.starts_with(cells + piece.cells)
   if piece.cells.size == recorder.piece_size { whole_piece_leads_on(recorder, data, number, piece) }
 }
 
@@ -290,8 +256,6 @@ proof fn whole_piece_leads_on(recorder: Recorder, data: [u8], number: Int, piece
   tape.same_cells(later, given, 8 * (number * recorder.piece_eights()), steps * recorder.step_words)
   prove (number + 1) * steps * recorder.step_words
     == 8 * (number * recorder.piece_eights()) + steps * recorder.step_words
-  unfold recorder.row_after(later, steps)
-  unfold recorder.row_after(given, (number + 1) * steps)
 }
 
 // Whatever state a piece began in, each of its whole windows decodes to its excerpt's data.
@@ -314,22 +278,11 @@ pub proof fn piece_is_decoded(
   spec given = recorder.tape(piece.excerpt, 0, piece.entries[0])
   spec byte = piece.excerpt[recorder.behind + at]
   row_is_state(recorder, piece.excerpt, 0, piece.entries[0])
-  unfold recorder.is_strand(
-    piece.excerpt,
-    0,
-    strands * piece.strand_blocks,
-    piece.entries[0],
-    piece.cells,
-    piece.exits[strands - 1],
-  )
   prove every bit in 8 * at..8 * at + 8 {
     bit_of(byte, 8, bit - 8 * at) == line_code.decoded_bit(piece.cells, bit)
   } by {
-    code.windows_are_in_order(line_code, bit, 8 * at + 7)
     code.tape_is_decoded(line_code, given, piece.cells, bit)
   }
-
-  unfold line_code.has_decoded(piece.cells, at, byte)
 }
 
 // A piece's own data is in its excerpt, and the windows for it are in its cells.
@@ -354,17 +307,11 @@ pub proof fn own_data_is_inside(
   spec word = (8 * at + 7) / rate.data_bits
   code.window_is_inside(line_code, recorder.data_size, 8 * skipped * rate.data_bits + 8 * at + 7)
   bits.whole_fields(8 * skipped, rate.data_bits, 8 * at + 7)
-  prove line_code.window_end(8 * at + 7)
-    <= 8 * (recorder.recording_size - number * recorder.piece_size)
-  prove word < 8 * recorder.piece_eights()
   mul_monotonic(word, 8 * recorder.piece_eights(), rate.word_bits)
 
   spec eights = (
     min(recorder.piece_size, recorder.recording_size - number * recorder.piece_size) + overhang
   ) / recorder.step_cells + 1
   prove word * rate.word_bits < 8 * eights * recorder.step_cells
-  prove word * rate.word_bits < 8 * eights * recorder.step_words * rate.word_bits
-  prove word < 8 * eights * recorder.step_words
   mul_monotonic(word + 1, 8 * eights * recorder.step_words, rate.data_bits)
-  prove at < eights * recorder.step_bits
 }

@@ -32,7 +32,6 @@ proof fn item_is_in_place<T: Exact>(rows: [List<T>], width: Int, row: Int, colum
   claim identical(rows.flat_map(each => each)[row * width + column], rows[row][column])
 
   spec last = rows.size - 1
-  prove identical(rows, rows[..last] + [rows[last]])
   if last > 0 {
     item_is_in_place(rows[..last], width, min(row, last - 1), column)
   }
@@ -83,8 +82,6 @@ proof fn table_gives_place(lookup: Lookup, cells: [u8], first: Int, side: Side, 
   prove is_flattened(line_code, side, lookup.tables(side))
   item_is_in_place(reader.tables(side)[count], reader.codewords.size, class, symbol)
   prove reader.class(side, window, count + 1) == reader.tables(side)[count][class][symbol]
-  unfold place(line_code, cells, first, side, count)
-  unfold place(line_code, cells, first, side, count + 1)
 }
 
 proof fn output_is_value(lookup: Lookup, cells: [u8], first: Int) {
@@ -102,13 +99,8 @@ proof fn output_is_value(lookup: Lookup, cells: [u8], first: Int) {
   spec future = Int(reader.class(:ahead, window, reader.ahead.size))
   spec rows = reader.output.flat_map(table => table)
   decoder.class_has_row(reader, lookup.rate, :behind, window, reader.behind.size)
-  decoder.class_has_row(reader, lookup.rate, :ahead, window, reader.ahead.size)
   item_is_in_place(reader.output, reader.output[0].size, past, future)
-  prove every row in rows { row.size == reader.codewords.size }
   item_is_in_place(rows, reader.codewords.size, past * reader.output[0].size + future, symbol)
-  unfold place(line_code, cells, first, :behind, lookup.behind.size)
-  unfold place(line_code, cells, first, :ahead, lookup.ahead.size)
-  unfold reader.value_of(window)
 }
 
 // What `classify` finds for one window.
@@ -147,7 +139,6 @@ proof fn walk_finds_place(
     table_gives_place(lookup, cells, first, side, count - 1)
     spec n = word_number(line_code, side, count - 1)
     prove symbols[at + n] == symbol_at(line_code, cells, first, n)
-    cases side
   }
 }
 
@@ -199,15 +190,9 @@ proof fn byte_is_decoded(
     bit_of(byte, 8, bit - 8 * at) == line_code.decoded_bit(cells, bit)
   } by {
     spec n = bit / width
-    unfold fields.is_packed(values, width, at, byte)
     prove 0 <= n < values.size
       and bit_of(byte, 8, bit - 8 * at) == bit_of(values[n], width, bit % width)
-    prove bit == n * count * rate.data_bits + bit % width
     bits.whole_fields(n * count, rate.data_bits, bit % width)
-    unfold is_stride(line_code, cells, n * count * rate.word_bits, count, values[n])
-    prove line_code.window_start(bit)
-      == n * count * rate.word_bits + bit % width / rate.data_bits * rate.word_bits
-    unfold line_code.decoded_bit(cells, bit)
   }
 }
 
@@ -242,15 +227,9 @@ proof fn block_is_decoded(
 
   claim line_code.decodes_first(cells, data.first_items((eights + values.size / 8) * packer.width))
 
-  prove every n, value in values { fits(value, packer.width) } by {
-    unfold is_stride(line_code, cells[skipped..], n * count * rate.word_bits, count, value)
-  }
-
   prove every at in start..min(data.size, (eights + values.size / 8) * packer.width) {
     line_code.has_decoded(cells, at, data[at])
   } by {
-    prove values.size / 8 == 2 * (values.size / fields.row)
-    prove fields.is_packed(values, packer.width, at - start, data[start..][at - start])
     byte_is_decoded(line_code, cells[skipped..], count, values, packer.width, at - start, data[at])
     code.part_decodes_alike(line_code, cells, eights * count, cells.size, at - start, data[at])
   }

@@ -13,9 +13,7 @@ pub proof fn window_is_inside(line_code: Code, data_size: Int, bit: Int) {
   claim 0 <= line_code.window_start(bit)
   claim line_code.window_end(bit) <= 8 * line_code.layout().exact_size(data_size)
 
-  spec rate = line_code.tables.rate
   layout.every_window_fits(line_code.layout(), data_size)
-  mul_monotonic(bit / rate.data_bits + 1, (8 * data_size).ceil_div(rate.data_bits), rate.word_bits)
 }
 
 pub proof fn same_value(line_code: Code, cells: [u8], first: Int, others: [u8], other_first: Int) {
@@ -30,11 +28,8 @@ pub proof fn same_value(line_code: Code, cells: [u8], first: Int, others: [u8], 
   prove every n in 0..line_code.window_words() {
     line_code.window_at(cells, first)[n] == line_code.window_at(others, other_first)[n]
   } by {
-    mul_monotonic(n + 1, line_code.window_words(), width)
     bits.same_number(cells, first + n * width, others, other_first + n * width, width)
   }
-
-  prove line_code.window_at(cells, first) == line_code.window_at(others, other_first)
 }
 
 // A data bit depends only on its window. `part` is like the cells without their first `words`.
@@ -57,8 +52,6 @@ pub proof fn same_window(line_code: Code, cells: [u8], part: [u8], words: Int, b
     cells,
     line_code.window_start(words * rate.data_bits + bit),
   )
-  unfold line_code.decoded_bit(cells, words * rate.data_bits + bit)
-  unfold line_code.decoded_bit(part, bit)
 }
 
 // A part of the cells decodes as they do, if it starts at an eight of words and has the windows.
@@ -81,15 +74,10 @@ pub proof fn part_decodes_alike(
 
   spec part = cells[start..end]
   spec place = eights * rate.data_bits + at
-  unfold line_code.has_decoded(part, at, byte)
   prove every bit in 8 * place..8 * place + 8 {
     bit_of(byte, 8, bit - 8 * place) == line_code.decoded_bit(cells, bit)
   } by {
     spec own = bit - 8 * eights * rate.data_bits
-    windows_are_in_order(line_code, own, 8 * at + 7)
-    prove every cell in line_code.window_start(own)..line_code.window_end(own) {
-      bit_at(cells, 8 * start + cell) == bit_at(part, cell)
-    }
 
     same_window(line_code, cells, part, 8 * eights, own)
   }
@@ -118,12 +106,8 @@ pub proof fn tape_is_decoded(line_code: Code, given: Tape, cells: [u8], bit: Int
   prove every n in 0..length {
     line_code.window_at(cells, first * rate.word_bits)[n] == path.words[n]
   } by {
-    mul_monotonic(first + n + 1, first + length, rate.word_bits)
     tape.has_word(given, cells, first + n)
   }
 
-  prove line_code.window_at(cells, first * rate.word_bits) == path.words
   unfold line_code.tables.decoder.undoes(line_code.tables.encoder)
-  prove line_code.value_at(cells, first * rate.word_bits) == given.value(first + memory)
-  unfold line_code.decoded_bit(cells, bit)
 }

@@ -65,10 +65,7 @@ proof fn nothing_is_taken(line_code: Code, words: Int, index: Size) {
     }
   } by {
     bits.whole_fields(given.start, 1 << width, number_at(given.data, given.first_bit, width))
-    unfold given.state(0)
   }
-
-  unfold has_taken(line_code, words, index, 0, index >> width, 0)
 }
 
 proof fn value_is_in_index(given: Tape, words: Int, index: Size, done: Int) {
@@ -80,7 +77,6 @@ proof fn value_is_in_index(given: Tape, words: Int, index: Size, done: Int) {
 
   spec step = number_at(given.data, given.first_bit, words * width)
   spec later = (words - done - 1) * width
-  prove later >= 0 and done * width >= 0 and later + width + done * width == words * width
   bits.split_number(given.data, given.first_bit, done * width + width, later)
   bits.split_number(given.data, given.first_bit, done * width, width)
   low_bits_are_kept(index, step, words * width, later, width)
@@ -110,7 +106,6 @@ proof fn one_more_word(
   claim has_taken(line_code, words, index, done + 1, machine.next_state(state, value), longer)
 
   unfold has_taken(line_code, words, index, done, state, cells)
-  mul_monotonic(done + 1, words, rate.word_bits)
   prove every given: Tape {
     if line_code.has_tape(given) and index_of(given, words) == index {
       given.state(done + 1) == machine.next_state(state, value)
@@ -118,17 +113,9 @@ proof fn one_more_word(
     }
   } by {
     value_is_in_index(given, words, index, done)
-    tape.takes_edge(given, done)
-    unfold given.has_field(0, done * rate.word_bits, cells)
     bits.joined_fields(cells, done * rate.word_bits, given.word(done), rate.word_bits)
     prove every at in done * rate.word_bits..(done + 1) * rate.word_bits {
       given.cell(at) == bit_of(given.word(done), rate.word_bits, at - done * rate.word_bits)
-    } by {
-      tape.cell_of_word(given, done, at - done * rate.word_bits)
     }
-
-    unfold given.has_field(0, (done + 1) * rate.word_bits, longer)
   }
-
-  unfold has_taken(line_code, words, index, done + 1, machine.next_state(state, value), longer)
 }

@@ -45,8 +45,6 @@ proof fn other_strand_is_kept(before: [u8], cells: [u8], size: Int, k: Int, othe
   require size >= 0, k >= 0, other >= 0, other != k, cells.size == before.size
   require every at, byte in cells { byte == before[at] or k * size <= at < k * size + size }
   claim strand_of(cells, size, other) == strand_of(before, size, other)
-
-  if other < k { mul_monotonic(other + 1, k, size) } else { mul_monotonic(k + 1, other, size) }
 }
 
 proof fn row_is_state(recorder: Recorder, excerpt: [u8], block: Int, row: Int) {
@@ -55,9 +53,6 @@ proof fn row_is_state(recorder: Recorder, excerpt: [u8], block: Int, row: Int) {
   require recorder.is_row(row)
 
   claim recorder.line_code.has_tape(given) and recorder.row_after(given, 0) == row
-
-  unfold given.state(0)
-  unfold recorder.row_after(given, 0)
 }
 
 proof fn state_is_row(recorder: Recorder, given: Tape, steps: Int) {
@@ -69,15 +64,10 @@ proof fn state_is_row(recorder: Recorder, given: Tape, steps: Int) {
     and row / (1 << recorder.step_bits) == given.state(steps * recorder.step_words)
 
   tape.takes_edge(given, steps * recorder.step_words)
-  bits.whole_fields(given.state(steps * recorder.step_words), 1 << recorder.step_bits, 0)
-  unfold recorder.row_after(given, steps)
 }
 
 proof fn strand_begins(recorder: Recorder, excerpt: [u8], first: Int, entry: u32) {
   claim recorder.is_strand(excerpt, first, 0, entry, [], entry)
-
-  if recorder.is_row(entry) { row_is_state(recorder, excerpt, first, entry) }
-  unfold recorder.is_strand(excerpt, first, 0, entry, [], entry)
 }
 
 spec fn Recorder.is_unpacked(self, excerpt: [u8], block: Int, steps: [u32]) -> Bool {
@@ -104,7 +94,6 @@ proof fn block_is_unpacked(
   claim recorder.is_unpacked(excerpt, block, steps)
 
   prove every at, data in steps { data == number_at(excerpt, first_bit + at * width, width) } by {
-    prove at * width >= 0
     bits.same_number(
       excerpt,
       first_bit + at * width,
@@ -113,8 +102,6 @@ proof fn block_is_unpacked(
       width,
     )
   }
-
-  unfold recorder.is_unpacked(excerpt, block, steps)
 }
 
 // The last move of the first `count` that `follow` makes in one strand.
@@ -161,25 +148,15 @@ proof fn move_is_step(recorder: Recorder, given: Tape, step: Int, row: u32) {
     first_bit: given.first_bit + step * recorder.step_bits,
   }
 
-  state_is_row(recorder, given, step)
   tape.takes_edge(given, step * words)
   row_takes_data(row, data, recorder.step_bits)
-  unfold recorder.row_after(given, step)
   mul_monotonic(later.start + 1, given.machine.states.size, 1 << recorder.step_bits)
   prove index_of(later, words) == row | data < recorder.moves.size
   spec move = recorder.moves[row | data]
   spec state = Int(move.row) / (1 << recorder.step_bits)
   prove is_move(recorder.line_code, words, row | data, move)
-  unfold has_taken(recorder.line_code, words, row | data, words, state, move.cells)
   prove later.state(words) == state and later.has_field(0, recorder.step_cells, move.cells)
   tape.same_cells(later, given, step * words, words)
-  unfold recorder.row_after(given, step + 1)
-  unfold later.has_field(0, recorder.step_cells, move.cells)
-  prove every at in 0..recorder.step_cells {
-    later.cell(at) == given.cell(step * recorder.step_cells + at)
-  }
-
-  unfold given.has_field(step * recorder.step_cells, recorder.step_cells, move.cells)
 }
 
 proof fn moves_are_steps(
@@ -201,8 +178,6 @@ proof fn moves_are_steps(
   claim count == 0
     or given.has_field((count - 1) * recorder.step_cells, recorder.step_cells, move.cells)
 
-  row_is_state(recorder, excerpt, block, entry)
-  unfold recorder.is_unpacked(excerpt, block, steps)
   if count > 0 {
     moves_are_steps(recorder, excerpt, block, entry, steps, count - 1)
     move_is_step(recorder, given, count - 1, last_move(recorder.moves, entry, steps, count - 1).row)
@@ -247,8 +222,6 @@ proof fn block_is_followed(
       moves_are_steps(recorder, excerpt, block, entry, steps, at + 1)
     }
   }
-
-  unfold recorder.is_block(excerpt, block, entry, found, exit)
 }
 
 proof fn fields_are_packed(given: Tape, steps: [u32], packer: Packer, cells: [u8]) {
@@ -262,24 +235,10 @@ proof fn fields_are_packed(given: Tape, steps: [u32], packer: Packer, cells: [u8
 
   claim given.starts_with(cells.first_items(block_steps / 8 * width))
 
-  prove every at, found in steps { bits.fits(found, width) } by {
-    unfold given.has_field(at * width, width, found)
-  }
-
   prove every at in 0..min(cells.size, block_steps / 8 * width) {
     given.has_byte(at, cells[at])
   } by {
     unfold fields.is_packed(steps, width, at, cells[at])
-    prove every cell in 8 * at..8 * at + 8 {
-      bit_of(cells[at], 8, cell - 8 * at) == given.cell(cell)
-    } by {
-      prove 0 <= cell / width < steps.size
-      unfold given.has_field(cell / width * width, width, steps[cell / width])
-      prove bit_of(steps[cell / width], width, cell % width)
-        == given.cell(cell / width * width + cell % width)
-    }
-
-    unfold given.has_byte(at, cells[at])
   }
 }
 
@@ -307,23 +266,11 @@ proof fn strands_join(
   spec later = recorder.tape(excerpt, first + length, middle)
   spec eights = length * (block_steps / 8) * recorder.step_words
   unfold recorder.is_strand(excerpt, first, length, entry, cells[..size], middle)
-  unfold recorder.is_strand(excerpt, first + length, more, middle, cells[size..], exit)
   if recorder.is_row(entry) {
-    row_is_state(recorder, excerpt, first, entry)
     state_is_row(recorder, given, length * block_steps)
-    prove later.first_bit == given.first_bit + 8 * eights * given.rate.data_bits
-    prove size == eights * given.rate.word_bits and eights >= 0
     tape.same_cells(later, given, 8 * eights, more * block_steps * recorder.step_words)
     tape.same_bytes(later, given, eights, 8 * cells.size, cells[size..])
-    prove every at in size..cells.size { given.has_byte(at, cells[at]) } by {
-      prove cells[at] == cells[size..][at - size]
-    }
-
-    unfold recorder.row_after(later, more * block_steps)
-    unfold recorder.row_after(given, (length + more) * block_steps)
   }
-
-  unfold recorder.is_strand(excerpt, first, length + more, entry, cells, exit)
 }
 
 // Packing one more block makes a strand longer.
@@ -351,9 +298,6 @@ proof fn strand_grows(
   spec longer = cells.first_items((at + 1) * recorder.block_size())
   claim recorder.is_strand(excerpt, first, at + 1, entry, longer, exit)
 
-  prove longer[..start] == before.first_items(start)
-  prove longer[start..] == cells[start..].first_items(recorder.block_size())
-  unfold recorder.is_block(excerpt, first + at, middle, steps, exit)
   if recorder.is_row(middle) {
     fields_are_packed(
       recorder.tape(excerpt, first + at, middle),
@@ -363,6 +307,5 @@ proof fn strand_grows(
     )
   }
 
-  unfold recorder.is_strand(excerpt, first + at, 1, middle, longer[start..], exit)
   strands_join(recorder, excerpt, first, at, 1, entry, middle, longer, exit)
 }

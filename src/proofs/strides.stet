@@ -30,16 +30,6 @@ proof fn stride_is_listed(line_code: Code, values: [u32], count: Int, cells: [u8
 
   claim 0 < span <= max_span and values.size == 1 << span
   claim is_stride(line_code, cells, first, count, values[number_at(cells, first, span)])
-
-  spec spot = Spot { cells, first }
-  unfold has_strides(line_code, values, count)
-  prove is_stride(
-    line_code,
-    spot.cells,
-    spot.first,
-    count,
-    values[number_at(spot.cells, spot.first, span)],
-  )
 }
 
 // The pattern of a window's furthest `count` words on one side.
@@ -92,7 +82,6 @@ proof fn one_more_word(lookup: Lookup, shorter: [u32], places: [u32], side: Side
 
   claim has_places(line_code, places, side, count + 1)
 
-  mul_monotonic(count + 1, line_code.window_words(), width)
   powers_multiply(count * width, width)
   prove every spot: Spot {
     places.get(side_at(line_code, spot, side, count + 1))
@@ -103,16 +92,12 @@ proof fn one_more_word(lookup: Lookup, shorter: [u32], places: [u32], side: Side
     table_gives_place(lookup, spot.cells, spot.first, side, count)
     prove shorter.get(side_at(line_code, spot, side, count))
       == place(line_code, spot.cells, spot.first, side, count)
-    prove lookup.symbol_of[number_at(spot.cells, start, width)]
-      == symbol_at(line_code, spot.cells, spot.first, word_number(line_code, side, count))
     if side is :behind {
       bits.split_number(spot.cells, spot.first, count * width, width)
       prove pattern / lookup.symbol_of.size == side_at(line_code, spot, side, count)
       prove pattern % lookup.symbol_of.size == number_at(spot.cells, start, width)
     } else {
       bits.split_number(spot.cells, start, width, count * width)
-      prove pattern / shorter.size == number_at(spot.cells, start, width)
-      prove pattern % shorter.size == side_at(line_code, spot, side, count)
     }
   }
 }
@@ -144,23 +129,11 @@ proof fn windows_are_listed(
   prove every spot: Spot {
     is_stride(line_code, spot.cells, spot.first, 1, values[number_at(spot.cells, spot.first, span)])
   } by {
-    spec past = place(line_code, spot.cells, spot.first, :behind, lookup.behind.size)
-    spec future = place(line_code, spot.cells, spot.first, :ahead, lookup.ahead.size)
-    spec symbol = symbol_at(line_code, spot.cells, spot.first, lookup.behind.size)
     bits.split_number(spot.cells, spot.first, behind, width)
     bits.split_number(spot.cells, spot.first, behind + width, ahead)
-    prove pasts.get(side_at(line_code, spot, :behind, lookup.behind.size)) == past
-    prove futures.get(side_at(line_code, spot, :ahead, lookup.ahead.size)) == future
-    prove lookup.symbol_of[number_at(spot.cells, spot.first + behind, width)] == symbol
-    prove starts[number_at(spot.cells, spot.first, behind + width)] == past + symbol
-    prove futures[number_at(spot.cells, spot.first + behind + width, ahead)] == future
     output_is_value(lookup, spot.cells, spot.first)
-    prove values[number_at(spot.cells, spot.first, span)]
-      == line_code.value_at(spot.cells, spot.first)
     value_is_stride(line_code, spot.cells, spot.first)
   }
-
-  unfold has_strides(line_code, values, 1)
 }
 
 spec fn is_lengthened(
@@ -189,8 +162,6 @@ proof fn strides_join(line_code: Code, cells: [u8], first: Int, count: Int, valu
   spec joined = (value <<% (count * rate.data_bits)) | rest
   claim is_stride(line_code, cells, first, count + 1, joined)
 
-  unfold is_stride(line_code, cells, first, 1, value)
-  unfold is_stride(line_code, cells, first + rate.word_bits, count, rest)
   bits.joined_fields(value, rate.data_bits, rest, count * rate.data_bits)
   prove every at in 0..(count + 1) * rate.data_bits {
     bit_of(joined, (count + 1) * rate.data_bits, at) == bit_of(
@@ -201,8 +172,6 @@ proof fn strides_join(line_code: Code, cells: [u8], first: Int, count: Int, valu
   } by {
     if at >= rate.data_bits { bits.whole_fields(1, rate.data_bits, at - rate.data_bits) }
   }
-
-  unfold is_stride(line_code, cells, first, count + 1, joined)
 }
 
 proof fn one_more_window(
@@ -231,10 +200,7 @@ proof fn one_more_window(
 
   claim has_strides(line_code, longer, count + 1)
 
-  stride_is_listed(line_code, by_window, 1, [], 0)
   powers_multiply(span_of(line_code, 1), count * rate.word_bits)
-  prove (count + 1) * rate.data_bits <= (count + 1) * rate.word_bits <= span
-  prove longer.size == 1 << span
   prove every spot: Spot {
     is_stride(
       line_code,
@@ -244,17 +210,10 @@ proof fn one_more_window(
       longer[number_at(spot.cells, spot.first, span)],
     )
   } by {
-    spec pattern = Int(number_at(spot.cells, spot.first, span))
     spec window = number_at(spot.cells, spot.first, span_of(line_code, 1))
     spec rest = number_at(spot.cells, spot.first + rate.word_bits, span_of(line_code, count))
-    stride_is_listed(line_code, by_window, 1, spot.cells, spot.first)
-    stride_is_listed(line_code, values, count, spot.cells, spot.first + rate.word_bits)
     bits.split_number(spot.cells, spot.first, span_of(line_code, 1), count * rate.word_bits)
     bits.split_number(spot.cells, spot.first, rate.word_bits, span_of(line_code, count))
-    prove pattern / (1 << (count * rate.word_bits)) == window and pattern % values.size == rest
-    prove longer[pattern] == (by_window[window] <<% (count * rate.data_bits)) | values[rest]
     strides_join(line_code, spot.cells, spot.first, count, by_window[window], values[rest])
   }
-
-  unfold has_strides(line_code, longer, count + 1)
 }

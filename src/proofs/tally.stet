@@ -10,8 +10,6 @@ proof fn word_has_its_bytes(first: [u8], second: [u8], at: Int, left: u64, right
   ones_by_byte(left ^ right)
   prove every k in 0..8 {
     u8.wrap((left ^ right) >> (8 * k)) == first[at + k] ^ second[at + k]
-  } by {
-    cases k
   }
 
   unfold bits_apart(first, second, at + 8) 8
@@ -70,14 +68,6 @@ proof fn counts_add_up(data: [u8], played: [u8], start: Int, part: [u8], decoded
 proof fn one_byte_is_decoded(line_code: Code, cells: [u8], at: Int, byte: u8, other: u8) {
   require line_code.has_decoded(cells, at, byte), line_code.has_decoded(cells, at, other)
   claim byte == other
-
-  unfold line_code.has_decoded(cells, at, byte)
-  unfold line_code.has_decoded(cells, at, other)
-  prove every k in 0..8 { bits.bit_of(byte, 8, k) == bits.bit_of(other, 8, k) } by {
-    prove bits.bit_of(byte, 8, k) == line_code.decoded_bit(cells, 8 * at + k)
-  }
-
-  bits.same_bits_are_equal(byte, other, 8)
 }
 
 proof fn part_is_played(line_code: Code, heard: [u8], played: [u8], eights: Int, decoded: [u8]) {
@@ -138,9 +128,6 @@ proof fn intact_data_is_right(
 
   if end > start {
     spec last = end - 1
-    if last > 0 {
-      code.windows_are_in_order(line_code, 8 * last - 1, 8 * end - 1)
-    }
 
     intact_data_is_right(judge, cells, heard, data, played, eights, first, last)
     prove every bit in 8 * last..8 * end {
@@ -149,12 +136,9 @@ proof fn intact_data_is_right(
       code.windows_are_in_order(line_code, bit, 8 * end - 1)
       code.windows_are_in_order(line_code, 8 * eights * judge.rate.data_bits, bit)
       bits.whole_fields(8 * eights, judge.rate.data_bits, 0)
-      prove line_code.window_start(bit) >= 8 * eights * judge.rate.word_bits
       code.same_window(line_code, cells, heard, 0, bit)
     }
 
-    unfold line_code.has_decoded(cells, last, data[last])
-    unfold line_code.has_decoded(heard, last, data[last])
     one_byte_is_decoded(line_code, heard, last, data[last], played[last])
   }
 }

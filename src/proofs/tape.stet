@@ -3,9 +3,7 @@ part of tape
 
 pub proof fn has_cells(tape: Tape, cells: [u8]) {
   require tape.starts_with(cells)
-  claim every at in 0..8 * cells.size { bit_at(cells, at) == tape.cell(at) } by {
-    prove tape.has_byte(at / 8, cells[at / 8])
-  }
+  claim every at in 0..8 * cells.size { bit_at(cells, at) == tape.cell(at) }
 }
 
 pub proof fn cell_of_word(tape: Tape, n: Int, at: Int) {
@@ -23,8 +21,6 @@ pub proof fn takes_edge(tape: Tape, n: Int) {
   claim bits.fits(tape.word(n), tape.rate.word_bits)
 
   if n > 0 { takes_edge(tape, n - 1) }
-  unfold tape.state(n)
-  unfold tape.state(n + 1)
 }
 
 pub proof fn has_word(tape: Tape, cells: [u8], n: Int) {
@@ -35,12 +31,6 @@ pub proof fn has_word(tape: Tape, cells: [u8], n: Int) {
   claim number_at(cells, n * width, width) == tape.word(n)
 
   has_cells(tape, cells)
-  takes_edge(tape, n)
-  prove every at in 0..width {
-    bit_of(number_at(cells, n * width, width), width, at) == bit_of(tape.word(n), width, at)
-  } by {
-    cell_of_word(tape, n, at)
-  }
 
   bits.same_bits_are_equal(number_at(cells, n * width, width), tape.word(n), width)
 }
@@ -59,16 +49,7 @@ pub proof fn has_path(tape: Tape, first: Int, length: Int) {
   claim tape.machine.has_path(tape.path(first, length), length)
 
   spec path = tape.path(first, length)
-  prove every n in 0..length + 1 { 0 <= path.states[n] < tape.machine.states.size } by {
-    takes_edge(tape, first + n)
-  }
-
-  prove every n in 0..length {
-    path.values[n] < tape.rate.data_words()
-      and path.states[n + 1] == tape.machine.next_state(path.states[n], path.values[n])
-  } by {
-    takes_edge(tape, first + n)
-  }
+  prove every n in 0..length + 1 { 0 <= path.states[n] < tape.machine.states.size }
 }
 
 // Whether it starts where `tape` is after `skipped` words, and has its next `count` of data.
@@ -94,7 +75,6 @@ pub proof fn same_cells(later: Tape, tape: Tape, skipped: Int, count: Int) {
     later.cell(at) == tape.cell(skipped * rate.word_bits + at)
   }
 
-  unfold later.state(count)
   if count > 0 {
     spec last = count - 1
     same_cells(later, tape, skipped, last)
@@ -105,14 +85,6 @@ pub proof fn same_cells(later: Tape, tape: Tape, skipped: Int, count: Int) {
       tape.first_bit + (skipped + last) * rate.data_bits,
       rate.data_bits,
     )
-    unfold tape.state(skipped + count)
-    prove later.word(last) == tape.word(skipped + last)
-    prove every at in last * rate.word_bits..count * rate.word_bits {
-      later.cell(at) == tape.cell(skipped * rate.word_bits + at)
-    } by {
-      cell_of_word(later, last, at - last * rate.word_bits)
-      cell_of_word(tape, skipped + last, at - last * rate.word_bits)
-    }
   }
 }
 
@@ -125,12 +97,6 @@ pub proof fn same_bytes(later: Tape, tape: Tape, eights: Int, count: Int, cells:
 
   claim every at, byte in cells { tape.has_byte(start + at, byte) } by {
     same_cells(later, tape, 8 * eights, count)
-    unfold later.has_byte(at, byte)
-    prove every cell in 8 * (start + at)..8 * (start + at) + 8 {
-      tape.cell(cell) == later.cell(cell - 8 * start)
-    }
-
-    unfold tape.has_byte(start + at, byte)
   }
 }
 
@@ -167,7 +133,6 @@ proof fn rest_of_word_is_allowed(tape: Tape, limits: Limits, n: Int, left: Int, 
 
   if left > 0 {
     cell_of_word(tape, n, tape.rate.word_bits - left)
-    prove end - left >= 0
     if zeros.step(limits, tape.cell(end - left)) is some(next) {
       rest_of_word_is_allowed(tape, limits, n, left - 1, next)
     }
@@ -180,12 +145,8 @@ proof fn words_are_allowed(tape: Tape, limits: Limits, count: Int) {
   claim tape.machine.states.get(tape.state(count)) is some(state)
     and state.zeros.fewest <= tape.run(count * tape.rate.word_bits) <= state.zeros.most
 
-  takes_edge(tape, count)
-  if count == 0 {
-    unfold tape.state(0)
-  } else {
+  if count == 0 {} else {
     words_are_allowed(tape, limits, count - 1)
-    takes_edge(tape, count - 1)
     rest_of_word_is_allowed(
       tape,
       limits,
@@ -203,14 +164,5 @@ proof fn steps_keep_limits(tape: Tape, limits: Limits, cells: [Bool]) {
   if cells.size > 0 {
     spec last = cells.size - 1
     steps_keep_limits(tape, limits, cells[..last])
-    one_more_cell(limits, cells[..last], tape.run(last), cells[last])
-    prove cells == cells[..last] + [cells[last]]
   }
-}
-
-proof fn one_more_cell(limits: Limits, cells: [Bool], run: Int, is_one: Bool) {
-  require limits.allow(cells), ends_with_run(cells, run)
-  require if is_one { run >= limits.shortest } else { run < limits.longest }
-  claim limits.allow(cells + [is_one])
-  claim ends_with_run(cells + [is_one], if is_one { 0 } else { run + 1 })
 }

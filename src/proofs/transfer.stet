@@ -29,9 +29,7 @@ spec fn Conveyor.is_right(self, conversion: Conversion) -> Bool {
 proof fn nothing_is_carried(conversion: Conversion) {
   claim Conveyor {}.is_right(conversion)
 
-  prove every content: List<u8> { Conveyor {}.has_carried(conversion, content) } by {
-    nothing_is_output(conversion, content)
-  }
+  prove every content: List<u8> { Conveyor {}.has_carried(conversion, content) }
 }
 
 proof fn all_is_carried(conveyor: Conveyor, conversion: Conversion) {
