@@ -42,3 +42,67 @@ test "a flip is damage exactly if the data that's decoded has another recording"
   is_damaged = recording.encode(line_code, data) != cells
   expect convert(Conversion.decoding(line_code, cells.size, 0), cells) == (data, is_damaged)
 }
+
+// The zeros are longer than a guess looks back, so some pieces begin from the wrong state.
+fn data_with_silence(line_code: Code) -> List<u8> {
+  recorder = Recorder.new(line_code, 0, 0)
+  var rng = random.new(4)
+  rng.bytes(701) + List.filled(recorder.behind + 4 * recorder.piece_data, u8(0)) + rng.bytes(300)
+}
+
+test "a recording isn't called damaged when a piece's state was guessed wrongly" {
+  line_code = each(Sample.all).code()
+  data = data_with_silence(line_code)
+  cells = recording.encode(line_code, data)
+  expect convert(Conversion.encoding(line_code, data.size, 0), data) == (cells, false)
+  expect convert(Conversion.decoding(line_code, cells.size, 0), cells) == (data, false)
+}
+
+test "flips near where pieces meet are decoded and reported as they are in memory" {
+  set_time_limit(120s)
+  line_code = each(Sample.two_seven, :remembering, :three_seven).code()
+  clean = recording.encode(line_code, data_with_silence(line_code))
+  conversion = Conversion.decoding(line_code, clean.size, 0)
+  expect conversion.retracer is not none
+
+  seam = 8 * (conversion.pieces() - each(1, 2, 3)) * conversion.recorder.piece_size
+  for offset in [-8, -3, -1, 0, 1, 2, 5, 11, 23, 500] {
+    var cells = copy clean
+    bits.flip(edit cells, seam + offset)
+    data = playback.decode(line_code, cells)
+    expect convert(conversion, cells) == (data, recording.encode(line_code, data) != cells)
+  }
+}
+
+// The compiler makes no such tables, but they pass the checks, so they have to work.
+test "edited tables with spare states, a spare codeword or a very wide window still work" {
+  var tables = Sample.two_seven.code().tables
+  edit reader = tables.decoder
+  match each(0..3) {
+    0 => tables.encoder.states.grow_to(300, copy tables.encoder.states[0])
+    1 => {
+      reader.codewords.push(0b11)
+      for edit table in reader.behind {
+        for edit row in table { row.push(0) }
+      }
+
+      for edit table in reader.ahead {
+        for edit row in table { row.push(0) }
+      }
+
+      for edit table in reader.output {
+        for edit row in table { row.push(1) }
+      }
+    }
+    else => for _ in 0..40 {
+      reader.behind.insert(0, [[0, 0, 0]])
+      reader.ahead.insert(0, [[0, 0, 0]])
+    }
+  }
+
+  line_code = Code.new(tables)
+  data = data_with_silence(line_code)
+  (cells, _) = convert(Conversion.encoding(line_code, data.size, 0), data)
+  expect samples.obeys(samples.bit_text(cells), 2, 7)
+  expect convert(Conversion.decoding(line_code, cells.size, 0), cells) == (data, false)
+}

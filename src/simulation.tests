@@ -96,3 +96,15 @@ test "so does dictation on the default wire" {
     == plain.coded(line_code, data, setup, edit plain_rng)
   expect uncoded(source, setup, edit rng, 9000) == plain.uncoded(data, setup, edit plain_rng)
 }
+
+// The zeros are longer than a guess looks back, so some pieces are recorded and surveyed again.
+test "so does a long silence, whose states can't be guessed" {
+  set_time_limit(120s)
+  line_code = each(Sample.all).code()
+  setup = Setup { steel: Wire { blur: 60.0, noise: 4.0, drift: 0.5 }, density: 22.0, flips: 30 }
+  var rng = random.new(4)
+  data = rng.bytes(701) + List.filled(9000, u8(0)) + rng.bytes(300)
+  var plain_rng = copy rng
+  expect coded(line_code, :given(data), setup, edit rng, 0)
+    == plain.coded(line_code, data, setup, edit plain_rng)
+}

@@ -32,3 +32,23 @@ test "a part is found whenever some subset makes one" (items: Few, degree: Small
     expect 0 <= chosen.sum(at => weights[at]) - multiple * degree < slack
   }
 }
+
+fn state_with(weight: Size, edges: Size, target: Size) -> State {
+  State {
+    weight,
+    edges: List.filled_by(edges, word => Edge { word: u32(word), target: u32(target) }),
+  }
+}
+
+// With three edges to deal in half, each heavy state has to wait a round for the one that it leads
+// to.
+fn chain(rounds: Size) -> Graph {
+  heavy = List.filled_by(rounds, at => state_with(2, if at == 0 { 6 } else { 3 }, at))
+  Graph { states: [state_with(1, 2, rounds)] + heavy }
+}
+
+test "splitting stops once its rounds would need a window of over 32 words" {
+  var rng = random.new(0)
+  expect split(chain(31), 3, edit rng).states.all(state => state.edges.size >= 3)
+  expect split(chain(32), 3, edit rng) fails :window_too_wide
+}
