@@ -79,27 +79,49 @@ size is worked out from the recording's (src/layout.stet).
 | 3 | The recording is damaged. It was decoded anyway, and all of the output was written |
 
 ## What's proved, checked and tested
-**Proved:**
-- Following the encoder's table of any code that's accepted never breaks the limits, whatever the
-  data, within words or across them. The fast encoder that the commands use is only tested to follow
-  the table.
-- The formula for a recording's size gives back the data's size, and leaves room for the last word's
-  whole window. That's for any size at which the arithmetic doesn't overflow.
+**Proved,** for any code that's accepted, compiled or edited, and any data of up to 2^48 bytes. The
+first three are stated in src/rules.stet, and hold for the fast code that `encode` and `decode` run,
+with its shuffles, tables, guessed states and joined pieces.
+- A recording obeys the code's limits from its first bit to its last, across words and across pieces.
+- A recording decodes to exactly the bytes that went in, and its size is never refused.
+- However many cells are flipped, every data bit whose window has none of them comes back right.
+- Tables that pass the checks below are safe: the encoder keeps the limits from any state, and the
+  decoder gives the right data for every window that the encoder can make.
+- Retracing never changes what's decoded, even from a damaged recording. Nothing is proved of the
+  retracer itself. Its answer is encoded again on every piece, and one that gives the same cells is
+  proved to be the decoder's. Otherwise the decoder's tables are used.
+- A compiled code has the limits and the rate that were requested.
+- In `simulate`, the wrong bits and spoiled bytes of a piece are those that decoding all of it would
+  find, provided that the piece as it was recorded decodes to its data.
 
-**Checked each time that a code is compiled or loaded:** its encoder passes the check that the first
-proof rests on, and its decoder gives the right data for every window that the encoder can make. That
-the second check is right is only tested.
+**Where the proofs stop:**
+- They cover runs that finish. That there's no panic or hang is only tested.
+- For `encode` and `decode`, they go from the bytes that each read gave to the bytes that are passed
+  on to be written, which src/transfer.stet notes beside those calls. They say nothing if a file's
+  contents change between two reads. Opening, buffering and saving files, the command line and the
+  tables' JSON are only tested.
+- They don't cover the report of damage. That exit code 3 comes exactly when the output would have
+  another recording is only tested.
+- `simulate` uses the proved encoder and decoder, but joins its pieces itself. That, and its other
+  counts, are only tested.
 
-**Only tested:** the round trip of bytes, that a flip spoils only its windows, the capacity and the
-refusals, that the construction succeeds and leaves no two states equivalent, and the wire. The
-scripts in test/ carry 4 MB through nine codes, and check the limits, the round trip and flips.
+**Checked each time that a code is compiled or loaded:** that its tables fit together, that its
+encoder keeps the limits, and that its decoder undoes the encoder. A code can't be made without passing
+these. That good tables do pass is only tested.
 
-It's also only tested that the fast code gives exactly what its plain versions do. Those are in
-src/plain_steps.tests for the compiler, and in src/plain.tests for the dictation and the wire. That
-covers joining pieces, and the shortcuts:
-- The wire's noise is estimated, and is worked out exactly only for a reversal that's near a cell's
-  edge. The bounds on the estimates are tested (src/noise.stet).
-- Any piece can find its own random numbers, by skipping ahead (src/draws.stet). This and the estimates
-  depend on how Stet's `random` makes its numbers, and their tests fail if that changes.
-- Long windows are decoded by retracing the encoder's states (src/retracing.stet). The answer is
-  checked on every piece by encoding it again, and the decoder's tables are used if it differs.
+**Only tested:**
+- The capacity, and that a rate is called above capacity exactly if it is.
+- That the construction succeeds, is quick, stays small and leaves no two states equivalent.
+- The refusals for size. No request is known that needs a window of over 32 words: the widest among
+  some 8,700 hard ones had 20. So that refusal is tested with made-up graphs and a lower limit.
+- That a long file which shrinks is a read error, and that the old output is left whole after that,
+  a failed read, a full disk, a kill or a power loss.
+- That the compiler, the dictation and the wire give exactly what their plain versions do. Those are
+  in src/plain_steps.tests and src/plain.tests. That covers two shortcuts:
+  - The wire's noise is estimated, and is worked out exactly only for a reversal that's near a cell's
+    edge. The bounds on the estimates are tested (src/noise.stet).
+  - Any piece can find its own random numbers, by skipping ahead (src/draws.stet). This and the
+    estimates depend on how Stet's `random` makes its numbers, and their tests fail if that changes.
+
+The scripts in test/ run the built program. They carry 4 MB through nine codes, check the limits, the
+round trip and flips from outside, and try 60 requests at the edge of capacity.

@@ -99,7 +99,7 @@ pub spec fn Encoder.has_path(self, path: Path, length: Int) -> Bool {
 }
 
 // Whether every edge is allowed after any zeros that its state admits, and leaves zeros that its
-// target admits. If so, no data can make the encoder break the limits, as `encode_plainly` proves.
+// target admits. If so, no data can make the encoder break the limits, as tape.stet proves.
 pub fn Encoder.keeps(self, limits: Limits, rate: Rate) -> Bool {
   require @is_complete(rate)
   claim if result { @is_safe(limits, rate) }

@@ -90,6 +90,12 @@ pub data Request {
 
 pub fn Request.new(shortest: Size, longest: Size, rate: Fraction) -> Request {
   require shortest <= longest
+  claim if succeeds {
+    result.limits.shortest == shortest
+      and result.limits.longest == longest
+      and result.rate.data_bits == rate.numerator
+      and result.rate.word_bits == rate.denominator
+  }
 
   limits = Limits { longest: Run.of(longest) else fail Refusal.run_too_long, shortest }
   if rate.numerator >= rate.denominator { fail Refusal.above_capacity(limits, rate) }

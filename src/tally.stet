@@ -112,7 +112,7 @@ const stride = 32
 // `own_size` bytes are counted.
 //
 // It decodes just the data around the cells that were misread. Any other window is one that the
-// encoder made, and a Code has been checked to decode all of those rightly.
+// encoder made, and a Code decodes all of those rightly.
 pub fn Judge.tally(self, cells: [u8], heard: [u8], own_size: Size, data: [u8]) -> Tally {
   // The counts are those that decoding everything would give.
   claim every played: List<u8> {
