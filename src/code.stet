@@ -73,9 +73,7 @@ fn leads_to(tables: [Table], classes: Size, symbols: Size) -> Bool {
   claim result == decoder.is_chain(tables, classes, symbols)
 
   var rows = classes
-  for at, table in reverse tables {
-    invariant rows == decoder.rows_at(tables, at, classes)
-
+  for table in reverse tables {
     if not fits(table, symbols, rows) { return false }
     rows = table.size
   }

@@ -243,7 +243,6 @@ proof fn whole_piece_leads_on(recorder: Recorder, data: [u8], number: Int, piece
   spec later = recorder.tape(piece.excerpt, 0, piece.entries[0])
   prove recorder.piece_size / strands == recorder.strand_blocks * recorder.block_size()
   bits.whole_fields(recorder.strand_blocks, recorder.block_size(), 0)
-  bits.whole_fields(steps / 8, recorder.step_cells, 0)
   excerpt_continues_data(recorder, data, number, piece, steps / 8)
   unfold recorder.is_strand(
     piece.excerpt,

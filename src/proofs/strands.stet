@@ -148,7 +148,6 @@ proof fn move_is_step(recorder: Recorder, given: Tape, step: Int, row: u32) {
     first_bit: given.first_bit + step * recorder.step_bits,
   }
 
-  tape.takes_edge(given, step * words)
   row_takes_data(row, data, recorder.step_bits)
   mul_monotonic(later.start + 1, given.machine.states.size, 1 << recorder.step_bits)
   prove index_of(later, words) == row | data < recorder.moves.size
@@ -265,7 +264,6 @@ proof fn strands_join(
   spec given = recorder.tape(excerpt, first, entry)
   spec later = recorder.tape(excerpt, first + length, middle)
   spec eights = length * (block_steps / 8) * recorder.step_words
-  unfold recorder.is_strand(excerpt, first, length, entry, cells[..size], middle)
   if recorder.is_row(entry) {
     state_is_row(recorder, given, length * block_steps)
     tape.same_cells(later, given, 8 * eights, more * block_steps * recorder.step_words)

@@ -95,7 +95,6 @@ proof fn one_more_word(lookup: Lookup, shorter: [u32], places: [u32], side: Side
     if side is :behind {
       bits.split_number(spot.cells, spot.first, count * width, width)
       prove pattern / lookup.symbol_of.size == side_at(line_code, spot, side, count)
-      prove pattern % lookup.symbol_of.size == number_at(spot.cells, start, width)
     } else {
       bits.split_number(spot.cells, start, width, count * width)
     }
