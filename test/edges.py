@@ -1,5 +1,5 @@
 #!/usr/bin/env python3
-# Tries the built program on the hardest requests, and on a real file that shrinks while it's read.
+# Tries the built program on the hardest requests, and on a real file that changes while it's read.
 import os
 import random
 import re
@@ -62,3 +62,11 @@ for command, name in [("encode", "data"), ("decode", "recording")]:
         os.truncate(name, os.path.getsize(name) - 1)
         _, message = child.communicate(timeout=30)
     assert child.returncode == 2 and name.encode() in message and b"changed" in message, message
+
+# A file that's written again in place is a read error too, though every read of it succeeds.
+with subprocess.Popen([PROGRAM, "encode", "code", "data"], **pipes) as child:
+    assert child.stdout.read(1)
+    with open("data", "r+b") as file:
+        file.write(rng.randbytes(os.path.getsize("data")))
+    _, message = child.communicate(timeout=30)
+assert child.returncode == 2 and b"changed" in message, (child.returncode, message)
