@@ -1,6 +1,7 @@
 import file_details
 import random
 import system { FakeDisk }
+import tasks
 import ./playback
 import ./recording
 import ./samples { Sample }
@@ -53,12 +54,39 @@ test "a long file that gets shorter is a read error, and the old output is left 
   expect io.read("out") == "old".bytes and io.list_names(".") == names
 }
 
-test "what's added to a long file once it's open is left out" {
-  (input, conversion, expected) = open_input(each(false, true))
+test "a long file that grows is a read error too, since it may have been written again" {
+  (input, conversion, _) = open_input(each(false, true))
+  out = old_output(each(false, true))
   io.open_to_write("in").write_at(input.size(), "more")
 
-  expect not convert(conversion, input, "out").is_damaged
-  expect io.read("out") == expected
+  expect convert(conversion, input, out) fails io.Error { reason: :changed, .. }
+  expect io.read("out") == "old".bytes
+}
+
+test "however and whenever a long file changes, all that's output is from the file that was opened" {
+  set_time_limit(120s)
+  (input, conversion, expected) = open_input(each(false, true))
+  var rng = random.new(each(0..4)), output = List<u8>()
+  var batches_left = each(1..conversion.pieces() / batch_size + 5)
+  _ = to_stream(conversion, input, batch => {
+    output.extend(batch)
+    batches_left -= 1
+    if batches_left == 0 { change_input(edit rng) }
+  }) catch e {
+    expect batches_left <= 0 and e.reason is :changed and expected.starts_with(output)
+    return
+  }
+
+  expect output == expected
+}
+
+// Overwrites some of "in", and leaves it as long as it was, or shorter or longer.
+fn change_input(edit rng: random.Rng) {
+  _ = tasks.sleep(1s)
+  file = io.open_to_write("in")
+  size = file.size()
+  file.write_at(rng.below(size), rng.bytes(rng.between(1, 5000)))
+  file.resize(size + each(0, 1, -1) * rng.below(size))
 }
 
 test "a disk that fills up partway leaves the old output whole" {
