@@ -23,7 +23,7 @@
   of other data isn't noticed, and one in the padding is reported though no data is wrong.
 - `simulate --input` overrides `--bytes`. `--flips` may pick a cell twice, which flips it back.
 - If `--max-states` or `--max-window` can't be met, the refusal gives the size of the best code found.
-- A long file that gets shorter while `encode` or `decode` reads it is a read error, with exit code 2.
-  What was already printed stays printed. What's added to the file meanwhile is left out.
+- A long file whose size or modification time changes while `encode` or `decode` reads it is a read
+  error, with exit code 2. What was already printed stays printed, and is from before the change.
 - The limits on states, edges, entries and windows apply to compiling. Edited tables that are larger
   are used, if they pass the checks.

@@ -11,14 +11,15 @@ part proofs/transfer
 // A file that's no longer than this is read whole. Those in /proc don't know their size.
 const small_file = 1 << 16
 
-pub type Input = held(List<u8>) | open(file: io.File, size: Size)
+// An open file's size and time are those that it had when it was opened.
+pub type Input = held(List<u8>) | open(file: io.File, size: Size, modified: system.FileTime)
 
 // Reads standard input if there's no path. A pipe is read to its end, to learn its size.
 pub fn Input.new(path: Path?) -> Input {
   if path is some(name) and is_long_file(name) {
     file = io.open(name)
-    size = file.size()
-    return :open(file, size)
+    stat = file.stat()
+    return :open(file, stat.size, stat.modified)
   }
 
   :held(io.reader_or_stdin(path).read_all())
@@ -33,8 +34,15 @@ fn is_long_file(path: Path) -> Bool {
 pub fn Input.size(self) -> Size {
   match self {
     :held(bytes) => bytes.size
-    :open(_, size) => size
+    :open(_, size, _) => size
   }
+}
+
+// A file that has grown counts as changed, since its size can't show that it was only added to.
+fn Input.check_unchanged(self) {
+  :open(file, size, modified) = self else return
+  now = file.stat()
+  if now.size != size or now.modified != modified { fail file.error(:changed) }
 }
 
 // `File.read_at` may wait, and `read_exact` makes and clears a new list, so this goes below them.
@@ -43,7 +51,7 @@ fn Input.fetch(self, start: Size, edit part: [u8]) {
 
   match self {
     :held(bytes) => part.copy_from(bytes[start..][..part.size])
-    :open(file, _) => match Disk.read_at(file.handle, start, edit part) {
+    :open(file, _, _) => match Disk.read_at(file.handle, start, edit part) {
       :ok(count) => if count < part.size { fail file.error(:changed) }
       :failed(reason) => fail file.error(reason)
     }
@@ -174,6 +182,7 @@ fn Conveyor.turn(
     () => draft(conversion, edit drafting),
   )
 
+  if count > 0 { input.check_unchanged() }
   self = Conveyor {
     loaded: jobs,
     drafted: drafting,

@@ -20,7 +20,7 @@ fn open_input(is_decoding: Bool) -> (Input, Conversion, List<u8>) {
   cells = recording.encode(line_code, data)
   Fs.files["in"] = if is_decoding { copy cells } else { copy data }
   input = Input.new("in")
-  expect input is :open(_, _)
+  expect input is :open(_, _, _)
 
   if is_decoding {
     (input, Conversion.decoding(line_code, cells.size, 0), data)
