@@ -24,6 +24,11 @@ expect_refusal 'more than 8,388,608 table entries' compile -d 1 -k 6 -r 16/24
 cmp code again
 test "$(echo 'Dear Sir' | "$PROGRAM" encode code | "$PROGRAM" decode code)" = 'Dear Sir'
 
+# An input is never overwritten, even if it's given as standard input.
+echo 'Dear Sir' > letter
+expect_refusal 'would overwrite standard input' encode code -o letter < letter
+test "$(cat letter)" = 'Dear Sir'
+
 # Four megabytes of dictation cross the default wire unharmed, and flips stay in their windows.
 "$PROGRAM" simulate code > report
 grep -q 'dictation  *4,000,000 bytes' report
