@@ -1,0 +1,37 @@
+#!/usr/bin/env python3
+# Gives the built program each kind of input and output, with real links, pipes and redirections.
+import itertools
+import os
+import subprocess
+from pathlib import Path
+
+COMPILE = ["compile", "-d", "1", "-k", "7", "-r", "2/3"]
+
+
+def run(*arguments, **options):
+    return subprocess.run([os.environ["PROGRAM"], *arguments], capture_output=True, timeout=30, **options)
+
+
+assert run(*COMPILE, "-o", "code").returncode == 0
+tables = Path("code").read_bytes()
+
+Path("in").touch()
+os.symlink("in", "soft")
+os.link("in", "hard")
+NAMES = ["in", "./in", "soft", "hard"]
+
+# However a file is given as the input, no name for it is accepted as the output. Another file is.
+for data in [b"Dear Sir", b"Dear Sir, " * 9000]:
+    recording = run("encode", "code", input=data).stdout
+    for command, given, expected in [("encode", data, recording), ("decode", recording, data)]:
+        sources = [[], ["-"], ["/dev/stdin"], *([name] for name in NAMES)]
+        for source, out in itertools.product(sources, [*NAMES, "code", "other"]):
+            Path("in").write_bytes(given)
+            Path("other").write_bytes(given)
+            with open("in", "rb") as file:
+                done = run(command, "code", *source, "-o", out, stdin=file)
+            assert Path("in").read_bytes() == given and Path("code").read_bytes() == tables, done.args
+            if out == "other":
+                assert done.returncode == 0 and Path(out).read_bytes() == expected, done
+            else:
+                assert done.returncode == 1 and b"would overwrite" in done.stderr, done
