@@ -131,6 +131,16 @@ fn check_output(options: Convert, code_file: cli.File, input: cli.FileOrDash?) {
       fail Rejected { message: "the output would overwrite {file.text()}" }
     }
   }
+
+  if input?.file() is none and is_standard_input(out) {
+    fail Rejected { message: "the output would overwrite standard input" }
+  }
+}
+
+// Whether standard input is redirected from this file.
+fn is_standard_input(file: cli.File) -> Bool {
+  :ok(source) = Stdin.stat_file() else return false
+  io.stat(file.path()) is some(found) and found.is_same_file(source)
 }
 
 fn load(file: cli.File) -> Code {
