@@ -35,3 +35,16 @@ for data in [b"Dear Sir", b"Dear Sir, " * 9000]:
                 assert done.returncode == 0 and Path(out).read_bytes() == expected, done
             else:
                 assert done.returncode == 1 and b"would overwrite" in done.stderr, done
+
+# Each command can write to a pipe that's named as its output, as by the shell's >(...).
+recording = run("encode", "code", input=b"Dear Sir").stdout
+for command, given, expected in [
+    (COMPILE, b"", tables),
+    (["encode", "code"], b"Dear Sir", recording),
+    (["decode", "code"], recording, b"Dear Sir"),
+]:
+    reader, writer = os.pipe()
+    done = run(*command, "-o", f"/dev/fd/{writer}", input=given, pass_fds=[writer])
+    os.close(writer)
+    with open(reader, "rb") as pipe:
+        assert done.returncode == 0 and pipe.read() == expected, done
