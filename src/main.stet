@@ -76,7 +76,10 @@ fn compile(options: Compile) {
   var wanted = Request.new(options.shortest, options.longest, options.rate)
   wanted.allowed = Footprint { states: options.max_states, window: options.max_window }
   made = compiler.compile(wanted)
-  if options.out is some(file) { io.save(file.path(), json.encode(made.tables) + "\n") }
+  if options.out is some(file) {
+    io.save_or_print(file.path(), add => add(json.encode(made.tables) + "\n"))
+  }
+
   io.write_stdout(report.summary(made.tables))
 }
 
