@@ -108,3 +108,25 @@ test "so does a long silence, whose states can't be guessed" {
   expect coded(line_code, :given(data), setup, edit rng, 0)
     == plain.coded(line_code, data, setup, edit plain_rng)
 }
+
+// Edited tables that read `margin` more words ahead, and give 0 if any of those isn't a codeword.
+fn far_sighted(margin: Size) -> Code {
+  var tables = Sample.mfm.code().tables
+  edit reader = tables.decoder
+  reader.codewords.push(0b11)
+  reader.ahead.grow_to(margin, [[0, 0, 0, 1], [1, 1, 1, 1]])
+  reader.output[0][0].push(0)
+  reader.output[0].push([0, 0, 0, 0])
+  Code.new(tables)
+}
+
+test "a flip is counted in a window that's longer than a piece" {
+  set_time_limit(120s)
+  line_code = far_sighted(50_000)
+  data = List.filled(100, u8(0xff))
+  setup = Setup { steel: perfect, density: 20.0, flips: 1 }
+  var rng = random.new(1)
+  var plain_rng = copy rng
+  expect coded(line_code, :given(data), setup, edit rng, 0)
+    == plain.coded(line_code, data, setup, edit plain_rng)
+}
