@@ -130,3 +130,16 @@ test "a flip is counted in a window that's longer than a piece" {
   expect coded(line_code, :given(data), setup, edit rng, 0)
     == plain.coded(line_code, data, setup, edit plain_rng)
 }
+
+// A piece of this code has 16,384 words.
+test "a window of any length gives what the plain version does, with flips or with noise" {
+  set_time_limit(120s)
+  line_code = far_sighted(each(1, 40, 16_383, 16_384, 33_000, 50_000))
+  (noise, flips) = each((0.0, 2), (4.5, 0))
+  setup = Setup { steel: Wire { ..perfect, noise }, density: 20.0, flips }
+  var rng = random.new(each(0..4))
+  data = rng.bytes(20)
+  var plain_rng = copy rng
+  expect coded(line_code, :given(data), setup, edit rng, 0)
+    == plain.coded(line_code, data, setup, edit plain_rng)
+}
