@@ -104,7 +104,8 @@ pub fn uncoded(
 
 type Coder { recorder: Recorder, judge: Judge }
 
-// Sizes are in bytes of cells. A piece is played with `overlap` of the next, for its last windows.
+// Sizes are in bytes of cells. A piece is played with `overlap` more after it, for its last
+// windows.
 type Crossing {
   source: read Source,
   size: Size,
@@ -226,11 +227,10 @@ fn Crossing.finish(self, edit agenda: Agenda, take leg: Leg) {
   }
 }
 
-// Calls `visit` for the one or two pieces that play a cell, with its place in each.
+// Calls `visit` for each piece that plays a cell, with its place there.
 fn Crossing.for_pieces_with(self, cell: Size, visit: fn(Size, Size)) {
-  (number, place) = (cell / (8 * @piece_size), cell % (8 * @piece_size))
-  visit(number, place)
-  if number > 0 and place < 8 * @overlap { visit(number - 1, place + 8 * @piece_size) }
+  first = max(cell / 8 - @overlap, 0) / @piece_size
+  for number in first..=cell / 8 / @piece_size { visit(number, cell - 8 * number * @piece_size) }
 }
 
 fn Crossing.mark(self, edit bitmap: List<u8>, number: Size, change: fn(edit [u8])) {
