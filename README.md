@@ -90,7 +90,8 @@ with its shuffles, tables, guessed states and joined pieces.
 - Retracing never changes what's decoded, even from a damaged recording. Nothing is proved of the
   retracer itself. Its answer is encoded again on every piece, and one that gives the same cells is
   proved to be the decoder's. Otherwise the decoder's tables are used.
-- A compiled code has the limits and the rate that were requested.
+- A compiled code has the limits and the rate that were requested, and is within the states and the
+  window that were allowed.
 - In `simulate`, the wrong bits and spoiled bytes of a piece are those that decoding all of it would
   find, provided that the piece as it was recorded decodes to its data.
 

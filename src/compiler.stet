@@ -28,6 +28,12 @@ pub fn compile(
     result.tables.limits == wanted.limits and result.tables.rate == wanted.rate
   }
 
+  // It's no larger than was allowed.
+  claim if succeeds {
+    result.tables.encoder.states.size <= wanted.allowed.states
+      and result.window_words() <= wanted.allowed.window
+  }
+
   best = search(wanted, attempts, widest)
   if not footprint(best).is_within(wanted.allowed) {
     fail Refusal.over_allowance(wanted.allowed, footprint(best))
