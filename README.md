@@ -80,9 +80,10 @@ size is worked out from the recording's (src/layout.stet).
 
 ## What's proved, checked and tested
 **Proved,** for any code that's accepted, compiled or edited, and any data of up to 2^48 bytes. The
-first three are stated in src/rules.stet, and hold for the fast code that `encode` and `decode` run,
+first four are stated in src/rules.stet, and hold for the fast code that `encode` and `decode` run,
 with its shuffles, tables, guessed states and joined pieces.
 - A recording obeys the code's limits from its first bit to its last, across words and across pieces.
+- A recording has the cells that its rate calls for, and less than a window and a byte more.
 - A recording decodes to exactly the bytes that went in, and its size is never refused.
 - However many cells are flipped, every data bit whose window has none of them comes back right.
 - Tables that pass the checks below are safe: the encoder keeps the limits from any state, and the

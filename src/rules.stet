@@ -76,6 +76,17 @@ pub proof fn recording_keeps_limits(line_code: Code, data: [u8], cells: [u8]) {
   tape.keeps_limits(line_code.tape(data), line_code.tables.limits, cells)
 }
 
+// A recording has the cells that its rate calls for, and less than a window and a byte more.
+pub proof fn recording_keeps_rate(line_code: Code, data: [u8], cells: [u8]) {
+  require line_code.records(data, cells)
+
+  spec rate = line_code.tables.rate
+  spec extra = line_code.window_words() * rate.word_bits + 8
+  claim (8 * cells.size - extra) * rate.data_bits
+    < 8 * data.size * rate.word_bits
+    <= 8 * cells.size * rate.data_bits
+}
+
 // A recording decodes to exactly the bytes that went in.
 pub proof fn recording_plays_back(line_code: Code, data: [u8], cells: [u8], played: [u8]) {
   require line_code.records(data, cells), line_code.plays(cells, played)
