@@ -5,6 +5,13 @@
   the usual (d, k) notation. So `1 7` keeps reversals 2 to 8 cells apart.
 - **How large is the size limit?** The spec gives no number. README.md lists the limits that were chosen.
 - **Is 8/16 the same rate as 1/2?** Here a rate also gives the sizes of the words, so it isn't reduced.
+- **Should a recording that's cut short always be noticed?** It has no length or checksum, so with
+  `-d 1 -k 3 -r 1/2` any even number of its first bytes decodes with exit code 0. A trailer would
+  show the cut, but would change the format.
+- **Should the limit on edges count words that the code won't use?** It does, so `-d 0 -k 3 -r 18/23`
+  is refused though the tighter `-k 2` compiles. The compiler could drop spare words first instead.
+- **Should `simulate` have a size limit?** It has none. Its time grows with `--bytes` and `--flips`,
+  and its memory with `--bytes`, so an absurd value runs until it's stopped or memory runs out.
 
 ## Rules that must always hold
 1. A recording obeys my limits everywhere: across word boundaries, and in its first and last bits.
@@ -17,6 +24,8 @@
 
 ## Other rules
 - A refused request leaves the file at `--out` alone. Files are written whole or not at all.
+- Only `--out` is compared with the inputs. A file that the shell opens for writing, by `>`, `>>` or
+  `<>`, isn't protected.
 - A recording that has lost or gained bytes is refused if no data gives its size. Otherwise it's
   decoded as a shorter or longer one.
 - Damage is noticed by encoding the output again. So a flip that turns a recording into the recording

@@ -74,9 +74,10 @@ size is worked out from the recording's (src/layout.stet).
 
 | Exit code | Meaning |
 |-|-|
-| 1 | The request, the tables or the recording's size was refused, or the output is an input |
+| 1 | The request, the tables or the recording's size was refused, or `--out` is an input |
 | 2 | The command line is wrong, or a file can't be read or written |
 | 3 | The recording is damaged. It was decoded anyway, and all of the output was written |
+| 141 | The pipe that `encode` or `decode` was printing to was closed, as by `head` |
 
 ## What's proved, checked and tested
 **Proved,** for any code that's accepted, compiled or edited, and any data of up to 2^48 bytes. The
@@ -100,8 +101,9 @@ with its shuffles, tables, guessed states and joined pieces.
 - They cover runs that finish. That there's no panic or hang is only tested.
 - For `encode` and `decode`, they go from the bytes that each read gave to the bytes that are passed
   on to be written, which src/transfer.stet notes beside those calls. They say nothing if a file's
-  contents change between two reads. Opening, buffering and saving files, the command line and the
-  tables' JSON are only tested.
+  contents change between two reads. Noticing that is only tested, and goes by the file's size and
+  time, so a change that keeps both is missed. Opening, buffering and saving files, the command line,
+  the printed reports and the tables' JSON are only tested too.
 - They don't cover the report of damage. That exit code 3 comes exactly when the output would have
   another recording is only tested.
 - `simulate` uses the proved encoder and decoder, but joins its pieces itself. That, and its other
@@ -116,8 +118,9 @@ these. That good tables do pass is only tested.
 - That the construction succeeds, is quick, stays small and leaves no two states equivalent.
 - The refusals for size. No request is known that needs a window of over 32 words: the widest among
   some 8,700 hard ones had 20. So that refusal is tested with made-up graphs and a lower limit.
-- That a long file which shrinks is a read error, and that the old output is left whole after that,
+- That a long file which changes is a read error, and that the old output is left whole after that,
   a failed read, a full disk, a kill or a power loss.
+- That `--out` is refused if it's an input, by any name or as `< file`.
 - That the compiler, the dictation and the wire give exactly what their plain versions do. Those are
   in src/plain_steps.tests and src/plain.tests. That covers two shortcuts:
   - The wire's noise is estimated, and is worked out exactly only for a reversal that's near a cell's
@@ -126,4 +129,4 @@ these. That good tables do pass is only tested.
     estimates depend on how Stet's `random` makes its numbers, and their tests fail if that changes.
 
 The scripts in test/ run the built program. They carry 4 MB through nine codes, check the limits, the
-round trip and flips from outside, and try 60 requests at the edge of capacity.
+round trip and flips from outside, and try 60 requests at the edge of capacity, and real links and pipes.
