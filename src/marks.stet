@@ -8,6 +8,9 @@ import ./constraint { Limits, Run }
 // The most cells that one slip loses or gains.
 pub const max_slip = 8
 
+// How many of a mark's cells can be flipped. A misplaced reversal is two.
+pub const max_flips = 4
+
 pub const max_frame = 1 << 16
 
 // How many bytes of data a frame has.
@@ -37,7 +40,12 @@ fn size_word(size: DataSize) -> u64 {
 
 // A short run and its one take `gap` cells, and a long one takes one more. A mark ends with
 // `lead_in` zeros, as the encoder's first state expects.
-pub type Marks { pub readonly limits: Limits, pub readonly lead_in: Run, gap: Size }
+pub type Marks {
+  pub readonly limits: Limits,
+  pub readonly lead_in: Run,
+  gap: Size,
+  signs: List<(List<u8>, List<u8>)>,  // the cells of each kind's head and tail
+}
 
 // Runs of only one length carry no data, so no code has such limits.
 pub fn Marks.new(limits: Limits, lead_in: Run) -> Marks {
@@ -45,7 +53,14 @@ pub fn Marks.new(limits: Limits, lead_in: Run) -> Marks {
 
   // The shortest run is the first to blur, so it's avoided if the limits leave room.
   gap = min(limits.shortest + 2, limits.longest)
-  Marks { limits, lead_in, gap }
+  signs = Kind.all.map(kind => (sign_cells(kind.head, gap), sign_cells(kind.tail, gap)))
+  Marks { limits, lead_in, gap, signs }
+}
+
+fn sign_cells(pattern: u64, gap: Size) -> List<u8> {
+  var pen = Pen { gap, cells: List.filled(sign_runs * (gap + 1) / 8, u8(0)) }
+  pen.sign(pattern)
+  take pen.cells
 }
 
 fn Marks.sign_length(self) -> Size { sign_runs * @gap + sign_runs / 2 }
@@ -106,4 +121,92 @@ fn Pen.half(edit self, pattern: u64, kind: Kind, size: DataSize) {
     @run(is_one)
     @run(not is_one)
   }
+}
+
+// `end` is the cell after the mark, and `size` is that of the frame which begins there.
+pub data Found { kind: Kind, end: Size, size: DataSize }
+
+// Looks for a mark that begins within a slip of cell `at`. One of its signs is enough.
+pub fn Marks.find_near(self, cells: [u8], at: Size, kind: Kind, frame_size: DataSize) -> Found? {
+  (head_sign, tail_sign) = @signs[Int(kind)]
+  (body, stride) = (at + @length(kind) - @body_length(kind), @stride(kind))
+  head = @locate(head_sign, cells, body)
+  tail = try (@locate(tail_sign, cells, body + stride) else head.map(start => start + stride))
+
+  // If the signs don't disagree, then any slip is after the first half. Otherwise it's before the
+  // second.
+  intact = if head == tail - stride { tail - stride } else { tail }
+  size = match kind {
+    :full => frame_size
+    :last => @read_size(cells, intact + @sign_length(), frame_size)
+    :end => 0
+  }
+
+  Found { kind, end: tail - stride + @body_length(kind), size }
+}
+
+// Where a sign begins, if that's within a slip of cell `at`.
+fn Marks.locate(self, sign: [u8], cells: [u8], at: Size) -> Size? {
+  for offset in 0..=max_slip {
+    if @is_at(sign, cells, at + offset) { return at + offset }
+    if @is_at(sign, cells, at - offset) { return at - offset }
+  }
+
+  none
+}
+
+fn Marks.is_at(self, sign: [u8], cells: [u8], at: Size) -> Bool {
+  var flips = 0
+  for first in 0..@sign_length() by 56 {
+    width = min(@sign_length() - first, 56)
+    flips += (bits.field(sign, first, width) ^ bits.field(cells, at + first, width)).count_ones()
+    if flips > max_flips { return false }
+  }
+
+  true
+}
+
+// The size, of those up to `most`, whose runs are the fewest flips from the cells at `at`.
+fn Marks.read_size(self, cells: [u8], at: Size, most: DataSize) -> DataSize {
+  var shorts: u64 = 0, longs: u64 = 0
+  for bit in 0..size_bits {
+    pair = bits.field(cells, at + bit * @bit_length() + @gap - 1, 2)
+    (shorts, longs) = ((shorts << 1) | (pair >> 1), (longs << 1) | (pair & 1))
+  }
+
+  var nearest: DataSize = 0, fewest = Int.max_value()
+  for size in 0..=most {
+    word = size_word(size)
+    flips = (longs ^ word).count_ones() + size_bits - (shorts ^ word).count_ones()
+    if flips < fewest { (nearest, fewest) = (size, flips) }
+  }
+
+  nearest
+}
+
+// How many of a mark's first reversals `search` goes by.
+const anchors = 12
+
+// The first cell from `start` up to `end` where a mark begins that has both of its signs. It tries
+// 56 places at a time, and misses a mark that has lost one of its first few reversals.
+pub fn Marks.search(self, cells: [u8], start: Size, end: Size, kind: Kind) -> Size? {
+  (head, tail) = @signs[Int(kind)]
+  filler = @length(kind) - @body_length(kind)
+  var reversals = bits.ones(head)
+  offsets = List.filled_by(anchors, _ => filler + (reversals.next() else panic("a sign has more")))
+  for first in start..end by 56 {
+    width = min(end - first, 56)
+    var places = u64.max_value()
+    for offset in offsets { places &= bits.field(cells, first + offset, width) }
+    while places != 0 {
+      at = first + width - places.bit_width()
+      if @is_at(head, cells, at + filler) and @is_at(tail, cells, at + filler + @stride(kind)) {
+        return at
+      }
+
+      places ^= u64(1) << (places.bit_width() - 1)
+    }
+  }
+
+  none
 }

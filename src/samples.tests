@@ -87,3 +87,16 @@ pub fn obeys(bits: Str, shortest: Size, longest: Size) -> Bool {
 }
 
 pub fn bit_text(bytes: [u8]) -> Text { bytes.map(byte => u64(byte).to_radix(2, 8)).join("") }
+
+// Undoes `bit_text`, and fills the last byte with zeros.
+pub fn packed(bits: Str) -> List<u8> {
+  var bytes = List.filled(bits.size.ceil_div(8), u8(0))
+  for at, digit in bits.bytes { bytes[at / 8] |= (digit - '0') << (7 - at % 8) }
+  bytes
+}
+
+// Gains `count` random cells at a place, or loses some if that's negative.
+pub fn slipped(bits: Str, at: Size, count: Int, edit rng: random.Rng) -> Text {
+  gained = bit_text(rng.bytes(count.abs()))[..max(count, 0)]
+  "{bits[..at]}{gained}{bits[at + max(-count, 0)..]}"
+}
