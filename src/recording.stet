@@ -454,3 +454,16 @@ pub fn encode(line_code: Code, data: [u8], cells: Size = piece_cells) -> List<u8
 
   recording
 }
+
+// Encodes all of the data as one strand. For a frame, that's quicker than guessing.
+pub fn Recorder.encode_short(self, data: [u8], edit piece: Piece) {
+  require data.size == @data_size
+
+  piece.excerpt.clear()
+  piece.excerpt.grow_to(@behind, 0)
+  piece.excerpt.extend(data)
+  piece.excerpt.grow_to(@behind + @recording_size / @step_cells * @step_bits, 0)
+  bits.resize(edit piece.cells, @recording_size)
+  var rows = [u32(0)]
+  @run(edit rows, piece.excerpt, 0, edit piece.cells)
+}

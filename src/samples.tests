@@ -3,6 +3,7 @@ import random
 import ./code { Code }
 import ./compiler
 import ./eigenvector
+import ./frames { FrameSize, Framer }
 import ./graph { Graph }
 import ./labeling { Labeled }
 import ./merging
@@ -99,4 +100,11 @@ pub fn packed(bits: Str) -> List<u8> {
 pub fn slipped(bits: Str, at: Size, count: Int, edit rng: random.Rng) -> Text {
   gained = bit_text(rng.bytes(count.abs()))[..max(count, 0)]
   "{bits[..at]}{gained}{bits[at + max(-count, 0)..]}"
+}
+
+pub fn framed(line_code: Code, size: FrameSize, data: [u8], piece_cells: Size = 9000) -> List<u8> {
+  framer = Framer.new(line_code, size, data.size, piece_cells)
+  List.filled_by(framer.pieces(), piece => {
+    framer.record(piece, data[framer.data_start(piece)..framer.data_start(piece + 1)])
+  }).flatten()
 }

@@ -1,0 +1,116 @@
+// Records data in frames. Each is the plain recording of its data and its check, so it needs
+// nothing from the frames before it. A mark comes before each frame, and after the last.
+import crc
+import ./bits
+import ./code { Code }
+import ./constraint { Run }
+import ./layout { Layout }
+import ./marks { DataSize, Kind, Marks, max_frame }
+import ./recording { Piece, Recorder }
+
+pub type FrameSize = Int where 16 <= it <= max_frame
+
+pub const check_size = 4
+
+// What recording and reading have to agree on.
+pub data Framing { frame_size: FrameSize, layout: Layout, marks: Marks }
+
+pub fn Framing.new(line_code: Code, frame_size: FrameSize) -> Framing {
+  tables = line_code.tables
+  Framing {
+    frame_size,
+    layout: line_code.layout(),
+    marks: Marks.new(tables.limits, tables.encoder.states[0].zeros.fewest),
+  }
+}
+
+// The cells of a frame that has this much data.
+pub fn Framing.frame_length(self, size: DataSize) -> Size {
+  8 * @layout.recording_size(size + check_size)
+}
+
+// The cells from one mark to the next, across a full frame.
+pub fn Framing.period(self) -> Size { @marks.length(:full) + @frame_length(@frame_size) }
+
+// It covers the frame's number and the size of a full one too, so that a frame fails if it's read
+// into the wrong place.
+pub fn Framing.check(self, number: Size, data: [u8]) -> u32 {
+  place = crc.crc32(crc.crc32(0, u32(@frame_size).be_bytes()), u64(number).be_bytes())
+  crc.crc32(place, data)
+}
+
+// Makes a recording as pieces of `piece_frames` frames, in any order.
+pub type Framer {
+  pub readonly framing: Framing,
+  pub readonly data_size: Size,
+  piece_frames: Size,
+  last_frame: Size,
+  full: Recorder,
+  last: Recorder,
+  full_marks: List<List<u8>>,  // by the zeros before them
+}
+
+// Empty data is one frame of no bytes.
+pub fn Framer.new(
+  line_code: Code,
+  frame_size: FrameSize,
+  data_size: Size,
+  piece_cells: Size = recording.piece_cells,
+) -> Framer {
+  framing = Framing.new(line_code, frame_size)
+  last_frame = max(data_size - 1, 0) / frame_size
+  longest = line_code.tables.limits.longest
+  Framer {
+    data_size,
+    piece_frames: piece_cells / framing.period() + 1,
+    last_frame,
+    full: Recorder.new(line_code, frame_size + check_size),
+    last: Recorder.new(line_code, data_size - last_frame * frame_size + check_size),
+    full_marks: List.filled_by(longest + 1, zeros => framing.marks.make(:full, 0, zeros)),
+    framing,
+  }
+}
+
+pub fn Framer.pieces(self) -> Size { @last_frame / @piece_frames + 1 }
+
+// Where a piece's data begins, which is where that of the piece before it ends.
+pub fn Framer.data_start(self, piece: Size) -> Size {
+  min(piece * @piece_frames * @framing.frame_size, @data_size)
+}
+
+// The cells for a piece's data. They have the mark after each frame, and piece 0 has the first too.
+pub fn Framer.record(self, piece: Size, data: [u8]) -> List<u8> {
+  require piece < @pieces(), data.size == @data_start(piece + 1) - @data_start(piece)
+
+  var cells = List<u8>(), checked = List<u8>(), frame = Piece.new()
+  (first, size, lead_in) = (piece * @piece_frames, @framing.frame_size, @framing.marks.lead_in)
+  if piece == 0 { @add_mark(0, lead_in, edit cells) }
+  for number in first..min(first + @piece_frames, @last_frame + 1) {
+    own = data[(number - first) * size..].first_items(size)
+    checked.clear()
+    checked.extend(own)
+    checked.put_be32(@framing.check(number, own))
+    recorder = if number == @last_frame { @last } else { @full }
+    recorder.encode_short(checked, edit frame)
+    cells.extend(frame.cells)
+    @add_mark(number + 1, final_run(lead_in, frame.cells), edit cells)
+  }
+
+  cells
+}
+
+// Adds the mark that comes before this frame, or after the last.
+fn Framer.add_mark(self, number: Size, zeros: Run, edit cells: List<u8>) {
+  if number < @last_frame {
+    cells.extend(@full_marks[zeros])
+  } else {
+    kind: Kind = if number == @last_frame { :last } else { :end }
+    cells.append(@framing.marks.make(kind, @last.data_size - check_size, zeros))
+  }
+}
+
+// The zeros at the end of the cells, if `before` zeros came before them.
+fn final_run(before: Run, cells: [u8]) -> Size {
+  end = 8 * cells.size
+  if bits.previous_one(cells, end) is some(one) { end - 1 - one } else { before + end }
+}
