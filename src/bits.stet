@@ -47,6 +47,19 @@ fn padded_word(bytes: [u8], first: Size) -> u64 {
   word
 }
 
+// Fills `part` with the bits from `start` on. The bytes count as being followed by zeros.
+pub fn extract(bytes: [u8], start: Size, edit part: [u8]) {
+  for at, edit byte in part {
+    first = start / 8 + at
+    byte = straddling(bytes.get(first) else 0, bytes.get(first + 1) else 0, start % 8)
+  }
+}
+
+// The byte that begins `shift` bits into a pair of them.
+inline fn straddling(first: u8, second: u8, shift: Size) -> u8 {
+  u8.wrap(((u32(first) << 8) | u32(second)) >> (8 - shift))
+}
+
 pub fn set(edit bytes: [u8], at: Size) { bytes[at >> 3] |= u8(0x80) >> (at & 7) }
 
 pub fn clear(edit bytes: [u8], at: Size) { bytes[at >> 3] &= ~(u8(0x80) >> (at & 7)) }

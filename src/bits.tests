@@ -26,3 +26,9 @@ test "the ones are counted, and found on each side of a bit" (
   expect next_one(bytes, at) == all.filter(one => one >= at).first()
   expect previous_one(bytes, at) == all.filter(one => one < at).last()
 }
+
+test "bytes are extracted from any bit" (bytes: List<u8>, at: u8) {
+  var part = [u8(0xff); 5]
+  extract(bytes, at, edit part)
+  expect bit_text(part) == (bit_text(bytes) + "0".repeat(300))[at..Int(at) + 40]
+}

@@ -34,6 +34,11 @@ pub fn Layout.data_size(self, recording_size: Int) -> Int? {
   if @recording_size(size) == recording_size { size } else { none }
 }
 
+// How many bytes of data have all of their windows in a recording's first cells.
+pub fn Layout.bytes_within(self, cells: Int) -> Size {
+  max(cells / @rate.word_bits - @margin, 0) * @rate.data_bits / 8
+}
+
 // The cells for the margin and for a last data word that's nearly all padding, times `data_bits`.
 fn Layout.overhead(self) -> Int {
   (@margin * @rate.data_bits + @rate.data_bits - 1) * @rate.word_bits

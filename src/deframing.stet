@@ -1,0 +1,77 @@
+// Decodes a framed recording as its cells arrive, and notes which frames fail their checks.
+import parallel
+import ./bits
+import ./code { Code }
+import ./frames { FrameSize, Framing, check_size }
+import ./playback { Player }
+import ./tracking { Frame, Tracker }
+
+// The first and the last byte of neighboring frames that failed their checks.
+pub data Damage { first: Size, last: Size }
+
+pub type Deframer {
+  pub readonly tracker: Tracker,
+  player: Player,
+  pub readonly damage: List<Damage> = [],
+  pub readonly output_size: Size = 0,
+}
+
+pub fn Deframer.new(line_code: Code, frame_size: FrameSize, recording_size: Size) -> Deframer {
+  Deframer {
+    tracker: Tracker.new(Framing.new(line_code, frame_size)),
+    player: Player.new(line_code, recording_size),
+  }
+}
+
+// The cores share the frames out in this many parts.
+const parts = 16
+
+// The data of some frames, and those of them that are damaged.
+type Played { data: List<u8> = [], damage: List<Damage> = [] }
+
+// Returns the next part of the output.
+pub fn Deframer.add(edit self, cells: [u8], is_final: Bool) -> List<u8> {
+  found = @tracker.add(cells, is_final)
+  all = parallel.filled_by(parts, part => {
+    @play(found[found.size * part / parts..found.size * (part + 1) / parts])
+  })
+
+  var output = List<u8>()
+  for played in all {
+    output.extend(played.data)
+    for frame in played.damage { @note(frame) }
+  }
+
+  @output_size += output.size
+  output
+}
+
+fn Deframer.note(edit self, frame: Damage) {
+  if @damage.last()?.last == frame.first - 1 {
+    @damage[@damage.size - 1].last = frame.last
+  } else {
+    @damage.push(frame)
+  }
+}
+
+fn Deframer.play(self, found: [Frame]) -> Played {
+  (framing, cells) = (@tracker.framing, @tracker.cells[..])
+  var played = Played {}, aligned = List<u8>(), checked = List<u8>()
+  for frame in found {
+    // A frame that's cut gives only the bytes whose windows are left.
+    left = framing.layout.bytes_within(8 * cells.size - frame.start)
+    bits.resize(edit checked, min(frame.size + check_size, left))
+    bits.resize(edit aligned, framing.layout.recording_size(checked.size))
+    bits.extract(cells, frame.start, edit aligned)
+    @player.run(aligned, edit checked)
+
+    data = checked.first_items(frame.size)
+    played.data.extend(data)
+    if data.size > 0 and checked.be32(frame.size) != framing.check(frame.number, data) {
+      first = frame.number * framing.frame_size
+      played.damage.push(Damage { first, last: first + data.size - 1 })
+    }
+  }
+
+  played
+}

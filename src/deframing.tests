@@ -1,0 +1,199 @@
+import random { Rng }
+import sim
+import ./marks { Kind, max_flips }
+import ./recording
+import ./samples { Sample, bit_text, framed, packed, slipped }
+import ./tracking { Ending }
+
+data Decoded { data: List<u8>, damage: List<Damage> = [], ending: Ending = :exact }
+
+// Returns none if no mark is found.
+fn decode(line_code: Code, frame_size: FrameSize, cells: [u8]) -> Decoded? {
+  var deframer = Deframer.new(line_code, frame_size, cells.size), data = List<u8>()
+  for chunk in cells.chunks(300) { data.append(deframer.add(chunk, false)) }
+  data.append(deframer.add([], true))
+  if not deframer.tracker.has_found_mark { return none }
+  Decoded { data, damage: deframer.damage, ending: deframer.tracker.ending() }
+}
+
+test "data of any size comes back from its frames" {
+  (line_code, frame_size) = (each(Sample.all).code(), each(16, 17, 1024))
+  var rng = random.new(1)
+  for size in [0, 1, frame_size - 1, frame_size, frame_size + 1, 3 * frame_size, 2500] {
+    data = rng.bytes(size)
+    expect decode(line_code, frame_size, framed(line_code, frame_size, data)) == Decoded { data }
+  }
+}
+
+// Where a mark begins and ends.
+data Span { start: Size, end: Size }
+
+// Mark n comes before frame n.
+fn mark_spans(framing: Framing, data_size: Size, cells: [u8]) -> List<Span> {
+  count = max(data_size.ceil_div(framing.frame_size), 1)
+  List.filled_by(count, number => {
+    start = number * framing.period()
+    Span {
+      start,
+      end: start + framing.marks.length(if number < count - 1 { :full } else { :last }),
+    }
+  }) + [Span { start: 8 * cells.size - framing.marks.length(:end), end: 8 * cells.size }]
+}
+
+// Flips as many cells of each mark as are allowed. It flips a few in some frames, and in others all
+// that it takes to fill them with imitations of marks.
+fn flipped(framing: Framing, spans: [Span], recorded: [u8], edit rng: Rng) -> List<u8> {
+  var cells = copy recorded
+  for number, mark in spans {
+    for _ in 0..max_flips { bits.flip(edit cells, rng.between(mark.start, mark.end - 1)) }
+    next = spans.get(number + 1) else break
+    edit frame = cells[mark.end / 8..next.start / 8]
+    match rng.below(4) {
+      0 => for _ in 0..rng.between(1, 3) { bits.flip(edit frame, rng.below(8 * frame.size)) }
+      1 => {
+        imitation = framing.marks.make(Kind.all[rng.below(3)], rng.below(16), 0)
+        bits.extract(
+          List.filled(frame.size / imitation.size + 2, imitation).flatten(),
+          rng.below(9),
+          edit frame,
+        )
+      }
+      else => {}
+    }
+  }
+
+  cells
+}
+
+test "flips spoil only their windows, and just the frames that they change are reported" (
+  sample: Sample,
+  seed: Int,
+) {
+  (line_code, frame_size) = (sample.code(), sim.one_of([16, 21, 150]))
+  framing = Framing.new(line_code, frame_size)
+  var rng = random.new(seed)
+  data = rng.bytes(rng.below(6 * frame_size))
+  recorded = framed(line_code, frame_size, data)
+  spans = mark_spans(framing, data.size, recorded)
+  cells = flipped(framing, spans, recorded, edit rng)
+  decoded = decode(line_code, frame_size, cells) else panic("it has marks")
+  expect decoded.data.size == data.size and decoded.ending == :exact
+
+  (before, after) = (bit_text(recorded), bit_text(cells))
+  for bit in bits.ones(List.filled_by(data.size, at => data[at] ^ decoded.data[at])) {
+    window =
+      spans[bit / 8 / frame_size].end + bit % (8 * frame_size) / sample.data_bits * sample.word_bits
+    expect before[window..][..line_code.window_cells()]
+      != after[window..][..line_code.window_cells()]
+  }
+
+  for number in 0..data.size.ceil_div(frame_size) {
+    (start, end) = (spans[number].end / 8, spans[number + 1].start / 8)
+    is_changed = playback.decode(line_code, cells[start..end])
+      != playback.decode(line_code, recorded[start..end])
+    expect is_changed
+      == decoded.damage.any(stretch => stretch.first <= number * frame_size <= stretch.last)
+  }
+}
+
+test "slips with two frames between them spoil only their own, on top of any flips" (
+  sample: Sample,
+  seed: Int,
+) {
+  (line_code, frame_size) = (sample.code(), sim.one_of([16, 21, 150]))
+  framing = Framing.new(line_code, frame_size)
+  var rng = random.new(seed)
+  data = rng.bytes(rng.below(sim.one_of([1, 2, 14]) * frame_size))
+  recorded = framed(line_code, frame_size, data)
+  spans = mark_spans(framing, data.size, recorded)
+  cells = flipped(framing, spans, recorded, edit rng)
+  unslipped = decode(line_code, frame_size, cells) else panic("it has marks")
+
+  // This works from the end, so that the places still to come don't move.
+  var heard = bit_text(cells), exposed = Set<Int>(), number = spans.size - 1 - rng.below(3)
+  is_end_slipped = number == spans.size - 1
+  while number >= 0 {
+    (mark, count) = (spans[number], rng.between(1, 8) * (2 * rng.below(2) - 1))
+    is_in_mark = number == spans.size - 1 or rng.chance(0.5)
+    span = if is_in_mark { mark } else { Span { start: mark.end, end: spans[number + 1].start } }
+    heard = slipped(heard, rng.between(span.start, span.end + min(count, 0)), count, edit rng)
+    exposed.extend([number, number - Int(is_in_mark)])
+    number -= if is_in_mark { 2 } else { 3 }
+    if is_in_mark and number >= 0 {
+      // The nearest that's allowed is two marks back.
+      heard =
+        slipped(heard, rng.between(spans[number].start, spans[number].end - 8), count, edit rng)
+      exposed.extend([number, number - 1])
+      number -= 3
+    }
+  }
+
+  decoded = decode(line_code, frame_size, packed(heard)) else panic("it has marks")
+  expect decoded.data.size == data.size and (decoded.ending == :exact or is_end_slipped)
+  for at, byte in decoded.data {
+    expect byte == unslipped.data[at] or exposed.has(at / frame_size)
+    expect byte == data[at] or decoded.damage.any(stretch => stretch.first <= at <= stretch.last)
+  }
+}
+
+test "a recording that's cut anywhere is cut short, and its whole frames come back" {
+  line_code = each(Sample.golden, :gcr, :one_seven, :remembering).code()
+  var rng = random.new(1)
+  data = rng.bytes(each(0, 32, 40))
+  cells = framed(line_code, 16, data)
+  spans = mark_spans(Framing.new(line_code, 16), data.size, cells)
+  for size in 0..cells.size {
+    decoded = decode(line_code, 16, cells[..size]) else {
+      expect 8 * size < spans[0].end
+      continue
+    }
+
+    whole = min(16 * spans[1..].count(mark => mark.start <= 8 * size), data.size)
+    expect decoded.ending == :cut_short and data.starts_with(decoded.data)
+    expect decoded.data.size >= whole and decoded.damage.all(stretch => stretch.first >= whole)
+  }
+}
+
+test "so is one that's cut just after an imitation of a whole recording" {
+  line_code = each(Sample.all).code()
+  (inner, period) = (framed(line_code, 400, "memo"), Framing.new(line_code, 400).period() / 8)
+  outer = framed(line_code, 400, List.filled(1000, u8(7)))
+  end = period - each(0, 1, 30)
+  cells = concat([outer[..end - inner.size], inner])
+  expect decode(line_code, 400, cells)?.ending == :cut_short
+}
+
+test "whatever is added to a recording is past its end" {
+  line_code = each(Sample.all).code()
+  var rng = random.new(1)
+  data = rng.bytes(each(0, 5, 32))
+  cells = framed(line_code, 16, data)
+  for added in [List.filled(1, u8(0)), rng.bytes(2000), cells] {
+    expect decode(line_code, 16, cells + added) == Decoded { data, ending: :past_end(added.size) }
+  }
+}
+
+test "a wrong frame size is reported, unless the output is right" (sample: Sample, size: u8) {
+  line_code = sample.code()
+  data = List.filled(size, u8(0))
+  cells = framed(line_code, 32, data)
+  for wrong in [16, 28, 31, 33, 64, 1000] {
+    decoded = decode(line_code, wrong, cells) else panic("its first mark is in place")
+    expect decoded.data == data or decoded.damage.size > 0 or decoded.ending != :exact
+  }
+}
+
+test "frames that have moved up, because a whole one is missing, are damaged" {
+  line_code = Sample.mfm.code()
+  var cells = framed(line_code, 16, List.filled(70, u8(0)))
+  period = Framing.new(line_code, 16).period() / 8
+  cells.remove_range(period, 2 * period)
+  expect decode(line_code, 16, cells)?.damage == [Damage { first: 16, last: 53 }]
+}
+
+test "a plain recording has no mark" {
+  line_code = each(Sample.all).code()
+  var rng = random.new(1)
+  cells = recording.encode(line_code, rng.bytes(20_000) + List.filled(2000, u8(0)))
+  expect decode(line_code, each(16, 1024), cells) is none
+}
