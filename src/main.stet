@@ -7,7 +7,9 @@ import system
 import ./code { Code, Tables }
 import ./compiler
 import ./conversion { Conversion }
+import ./deframing { Deframer }
 import ./dictation { Dictation }
+import ./frames { FrameSize, Framer }
 import ./report
 import ./request { Footprint, Fraction, Refusal, Request }
 import ./simulation { Density, Setup, Source }
@@ -32,7 +34,8 @@ data Compile {
 }
 
 data Convert {
-  out: cli.File?,  // where to write, in place of standard output
+  out: cli.File?,     // where to write, in place of standard output
+  frame: FrameSize?,  // the recording is in frames of N bytes, with sync marks
 }
 
 data Simulate {
@@ -58,7 +61,7 @@ Compile is cli.Cli {
   out as "-o --out FILE"
 }
 
-Convert is cli.Cli { out as "-o --out FILE" }
+Convert is cli.Cli { out as "-o --out FILE", frame as "--frame N" }
 
 Simulate is cli.Cli
 
@@ -66,7 +69,7 @@ Simulate is cli.Cli
 type Rejected { message: Text }
 
 // A recording that was decoded, though the encoder can't have made it.
-type Damaged {}
+type Damaged { messages: List<Text> }
 
 fn compile(options: Compile) {
   if options.shortest > options.longest {
@@ -92,20 +95,44 @@ fn encode(code_file: cli.File, input: cli.FileOrDash?, options: Convert) {
   check_output(options, code_file, input)
   line_code = load(code_file)
   data = Input.new(input?.path())
-  _ = transfer.convert(Conversion.encoding(line_code, data.size()), data, options.out?.path())
+  if options.frame is some(size) {
+    transfer.encode_frames(Framer.new(line_code, size, data.size()), data, options.out?.path())
+  } else {
+    _ = transfer.convert(Conversion.encoding(line_code, data.size()), data, options.out?.path())
+  }
 }
 
 fn decode(code_file: cli.File, input: cli.FileOrDash?, options: Convert) {
   check_output(options, code_file, input)
   line_code = load(code_file)
   cells = Input.new(input?.path())
+  if options.frame is some(size) {
+    decode_frames(line_code, size, cells, options.out?.path())
+    return
+  }
+
   decoding = Conversion.decoding(line_code, cells.size()) catch _ {
     fail Rejected {
       message: "this code makes no recording of {cells.size().with_noun("byte", "bytes")}. Was it cut short?",
     }
   }
 
-  if transfer.convert(decoding, cells, options.out?.path()).is_damaged { fail Damaged {} }
+  if transfer.convert(decoding, cells, options.out?.path()).is_damaged {
+    fail Damaged { messages: ["the recording is damaged, so some of the output may be wrong"] }
+  }
+}
+
+fn decode_frames(line_code: Code, size: FrameSize, cells: Input, out: Path?) {
+  var deframer = Deframer.new(line_code, size, cells.size())
+  if not transfer.has_mark(deframer.tracker.framing, cells) {
+    fail Rejected {
+      message: "no sync mark was found. Was it recorded with --frame, and this code?",
+    }
+  }
+
+  transfer.decode_frames(edit deframer, cells, out)
+  messages = report.faults(deframer.damage, deframer.tracker.ending())
+  if messages.size > 0 { fail Damaged { messages } }
 }
 
 fn simulate_wire(code_file: cli.File, options: Simulate) {
@@ -178,7 +205,10 @@ fn main() -> u8 {
       Refusal(refusal) => report_error(1, refusal.explanation())
       Rejected(rejected) => report_error(1, rejected.message)
       cli.Error(e) => cli.report(e)
-      Damaged(_) => report_error(3, "the recording is damaged, so some of the output may be wrong")
+      Damaged(damaged) => {
+        for message in damaged.messages { _ = report_error(3, message) }
+        3
+      }
       io.Error(e) => report_error(2, "{e}")
     }
   }

@@ -129,6 +129,68 @@ test "a recording is decoded, with a warning if it's damaged" with scenarios {
   })
 }
 
+// Tables that were saved before there were frames.
+const saved_codes = embed "golden/"
+
+const letter = "Dear Sirs, the spools of wire came today, and two were tangled.\nYours truly.\n"
+
+fn with_saved_codes(scene: fn()) {
+  with_tool(() => {
+    for (name, tables) in saved_codes { write_file(name, tables) }
+    write_file("letter", letter)
+    scene()
+  })
+}
+
+test "a letter, or nothing at all, comes back from its frames" with scenarios {
+  with_saved_codes(() => {
+    expect run_command("encode rll.json letter --frame 16 -o letter.wire") == CommandResult {}
+    expect run_command("decode rll.json letter.wire --frame 16") == CommandResult { stdout: letter }
+    expect run_command("encode mfm.json --frame 65536 -o empty.wire") == CommandResult {}
+    expect run_command("decode mfm.json empty.wire --frame 65536") == CommandResult {}
+  })
+}
+
+test "a file with no mark is refused, and nothing is written" with scenarios {
+  no_mark = refused("no sync mark was found. Was it recorded with --frame, and this code?")
+  with_saved_codes(() => {
+    for input in ["", "U".repeat(200)] {
+      expect run_command("decode mfm.json --frame 16", input: input) == no_mark
+      expect run_command("decode mfm.json --frame 16 -o letter", input: input) == no_mark
+      expect read_file("letter") == letter
+    }
+  })
+}
+
+test "a frame size that's out of range exits with 2" with scenarios {
+  (command, size) = (each("encode", "decode"), each(15, 65537))
+  with_saved_codes(() => {
+    done = run_command("{command} mfm.json --frame {size}", input: "memo")
+    expect done.exit_code == 2 and done.stdout == "" and done.stderr.contains("frame")
+  })
+}
+
+test "each stretch of damaged frames gets a line, and so does a wrong end" with scenarios {
+  with_saved_codes(() => {
+    expect run_command("encode mfm.json letter --frame 16 -o wire") == CommandResult {}
+    var cells = read_file_bytes("wire") else panic("it was saved")
+
+    // A mark has 45 bytes and a frame 40. This makes the first byte of each of three frames a zero.
+    for frame in [0, 1, 3] { cells[85 * frame + 45..][..2].fill(0x55) }
+    heard = "\0{letter[1..16]}\0{letter[17..48]}\0{letter[49..]}"
+    damage = "linecode: damaged: bytes 0 to 31\nlinecode: damaged: bytes 48 to 63\n"
+    for (file, ending) in [
+      (copy cells, ""),
+      (copy cells[..cells.size - 1], "linecode: the recording is cut short\n"),
+      (cells + [0], "linecode: the recording has 1 byte past its end\n"),
+    ] {
+      write_file("damaged", file)
+      expect run_command("decode mfm.json damaged --frame 16")
+        == CommandResult { exit_code: 3, stdout: heard, stderr: damage + ending }
+    }
+  })
+}
+
 test "a simulation reports how much of capacity came through" with scenarios {
   with_tool(() => {
     expect run_command("compile -d 1 -k 3 -r 1/2 -o mfm").exit_code == 0
@@ -164,11 +226,18 @@ test "a simulation reports how much of capacity came through" with scenarios {
 test "a kill, a power loss or a failing disk leaves the old output or all of the new"
     with scenarios {
   set_time_limit(120s)
-  command = each("compile -d 0 -k 2 -r 4/5", "encode mfm in", "decode mfm wire")
+  command = each(
+    "compile -d 0 -k 2 -r 4/5",
+    "encode mfm in",
+    "decode mfm wire",
+    "encode mfm in --frame 1024",
+    "decode mfm framed --frame 1024",
+  )
   with_tool(() => {
     expect run_command("compile -d 1 -k 3 -r 1/2 -o mfm").exit_code == 0
     write_file("in", "Dear Sir, ".repeat(7000))
     expect run_command("encode mfm in -o wire") == CommandResult {}
+    expect run_command("encode mfm in --frame 1024 -o framed") == CommandResult {}
     write_file("out", "old")
     scenarios.check_all_or_nothing("{command} -o out")
   })

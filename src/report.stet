@@ -1,7 +1,9 @@
 // What the commands print.
 import ./code { Tables }
+import ./deframing { Damage }
 import ./dictation
 import ./simulation { Outcome }
+import ./tracking { Ending }
 
 pub fn summary(tables: Tables) -> Text {
   Tables { limits, rate, encoder, decoder } = tables
@@ -45,6 +47,19 @@ pub fn encoder_table(tables: Tables) -> Text {
   }
 
   text
+}
+
+// A line for each thing that's wrong with a framed recording.
+pub fn faults(damage: [Damage], ending: Ending) -> List<Text> {
+  var lines = damage.map(stretch => "damaged: bytes {stretch.first} to {stretch.last}")
+  match ending {
+    :exact => {}
+    :cut_short => lines.push("the recording is cut short")
+    :past_end(bytes) =>
+      lines.push("the recording has {bytes.with_noun("byte", "bytes")} past its end")
+  }
+
+  lines
 }
 
 // Sets a code's crossing beside that of plain bits, whose capacity is one bit in a cell.

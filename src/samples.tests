@@ -104,7 +104,9 @@ pub fn slipped(bits: Str, at: Size, count: Int, edit rng: random.Rng) -> Text {
 
 pub fn framed(line_code: Code, size: FrameSize, data: [u8], piece_cells: Size = 9000) -> List<u8> {
   framer = Framer.new(line_code, size, data.size, piece_cells)
-  List.filled_by(framer.pieces(), piece => {
-    framer.record(piece, data[framer.data_start(piece)..framer.data_start(piece + 1)])
-  }).flatten()
+  List
+    .filled_by(framer.pieces(), piece => {
+      framer.record(piece, data[framer.data_start(piece)..framer.data_start(piece + 1)])
+    })
+    .flatten()
 }

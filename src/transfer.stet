@@ -5,6 +5,9 @@ import parallel
 import system
 import ./bits
 import ./conversion { Conversion, Job, Progress, Written, all_is_output, nothing_is_output }
+import ./deframing { Deframer }
+import ./frames { Framer, Framing }
+import ./tracking { Tracker }
 
 part proofs/transfer
 
@@ -286,4 +289,63 @@ fn draft(conversion: Conversion, edit jobs: [Job]) {
   }
 
   jobs.parallel_each((_, edit job) => conversion.draft(edit job))
+}
+
+// Fills `part`, or fails if the input has changed.
+pub fn Input.read(self, start: Size, edit part: [u8]) {
+  @fetch(start, edit part)
+  @check_unchanged()
+}
+
+// Prints if there's no path.
+pub fn encode_frames(framer: Framer, input: Input, out: Path?) {
+  io.save_or_print(out, add => {
+    var data = List<u8>()
+    for first in 0..framer.pieces() by batch_size {
+      (count, start) = (min(batch_size, framer.pieces() - first), framer.data_start(first))
+      bits.resize(edit data, framer.data_start(first + count) - start)
+      input.read(start, edit data)
+      batch = parallel.filled_by(count, at => {
+        piece = first + at
+        framer.record(
+          piece,
+          data[framer.data_start(piece) - start..framer.data_start(piece + 1) - start],
+        )
+      })
+
+      for cells in batch { add(cells) }
+    }
+  })
+}
+
+// How many bytes of a framed recording are read at a time.
+const chunk_size = 1 << 20
+
+// Passes on each chunk, and whether it's the final one, for as long as `visit` returns true.
+fn Input.each_chunk(self, visit: fn([u8], Bool) -> Bool fails io.Error) {
+  var chunk = List<u8>()
+  for start in 0..@size() by chunk_size {
+    bits.resize(edit chunk, min(chunk_size, @size() - start))
+    @read(start, edit chunk)
+    if not visit(chunk, start + chunk.size == @size()) { return }
+  }
+}
+
+// Reads as far as the first mark.
+pub fn has_mark(framing: Framing, input: Input) -> Bool {
+  var tracker = Tracker.new(framing)
+  input.each_chunk((cells, is_final) => {
+    _ = tracker.add(cells, is_final)
+    not tracker.has_found_mark
+  })
+
+  tracker.has_found_mark
+}
+
+// Prints if there's no path.
+pub fn decode_frames(edit deframer: Deframer, input: Input, out: Path?) {
+  io.save_or_print(out, add => input.each_chunk((cells, is_final) => {
+    add(deframer.add(cells, is_final))
+    true
+  }))
 }

@@ -115,3 +115,16 @@ test "damage in any batch is reported, and all of the output is still written" {
   expect convert(Conversion.decoding(line_code, cells.size, 0), :held(cells), "out").is_damaged
   expect io.read("out") == playback.decode(line_code, cells)
 }
+
+test "with frames too, a long file that changes is a read error, and the old output is left" {
+  line_code = Sample.two_seven.code()
+  Fs.files["in"] = samples.framed(line_code, 1024, long_data())
+  (input, out) = (Input.new("in"), old_output(each(false, true)))
+  var rng = random.new(1), deframer = Deframer.new(line_code, 1024, input.size())
+  change_input(edit rng)
+
+  framer = Framer.new(line_code, 1024, input.size())
+  expect encode_frames(framer, input, out) fails io.Error { reason: :changed, .. }
+  expect decode_frames(edit deframer, input, out) fails io.Error { reason: :changed, .. }
+  expect io.read("out") == "old".bytes
+}
