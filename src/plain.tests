@@ -7,6 +7,7 @@ import ./code { Code }
 import ./dictation { bytes_per_second }
 import ./playback
 import ./recording
+import ./samples
 import ./simulation { Outcome, Setup }
 import ./tally { Tally }
 import ./wire { Wire }
@@ -114,6 +115,25 @@ fn carry(setup: Setup, cells: [u8], cell_length: F64, edit rng: Rng) -> List<u8>
   }
 
   heard
+}
+
+// Loses a cell, or gains a zero before it, at each of `count` places.
+pub fn slip(cells: [u8], count: Size, rng: Rng) -> List<u8> {
+  if cells.is_empty() { return [] }
+
+  var seeds = copy rng
+  var own = random.new(seeds.next()), gained = Map<Int, Int>(), lost = Set<Int>(), heard = ""
+  for _ in 0..count {
+    at = own.below(8 * cells.size)
+    if own.chance(0.5) { gained.increment(at) } else { _ = lost.add(at) }
+  }
+
+  for at, digit in samples.bit_text(cells).chars.list() {
+    for _ in 0..(gained.get(at) else 0) { heard.push('0') }
+    if not lost.has(at) { heard.push_char(digit) }
+  }
+
+  samples.packed(heard)
 }
 
 // `window_of` gives the range of cells that a data bit is decoded from.
