@@ -13,7 +13,7 @@ pub type Deframer {
   pub readonly tracker: Tracker,
   player: Player,
   pub readonly damage: List<Damage> = [],
-  pub readonly output_size: Size = 0,
+  output_size: Size = 0,
 }
 
 pub fn Deframer.new(line_code: Code, frame_size: FrameSize, recording_size: Size) -> Deframer {
@@ -44,6 +44,17 @@ pub fn Deframer.add(edit self, cells: [u8], is_final: Bool) -> List<u8> {
 
   @output_size += output.size
   output
+}
+
+// How many frames of this much data have failed their checks, or haven't come.
+pub fn Deframer.frames_lost(self, data_size: Size) -> Size {
+  size = @tracker.framing.frame_size
+  recorded = data_size.ceil_div(size)
+  if not @tracker.has_found_mark { return recorded }
+
+  failed =
+    @damage.sum(stretch => max(min(stretch.last / size + 1, recorded) - stretch.first / size, 0))
+  failed + max(recorded - @output_size.ceil_div(size), 0)
 }
 
 fn Deframer.note(edit self, frame: Damage) {

@@ -78,6 +78,24 @@ pub fn Framer.data_start(self, piece: Size) -> Size {
   min(piece * @piece_frames * @framing.frame_size, @data_size)
 }
 
+// The cell after the mark that comes before a frame.
+pub fn Framer.frame_start(self, number: Size) -> Size {
+  number * @framing.period() + @framing.marks.length(@kind_before(number))
+}
+
+pub fn Framer.first_cell(self, piece: Size) -> Size {
+  if piece == 0 { 0 } else { @frame_start(piece * @piece_frames) }
+}
+
+// The cells of the whole recording.
+pub fn Framer.length(self) -> Size {
+  @frame_start(@last_frame) + 8 * @last.recording_size + @framing.marks.length(:end)
+}
+
+fn Framer.kind_before(self, number: Size) -> Kind {
+  if number < @last_frame { :full } else if number == @last_frame { :last } else { :end }
+}
+
 // The cells for a piece's data. They have the mark after each frame, and piece 0 has the first too.
 pub fn Framer.record(self, piece: Size, data: [u8]) -> List<u8> {
   require piece < @pieces(), data.size == @data_start(piece + 1) - @data_start(piece)
@@ -101,10 +119,10 @@ pub fn Framer.record(self, piece: Size, data: [u8]) -> List<u8> {
 
 // Adds the mark that comes before this frame, or after the last.
 fn Framer.add_mark(self, number: Size, zeros: Run, edit cells: List<u8>) {
-  if number < @last_frame {
+  kind = @kind_before(number)
+  if kind is :full {
     cells.extend(@full_marks[zeros])
   } else {
-    kind: Kind = if number == @last_frame { :last } else { :end }
     cells.append(@framing.marks.make(kind, @last.data_size - check_size, zeros))
   }
 }

@@ -2,9 +2,12 @@
 // and in memory. The fast ones have to give exactly what these do.
 import math { tau }
 import random { Rng }
+import sim
 import ./bits
 import ./code { Code }
+import ./deframing { Deframer }
 import ./dictation { bytes_per_second }
+import ./frames { FrameSize }
 import ./playback
 import ./recording
 import ./samples
@@ -102,10 +105,47 @@ pub fn coded(line_code: Code, data: [u8], setup: Setup, edit rng: Rng) -> Outcom
 }
 
 // Records each data bit as one cell.
-pub fn uncoded(data: [u8], setup: Setup, edit rng: Rng) -> Outcome {
+pub fn uncoded(data: [u8], setup: Setup, edit rng: Rng, slips: Size = 0) -> Outcome {
   cell_length = 1000.0 / setup.density
   heard = carry(setup, data, cell_length, edit rng)
-  compare(data, heard, data, heard, cell_length, bit => (bit, bit + 1))
+  decoded = if slips == 0 { copy heard } else { fitted(slip(heard, slips, rng), data) }
+  compare(data, heard, data, decoded, cell_length, bit => (bit, bit + 1))
+}
+
+pub fn framed(
+  line_code: Code,
+  size: FrameSize,
+  data: [u8],
+  setup: Setup,
+  edit rng: Rng,
+  slips: Size,
+) -> Outcome {
+  rate = line_code.tables.rate
+  cells = samples.framed(line_code, size, data)
+  cell_length = 1000.0 * rate.fraction() / setup.density
+  heard = carry(setup, cells, cell_length, edit rng)
+  var deframer = Deframer.new(line_code, size, cells.size)
+  var decoded = deframer.add(slip(heard, slips, rng), true)
+  if not deframer.tracker.has_found_mark { decoded.clear() }
+
+  (framing, count) = (deframer.tracker.framing, data.size.ceil_div(size))
+  outcome = compare(cells, heard, data, fitted(decoded, data), cell_length, bit => {
+    number = bit / (8 * size)
+    mark = framing.marks.length(if number == count - 1 { :last } else { :full })
+    first = number * framing.period() + mark + bit % (8 * size) / rate.data_bits * rate.word_bits
+    (first, first + line_code.window_cells())
+  })
+
+  damaged_frames = List.filled_by(count, number => number * size).count(first => {
+    first >= decoded.size or deframer.damage.any(stretch => stretch.first <= first <= stretch.last)
+  })
+
+  Outcome { ..outcome, damaged_frames }
+}
+
+// Leaves out extra bytes, and makes missing ones wholly wrong.
+fn fitted(decoded: [u8], data: [u8]) -> List<u8> {
+  List.filled_by(data.size, at => decoded.get(at) else ~data[at])
 }
 
 fn carry(setup: Setup, cells: [u8], cell_length: F64, edit rng: Rng) -> List<u8> {
@@ -184,4 +224,31 @@ fn run_range(cells: [u8]) -> (Int, Int)? {
   }
 
   if longest >= 0 { (shortest, longest) } else { none }
+}
+
+// Has speech, and stretches of one byte that are longer than a small piece.
+pub fn any_data(edit rng: Rng) -> List<u8> {
+  var data = List<u8>()
+  for _ in 0..Sim.below(5) {
+    size = rng.below(sim.one_of([3, 200, 1500]))
+    data.append(match Sim.below(3) {
+      0 => make_up(size, edit rng)
+      1 => rng.bytes(size)
+      else => List.filled(size, sim.one_of([u8(0), 0, 0xff, 0x55]))
+    })
+  }
+
+  data
+}
+
+pub fn any_setup() -> Setup {
+  Setup {
+    steel: Wire {
+      blur: sim.one_of([0.0, 60.0, 60.0, 200.0, 5000.0, 1e308]),
+      noise: sim.one_of([0.0, 1.5, 1.5, 9.0, 90_000.0, 1e308]),
+      drift: sim.one_of([0.0, 0.5, 0.5, 20.0, 1e-320, 1e308]),
+    },
+    density: sim.one_of([22.0, 22.0, 22.0, 10.0, 31.0, 1e-320, 1e308]),
+    flips: sim.one_of([0, 0, 3, 400]),
+  }
 }

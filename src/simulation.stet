@@ -25,6 +25,7 @@ pub data Outcome {
   cell_length: F64,   // in micrometers
   runs: (Int, Int)?,  // the shortest and longest between two reversals, as recorded
   tally: Tally,
+  damaged_frames: Size? = none,
 }
 
 pub type Source = given(List<u8>) | made_up(Dictation)

@@ -1,5 +1,5 @@
 import sim
-import ./plain
+import ./plain { any_data, any_setup }
 import ./samples { Sample }
 
 const perfect = Wire { blur: 0.0, noise: 0.0, drift: 0.0 }
@@ -43,33 +43,6 @@ test "the counts, worked by hand" {
     cell_length: 5.0,
     runs: (1, 2),
     tally: Tally { misread_cells: 1, wrong_bits: 3, wrong_bytes: 2, unexplained_bits: 2 },
-  }
-}
-
-// Has speech, and stretches of one byte that are longer than a small piece.
-fn any_data(edit rng: Rng) -> List<u8> {
-  var data = List<u8>()
-  for _ in 0..Sim.below(5) {
-    size = rng.below(sim.one_of([3, 200, 1500]))
-    data.append(match Sim.below(3) {
-      0 => plain.make_up(size, edit rng)
-      1 => rng.bytes(size)
-      else => List.filled(size, sim.one_of([u8(0), 0, 0xff, 0x55]))
-    })
-  }
-
-  data
-}
-
-fn any_setup() -> Setup {
-  Setup {
-    steel: Wire {
-      blur: sim.one_of([0.0, 60.0, 60.0, 200.0, 5000.0, 1e308]),
-      noise: sim.one_of([0.0, 1.5, 1.5, 9.0, 90_000.0, 1e308]),
-      drift: sim.one_of([0.0, 0.5, 0.5, 20.0, 1e-320, 1e308]),
-    },
-    density: sim.one_of([22.0, 22.0, 22.0, 10.0, 31.0, 1e-320, 1e308]),
-    flips: sim.one_of([0, 0, 3, 400]),
   }
 }
 

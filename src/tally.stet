@@ -224,3 +224,45 @@ fn Judge.is_intact(self, cells: [u8], heard: [u8], first: Size) -> Bool {
 
   true
 }
+
+// Compares data with what was decoded from it, though either may arrive ahead of the other. A byte
+// that's missing from the output is wholly wrong, and extra ones are ignored.
+pub type Comparison {
+  data: List<u8> = [],
+  exposed: List<u8> = [],
+  output: List<u8> = [],
+  pub readonly tally: Tally = Tally {},
+  pub readonly if_all_missing: Tally = Tally {},
+}
+
+pub fn Comparison.new() -> Comparison { Comparison {} }
+
+// `exposed` has the bits of the data that have a misread cell in their windows.
+pub fn Comparison.add(edit self, data: [u8], exposed: [u8], output: [u8], has_output_ended: Bool) {
+  require exposed.size == data.size
+
+  @if_all_missing.add(Tally.missing(exposed))
+  @data.extend(data)
+  @exposed.extend(exposed)
+  @output.extend(output)
+
+  size = min(@data.size, @output.size)
+  (wrong_bits, wrong_bytes) = count_differences(@data[..size], @output[..size])
+  unexplained = List.filled_by(size, at => (@data[at] ^ @output[at]) & ~@exposed[at])
+  @tally.add(Tally { wrong_bits, wrong_bytes, unexplained_bits: bits.count_ones(unexplained) })
+
+  done = if has_output_ended { @data.size } else { size }
+  @tally.add(Tally.missing(@exposed[size..done]))
+  @data.remove_range(0, done)
+  @exposed.remove_range(0, done)
+  @output.remove_range(0, size)
+}
+
+fn Tally.missing(exposed: [u8]) -> Tally {
+  wrong_bits = 8 * exposed.size
+  Tally {
+    wrong_bits,
+    wrong_bytes: exposed.size,
+    unexplained_bits: wrong_bits - bits.count_ones(exposed),
+  }
+}
