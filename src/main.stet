@@ -9,6 +9,8 @@ import ./compiler
 import ./conversion { Conversion }
 import ./deframing { Deframer }
 import ./dictation { Dictation }
+import ./draws { Draws }
+import ./framed_simulation { Trial }
 import ./frames { FrameSize, Framer }
 import ./report
 import ./request { Footprint, Fraction, Refusal, Request }
@@ -46,8 +48,10 @@ data Simulate {
   noise: Amount = 1.5,      // random error in a reversal's place, in micrometers
   drift: Amount = 0.5,      // random error in the wire's speed, in percent
   flips: Size = 0,          // flip this many cells at random too
+  frame: FrameSize?,        // record in frames of N bytes, with sync marks
+  slips: Size = 0,          // lose or gain a cell at this many places, with --frame
   seed: Int = 1,            // the same seed gives the same run
-}
+} where slips == 0 or frame is not none, "--slips needs --frame"
 
 type StateLimit = Int where 1 <= it <= request.max_states
 type WindowLimit = Int where 1 <= it <= request.max_window
@@ -63,7 +67,7 @@ Compile is cli.Cli {
 
 Convert is cli.Cli { out as "-o --out FILE", frame as "--frame N" }
 
-Simulate is cli.Cli
+Simulate is cli.Cli { frame as "--frame N" }
 
 // An input that was read, but can't be used.
 type Rejected { message: Text }
@@ -135,8 +139,21 @@ fn decode_frames(line_code: Code, size: FrameSize, cells: Input, out: Path?) {
   if messages.size > 0 { fail Damaged { messages } }
 }
 
+fn Simulate.setup(self) -> Setup {
+  Setup {
+    steel: Wire { blur: @blur, noise: @noise, drift: @drift },
+    density: @density,
+    flips: @flips,
+  }
+}
+
 fn simulate_wire(code_file: cli.File, options: Simulate) {
   line_code = load(code_file)
+  if options.frame is some(size) {
+    simulate_frames(line_code, size, options)
+    return
+  }
+
   var rng = random.new(options.seed)
   data: Source = if options.input is some(file) {
     :given(io.read(file.path()))
@@ -144,14 +161,52 @@ fn simulate_wire(code_file: cli.File, options: Simulate) {
     :made_up(Dictation.new(options.bytes, edit rng))
   }
 
-  steel = Wire { blur: options.blur, noise: options.noise, drift: options.drift }
-  setup = Setup { steel, density: options.density, flips: options.flips }
+  setup = options.setup()
   coded = simulation.coded(line_code, data, setup, edit rng)
   uncoded = simulation.uncoded(data, setup, edit rng)
   io.write_stdout(
     report.summary(line_code.tables)
       + report.crossing(line_code.tables, data.size(), coded, uncoded)
   )
+}
+
+fn simulate_frames(line_code: Code, size: FrameSize, options: Simulate) {
+  var rng = random.new(options.seed), scratch = Draws.new()
+  feed: Feed = if options.input is some(file) {
+    :given(Input.new(file.path()))
+  } else {
+    :made_up(Dictation.new(options.bytes, edit rng))
+  }
+
+  trial = Trial { setup: options.setup(), slips: options.slips, data_size: feed.size() }
+  coded = trial.coded(
+    line_code,
+    size,
+    edit rng,
+    (at, edit part) => feed.fill(at, edit part, edit scratch),
+  )
+  uncoded = trial.uncoded(edit rng, (at, edit part) => feed.fill(at, edit part, edit scratch))
+  io.write_stdout(
+    report.summary(line_code.tables)
+      + report.crossing(line_code.tables, feed.size(), coded, uncoded)
+  )
+}
+
+// It's like a Source, but a long file is read as it's needed.
+type Feed = given(Input) | made_up(Dictation)
+
+fn Feed.size(self) -> Size {
+  match self {
+    :given(input) => input.size()
+    :made_up(dictation) => dictation.size
+  }
+}
+
+fn Feed.fill(self, start: Size, edit part: [u8], edit scratch: Draws) {
+  match self {
+    :given(input) => input.read(start, edit part)
+    :made_up(dictation) => dictation.fill(start, edit part, edit scratch)
+  }
 }
 
 fn check_output(options: Convert, code_file: cli.File, input: cli.FileOrDash?) {

@@ -163,7 +163,7 @@ test "a file with no mark is refused, and nothing is written" with scenarios {
 }
 
 test "a frame size that's out of range exits with 2" with scenarios {
-  (command, size) = (each("encode", "decode"), each(15, 65537))
+  (command, size) = (each("encode", "decode", "simulate"), each(15, 65537))
   with_saved_codes(() => {
     done = run_command("{command} mfm.json --frame {size}", input: "memo")
     expect done.exit_code == 2 and done.stdout == "" and done.stderr.contains("frame")
@@ -220,6 +220,36 @@ test "a simulation reports how much of capacity came through" with scenarios {
     for options in ["--density 0", "--blur -1", "--noise nan", "--bytes -1"] {
       expect run_command("simulate mfm {options}").exit_code == 2
     }
+  })
+}
+
+test "a simulation with frames counts their marks and checks, and slips need frames"
+    with scenarios {
+  with_saved_codes(() => {
+    done = run_command("simulate mfm.json --bytes 1000 --slips 1")
+    expect done.exit_code == 2 and done.stdout == "" and done.stderr.contains("frame")
+    expect run_command("simulate mfm.json --bytes 1000 --slips 0")
+      == run_command("simulate mfm.json --bytes 1000")
+    expect run_command("simulate mfm.json --bytes 0 --frame 16 --flips 3 --slips 3").exit_code == 0
+
+    expect run_command("encode mfm.json letter --frame 16 -o wire") == CommandResult {}
+    expect read_file_bytes("wire")?.size == 4088 / 8
+    expect run_command("simulate mfm.json --input letter --density 10 --noise 0 --frame 16").stdout
+      .ends_with("""
+        dictation   77 bytes, 0 min 0 s, on 0.2 m of wire
+
+                                    coded        uncoded
+        cells                       4,088            616
+        cell length (um)            50.00         100.00
+        runs recorded              1 to 3         0 to 6
+        cells misread                   0              0
+        data bits wrong                 0              0
+          outside a window              0              0
+        bytes spoiled                   0              0
+        frames damaged                  0              -
+        capacity delivered         27.32%        100.00%
+
+        """)
   })
 }
 

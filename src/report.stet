@@ -88,6 +88,8 @@ pub fn crossing(tables: Tables, data_size: Size, coded: Outcome, uncoded: Outcom
       both.map(((side, _)) => side.tally.unexplained_bits.with_commas()),
     )
     + columns("bytes spoiled", both.map(((side, _)) => side.tally.wrong_bytes.with_commas()))
+    + (coded.damaged_frames.map(count => columns("frames damaged", [count.with_commas(), "-"]))
+      else "")
     + columns(
       "capacity delivered",
       both.map(((side, capacity)) => delivered(side, data_size, capacity)),
