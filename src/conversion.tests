@@ -1,5 +1,6 @@
 import random
 import ./bits
+import ./deframing { Deframer }
 import ./samples { Sample }
 
 // Returns the output, and whether damage was found.
@@ -105,4 +106,9 @@ test "edited tables with spare states, a spare codeword or a very wide window st
   (cells, _) = convert(Conversion.encoding(line_code, data.size, 0), data)
   expect samples.obeys(samples.bit_text(cells), 2, 7)
   expect convert(Conversion.decoding(line_code, cells.size, 0), cells) == (data, false)
+
+  framed = samples.framed(line_code, 16, data[..100])
+  var deframer = Deframer.new(line_code, 16, framed.size)
+  expect samples.obeys(samples.bit_text(framed), 2, 7)
+  expect deframer.add(framed, true) == data[..100] and deframer.damage.is_empty()
 }

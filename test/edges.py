@@ -47,6 +47,9 @@ while compiled + too_large < 60:
     data = rng.randbytes(rng.randrange(50_000))
     played = run("decode", "code", given=run("encode", "code", given=data).stdout)
     assert (played.returncode, played.stdout) == (0, data), done.args
+    framed = run("encode", "code", "--frame", 999, given=data).stdout
+    played = run("decode", "code", "--frame", 999, given=framed)
+    assert (played.returncode, played.stdout) == (0, data), done.args
     compiled += 1
 
 assert compiled >= 20 and too_large >= 5, (compiled, too_large)
