@@ -60,6 +60,12 @@ inline fn straddling(first: u8, second: u8, shift: Size) -> u8 {
   u8.wrap(((u32(first) << 8) | u32(second)) >> (8 - shift))
 }
 
+pub fn is_one(bytes: [u8], at: Size) -> Bool {
+  claim result == bit_at(bytes, at)
+
+  (bytes[at / 8] >> (7 - at % 8)) & 1 == 1
+}
+
 pub fn set(edit bytes: [u8], at: Size) { bytes[at >> 3] |= u8(0x80) >> (at & 7) }
 
 pub fn clear(edit bytes: [u8], at: Size) { bytes[at >> 3] &= ~(u8(0x80) >> (at & 7)) }

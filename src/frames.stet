@@ -1,12 +1,13 @@
 // Records data in frames. Each is the plain recording of its data and its check, so it needs
 // nothing from the frames before it. A mark comes before each frame, and after the last.
 import crc
-import ./bits
 import ./code { Code }
 import ./constraint { Run }
 import ./layout { Layout }
 import ./marks { DataSize, Kind, Marks, max_frame }
 import ./recording { Piece, Recorder }
+import ./splicing { leads }
+import ./tape
 
 pub type FrameSize = Int where 16 <= it <= max_frame
 
@@ -49,6 +50,17 @@ pub type Framer {
   last: Recorder,
   full_marks: List<List<u8>>,  // by the zeros before them
 }
+  claim @last.line_code == @full.line_code
+  claim @framing.marks.limits == @full.line_code.tables.limits
+  claim @framing.marks.lead_in == @full.line_code.tables.encoder.states[0].zeros.fewest
+  claim every zeros, mark in @full_marks {
+    leads(@framing.marks.limits, zeros, mark, @framing.marks.lead_in)
+  }
+
+// Whether the cells keep the limits after a mark, and end as a mark does.
+pub spec fn Framer.can_splice(self, cells: [u8]) -> Bool {
+  leads(@framing.marks.limits, @framing.marks.lead_in, cells, @framing.marks.lead_in)
+}
 
 // Empty data is one frame of no bytes.
 pub fn Framer.new(
@@ -57,6 +69,8 @@ pub fn Framer.new(
   data_size: Size,
   piece_cells: Size = recording.piece_cells,
 ) -> Framer {
+  claim result.framing.marks.limits == line_code.tables.limits
+
   framing = Framing.new(line_code, frame_size)
   last_frame = max(data_size - 1, 0) / frame_size
   longest = line_code.tables.limits.longest
@@ -99,36 +113,59 @@ fn Framer.kind_before(self, number: Size) -> Kind {
 // The cells for a piece's data. They have the mark after each frame, and piece 0 has the first too.
 pub fn Framer.record(self, piece: Size, data: [u8]) -> List<u8> {
   require piece < @pieces(), data.size == @data_start(piece + 1) - @data_start(piece)
+  claim @can_splice(result)
 
   var cells = List<u8>(), checked = List<u8>(), frame = Piece.new()
   (first, size, lead_in) = (piece * @piece_frames, @framing.frame_size, @framing.marks.lead_in)
+  prove @can_splice(cells)
   if piece == 0 { @add_mark(0, lead_in, edit cells) }
   for number in first..min(first + @piece_frames, @last_frame + 1) {
-    own = data[(number - first) * size..].first_items(size)
-    checked.clear()
-    checked.extend(own)
-    checked.put_be32(@framing.check(number, own))
-    recorder = if number == @last_frame { @last } else { @full }
-    recorder.encode_short(checked, edit frame)
+    invariant @can_splice(cells)
+
+    @encode(number, data[(number - first) * size..].first_items(size), edit checked, edit frame)
+    zeros = splicing.final_run(lead_in, frame.cells)
+    proof {
+      tape.can_be_spliced(@full.line_code.tape(checked), @framing.marks.limits, frame.cells)
+      splicing.joins(@framing.marks.limits, lead_in, cells, lead_in, frame.cells, zeros)
+    }
+
     cells.extend(frame.cells)
-    @add_mark(number + 1, final_run(lead_in, frame.cells), edit cells)
+    @add_mark(number + 1, zeros, edit cells)
   }
 
   cells
 }
 
+// Leaves a frame's data and its check in `checked`, and their cells in `frame`.
+fn Framer.encode(self, number: Size, data: [u8], edit checked: List<u8>, edit frame: Piece) {
+  claim checked.starts_with(data) and @full.line_code.records(checked, frame.cells)
+
+  checked.clear()
+  checked.extend(data)
+  checked.put_be32(@framing.check(number, data))
+  recorder = if number == @last_frame { @last } else { @full }
+  recorder.encode_short(checked, edit frame)
+}
+
 // Adds the mark that comes before this frame, or after the last.
 fn Framer.add_mark(self, number: Size, zeros: Run, edit cells: List<u8>) {
+  proved require leads(@framing.marks.limits, @framing.marks.lead_in, cells, zeros)
+  claim @can_splice(cells)
+
   kind = @kind_before(number)
   if kind is :full {
-    cells.extend(@full_marks[zeros])
+    @splice(edit cells, zeros, @full_marks[zeros])
   } else {
-    cells.append(@framing.marks.make(kind, @last.data_size - check_size, zeros))
+    @splice(edit cells, zeros, @framing.marks.make(kind, @last.data_size - check_size, zeros))
   }
 }
 
-// The zeros at the end of the cells, if `before` zeros came before them.
-fn final_run(before: Run, cells: [u8]) -> Size {
-  end = 8 * cells.size
-  if bits.previous_one(cells, end) is some(one) { end - 1 - one } else { before + end }
+fn Framer.splice(self, edit cells: List<u8>, zeros: Run, mark: [u8]) {
+  spec limits = @framing.marks.limits
+  spec lead_in = @framing.marks.lead_in
+  proved require leads(limits, lead_in, cells, zeros) and leads(limits, zeros, mark, lead_in)
+  claim @can_splice(cells)
+
+  proof splicing.joins(limits, lead_in, cells, zeros, mark, lead_in)
+  cells.extend(mark)
 }

@@ -100,7 +100,7 @@ fn encode(code_file: cli.File, input: cli.FileOrDash?, options: Convert) {
   line_code = load(code_file)
   data = Input.new(input?.path())
   if options.frame is some(size) {
-    transfer.encode_frames(Framer.new(line_code, size, data.size()), data, options.out?.path())
+    _ = transfer.encode_frames(Framer.new(line_code, size, data.size()), data, options.out?.path())
   } else {
     _ = transfer.convert(Conversion.encoding(line_code, data.size()), data, options.out?.path())
   }

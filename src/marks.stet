@@ -4,6 +4,7 @@
 // tables are. It says everything twice, since a slip can't reach both of its halves.
 import ./bits
 import ./constraint { Limits, Run }
+import ./splicing
 
 // The most cells that one slip loses or gains.
 pub const max_slip = 8
@@ -86,12 +87,15 @@ pub fn Marks.length(self, kind: Kind) -> Size {
 
 // The mark to record after cells that end with this many zeros. Only a `last` one has the size.
 pub fn Marks.make(self, kind: Kind, size: DataSize, zeros: Run) -> List<u8> {
+  claim splicing.leads(@limits, zeros, result, @lead_in)
+
   var pen = Pen { gap: @gap, cells: List.filled(@length(kind) / 8, u8(0)) }
   pen.reverse_after(max(@gap - zeros, 1))
   pen.fill(@length(kind) - @body_length(kind) - pen.at)
   pen.half(kind.head, kind, size)
   pen.fill(@stride(kind) - @half_length(kind))
   pen.half(kind.tail, kind, size)
+  if splicing.follow(@limits, zeros, pen.cells) != @lead_in { panic("a mark breaks the limits") }
   take pen.cells
 }
 

@@ -458,12 +458,15 @@ pub fn encode(line_code: Code, data: [u8], cells: Size = piece_cells) -> List<u8
 // Encodes all of the data as one strand. For a frame, that's quicker than guessing.
 pub fn Recorder.encode_short(self, data: [u8], edit piece: Piece) {
   require data.size == @data_size
+  claim @line_code.records(data, piece.cells)
 
   piece.excerpt.clear()
   piece.excerpt.grow_to(@behind, 0)
   piece.excerpt.extend(data)
-  piece.excerpt.grow_to(@behind + @recording_size / @step_cells * @step_bits, 0)
+  piece.excerpt.grow_to(@behind + (@recording_size / @step_cells + 1) * @step_bits, 0)
   bits.resize(edit piece.cells, @recording_size)
   var rows = [u32(0)]
   @run(edit rows, piece.excerpt, 0, edit piece.cells)
+  prove strand_of(piece.cells, piece.cells.size, 0) == piece.cells
+  proof one_strand_is_all(self, data, piece, piece.cells.size.ceil_div(@block_size()), rows[0])
 }

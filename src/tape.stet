@@ -2,6 +2,7 @@
 import ./bits { bit_at, bit_of, number_at }
 import ./constraint { Limits, Rate }
 import ./encoder { Encoder, Path, Zeros, ends_with_run, followed }
+import ./splicing { run_at }
 
 part proofs/tape
 

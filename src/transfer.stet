@@ -7,6 +7,7 @@ import ./bits
 import ./conversion { Conversion, Job, Progress, Written, all_is_output, nothing_is_output }
 import ./deframing { Deframer }
 import ./frames { Framer, Framing }
+import ./splicing
 import ./tracking { Tracker }
 
 part proofs/transfer
@@ -297,24 +298,55 @@ pub fn Input.read(self, start: Size, edit part: [u8]) {
   @check_unchanged()
 }
 
-// Prints if there's no path.
-pub fn encode_frames(framer: Framer, input: Input, out: Path?) {
-  io.save_or_print(out, add => {
-    var data = List<u8>()
-    for first in 0..framer.pieces() by batch_size {
-      (count, start) = (min(batch_size, framer.pieces() - first), framer.data_start(first))
-      bits.resize(edit data, framer.data_start(first + count) - start)
-      input.read(start, edit data)
-      batch = parallel.filled_by(count, at => {
-        piece = first + at
-        framer.record(
-          piece,
-          data[framer.data_start(piece) - start..framer.data_start(piece + 1) - start],
-        )
-      })
+// Prints if there's no path. Returns all that was passed on to be written.
+pub fn encode_frames(framer: Framer, input: Input, out: Path?) -> ProofOnly<Written> {
+  // A framed recording obeys the limits everywhere, marks included.
+  claim if succeeds {
+    framer.framing.marks.limits.allow(bits.unpacked(result.bytes))
+  }
 
-      for cells in batch { add(cells) }
+  var written: ProofOnly<Written>? = none
+  io.save_or_print(out, add => { written = write_frames(framer, input, add) })
+  written else panic("the output was written")
+}
+
+fn write_frames(framer: Framer, input: Input, add: fn([u8]) fails io.Error) -> ProofOnly<Written> {
+  spec limits = framer.framing.marks.limits
+  spec lead_in = framer.framing.marks.lead_in
+  claim if succeeds { limits.allow(bits.unpacked(result.bytes)) }
+
+  var written: ProofOnly<Written> = proof_only(Written { bytes: [] })
+  for number in 0..framer.pieces().ceil_div(batch_size) {
+    invariant framer.can_splice(written.bytes)
+
+    for cells in record_batch(framer, input, number * batch_size) {
+      invariant framer.can_splice(written.bytes)
+
+      add(cells)
+      proof splicing.joins(limits, lead_in, written.bytes, lead_in, cells, lead_in)
+      written = proof_only(Written { bytes: written.bytes + cells })
     }
+  }
+
+  proof splicing.keeps_limits(limits, lead_in, written.bytes, lead_in)
+  written
+}
+
+// The cells of a batch of pieces, from this one on.
+fn record_batch(framer: Framer, input: Input, first: Size) -> List<List<u8>> {
+  claim if succeeds {
+    every cells in result { framer.can_splice(cells) }
+  }
+
+  (count, start) = (min(batch_size, framer.pieces() - first), framer.data_start(first))
+  var data = List.filled(framer.data_start(first + count) - start, u8(0))
+  input.read(start, edit data)
+  parallel.filled_by(count, at => {
+    piece = first + at
+    framer.record(
+      piece,
+      data[framer.data_start(piece) - start..framer.data_start(piece + 1) - start],
+    )
   })
 }
 

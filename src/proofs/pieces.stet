@@ -230,6 +230,27 @@ pub proof fn one_more_piece(
   if piece.cells.size == recorder.piece_size { whole_piece_leads_on(recorder, data, number, piece) }
 }
 
+proof fn one_strand_is_all(recorder: Recorder, data: [u8], piece: Piece, length: Int, exit: u32) {
+  spec eights = piece.cells.size / recorder.step_cells + 1
+
+  require recorder.behind + eights * recorder.step_bits <= piece.excerpt.size
+  require recorder.has_data(piece, 0, data)
+  require recorder.is_strand(piece.excerpt, 0, length, 0, piece.cells, exit)
+
+  claim recorder.line_code.tape(data).starts_with(piece.cells)
+
+  spec later = recorder.tape(piece.excerpt, 0, 0)
+  prove recorder.row_after(recorder.line_code.tape(data), 0) == 0
+  excerpt_continues_data(recorder, data, 0, Piece { ..piece, entries: [0; strands] }, eights)
+  tape.same_bytes(
+    later,
+    recorder.line_code.tape(data),
+    0,
+    8 * eights * recorder.step_words,
+    piece.cells,
+  )
+}
+
 proof fn whole_piece_leads_on(recorder: Recorder, data: [u8], number: Int, piece: Piece) {
   spec given = recorder.line_code.tape(data)
   spec steps = recorder.strand_blocks * strands * block_steps

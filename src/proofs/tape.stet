@@ -166,3 +166,25 @@ proof fn steps_keep_limits(tape: Tape, limits: Limits, cells: [Bool]) {
     steps_keep_limits(tape, limits, cells[..last])
   }
 }
+
+// A safe encoder's cells may follow the fewest zeros that its first state admits.
+pub proof fn can_be_spliced(tape: Tape, limits: Limits, cells: [u8]) {
+  require tape.is_sound(), tape.machine.is_safe(limits, tape.rate), tape.starts_with(cells)
+
+  spec before = tape.machine.states[tape.start].zeros.fewest
+  claim splicing.leads(limits, before, cells, run_at(before, cells, 8 * cells.size))
+
+  has_cells(tape, cells)
+  words_are_allowed(tape, limits, 8 * cells.size)
+  prove every at in 0..8 * cells.size { splicing.is_allowed(limits, before, cells, at) } by {
+    same_run(tape, cells, at)
+    prove tape.is_allowed(limits, at)
+  }
+}
+
+proof fn same_run(tape: Tape, cells: [u8], at: Int) {
+  require every cell in 0..at { bit_at(cells, cell) == tape.cell(cell) }
+  claim run_at(tape.run(0), cells, at) == tape.run(at)
+
+  if at > 0 { same_run(tape, cells, at - 1) }
+}
