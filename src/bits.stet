@@ -49,6 +49,11 @@ fn padded_word(bytes: [u8], first: Size) -> u64 {
 
 // Fills `part` with the bits from `start` on. The bytes count as being followed by zeros.
 pub fn extract(bytes: [u8], start: Size, edit part: [u8]) {
+  claim every at in 0..8 * part.size { bit_at(part, at) == bit_at(bytes, start + at) } by {
+    spec first = start / 8 + at / 8
+    straddling_bit(bytes.get(first) else 0, bytes.get(first + 1) else 0, start % 8, at % 8)
+  }
+
   for at, edit byte in part {
     first = start / 8 + at
     byte = straddling(bytes.get(first) else 0, bytes.get(first + 1) else 0, start % 8)

@@ -3,6 +3,7 @@ import parallel
 import ./bits
 import ./code { Code }
 import ./frames { FrameSize, Framing, check_size }
+import ./layout
 import ./playback { Player }
 import ./tracking { Frame, Tracker }
 
@@ -15,6 +16,7 @@ pub type Deframer {
   pub readonly damage: List<Damage> = [],
   output_size: Size = 0,
 }
+  claim @tracker.framing.layout == @player.line_code().layout()
 
 pub fn Deframer.new(line_code: Code, frame_size: FrameSize, recording_size: Size) -> Deframer {
   Deframer {
@@ -66,16 +68,10 @@ fn Deframer.note(edit self, frame: Damage) {
 }
 
 fn Deframer.play(self, found: [Frame]) -> Played {
-  (framing, cells) = (@tracker.framing, @tracker.cells[..])
+  framing = @tracker.framing
   var played = Played {}, aligned = List<u8>(), checked = List<u8>()
   for frame in found {
-    // A frame that's cut gives only the bytes whose windows are left.
-    left = framing.layout.bytes_within(8 * cells.size - frame.start)
-    bits.resize(edit checked, min(frame.size + check_size, left))
-    bits.resize(edit aligned, framing.layout.recording_size(checked.size))
-    bits.extract(cells, frame.start, edit aligned)
-    @player.run(aligned, edit checked)
-
+    @read(frame, edit aligned, edit checked)
     data = checked.first_items(frame.size)
     played.data.extend(data)
     if data.size > 0 and checked.be32(frame.size) != framing.check(frame.number, data) {
@@ -85,4 +81,37 @@ fn Deframer.play(self, found: [Frame]) -> Played {
   }
 
   played
+}
+
+// Leaves a frame's data and its check in `checked`. If it's cut, that has only the bytes whose
+// windows are left. `aligned` is scratch space.
+fn Deframer.read(self, frame: Frame, edit aligned: List<u8>, edit checked: List<u8>) {
+  spec line_code = @player.line_code()
+  claim if frame.start + 8 * line_code.layout().exact_size(frame.size + check_size)
+      <= 8 * @tracker.cells.size {
+    checked.size == frame.size + check_size
+  } by {
+    layout.all_is_within(
+      line_code.layout(),
+      frame.size + check_size,
+      8 * @tracker.cells.size - frame.start,
+    )
+  }
+
+  claim every data: List<u8> {
+    every cells: List<u8> {
+      if line_code.records(data, cells) {
+        line_code.recovers(data, cells, @tracker.cells, frame.start, checked)
+      }
+    }
+  } by {
+    code.frame_is_recovered(line_code, data, cells, @tracker.cells, frame.start, aligned, checked)
+  }
+
+  sizes = @tracker.framing.layout
+  left = sizes.bytes_within(8 * @tracker.cells.size - frame.start)
+  bits.resize(edit checked, min(frame.size + check_size, left))
+  bits.resize(edit aligned, sizes.recording_size(checked.size))
+  bits.extract(@tracker.cells, frame.start, edit aligned)
+  @player.run(aligned, edit checked)
 }

@@ -36,6 +36,12 @@ pub fn Layout.data_size(self, recording_size: Int) -> Int? {
 
 // How many bytes of data have all of their windows in a recording's first cells.
 pub fn Layout.bytes_within(self, cells: Int) -> Size {
+  claim result == @exact_bytes_within(cells)
+
+  max(cells / @rate.word_bits - @margin, 0) * @rate.data_bits / 8
+}
+
+pub spec fn Layout.exact_bytes_within(self, cells: Int) -> Int {
   max(cells / @rate.word_bits - @margin, 0) * @rate.data_bits / 8
 }
 
@@ -60,4 +66,17 @@ pub proof fn every_window_fits(layout: Layout, size: Int) {
   require size >= 0
   claim 8 * layout.exact_size(size)
     >= ((8 * size).ceil_div(layout.rate.data_bits) + layout.margin) * layout.rate.word_bits
+}
+
+// So a whole recording gives all of its data.
+pub proof fn all_is_within(layout: Layout, size: Int, cells: Int) {
+  require size >= 0, cells >= 8 * layout.exact_size(size)
+  claim layout.exact_bytes_within(cells) >= size
+
+  spec words = (8 * size).ceil_div(layout.rate.data_bits)
+  spec whole_windows = cells / layout.rate.word_bits - layout.margin
+  every_window_fits(layout, size)
+  prove whole_windows >= words
+  prove words * layout.rate.data_bits >= 8 * size
+  mul_monotonic(words, whole_windows, layout.rate.data_bits)
 }

@@ -118,3 +118,50 @@ pub proof fn damage_stays_in_its_windows(
     same_window(line_code, heard, cells, 0, bit)
   }
 }
+
+// Whether `played` has each bit of the data whose window is intact in a copy of its recording,
+// which begins at cell `start` of what was heard. It may stop short.
+pub spec fn Code.recovers(
+  self,
+  data: [u8],
+  cells: [u8],
+  heard: [u8],
+  start: Int,
+  played: [u8],
+) -> Bool {
+  every bit in 0..8 * min(data.size, played.size) {
+    if every cell in @window_start(bit)..@window_end(bit) {
+      bit_at(heard, start + cell) == bit_at(cells, cell)
+    } {
+      bit_at(played, bit) == bit_at(data, bit)
+    }
+  }
+}
+
+// Wherever slips have moved a frame, and whatever is around it, damage stays in its windows.
+pub proof fn frame_is_recovered(
+  line_code: Code,
+  data: [u8],
+  cells: [u8],
+  heard: [u8],
+  start: Int,
+  aligned: [u8],
+  played: [u8],
+) {
+  require line_code.records(data, cells), line_code.plays(aligned, played)
+  require every at in 0..8 * aligned.size { bit_at(aligned, at) == bit_at(heard, start + at) }
+  claim line_code.recovers(data, cells, heard, start, played)
+
+  prove every bit in 0..8 * min(data.size, played.size) {
+    if every cell in line_code.window_start(bit)..line_code.window_end(bit) {
+      bit_at(heard, start + cell) == bit_at(cells, cell)
+    } {
+      bit_at(played, bit) == bit_at(data, bit)
+    }
+  } by {
+    window_is_inside(line_code, data.size, bit)
+    window_is_inside(line_code, played.size, bit)
+    tape_is_decoded(line_code, line_code.tape(data), cells, bit)
+    same_window(line_code, aligned, cells, 0, bit)
+  }
+}

@@ -69,3 +69,9 @@ pub proof fn whole_fields(count: Int, width: Int, at: Int) {
   claim (count * width + at) / width == count + at / width
   claim (count * width + at) % width == at % width
 }
+
+proof fn straddling_bit(first: u8, second: u8, shift: Size, at: Size) {
+  require shift < 8, at < 8
+  claim bit_of(straddling(first, second, shift), 8, at)
+    == if shift + at < 8 { bit_of(first, 8, shift + at) } else { bit_of(second, 8, shift + at - 8) }
+}
