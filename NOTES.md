@@ -18,7 +18,8 @@
 9. Within README.md's limits on slips and flips, a slip spoils at most its own frame, or those on
    either side of its mark, and a flip only its windows. All other data comes back right and in its
    own place, even if it imitates a mark.
-10. A framed recording that has lost bytes from its end, or gained some there, is reported.
+10. A framed recording that has lost bytes from its end, or gained some there, is reported. The
+    open question above has the one exception.
 11. With frames, an hour of dictation takes a few seconds, and a long file isn't held whole.
 
 ## Other rules
@@ -32,14 +33,16 @@
   wrong.
 - `simulate --input` overrides `--bytes`. `--flips` may pick a cell twice, which flips it back.
 - If `--max-states` or `--max-window` can't be met, the refusal gives the size of the best code found.
-- A long file whose size or modification time changes while `encode` or `decode` reads it is a read
-  error, with exit code 2. What was already printed stays printed, and is from before the change.
+- A long file whose size or modification time changes while `encode`, `decode` or `simulate --frame`
+  reads it is a read error, with exit code 2. What was already printed stays printed, and is from
+  before the change.
 - The limits on states, edges, entries and windows apply to compiling. Edited tables that are larger
   are used, if they pass the checks.
 - A rate gives the sizes of the words, so it isn't reduced: 8/16 is another code than 1/2.
 - The limit on edges counts words that the code won't use.
 - `simulate` has no size limit, so an absurd value runs until it's stopped or memory runs out.
-- Only frames are reported as damaged. Flips or a slip that harm nothing but a mark give exit code 0.
+- Only frames are reported as damaged. Flips or a slip that harm nothing but a mark give exit code 0,
+  and so does a failed check of empty data, which has no bytes to name.
 - Of a frame that's cut, the bytes whose windows are left are written, and are reported as damaged.
   A recording that's cut inside its first mark has "no sync mark".
 - `--slips` loses or gains with even odds, and a gained cell has no reversal. It may pick a cell twice,

@@ -42,6 +42,54 @@ A rate above capacity is refused. So is a construction that needs runs over 255,
 bits, a decoder of over 8,388,608 entries or a window of over 32 words, or that has more than 256
 states or 1,048,576 edges at any stage. `--max-states` and `--max-window` ask for a smaller code.
 
+## Frames
+A clock that loses or gains a cell spoils all the rest of a plain recording. `--frame N` records the
+data in frames of N bytes, from 16 to 65,536, and `decode` needs the same N.
+
+    $ linecode encode rll.json speech --frame 1024 -o speech.wire
+    $ linecode decode rll.json slipped.wire --frame 1024 -o heard
+    linecode: damaged: bytes 1024 to 3071
+
+`decode` writes every frame, and prints a line for each stretch of them that fail their checks. A last
+line says if the recording is "cut short" or has bytes "past its end". With `--frame 1024`, the six
+codes above make recordings 2.6% to 3.7% longer. With `--frame 16`, (1,7) makes them three times as
+long. An hour takes under a second either way, and about 15 MB.
+
+**The limits.** A slip loses or gains one to eight adjacent cells. A recording can have all of these:
+- any number of slips, with two whole frames between each and the next
+- four flips in each mark, where a misplaced reversal is two
+- any number of flips in the frames and their checks
+
+A slip then spoils at most one frame, which is its own or the one after its mark, and a flip only the
+data whose window covers it. The output keeps its length. A slip in the end mark's second half spoils
+nothing, but may be reported as a cut or an addition.
+
+Beyond the limits nothing is promised. A mark that isn't in its place is looked for up to half a frame
+either way, and if it isn't found, the frame is read from where it should have been.
+
+**The layout.** Every part fills whole bytes.
+
+    full mark, frame, full mark, frame, ... last mark, frame, end mark
+
+A frame is the plain recording of its data and a check. That's a CRC-32 of N in four bytes, the
+frame's number from 0 in eight, and the data, with each number's highest byte first. So a wrong N, or
+a frame that's out of place, fails the check. Empty data is one frame of no bytes.
+
+A mark is made of short runs, of d + 1 zeros, and long runs, of d + 2. If k is d + 1, each has one fewer.
+
+| Part of a mark | What it has |
+|-|-|
+| Filler | Runs that finish the frame's last one, and keep the mark's length fixed |
+| Head | 48 runs, in a pattern for this kind of mark (src/marks.stet) |
+| Size | Only in a last mark: its frame's bytes, as 27 pairs of runs in a code that corrects four flips |
+| Spacer | Short runs for at least eight cells, so that no slip reaches both halves |
+| Tail | 48 runs, in another pattern for this kind |
+| Size | The same again |
+| Lead-in | The zeros that the encoder's first state expects |
+
+Data that imitates a mark does no harm, since each mark says where the next one is, and the decoder
+looks within eight cells of there.
+
 ## The wire
     $ linecode simulate rll.json --density 22
     ...
@@ -60,29 +108,43 @@ states or 1,048,576 edges at any stage. `--max-states` and `--max-window` ask fo
 This carries made-up 8-bit speech over the wire twice, with the code and as plain bits. An hour
 of it takes about 0.2 seconds and 15 MB on four cores. Near reversals push each other apart, and
 cancel if they're closer than `--blur`. The speed wanders by `--drift`, which matters more the longer
-a run is, and `--noise` moves each reversal at random. The machine misplaces reversals, but never
-loses count of the cells.
+a run is, and `--noise` moves each reversal at random. The machine misplaces reversals, but loses
+count of the cells only with `--slips`.
 
 "Outside a window" counts wrong bits that no misread cell explains. Only the data around misread
 cells is decoded and counted, since loading the code checks that every other window decodes rightly.
 "Capacity delivered" is the bits of the intact bytes, as a share of what the cells could have carried.
 
+    $ linecode simulate rll.json --frame 1024 --slips 10
+    ...
+    cells misread                   2      8,273,541
+    data bits wrong            21,926     10,736,269
+      outside a window         21,923      2,974,835
+    bytes spoiled               5,434      2,483,041
+    frames damaged                 11              -
+    capacity delivered         94.80%         37.92%
+
+With `--frame`, marks and checks count among the cells, and all of the recording is decoded as `decode`
+would. `--slips N` then loses or gains a cell at N places in each column, after the other errors. A slip
+isn't a misread cell, so its harm is "outside a window". Missing bytes are wholly wrong, and extra ones
+are ignored. An hour takes 0.5 seconds and 25 MB, or 2 seconds in the smallest frames.
+
 ## Formats and exit codes
 A code's tables are JSON, described in src/encoder.stet and src/decoder.stet. A recording is packed
-cells, highest bit first. It has no header, since a flip there would spoil everything: the data's
-size is worked out from the recording's (src/layout.stet).
+cells, highest bit first. A plain one has no header, since a flip there would spoil everything: the
+data's size is worked out from the recording's (src/layout.stet).
 
 | Exit code | Meaning |
 |-|-|
-| 1 | The request, the tables or the recording's size was refused, or `--out` is an input |
+| 1 | The request, the tables or the recording's size was refused, no sync mark was found, or `--out` is an input |
 | 2 | The command line is wrong, or a file can't be read or written |
-| 3 | The recording is damaged. It was decoded anyway, and all of the output was written |
+| 3 | The recording is damaged, or a framed one is cut short or added to. It was decoded anyway, and all of the output was written |
 | 141 | The pipe that `encode` or `decode` was printing to was closed, as by `head` |
 
 ## What's proved, checked and tested
 **Proved,** for any code that's accepted, compiled or edited, and any data of up to 2^48 bytes. The
-first four are stated in src/rules.stet, and hold for the fast code that `encode` and `decode` run,
-with its shuffles, tables, guessed states and joined pieces.
+first four are about plain recordings. They're stated in src/rules.stet, and hold for the fast code that
+`encode` and `decode` run, with its shuffles, tables, guessed states and joined pieces.
 - A recording obeys the code's limits from its first bit to its last, across words and across pieces.
 - A recording has the cells that its rate calls for, and less than a window and a byte more.
 - A recording decodes to exactly the bytes that went in, and its size is never refused.
@@ -94,12 +156,18 @@ with its shuffles, tables, guessed states and joined pieces.
   proved to be the decoder's. Otherwise the decoder's tables are used.
 - A compiled code has the limits and the rate that were requested, and is within the states and the
   window that were allowed.
-- In `simulate`, the wrong bits and spoiled bytes of a piece are those that decoding all of it would
-  find, provided that the piece as it was recorded decodes to its data.
+- In `simulate` without frames, the wrong bits and spoiled bytes of a piece are those that decoding all
+  of it would find, provided that the piece as it was recorded decodes to its data.
+- A framed recording obeys the limits from its first bit to its last. For the frames and the joins that's
+  proved outright. Each mark is checked as it's made, and that the check always passes is only tested.
+- Each frame is recorded as a plain recording that begins with its data. If a frame is read from the cell
+  where it begins, it gives all of its bytes, and every bit whose window is intact is right, wherever
+  slips have moved it and whatever is around it. Finding that cell is only tested, and so is dividing
+  the data into frames and putting them back in order.
 
 **Where the proofs stop:**
 - They cover runs that finish. That there's no panic or hang is only tested.
-- For `encode` and `decode`, they go from the bytes that each read gave to the bytes that are passed
+- For plain `encode` and `decode`, they go from the bytes that each read gave to the bytes that are passed
   on to be written, which src/transfer.stet notes beside those calls. They say nothing if a file's
   contents change between two reads. Noticing that is only tested, and goes by the file's size and
   time, so a change that keeps both is missed. Opening, buffering and saving files, the command line,
@@ -114,6 +182,12 @@ encoder keeps the limits, and that its decoder undoes the encoder. A code can't 
 these. That good tables do pass is only tested.
 
 **Only tested:**
+- That the marks are found, and so the framed round trip and the limits on slips and flips as a whole.
+  One test covers every length of run that a code can have, every slip and every place for it, and shows
+  that four flips can't make a head or a tail look like another kind's, or put it in a wrong place.
+  Others decode recordings with random slips, flips and imitated marks, or cut at every byte.
+- The reports for frames, what they add to a recording's length, and their speed. Memory was measured
+  by hand.
 - The capacity, and that a rate is called above capacity exactly if it is.
 - That the construction succeeds, is quick, stays small and leaves no two states equivalent.
 - The refusals for size. No request is known that needs a window of over 32 words: the widest among
@@ -130,3 +204,4 @@ these. That good tables do pass is only tested.
 
 The scripts in test/ run the built program. They carry 4 MB through nine codes, check the limits, the
 round trip and flips from outside, and try 60 requests at the edge of capacity, and real links and pipes.
+They also put hundreds of slips in framed recordings of six codes, and carry an hour in frames.
