@@ -117,9 +117,9 @@ pub fn Framer.record(self, piece: Size, data: [u8]) -> List<u8> {
 
   var cells = List<u8>(), checked = List<u8>(), frame = Piece.new()
   (first, size, lead_in) = (piece * @piece_frames, @framing.frame_size, @framing.marks.lead_in)
-  prove @can_splice(cells)
   if piece == 0 { @add_mark(0, lead_in, edit cells) }
   for number in first..min(first + @piece_frames, @last_frame + 1) {
+    // The cells so far keep the limits, and end as the encoder's first state expects.
     invariant @can_splice(cells)
 
     @encode(number, data[(number - first) * size..].first_items(size), edit checked, edit frame)

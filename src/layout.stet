@@ -73,10 +73,5 @@ pub proof fn all_is_within(layout: Layout, size: Int, cells: Int) {
   require size >= 0, cells >= 8 * layout.exact_size(size)
   claim layout.exact_bytes_within(cells) >= size
 
-  spec words = (8 * size).ceil_div(layout.rate.data_bits)
-  spec whole_windows = cells / layout.rate.word_bits - layout.margin
   every_window_fits(layout, size)
-  prove whole_windows >= words
-  prove words * layout.rate.data_bits >= 8 * size
-  mul_monotonic(words, whole_windows, layout.rate.data_bits)
 }

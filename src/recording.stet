@@ -467,6 +467,5 @@ pub fn Recorder.encode_short(self, data: [u8], edit piece: Piece) {
   bits.resize(edit piece.cells, @recording_size)
   var rows = [u32(0)]
   @run(edit rows, piece.excerpt, 0, edit piece.cells)
-  prove strand_of(piece.cells, piece.cells.size, 0) == piece.cells
   proof one_strand_is_all(self, data, piece, piece.cells.size.ceil_div(@block_size()), rows[0])
 }

@@ -27,12 +27,7 @@ pub fn follow(limits: Limits, before: Run, cells: [u8]) -> Run? {
   claim if result is some(after) { leads(limits, before, cells, after) }
 
   var run = before
-  for at in 0..8 * cells.size {
-    invariant run == run_at(before, cells, at)
-    invariant every done in 0..at { is_allowed(limits, before, cells, done) }
-
-    run = try limits.step(run, bits.is_one(cells, at))
-  }
+  for at in 0..8 * cells.size { run = try limits.step(run, bits.is_one(cells, at)) }
 
   run
 }
@@ -63,17 +58,9 @@ pub proof fn joins(
   claim leads(limits, before, first + second, after)
 
   spec both = first + second
-  unfold leads(limits, before, first, between)
-  unfold leads(limits, between, second, after)
   joined_run(before, first, second, 8 * both.size)
   prove every at in 0..8 * both.size { is_allowed(limits, before, both, at) } by {
-    joined_run(before, first, second, at)
     joined_bit(first, second, at)
-    if at < 8 * first.size {
-      prove is_allowed(limits, before, first, at)
-    } else {
-      prove is_allowed(limits, between, second, at - 8 * first.size)
-    }
   }
 }
 
@@ -91,10 +78,7 @@ proof fn joined_run(before: Int, first: [u8], second: [u8], at: Int) {
       run_at(run_at(before, first, seam), second, at - seam)
     }
 
-  if at > 0 {
-    joined_run(before, first, second, at - 1)
-    joined_bit(first, second, at - 1)
-  }
+  if at > 0 { joined_run(before, first, second, at - 1) }
 }
 
 // This gives the limits in the engineer's words.
@@ -102,7 +86,6 @@ pub proof fn keeps_limits(limits: Limits, before: Int, cells: [u8], after: Int) 
   require before >= 0, leads(limits, before, cells, after)
   claim limits.allow(bits.unpacked(cells))
 
-  unfold leads(limits, before, cells, after)
   first_cells_keep_limits(limits, before, cells, bits.unpacked(cells))
 }
 

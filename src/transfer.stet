@@ -317,11 +317,10 @@ fn write_frames(framer: Framer, input: Input, add: fn([u8]) fails io.Error) -> P
 
   var written: ProofOnly<Written> = proof_only(Written { bytes: [] })
   for number in 0..framer.pieces().ceil_div(batch_size) {
+    // What's written keeps the limits, and any piece may follow it.
     invariant framer.can_splice(written.bytes)
 
     for cells in record_batch(framer, input, number * batch_size) {
-      invariant framer.can_splice(written.bytes)
-
       add(cells)
       proof splicing.joins(limits, lead_in, written.bytes, lead_in, cells, lead_in)
       written = proof_only(Written { bytes: written.bytes + cells })

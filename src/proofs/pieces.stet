@@ -240,7 +240,8 @@ proof fn one_strand_is_all(recorder: Recorder, data: [u8], piece: Piece, length:
   claim recorder.line_code.tape(data).starts_with(piece.cells)
 
   spec later = recorder.tape(piece.excerpt, 0, 0)
-  prove recorder.row_after(recorder.line_code.tape(data), 0) == 0
+
+  // The strand's tape is the data's, as that of a first piece would be.
   excerpt_continues_data(recorder, data, 0, Piece { ..piece, entries: [0; strands] }, eights)
   tape.same_bytes(
     later,

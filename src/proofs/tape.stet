@@ -174,11 +174,9 @@ pub proof fn can_be_spliced(tape: Tape, limits: Limits, cells: [u8]) {
   spec before = tape.machine.states[tape.start].zeros.fewest
   claim splicing.leads(limits, before, cells, run_at(before, cells, 8 * cells.size))
 
-  has_cells(tape, cells)
   words_are_allowed(tape, limits, 8 * cells.size)
   prove every at in 0..8 * cells.size { splicing.is_allowed(limits, before, cells, at) } by {
     same_run(tape, cells, at)
-    prove tape.is_allowed(limits, at)
   }
 }
 
