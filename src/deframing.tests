@@ -1,5 +1,7 @@
 import random { Rng }
 import sim
+import ./decoder { Decoder }
+import ./encoder { State, Zeros }
 import ./marks { Kind, max_flips }
 import ./recording
 import ./samples { Sample, bit_text, framed, packed, slipped }
@@ -196,4 +198,18 @@ test "a plain recording has no mark" {
   var rng = random.new(1)
   cells = recording.encode(line_code, rng.bytes(20_000) + List.filled(2000, u8(0)))
   expect decode(line_code, each(16, 1024), cells) is none
+}
+
+// No edge leads to that state, and its words begin with a reversal, so the tables pass their
+// checks.
+test "edited tables work whose first state expects more zeros than the limits allow" {
+  var tables = Sample.fm.code().tables
+  usual = State { zeros: Zeros { fewest: 0, most: 1 }, words: [0b10, 0b11], next: [1, 1] }
+  tables.encoder.states = [State { ..usual, zeros: Zeros { fewest: 200, most: 200 } }, usual]
+  tables.decoder = Decoder { codewords: [0b10, 0b11], behind: [], ahead: [], output: [[[0, 1]]] }
+  line_code = Code.new(tables)
+
+  data = copy "Dear Sirs, the spools of wire came today".bytes
+  cells = framed(line_code, 16, data)
+  expect samples.obeys(bit_text(cells), 0, 1) and decode(line_code, 16, cells) == Decoded { data }
 }

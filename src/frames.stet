@@ -18,11 +18,10 @@ pub data Framing { frame_size: FrameSize, layout: Layout, marks: Marks }
 
 pub fn Framing.new(line_code: Code, frame_size: FrameSize) -> Framing {
   tables = line_code.tables
-  Framing {
-    frame_size,
-    layout: line_code.layout(),
-    marks: Marks.new(tables.limits, tables.encoder.states[0].zeros.fewest),
-  }
+
+  // Edited tables may expect too many zeros, but only before a reversal, which any full run allows.
+  lead_in = min(tables.encoder.states[0].zeros.fewest, tables.limits.longest)
+  Framing { frame_size, layout: line_code.layout(), marks: Marks.new(tables.limits, lead_in) }
 }
 
 // The cells of a frame that has this much data.
@@ -52,7 +51,8 @@ pub type Framer {
 }
   claim @last.line_code == @full.line_code
   claim @framing.marks.limits == @full.line_code.tables.limits
-  claim @framing.marks.lead_in == @full.line_code.tables.encoder.states[0].zeros.fewest
+  claim @framing.marks.lead_in
+    == min(@full.line_code.tables.encoder.states[0].zeros.fewest, @framing.marks.limits.longest)
   claim every zeros, mark in @full_marks {
     leads(@framing.marks.limits, zeros, mark, @framing.marks.lead_in)
   }

@@ -167,22 +167,25 @@ proof fn steps_keep_limits(tape: Tape, limits: Limits, cells: [Bool]) {
   }
 }
 
-// A safe encoder's cells may follow the fewest zeros that its first state admits.
+// A safe encoder's cells may follow the fewest zeros that its first state admits, or the longest
+// run if that's less.
 pub proof fn can_be_spliced(tape: Tape, limits: Limits, cells: [u8]) {
   require tape.is_sound(), tape.machine.is_safe(limits, tape.rate), tape.starts_with(cells)
 
-  spec before = tape.machine.states[tape.start].zeros.fewest
+  spec before = min(tape.machine.states[tape.start].zeros.fewest, limits.longest)
   claim splicing.leads(limits, before, cells, run_at(before, cells, 8 * cells.size))
 
   words_are_allowed(tape, limits, 8 * cells.size)
   prove every at in 0..8 * cells.size { splicing.is_allowed(limits, before, cells, at) } by {
-    same_run(tape, cells, at)
+    prove tape.is_allowed(limits, 0)
+    same_run(tape, before, cells, at)
   }
 }
 
-proof fn same_run(tape: Tape, cells: [u8], at: Int) {
+proof fn same_run(tape: Tape, before: Int, cells: [u8], at: Int) {
   require every cell in 0..at { bit_at(cells, cell) == tape.cell(cell) }
-  claim run_at(tape.run(0), cells, at) == tape.run(at)
+  require before == tape.run(0) or tape.cell(0)
+  claim at <= 0 or run_at(before, cells, at) == tape.run(at)
 
-  if at > 0 { same_run(tape, cells, at - 1) }
+  if at > 0 { same_run(tape, before, cells, at - 1) }
 }
