@@ -1,10 +1,9 @@
 # Notes
 
 ## Open questions about the spec
-- **Is a slip at the very end a cut?** Losing a recording's last eight cells gives the same file as
-  cutting off its last byte. So a slip in the second half of the end mark is reported as "cut short"
-  or "past its end" if it changes the file's size, though all of the data is right. And if a byte is
-  then cut or added so that the size is restored, nothing is reported.
+- **How much damage may a leader have?** The ticket only cuts it. But rules 3 and 9 cover flips and slips
+  anywhere, while other junk before a recording has to be decoded as it was. So a damaged leader is
+  passed over for as long as some stretch of it can be recognized. README.md has the limit.
 
 ## Rules that must always hold
 1. A recording obeys my limits everywhere: across word boundaries, and in its first and last bits.
@@ -18,9 +17,12 @@
 9. Within README.md's limits on slips and flips, a slip spoils at most its own frame, or those on
    either side of its mark, and a flip only its windows. All other data comes back right and in its
    own place, even if it imitates a mark.
-10. A framed recording that has lost bytes from its end, or gained some there, is reported. The
-    open question above has the one exception.
+10. A framed recording that has lost bytes from its end, or gained some there, is reported, unless a
+    slip in the second half of its end mark has restored its size.
 11. With frames, an hour of dictation takes a few seconds, and a long file isn't held whole.
+12. However much of its leader is missing, a recording decodes to exactly what went in, with exit
+    code 0. Rule 1 holds for the leader too, and where it meets the first mark.
+13. A recording without a leader is made and decoded as if there were no such thing.
 
 ## Other rules
 - A refused request leaves the file at `--out` alone. Files are written whole or not at all.
@@ -45,6 +47,7 @@
   and so does a failed check of empty data, which has no bytes to name.
 - Of a frame that's cut, the bytes whose windows are left are written, and are reported as damaged.
   A recording that's cut inside its first mark has "no sync mark".
+- Damage to a leader isn't reported. A recording that's cut inside its leader has "no sync mark".
 - `--slips` loses or gains with even odds, and a gained cell has no reversal. It may pick a cell twice,
   but a cell is only lost once. It doesn't change the other errors that a seed gives.
 - "Frames damaged" counts the recorded frames that fail their checks or are missing. If `decode` would
