@@ -12,6 +12,7 @@ import ./dictation { Dictation }
 import ./draws { Draws }
 import ./framed_simulation { Trial }
 import ./frames { FrameSize, Framer }
+import ./leader { Leader, LeaderSize }
 import ./report
 import ./request { Footprint, Fraction, Refusal, Request }
 import ./simulation { Density, Setup, Source }
@@ -22,8 +23,8 @@ import ./wire { Amount, Wire }
 type Command =
   | compile(Compile)  // build a code, and report on it
   | show(code: cli.File)  // report on a saved code, and print its encoder
-  | encode(code: cli.File, input: cli.FileOrDash?, Convert)  // turn bytes into a recording
-  | decode(code: cli.File, input: cli.FileOrDash?, Convert)  // turn a recording back into bytes
+  | encode(code: cli.File, input: cli.FileOrDash?, Encode)  // turn bytes into a recording
+  | decode(code: cli.File, input: cli.FileOrDash?, Decode)  // turn a recording back into bytes
   | simulate(code: cli.File, Simulate)  // carry dictation over the simulated wire
 
 data Compile {
@@ -35,7 +36,13 @@ data Compile {
   max_window: WindowLimit = request.max_window,  // refuse a decoder that reads more words
 }
 
-data Convert {
+data Encode {
+  out: cli.File?,          // where to write, in place of standard output
+  frame: FrameSize?,       // the recording is in frames of N bytes, with sync marks
+  leader: LeaderSize = 0,  // begin with L bytes of idle wire, with --frame
+}
+
+data Decode {
   out: cli.File?,     // where to write, in place of standard output
   frame: FrameSize?,  // the recording is in frames of N bytes, with sync marks
 }
@@ -65,7 +72,11 @@ Compile is cli.Cli {
   out as "-o --out FILE"
 }
 
-Convert is cli.Cli { out as "-o --out FILE", frame as "--frame N" }
+Encode is cli.Cli {
+  out as "-o --out FILE", frame as "--frame N", leader as "--leader L"
+}
+
+Decode is cli.Cli { out as "-o --out FILE", frame as "--frame N" }
 
 Simulate is cli.Cli { frame as "--frame N" }
 
@@ -95,19 +106,25 @@ fn show(file: cli.File) {
   io.write_stdout("{report.summary(tables)}\n{report.encoder_table(tables)}")
 }
 
-fn encode(code_file: cli.File, input: cli.FileOrDash?, options: Convert) {
-  check_output(options, code_file, input)
+fn encode(code_file: cli.File, input: cli.FileOrDash?, options: Encode) {
+  if options.leader > 0 and options.frame is none {
+    fail cli.invalid("linecode", "--leader needs --frame")
+  }
+
+  check_output(options.out, code_file, input)
   line_code = load(code_file)
   data = Input.new(input?.path())
   if options.frame is some(size) {
-    _ = transfer.encode_frames(Framer.new(line_code, size, data.size()), data, options.out?.path())
+    framer = Framer.new(line_code, size, data.size())
+    leader = Leader.new(framer.framing.marks, options.leader)
+    _ = transfer.encode_frames(leader, framer, data, options.out?.path())
   } else {
     _ = transfer.convert(Conversion.encoding(line_code, data.size()), data, options.out?.path())
   }
 }
 
-fn decode(code_file: cli.File, input: cli.FileOrDash?, options: Convert) {
-  check_output(options, code_file, input)
+fn decode(code_file: cli.File, input: cli.FileOrDash?, options: Decode) {
+  check_output(options.out, code_file, input)
   line_code = load(code_file)
   cells = Input.new(input?.path())
   if options.frame is some(size) {
@@ -209,8 +226,8 @@ fn Feed.fill(self, start: Size, edit part: [u8], edit scratch: Draws) {
   }
 }
 
-fn check_output(options: Convert, code_file: cli.File, input: cli.FileOrDash?) {
-  out = options.out else return
+fn check_output(output: cli.File?, code_file: cli.File, input: cli.FileOrDash?) {
+  out = output else return
   for file in [code_file, input?.file() else code_file] {
     if io.is_same_file(out.path(), file.path()) {
       fail Rejected { message: "the output would overwrite {file.text()}" }

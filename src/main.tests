@@ -170,6 +170,42 @@ test "a frame size that's out of range exits with 2" with scenarios {
   })
 }
 
+test "a leader has exactly its bytes, and the recording follows it unchanged" with scenarios {
+  size = each(0, 1, 5000)
+  with_saved_codes(() => {
+    expect run_command("encode rll.json letter --frame 16 -o bare") == CommandResult {}
+    expect run_command("encode rll.json letter --frame 16 --leader {size} -o led")
+      == CommandResult {}
+    cells = read_file_bytes("led") else panic("it was saved")
+    expect read_file_bytes("bare") == copy cells[size..]
+  })
+}
+
+test "a leader that's out of range or has no frames exits with 2, unless it's 0" with scenarios {
+  with_saved_codes(() => {
+    for (options, word) in [
+      ("--frame 16 --leader 1000001", "leader"),
+      ("--frame 16 --leader -1", "leader"),
+      ("--frame 16 --leader 1.5", "leader"),
+      ("--leader 1", "frame"),
+    ] {
+      done = run_command("encode mfm.json {options}", input: "memo")
+      expect done.exit_code == 2 and done.stdout == "" and done.stderr.contains(word)
+    }
+
+    expect run_command("encode mfm.json --leader 0", input: "\0\0\0")
+      == CommandResult { stdout: "UUUUUU" }
+  })
+}
+
+test "only encode takes --leader" with scenarios {
+  command = each("decode", "simulate")
+  with_saved_codes(() => {
+    done = run_command("{command} rll.json --frame 16 --leader 5000")
+    expect done.exit_code == 2 and done.stdout == "" and done.stderr.contains("leader")
+  })
+}
+
 test "each stretch of damaged frames gets a line, and so does a wrong end" with scenarios {
   with_saved_codes(() => {
     expect run_command("encode mfm.json letter --frame 16 -o wire") == CommandResult {}

@@ -59,10 +59,13 @@ pub fn Marks.new(limits: Limits, lead_in: Run) -> Marks {
 }
 
 fn sign_cells(pattern: u64, gap: Size) -> List<u8> {
-  var pen = Pen { gap, cells: List.filled(sign_runs * (gap + 1) / 8, u8(0)) }
+  var pen = Pen { gap, cells: List.filled((sign_runs * gap + sign_runs / 2) / 8, u8(0)) }
   pen.sign(pattern)
   take pen.cells
 }
+
+// The cells for a pattern of 48 runs, of which half are long. They fill whole bytes.
+pub fn Marks.sign(self, pattern: u64) -> List<u8> { sign_cells(pattern, @gap) }
 
 fn Marks.sign_length(self) -> Size { sign_runs * @gap + sign_runs / 2 }
 

@@ -7,6 +7,7 @@ import ./bits
 import ./conversion { Conversion, Job, Progress, Written, all_is_output, nothing_is_output }
 import ./deframing { Deframer }
 import ./frames { Framer, Framing }
+import ./leader { Leader }
 import ./splicing
 import ./tracking { Tracker }
 
@@ -299,35 +300,49 @@ pub fn Input.read(self, start: Size, edit part: [u8]) {
 }
 
 // Prints if there's no path. Returns all that was passed on to be written.
-pub fn encode_frames(framer: Framer, input: Input, out: Path?) -> ProofOnly<Written> {
-  // A framed recording obeys the limits everywhere, marks included.
+pub fn encode_frames(
+  leader: Leader,
+  framer: Framer,
+  input: Input,
+  out: Path?,
+) -> ProofOnly<Written> {
+  proved require leader.fits(framer.framing.marks)
+
+  // A framed recording obeys the limits everywhere, leader and marks included.
   claim if succeeds {
     framer.framing.marks.limits.allow(bits.unpacked(result.bytes))
   }
 
   var written: ProofOnly<Written>? = none
-  io.save_or_print(out, add => { written = write_frames(framer, input, add) })
+  io.save_or_print(out, add => { written = write_frames(leader, framer, input, add) })
   written else panic("the output was written")
 }
 
-fn write_frames(framer: Framer, input: Input, add: fn([u8]) fails io.Error) -> ProofOnly<Written> {
+fn write_frames(
+  leader: Leader,
+  framer: Framer,
+  input: Input,
+  add: fn([u8]) fails io.Error,
+) -> ProofOnly<Written> {
   spec limits = framer.framing.marks.limits
   spec lead_in = framer.framing.marks.lead_in
+  proved require leader.fits(framer.framing.marks)
   claim if succeeds { limits.allow(bits.unpacked(result.bytes)) }
 
-  var written: ProofOnly<Written> = proof_only(Written { bytes: [] })
+  add(leader.cells)
+  var written: ProofOnly<Written> = proof_only(Written { bytes: leader.cells })
   for number in 0..framer.pieces().ceil_div(batch_size) {
     // What's written keeps the limits, and any piece may follow it.
-    invariant framer.can_splice(written.bytes)
+    invariant splicing.leads(limits, leader.zeros_before, written.bytes, lead_in)
 
     for cells in record_batch(framer, input, number * batch_size) {
       add(cells)
-      proof splicing.joins(limits, lead_in, written.bytes, lead_in, cells, lead_in)
+      proof splicing.joins(limits, leader.zeros_before, written.bytes, lead_in, cells, lead_in)
       written = proof_only(Written { bytes: written.bytes + cells })
     }
   }
 
-  proof splicing.keeps_limits(limits, lead_in, written.bytes, lead_in)
+  proof splicing.keeps_limits(limits, leader.zeros_before, written.bytes, lead_in)
   written
 }
 

@@ -124,7 +124,8 @@ test "with frames too, a long file that changes is a read error, and the old out
   change_input(edit rng)
 
   framer = Framer.new(line_code, 1024, input.size())
-  expect encode_frames(framer, input, out) fails io.Error { reason: :changed, .. }
+  leader = Leader.new(framer.framing.marks, 0)
+  expect encode_frames(leader, framer, input, out) fails io.Error { reason: :changed, .. }
   expect decode_frames(edit deframer, input, out) fails io.Error { reason: :changed, .. }
   expect io.read("out") == "old".bytes
 }
