@@ -194,23 +194,61 @@ fn Marks.read_size(self, cells: [u8], at: Size, most: DataSize) -> DataSize {
 // How many of a mark's first reversals `search` goes by.
 const anchors = 12
 
-// The first cell from `start` up to `end` where a mark begins that has both of its signs. It tries
-// 56 places at a time, and misses a mark that has lost one of its first few reversals.
+// The first cell from `start` up to `end` where a mark begins that has both of its signs. It misses
+// a mark that has lost one of its first few reversals.
 pub fn Marks.search(self, cells: [u8], start: Size, end: Size, kind: Kind) -> Size? {
   (head, tail) = @signs[Int(kind)]
   filler = @length(kind) - @body_length(kind)
   var reversals = bits.ones(head)
   offsets = List.filled_by(anchors, _ => filler + (reversals.next() else panic("a sign has more")))
+  scan(cells, start, end, [offsets], at => {
+    @is_at(head, cells, at + filler) and @is_at(tail, cells, at + filler + @stride(kind))
+  })
+}
+
+// Where the first mark of any frame begins, which may be before the cells do. One of its signs is
+// enough, so this is right to within a slip, even through the most flips.
+pub fn Marks.find_first(self, cells: [u8]) -> Int? {
+  var earliest: Size = 8 * cells.size, mark: Int? = none
+  for kind in [Kind.full, :last] {
+    (head, tail) = @signs[Int(kind)]
+    filler = @length(kind) - @body_length(kind)
+    for (sign, offset) in [(head, filler), (tail, filler + @stride(kind))] {
+      if @find_sign(sign, cells, earliest) is some(at) { (earliest, mark) = (at, at - offset) }
+    }
+  }
+
+  mark
+}
+
+// The first cell before `end` where a sign begins. The flips can't reach every group of reversals.
+fn Marks.find_sign(self, sign: [u8], cells: [u8], end: Size) -> Size? {
+  var groups = List.filled(max_flips + 1, List<Int>())
+  for number, offset in bits.ones(sign).list() { groups[number % groups.size].push(offset) }
+  scan(cells, 0, end, groups, at => @is_at(sign, cells, at))
+}
+
+// The first place from `start` up to `end` that `is_match` accepts, of those that have a reversal
+// at each offset of some group. It tries 56 places at a time.
+fn scan(
+  cells: [u8],
+  start: Size,
+  end: Size,
+  groups: [List<Int>],
+  is_match: fn(Size) -> Bool,
+) -> Size? {
   for first in start..end by 56 {
     width = min(end - first, 56)
-    var places = u64.max_value()
-    for offset in offsets { places &= bits.field(cells, first + offset, width) }
+    var places: u64 = 0
+    for offsets in groups {
+      var whole = u64.max_value()
+      for offset in offsets { whole &= bits.field(cells, first + offset, width) }
+      places |= whole
+    }
+
     while places != 0 {
       at = first + width - places.bit_width()
-      if @is_at(head, cells, at + filler) and @is_at(tail, cells, at + filler + @stride(kind)) {
-        return at
-      }
-
+      if is_match(at) { return at }
       places ^= u64(1) << (places.bit_width() - 1)
     }
   }

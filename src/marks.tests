@@ -1,4 +1,5 @@
 import random
+import ./leader { Leader }
 import ./samples { bit_text, obeys, packed, slipped }
 
 test "a mark keeps the limits after any run, and ends with the zeros that the encoder expects" {
@@ -111,4 +112,56 @@ test "a search finds a mark at any cell of its range, and at no other" (kind: Ki
   cells = packed("1".repeat(at) + bit_text(marks.make(kind, 0, 0)))
   expect marks.search(cells, 0, at + 1, kind) == at and marks.search(cells, at, 999, kind) == at
   expect marks.search(cells, 0, at, kind) is none and marks.search(cells, at + 1, 999, kind) is none
+}
+
+test "the first mark is found after a leader, with a slip anywhere in it and the most flips" {
+  set_time_limit(120s)
+  (marks, kind) = (with_gap(each(1, 2, 3, 4)), each(Kind.full, :last))
+  leader = bit_text(Leader.new(marks, 40).cells)
+  var rng = random.new(1)
+  for place in 0..marks.length(kind) {
+    (left, slip, size) = (rng.below(leader.size), rng.between(-8, 8), rng.below(100))
+    recorded = bit_text(marks.make(kind, size, 0) + rng.bytes(2))
+    var cells = packed(leader.last_bytes(left) + slipped(recorded, place, slip, edit rng))
+    for _ in 0..max_flips { bits.flip(edit cells, left + rng.below(marks.length(kind))) }
+
+    at = marks.find_first(cells) else panic("it has a mark")
+    expect at == left or at == left + slip
+    [found] = Kind.all.filter_map(sought => marks.find_near(cells, max(at, 0), sought, 99)) else {
+      panic("just one kind is found")
+    }
+
+    expect found.kind == kind and found.size == if kind is :last { size } else { 99 }
+  }
+}
+
+test "a sign is found though it has lost any four of its reversals" (lost: [u8; 4], place: u8) {
+  marks = with_gap(each(1, 3, 70))
+  sign = marks.signs[0].0
+  var cells = packed("0".repeat(place) + bit_text(sign))
+  reversals = bits.ones(cells).list()
+  for number in lost { bits.clear(edit cells, reversals[number % sign_runs]) }
+  expect marks.find_sign(sign, cells, 8 * cells.size) == Int(place)
+}
+
+// A sign differs from the cells at a place by those reversals of each that don't meet the other's.
+test "for any limits, no flips make a sign appear in a leader, or before the first mark's head" {
+  set_time_limit(120s)
+  (marks, kind) = (with_gap(each(1..=widest_gap)), each(Kind.full, :last))
+  length = marks.sign_length()
+  recorded = bits.ones(Leader.new(marks, length / 4).cells + marks.make(kind, 0, 0)).list()
+  head = 2 * length + marks.length(kind) - marks.body_length(kind)
+  for sought in Kind.all.map(other => other.head) + Kind.all.map(other => other.tail) {
+    var meetings = List.filled(head, 0)
+    for offset in bits.ones(marks.sign(sought)) {
+      for one in recorded {
+        at = one - offset
+        if not (0 <= at < head) { continue }
+        meetings[at] += 1
+        if sign_runs - meetings[at] > 2 * max_flips { continue }
+        ones = recorded.count(cell => at <= cell < at + length)
+        expect sign_runs + ones - 2 * meetings[at] > 2 * max_flips
+      }
+    }
+  }
 }
