@@ -18,9 +18,15 @@ pub type Deframer {
 }
   claim @tracker.framing.layout == @player.line_code().layout()
 
-pub fn Deframer.new(line_code: Code, frame_size: FrameSize, recording_size: Size) -> Deframer {
+// The first mark should begin at cell `start`.
+pub fn Deframer.new(
+  line_code: Code,
+  frame_size: FrameSize,
+  recording_size: Size,
+  start: Size = 0,
+) -> Deframer {
   Deframer {
-    tracker: Tracker.new(Framing.new(line_code, frame_size)),
+    tracker: Tracker.new(Framing.new(line_code, frame_size), start),
     player: Player.new(line_code, recording_size),
   }
 }

@@ -2,6 +2,7 @@ import random { Rng }
 import sim
 import ./decoder { Decoder }
 import ./encoder { State, Zeros }
+import ./leader { Leader }
 import ./marks { Kind, max_flips }
 import ./recording
 import ./samples { Sample, bit_text, framed, packed, slipped }
@@ -11,7 +12,8 @@ data Decoded { data: List<u8>, damage: List<Damage> = [], ending: Ending = :exac
 
 // Returns none if no mark is found.
 fn decode(line_code: Code, frame_size: FrameSize, cells: [u8]) -> Decoded? {
-  var deframer = Deframer.new(line_code, frame_size, cells.size), data = List<u8>()
+  start = leader.length(Framing.new(line_code, frame_size).marks, cells)
+  var deframer = Deframer.new(line_code, frame_size, cells.size, start), data = List<u8>()
   for chunk in cells.chunks(300) { data.append(deframer.add(chunk, false)) }
   data.append(deframer.add([], true))
   if not deframer.tracker.has_found_mark { return none }
@@ -212,4 +214,58 @@ test "edited tables work whose first state expects more zeros than the limits al
   data = copy "Dear Sirs, the spools of wire came today".bytes
   cells = framed(line_code, 16, data)
   expect samples.obeys(bit_text(cells), 0, 1) and decode(line_code, 16, cells) == Decoded { data }
+}
+
+fn leader_text(framing: Framing, size: Size) -> Text {
+  bit_text(Leader.new(framing.marks, size).cells)
+}
+
+test "a recording comes back whichever cell of its leader is played first" {
+  set_time_limit(120s)
+  line_code = each(Sample.golden, :gcr, :one_seven, :remembering).code()
+  framing = Framing.new(line_code, 16)
+  var rng = random.new(1)
+  data = rng.bytes(each(0, 20))
+  (idle, recorded) =
+    (leader_text(framing, framing.period() / 8), bit_text(framed(line_code, 16, data)))
+  for first in 0..=idle.size {
+    expect decode(line_code, 16, packed("{idle[first..]}{recorded}")) == Decoded { data }
+  }
+}
+
+test "a leader changes nothing, whatever flips, imitations or additions come after it" (
+  sample: Sample,
+  seed: Int,
+) {
+  (line_code, frame_size) = (sample.code(), sim.one_of([16, 150, 1000]))
+  framing = Framing.new(line_code, frame_size)
+  var rng = random.new(seed)
+  data = rng.bytes(rng.below(3 * frame_size))
+  recorded = framed(line_code, frame_size, data)
+  var cells = flipped(framing, mark_spans(framing, data.size, recorded), recorded, edit rng)
+  cells.extend(rng.bytes(sim.one_of([0, 0, 1, 50])))
+
+  left = leader_text(framing, 1000).last_bytes(rng.below(sim.one_of([20, 400, 8000])))
+  expect decode(line_code, frame_size, packed("{left}{bit_text(cells)}"))
+    == decode(line_code, frame_size, cells)
+}
+
+test "with a leader too, a file that's cut anywhere is cut short, or has no mark yet" {
+  line_code = each(Sample.golden, :gcr, :one_seven, :remembering).code()
+  (framing, left) = (Framing.new(line_code, 16), each(1, 807, 1600))
+  var rng = random.new(1)
+  data = rng.bytes(20)
+  recorded = framed(line_code, 16, data)
+  spans = mark_spans(framing, data.size, recorded)
+  cells = packed("{leader_text(framing, 200).last_bytes(left)}{bit_text(recorded)}")
+  for size in 0..cells.size {
+    decoded = decode(line_code, 16, cells[..size]) else {
+      expect 8 * size < left + spans[0].end
+      continue
+    }
+
+    whole = min(16 * spans[1..].count(mark => left + mark.start <= 8 * size), data.size)
+    expect 8 * size >= left + spans[0].end and decoded.ending == :cut_short
+    expect data.starts_with(decoded.data) and decoded.data.size >= whole
+  }
 }

@@ -1,7 +1,7 @@
 // Idle wire before a framed recording. It's one sign over and over, which no mark has.
 import ./bits
 import ./constraint { Run }
-import ./marks { Marks }
+import ./marks { Marks, are_alike, max_slip }
 import ./splicing
 
 pub const max_leader = 1_000_000
@@ -36,4 +36,28 @@ pub fn Leader.new(marks: Marks, size: LeaderSize) -> Leader {
   }
 
   Leader { zeros_before, cells }
+}
+
+// How many of a file's first cells are what's left of a leader, to within a slip. Anything else
+// that comes before a mark counts as 0, and is left to the tracker.
+pub fn length(marks: Marks, cells: [u8]) -> Size {
+  mark = max(marks.find_first(cells) else 0, 0)
+  if is_before(marks, cells, mark) { mark } else { 0 }
+}
+
+// Whether some stretch of the cells is as it would be in a leader that ends within a slip of `end`.
+fn is_before(marks: Marks, cells: [u8], end: Size) -> Bool {
+  // There's room for two stretches, far enough apart that a slip can't reach both. The lead-in is
+  // left out, since it looks like silence.
+  stretch = min((end - marks.lead_in - max_slip) / 2, marks.sign_length())
+  if stretch <= 0 { return true }
+
+  model = Leader.new(marks, min((end + max_slip).ceil_div(8), max_leader)).cells
+  for back in marks.lead_in + stretch..=min(end, 8 * model.size - max_slip) by stretch + max_slip {
+    for slip in -max_slip..=max_slip {
+      if are_alike(model, 8 * model.size - back + slip, cells, end - back, stretch) { return true }
+    }
+  }
+
+  false
 }

@@ -1,5 +1,7 @@
+import random
 import ./constraint { Limits }
-import ./samples { bit_text, obeys }
+import ./marks { Kind, max_flips }
+import ./samples { bit_text, obeys, packed, slipped }
 
 test "a leader of any size keeps the limits, up to and into the first mark" {
   (shortest, longest) = each((0, 1), (0, 2), (0, 255), (1, 2), (1, 7), (2, 10), (22, 23), (84, 99))
@@ -14,4 +16,55 @@ test "a leader is its sign over and over, and then the lead-in" {
   cells = runs.replace("L", "0001").replace("S", "001") + "0"
   marks = Marks.new(Limits { shortest: 1, longest: 7 }, 1)
   expect bit_text(Leader.new(marks, 50).cells) == cells.last_bytes(400)
+}
+
+fn any_marks() -> Marks {
+  (shortest, longest) = each((0, 1), (0, 255), (1, 7), (5, 16))
+  Marks.new(Limits { shortest, longest }, each(0, longest))
+}
+
+// Enough for three whole stretches.
+fn long_leader(marks: Marks) -> Text {
+  bit_text(Leader.new(marks, (marks.sign_length() + marks.lead_in) / 2).cells)
+}
+
+test "what's left of a leader is measured exactly, however little that is" {
+  set_time_limit(120s)
+  marks = any_marks()
+  (whole, mark) =
+    (long_leader(marks), bit_text(marks.make(each(Kind.full, :last), 5, marks.lead_in)))
+  for left in 0..=whole.size {
+    expect length(marks, packed("{whole.last_bytes(left)}{mark}")) == left
+  }
+}
+
+test "it's measured through the most flips, and a slip in it or in the first mark" {
+  set_time_limit(120s)
+  marks = any_marks()
+  (whole, mark) =
+    (long_leader(marks), bit_text(marks.make(each(Kind.full, :last), 5, marks.lead_in)))
+  var rng = random.new(1)
+  for left in 1..=whole.size {
+    var flipped = packed("{whole.last_bytes(left)}{mark}")
+    for _ in 0..max_flips {
+      bits.flip(edit flipped, rng.below(left))
+      bits.flip(edit flipped, left + rng.below(mark.size))
+    }
+
+    (place, slip) = (rng.below(left + mark.size - max_slip), rng.between(-max_slip, max_slip))
+    found = length(marks, packed(slipped(bit_text(flipped), place, slip, edit rng)))
+    expect found == max(left + slip, 0) or found == left and place + max_slip > left
+  }
+}
+
+test "silence, noise or another pattern before a mark is no leader" {
+  marks = any_marks()
+  mark = marks.make(:full, 0, marks.lead_in)
+  var rng = random.new(1)
+  for size in (marks.sign_length() + marks.lead_in) / 8..300 {
+    other = List.filled(size, marks.sign(0xaaaa_aaaa_aaaa)).flatten()
+    for junk in [List.filled(size, u8(0)), rng.bytes(size), copy other[..size]] {
+      expect length(marks, junk + mark) == 0
+    }
+  }
 }

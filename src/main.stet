@@ -11,7 +11,7 @@ import ./deframing { Deframer }
 import ./dictation { Dictation }
 import ./draws { Draws }
 import ./framed_simulation { Trial }
-import ./frames { FrameSize, Framer }
+import ./frames { FrameSize, Framer, Framing }
 import ./leader { Leader, LeaderSize }
 import ./report
 import ./request { Footprint, Fraction, Refusal, Request }
@@ -144,13 +144,15 @@ fn decode(code_file: cli.File, input: cli.FileOrDash?, options: Decode) {
 }
 
 fn decode_frames(line_code: Code, size: FrameSize, cells: Input, out: Path?) {
-  var deframer = Deframer.new(line_code, size, cells.size())
-  if not transfer.has_mark(deframer.tracker.framing, cells) {
+  framing = Framing.new(line_code, size)
+  start = transfer.leader_length(framing.marks, cells)
+  if not transfer.has_mark(framing, start, cells) {
     fail Rejected {
       message: "no sync mark was found. Was it recorded with --frame, and this code?",
     }
   }
 
+  var deframer = Deframer.new(line_code, size, cells.size(), start)
   transfer.decode_frames(edit deframer, cells, out)
   messages = report.faults(deframer.damage, deframer.tracker.ending())
   if messages.size > 0 { fail Damaged { messages } }

@@ -181,6 +181,32 @@ test "a leader has exactly its bytes, and the recording follows it unchanged" wi
   })
 }
 
+test "a memo, or nothing at all, comes back from behind a leader" with scenarios {
+  set_time_limit(120s)
+  memo = "Memo: thread the spool, wait for the hum, and only then begin to speak.\n"
+  with_saved_codes(() => {
+    write_file("memo", memo)
+    expect run_command("encode rll.json memo --frame 16 --leader 5000 -o memo.wire")
+      == CommandResult {}
+    expect run_command("decode rll.json memo.wire --frame 16") == CommandResult { stdout: memo }
+    expect run_command("encode mfm.json --frame 1024 --leader 1000000 -o empty.wire")
+      == CommandResult {}
+    expect run_command("decode mfm.json empty.wire --frame 1024") == CommandResult {}
+  })
+}
+
+test "a file with nothing but leader has no mark" with scenarios {
+  with_saved_codes(() => {
+    expect run_command("encode rll.json --frame 16 --leader 5000 -o wire") == CommandResult {}
+    cells = read_file_bytes("wire") else panic("it was saved")
+    for (start, end) in [(0, 5000), (1000, 5000), (4999, 5000), (0, 777)] {
+      write_file("idle", cells[start..end])
+      expect run_command("decode rll.json idle --frame 16")
+        == refused("no sync mark was found. Was it recorded with --frame, and this code?")
+    }
+  })
+}
+
 test "a leader that's out of range or has no frames exits with 2, unless it's 0" with scenarios {
   with_saved_codes(() => {
     for (options, word) in [

@@ -67,7 +67,7 @@ fn sign_cells(pattern: u64, gap: Size) -> List<u8> {
 // The cells for a pattern of 48 runs, of which half are long. They fill whole bytes.
 pub fn Marks.sign(self, pattern: u64) -> List<u8> { sign_cells(pattern, @gap) }
 
-fn Marks.sign_length(self) -> Size { sign_runs * @gap + sign_runs / 2 }
+pub fn Marks.sign_length(self) -> Size { sign_runs * @gap + sign_runs / 2 }
 
 // Each bit of a size is a long run and a short one, in either order.
 fn Marks.bit_length(self) -> Size { 2 * @gap + 1 }
@@ -163,10 +163,17 @@ fn Marks.locate(self, sign: [u8], cells: [u8], at: Size) -> Size? {
 }
 
 fn Marks.is_at(self, sign: [u8], cells: [u8], at: Size) -> Bool {
+  are_alike(sign, 0, cells, at, @sign_length())
+}
+
+// Whether two stretches of this length, from cells `start` and `at`, are within the flips of a
+// mark.
+pub inline fn are_alike(model: [u8], start: Size, cells: [u8], at: Size, length: Size) -> Bool {
   var flips = 0
-  for first in 0..@sign_length() by 56 {
-    width = min(@sign_length() - first, 56)
-    flips += (bits.field(sign, first, width) ^ bits.field(cells, at + first, width)).count_ones()
+  for first in 0..length by 56 {
+    width = min(length - first, 56)
+    expected = bits.field(model, start + first, width)
+    flips += (expected ^ bits.field(cells, at + first, width)).count_ones()
     if flips > max_flips { return false }
   }
 

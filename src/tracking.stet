@@ -23,7 +23,10 @@ pub type Tracker {
   whole_size: Size? = none,
 }
 
-pub fn Tracker.new(take framing: Framing) -> Tracker { Tracker { framing } }
+// The first mark should begin at cell `start`, which is after any leader.
+pub fn Tracker.new(take framing: Framing, start: Size = 0) -> Tracker {
+  Tracker { framing, at: start }
+}
 
 // Returns the next frames, whose cells are kept until the next call. The final one may be cut.
 pub fn Tracker.add(edit self, more: [u8], is_final: Bool) -> List<Frame> {

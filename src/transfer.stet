@@ -8,6 +8,7 @@ import ./conversion { Conversion, Job, Progress, Written, all_is_output, nothing
 import ./deframing { Deframer }
 import ./frames { Framer, Framing }
 import ./leader { Leader }
+import ./marks { Marks }
 import ./splicing
 import ./tracking { Tracker }
 
@@ -377,9 +378,16 @@ fn Input.each_chunk(self, visit: fn([u8], Bool) -> Bool fails io.Error) {
   }
 }
 
+// The cells of leader that the input begins with. One chunk has room for the longest, and a mark.
+pub fn leader_length(marks: Marks, input: Input) -> Size {
+  var cells = List.filled(min(chunk_size, input.size()), u8(0))
+  input.read(0, edit cells)
+  leader.length(marks, cells)
+}
+
 // Reads as far as the first mark.
-pub fn has_mark(framing: Framing, input: Input) -> Bool {
-  var tracker = Tracker.new(framing)
+pub fn has_mark(framing: Framing, start: Size, input: Input) -> Bool {
+  var tracker = Tracker.new(framing, start)
   input.each_chunk((cells, is_final) => {
     _ = tracker.add(cells, is_final)
     not tracker.has_found_mark
