@@ -12,7 +12,7 @@ data Decoded { data: List<u8>, damage: List<Damage> = [], ending: Ending = :exac
 
 // Returns none if no mark is found.
 fn decode(line_code: Code, frame_size: FrameSize, cells: [u8]) -> Decoded? {
-  start = leader.length(Framing.new(line_code, frame_size).marks, cells)
+  start = leader.length(Framing.new(line_code, frame_size), cells)
   var deframer = Deframer.new(line_code, frame_size, cells.size, start), data = List<u8>()
   for chunk in cells.chunks(300) { data.append(deframer.add(chunk, false)) }
   data.append(deframer.add([], true))
@@ -267,5 +267,19 @@ test "with a leader too, a file that's cut anywhere is cut short, or has no mark
     whole = min(16 * spans[1..].count(mark => left + mark.start <= 8 * size), data.size)
     expect 8 * size >= left + spans[0].end and decoded.ending == :cut_short
     expect data.starts_with(decoded.data) and decoded.data.size >= whole
+  }
+}
+
+test "all the data comes back though the first mark is wiped out, or else the leader's end" {
+  (line_code, frame_size) =
+    (each(Sample.golden, :gcr, :one_seven, :remembering).code(), each(16..40))
+  marks = Framing.new(line_code, frame_size).marks
+  var rng = random.new(1)
+  data = rng.bytes(3 * frame_size)
+  recorded = Leader.new(marks, 1000).cells + framed(line_code, frame_size, data)
+  for (start, end) in [(1000, 1000 + marks.length(:full) / 8), (980, 1000), (300, 1000)] {
+    var cells = copy recorded
+    cells[start..end].fill(0)
+    expect decode(line_code, frame_size, cells) == Decoded { data }
   }
 }

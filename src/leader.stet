@@ -1,6 +1,7 @@
 // Idle wire before a framed recording. It's one sign over and over, which no mark has.
 import ./bits
 import ./constraint { Run }
+import ./frames { Framing }
 import ./marks { Marks, are_alike, max_slip }
 import ./splicing
 
@@ -40,24 +41,40 @@ pub fn Leader.new(marks: Marks, size: LeaderSize) -> Leader {
 
 // How many of a file's first cells are what's left of a leader, to within a slip. Anything else
 // that comes before a mark counts as 0, and is left to the tracker.
-pub fn length(marks: Marks, cells: [u8]) -> Size {
+pub fn length(framing: Framing, cells: [u8]) -> Size {
+  marks = framing.marks
   mark = max(marks.find_first(cells) else 0, 0)
-  if is_before(marks, cells, mark) { mark } else { 0 }
+  unknown = cells_since_idle(marks, cells, mark)
+
+  // If a leader ends one frame earlier, then the first mark was wiped out. A short one is too
+  // little to go by.
+  earlier = mark - framing.period()
+  if earlier >= 2 * marks.sign_length() + marks.lead_in
+      and (unknown else mark) > framing.period() - marks.sign_length()
+      and cells_since_idle(marks, cells, earlier) == 0 {
+    return earlier
+  }
+
+  if unknown is none { 0 } else { mark }
 }
 
-// Whether some stretch of the cells is as it would be in a leader that ends within a slip of `end`.
-fn is_before(marks: Marks, cells: [u8], end: Size) -> Bool {
+// Finds the last stretch of cells that's as it would be in a leader that ends within a slip of
+// `end`, and returns how far it is from that leader's last stretch.
+fn cells_since_idle(marks: Marks, cells: [u8], end: Size) -> Size? {
   // There's room for two stretches, far enough apart that a slip can't reach both. The lead-in is
   // left out, since it looks like silence.
   stretch = min((end - marks.lead_in - max_slip) / 2, marks.sign_length())
-  if stretch <= 0 { return true }
+  if stretch <= 0 { return 0 }
 
   model = Leader.new(marks, min((end + max_slip).ceil_div(8), max_leader)).cells
-  for back in marks.lead_in + stretch..=min(end, 8 * model.size - max_slip) by stretch + max_slip {
+  nearest = marks.lead_in + stretch
+  for back in nearest..=min(end, 8 * model.size - max_slip) by stretch + max_slip {
     for slip in -max_slip..=max_slip {
-      if are_alike(model, 8 * model.size - back + slip, cells, end - back, stretch) { return true }
+      if are_alike(model, 8 * model.size - back + slip, cells, end - back, stretch) {
+        return back - nearest
+      }
     }
   }
 
-  false
+  none
 }

@@ -1,5 +1,6 @@
 import random
-import ./constraint { Limits }
+import ./constraint { Limits, Rate }
+import ./layout { Layout }
 import ./marks { Kind, max_flips }
 import ./samples { bit_text, obeys, packed, slipped }
 
@@ -23,6 +24,12 @@ fn any_marks() -> Marks {
   Marks.new(Limits { shortest, longest }, each(0, longest))
 }
 
+// With the shortest frames that there can be.
+fn measure(marks: Marks, cells: [u8]) -> Size {
+  layout = Layout { rate: Rate { data_bits: 23, word_bits: 24 }, margin: 0 }
+  length(Framing { frame_size: 16, layout, marks }, cells)
+}
+
 // Enough for three whole stretches.
 fn long_leader(marks: Marks) -> Text {
   bit_text(Leader.new(marks, (marks.sign_length() + marks.lead_in) / 2).cells)
@@ -34,7 +41,7 @@ test "what's left of a leader is measured exactly, however little that is" {
   (whole, mark) =
     (long_leader(marks), bit_text(marks.make(each(Kind.full, :last), 5, marks.lead_in)))
   for left in 0..=whole.size {
-    expect length(marks, packed("{whole.last_bytes(left)}{mark}")) == left
+    expect measure(marks, packed("{whole.last_bytes(left)}{mark}")) == left
   }
 }
 
@@ -52,7 +59,7 @@ test "it's measured through the most flips, and a slip in it or in the first mar
     }
 
     (place, slip) = (rng.below(left + mark.size - max_slip), rng.between(-max_slip, max_slip))
-    found = length(marks, packed(slipped(bit_text(flipped), place, slip, edit rng)))
+    found = measure(marks, packed(slipped(bit_text(flipped), place, slip, edit rng)))
     expect found == max(left + slip, 0) or found == left and place + max_slip > left
   }
 }
@@ -64,7 +71,7 @@ test "silence, noise or another pattern before a mark is no leader" {
   for size in (marks.sign_length() + marks.lead_in) / 8..300 {
     other = List.filled(size, marks.sign(0xaaaa_aaaa_aaaa)).flatten()
     for junk in [List.filled(size, u8(0)), rng.bytes(size), copy other[..size]] {
-      expect length(marks, junk + mark) == 0
+      expect measure(marks, junk + mark) == 0
     }
   }
 }

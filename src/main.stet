@@ -145,7 +145,7 @@ fn decode(code_file: cli.File, input: cli.FileOrDash?, options: Decode) {
 
 fn decode_frames(line_code: Code, size: FrameSize, cells: Input, out: Path?) {
   framing = Framing.new(line_code, size)
-  start = transfer.leader_length(framing.marks, cells)
+  start = transfer.leader_length(framing, cells)
   if not transfer.has_mark(framing, start, cells) {
     fail Rejected {
       message: "no sync mark was found. Was it recorded with --frame, and this code?",

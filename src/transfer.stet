@@ -8,7 +8,6 @@ import ./conversion { Conversion, Job, Progress, Written, all_is_output, nothing
 import ./deframing { Deframer }
 import ./frames { Framer, Framing }
 import ./leader { Leader }
-import ./marks { Marks }
 import ./splicing
 import ./tracking { Tracker }
 
@@ -379,10 +378,10 @@ fn Input.each_chunk(self, visit: fn([u8], Bool) -> Bool fails io.Error) {
 }
 
 // The cells of leader that the input begins with. One chunk has room for the longest, and a mark.
-pub fn leader_length(marks: Marks, input: Input) -> Size {
+pub fn leader_length(framing: Framing, input: Input) -> Size {
   var cells = List.filled(min(chunk_size, input.size()), u8(0))
   input.read(0, edit cells)
-  leader.length(marks, cells)
+  leader.length(framing, cells)
 }
 
 // Reads as far as the first mark.
