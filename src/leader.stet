@@ -2,7 +2,7 @@
 import ./bits
 import ./constraint { Run }
 import ./frames { Framing }
-import ./marks { Marks, are_alike, max_slip }
+import ./marks { Marks, are_alike, max_flips, max_slip }
 import ./splicing
 
 pub const max_leader = 1_000_000
@@ -44,6 +44,10 @@ pub fn Leader.new(marks: Marks, size: LeaderSize) -> Leader {
 pub fn length(framing: Framing, cells: [u8]) -> Size {
   marks = framing.marks
   mark = max(marks.find_first(cells) else 0, 0)
+  if mark < marks.sign_length() + marks.lead_in {
+    return if is_remnant(marks, cells, mark) { mark } else { 0 }
+  }
+
   unknown = cells_since_idle(marks, cells, mark)
 
   // If a leader ends one frame earlier, then the first mark was wiped out. A short one is too
@@ -58,14 +62,41 @@ pub fn length(framing: Framing, cells: [u8]) -> Size {
   if unknown is none { 0 } else { mark }
 }
 
+// Whether the cells before `end` are a leader's last, but for one slip and the flips of a mark.
+// Part of so few cells would be like a leader by chance.
+fn is_remnant(marks: Marks, cells: [u8], end: Size) -> Bool {
+  model = Leader.new(marks, (end + max_slip).ceil_div(8)).cells
+  start = 8 * model.size - end
+  wrong_after = differences(model, start, cells, end)
+  for slip in -max_slip..=max_slip {
+    wrong_before = differences(model, start + slip, cells, end)
+    for place in 0..=end {
+      flips = wrong_before.partition_point(at => at < place)
+        + wrong_after.size
+        - wrong_after.partition_point(at => at < place + max(slip, 0))
+      if flips <= max_flips { return true }
+    }
+  }
+
+  false
+}
+
+// Which of the cells before `end` differ from those of the model, from its cell `start` on.
+fn differences(model: [u8], start: Size, cells: [u8], end: Size) -> List<Int> {
+  var wrong = List<Int>()
+  for at in 0..end {
+    if bits.field(cells, at, 1) != bits.field(model, start + at, 1) { wrong.push(at) }
+  }
+
+  wrong
+}
+
 // Finds the last stretch of cells that's as it would be in a leader that ends within a slip of
 // `end`, and returns how far it is from that leader's last stretch.
 fn cells_since_idle(marks: Marks, cells: [u8], end: Size) -> Size? {
   // There's room for two stretches, far enough apart that a slip can't reach both. The lead-in is
   // left out, since it looks like silence.
   stretch = min((end - marks.lead_in - max_slip) / 2, marks.sign_length())
-  if stretch <= 0 { return 0 }
-
   model = Leader.new(marks, min((end + max_slip).ceil_div(8), max_leader)).cells
   nearest = marks.lead_in + stretch
   for back in nearest..=min(end, 8 * model.size - max_slip) by stretch + max_slip {

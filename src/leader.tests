@@ -75,3 +75,12 @@ test "silence, noise or another pattern before a mark is no leader" {
     }
   }
 }
+
+test "nor is the start of a first mark that has gained far more than a slip" {
+  marks = Marks.new(Limits { shortest: 1, longest: 7 }, 0)
+  mark = bit_text(marks.make(each(Kind.full, :last), 5, 0))
+  var rng = random.new(1)
+  for gain in 56..400 {
+    expect measure(marks, packed(slipped(mark, 100, gain, edit rng))) == 0
+  }
+}
