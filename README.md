@@ -90,6 +90,33 @@ A mark is made of short runs, of d + 1 zeros, and long runs, of d + 2. If k is d
 Data that imitates a mark does no harm, since each mark says where the next one is, and the decoder
 looks within eight cells of there.
 
+## A leader
+The start of a spool is never played back whole. With `--frame`, `--leader L` records L bytes of idle
+wire first, up to 1,000,000. The framed recording follows, byte for byte as it would be without one.
+
+    $ linecode encode rll.json speech --frame 1024 --leader 5000 -o speech.wire
+    $ tail -c +1001 speech.wire | linecode decode rll.json --frame 1024 | cmp - speech
+
+Playback may begin at any cell of the leader. `decode` passes over what's left and says nothing of it,
+and its reports still count from the output's first byte. A file with nothing but leader has no sync
+mark. The longest leader adds about 0.02 seconds to `encode`, and 0.1 to `decode`.
+
+**What it holds.** No data, but a mark's short and long runs, in this pattern of 48 over and over:
+
+    LSLLLSLSLSSLLSLSLLSSSLSSLLLSSLLLSSLSLSSSLSLSSLLS
+
+It ends with a whole pattern and a mark's lead-in, and begins wherever that makes it L bytes long. No
+part of it looks like a mark's head or tail.
+
+**Damage.** `decode` finds the first head or tail in the file's first 1,048,576 bytes, and takes what's
+before that mark for a leader if it looks like one. Anything else is read as the start of the recording.
+- A leader can have four flips, and slips that are as far apart as those in a recording. The first
+  mark keeps its own limits.
+- A leader with more damage is still passed over, if some stretch of it is recognized. Stretches are as
+  long as the pattern, and have to be within four flips, and within a slip of their place.
+- If the first mark is wiped out, the leader's end takes its place. That needs a second frame, and two
+  patterns of leader.
+
 ## The wire
     $ linecode simulate rll.json --density 22
     ...
@@ -158,8 +185,10 @@ first four are about plain recordings. They're stated in src/rules.stet, and hol
   window that were allowed.
 - In `simulate` without frames, the wrong bits and spoiled bytes of a piece are those that decoding all
   of it would find, provided that the piece as it was recorded decodes to its data.
-- A framed recording obeys the limits from its first bit to its last. For the frames and the joins that's
-  proved outright. Each mark is checked as it's made, and that the check always passes is only tested.
+- A framed recording obeys the limits from its first bit to its last, with any leader. For the frames and
+  the joins that's proved outright. The leader and each mark are checked as they're made, and that those
+  checks always pass is only tested.
+- A leader is made with exactly the bytes that were asked for.
 - Each frame is recorded as a plain recording that begins with its data. If a frame is read from the cell
   where it begins, it gives all of its bytes, and every bit whose window is intact is right, wherever
   slips have moved it and whatever is around it. Finding that cell is only tested, and so is dividing
@@ -186,6 +215,9 @@ these. That good tables do pass is only tested.
   One test covers every length of run that a code can have, every slip and every place for it, and shows
   that four flips can't make a head or a tail look like another kind's, or put it in a wrong place.
   Others decode recordings with random slips, flips and imitated marks, or cut at every byte.
+- That a leader is passed over, that the recording after it is unchanged, and that silence or noise isn't
+  taken for one. Tests begin playback at every cell of short leaders, and add flips and slips. One covers
+  every length of run, and shows that four flips can't make a head or a tail appear in a leader.
 - The reports for frames, what they add to a recording's length, and their speed. Memory was measured
   by hand.
 - The capacity, and that a rate is called above capacity exactly if it is.
@@ -204,4 +236,5 @@ these. That good tables do pass is only tested.
 
 The scripts in test/ run the built program. They carry 4 MB through nine codes, check the limits, the
 round trip and flips from outside, and try 60 requests at the edge of capacity, and real links and pipes.
-They also put hundreds of slips in framed recordings of six codes, and carry an hour in frames.
+They also put hundreds of slips in framed recordings of six codes, carry an hour in frames, and cut
+and time the longest leader.
