@@ -169,42 +169,44 @@ data's size is worked out from the recording's (src/layout.stet).
 | 141 | The pipe that `encode` or `decode` was printing to was closed, as by `head` |
 
 ## What's proved, checked and tested
-**Proved,** for any code that's accepted, compiled or edited, and any data of up to 2^48 bytes. The
-first four are about plain recordings. They're stated in src/rules.stet, and hold for the fast code that
-`encode` and `decode` run, with its shuffles, tables, guessed states and joined pieces.
-- A recording obeys the code's limits from its first bit to its last, across words and across pieces.
+**Proved,** for any code that's accepted, compiled or edited, and any data of up to 2^48 bytes.
+
+Of codes:
+- A compiled code has the limits and the rate that were requested, and is within the states and the
+  window that were allowed.
+- Tables that pass the checks below are safe: the encoder keeps the limits from any state, and the
+  decoder gives the right data for every window that the encoder can make.
+
+Of plain recordings, as src/rules.stet states. These hold for the fast code that `encode` and `decode`
+run, and none of its shortcuts can change what's decoded, even from a damaged recording.
+- A recording obeys the code's limits from its first bit to its last, including across words.
 - A recording has the cells that its rate calls for, and less than a window and a byte more.
 - A recording decodes to exactly the bytes that went in, and its size is never refused.
 - However many cells are flipped, every data bit whose window has none of them comes back right.
-- Tables that pass the checks below are safe: the encoder keeps the limits from any state, and the
-  decoder gives the right data for every window that the encoder can make.
-- Retracing never changes what's decoded, even from a damaged recording. Nothing is proved of the
-  retracer itself. Its answer is encoded again on every piece, and one that gives the same cells is
-  proved to be the decoder's. Otherwise the decoder's tables are used.
-- A compiled code has the limits and the rate that were requested, and is within the states and the
-  window that were allowed.
-- In `simulate` without frames, the wrong bits and spoiled bytes of a piece are those that decoding all
-  of it would find, provided that the piece as it was recorded decodes to its data.
-- A framed recording obeys the limits from its first bit to its last, with any leader. For the frames and
-  the joins that's proved outright. The leader and each mark are checked as they're made, and that those
-  checks always pass is only tested.
-- A leader is made with exactly the bytes that were asked for.
-- Each frame is recorded as a plain recording that begins with its data. If a frame is read from the cell
-  where it begins, it gives all of its bytes, and every bit whose window is intact is right, wherever
-  slips have moved it and whatever is around it. Finding that cell is only tested, and so is dividing
-  the data into frames and putting them back in order.
+
+Of framed recordings, less is proved. That one decodes to what went in is only tested, with a leader
+or without.
+- A framed recording obeys the limits from its first bit to its last, with any leader. The leader and each
+  mark are checked as they're made, and that those checks always pass is only tested.
+- A leader is made as long as was asked. That it's then written once, before the first mark, is only tested.
+- A single frame gives back every bit whose window is intact, wherever slips have moved it, provided
+  that `decode` has found its first cell and its size. Finding those is only tested, and so are dividing
+  the data into frames, putting them in order, and each frame's check.
+
+Of `simulate` without frames, which carries the data a piece at a time:
+- Its counts of a piece's wrong bits and spoiled bytes are those that decoding the whole piece would
+  give, provided that the piece was recorded rightly. Cutting out the pieces, adding up their counts,
+  and all of its other figures are only tested.
 
 **Where the proofs stop:**
 - They cover runs that finish. That there's no panic or hang is only tested.
-- For plain `encode` and `decode`, they go from the bytes that each read gave to the bytes that are passed
-  on to be written, which src/transfer.stet notes beside those calls. They say nothing if a file's
-  contents change between two reads. Noticing that is only tested, and goes by the file's size and
-  time, so a change that keeps both is missed. Opening, buffering and saving files, the command line,
-  the printed reports and the tables' JSON are only tested too.
-- They don't cover the report of damage. That exit code 3 comes exactly when the output would have
-  another recording is only tested.
-- `simulate` uses the proved encoder and decoder, but joins its pieces itself. That, and its other
-  counts, are only tested.
+- They're about bytes in memory. With frames or without, reading and writing those bytes is only
+  tested, and so are the command line, the printed reports and the tables' JSON.
+- They say nothing if a file changes while it's read. Noticing that is only tested, and goes by the
+  file's size and time, so a change that keeps both is missed.
+- They don't cover any report of damage, so exit code 0 from `decode` doesn't prove that the data is
+  right. A plain recording gives exit code 3 exactly when encoding the output wouldn't give that
+  recording back, and that's only tested.
 
 **Checked each time that a code is compiled or loaded:** that its tables fit together, that its
 encoder keeps the limits, and that its decoder undoes the encoder. A code can't be made without passing
