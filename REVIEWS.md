@@ -78,3 +78,71 @@ first 400,002 bytes of one of 450,001 did.
   No round trip took a second, and a leader by itself always had no sync mark.
 - Odd values of `--leader`, extreme options for `simulate`, cut and edited tables, links, pipes, a full
   disk, a wrong N or code, two recordings joined, and a recording of a recording.
+
+## 2027-01-07, again, at 92edf0b
+The code is as it was above, so those bugs are still open. This review looked at the end of a recording,
+edited tables, the compiler's options and `simulate`. It found two more bugs in `decode --frame`. The
+first loses data, at times with exit code 0, and the second is small.
+
+The examples use `rll.json`, `speech` and `wipe` from above.
+
+### Bugs, worst first
+**4. A short dropout in the last mark drops the whole last frame, sometimes with no warning.**
+
+    linecode compile -d 0 -k 2 -r 4/5 -o gcr.json
+    head -c 1025 speech > memo
+    linecode encode gcr.json memo --frame 1024 -o w
+    wipe 1343 8             # in the last mark's first size, and nothing else
+    linecode decode gcr.json w --frame 1024 -o heard
+
+- Right: `memo`, since its frames and the mark's second size are intact. Wiping all of that mark, by
+  `wipe 1318 66`, does give `memo`. Failing that, exit code 3. The damage is beyond README.md's four flips,
+  so recovery isn't promised, but losing data without a word is wrong in any case.
+- Seen: 1,024 bytes, no message and exit code 0. It's silent when the last frame has one byte, as with
+  10,241 bytes too. (0,3) at 8/9 does the same, while (1,3), (1,7) and (2,7) exit with 3.
+
+A longer last frame is lost too, and the report then misleads:
+
+    head -c 60000 speech > memo
+    linecode encode rll.json memo --frame 65536 -o w
+    wipe 22 20
+    linecode decode rll.json w --frame 65536 -o heard
+
+- Right: `memo`, as after `wipe 0 92`, which takes all of the mark. Failing that, a report of damaged bytes.
+- Seen: `heard` is empty. The exit code is 3, but the only message is "the recording has 90,000 bytes
+  past its end", which reads as harmless junk after a complete recording. All five codes did this.
+
+**5. With (0,1), a lost last byte isn't reported after a slip in the end mark's first half.**
+
+    linecode compile -d 0 -k 1 -r 2/3 -o dense.json
+    printf hello | linecode encode dense.json --frame 16 -o w
+    (head -c 60 w; printf '\0'; tail -c +61 w) | head -c -1 |
+      linecode decode dense.json --frame 16
+
+- Right: "cut short" and exit code 3. NOTES.md's rule 10 excuses only a slip in the second half, and
+  (0,2), (1,3), (1,7) and (2,7) do report this.
+- Seen: no message and exit code 0. The data is right, so the owner may prefer to widen the rule's exception.
+
+### Known gaps that could hurt, for the owner to decide
+- **Frames of two recordings pass as one.** A check covers N, the frame's number and its data, but doesn't
+  tell recordings apart. With `--frame 1024`, the first 158,820 bytes of another recording were written over
+  that of `speech`, as when a spool is reused and the take breaks off in a mark. `decode` gave 100 frames of
+  the new data and the rest of the old, with exit code 0.
+- **Losing over half a frame of wire condemns all the rest.** With `--frame 1024`, cutting 800 bytes out at
+  byte 10,000 gives "damaged: bytes 6144 to 287869". The last 280,000 of those are right, but one frame early.
+
+### Tried, and found right
+- 2,384 requests for the two highest rates below capacity, with d up to 8 and words of up to 12 bits. All
+  compiled, in 0.3 seconds at most. 250 of them were tried with five settings of `--max-states` and
+  `--max-window`, and five requests gave the same tables on one, two and four cores.
+- 3,000 tables, most of them edited but sound: up to 1,000 states, another first state, windows of hundreds
+  of words, and looser limits. Each carried random, constant or repeating data, plain and framed, and was
+  simulated. After flips, a plain recording gave exit code 3 exactly when encoding the output didn't give it back.
+- 1,500 framed recordings that end near 1 or 2 MiB, where `decode` starts a new read, with a slip, a cut or
+  an addition near the end.
+- In a model of the leader and first mark, with short runs of up to three zeros, no slip brought a false
+  head or tail within reach of four flips.
+- 86 runs of `simulate` with harsh wires, a million flips or slips, and silent or empty input. None crashed or
+  took over 6 seconds. 300 MB went through `encode` and `decode` in under 20 MB of memory.
+- `--out` as a private file, a dangling link or a name of 255 letters, two writers at once, signals while
+  writing, an input replaced while it's read, and closed standard streams.
