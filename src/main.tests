@@ -1,4 +1,5 @@
 // These tests run the real main on a simulated machine.
+import codec
 import server/scenarios { CommandResult, read_file, read_file_bytes, run_command, write_file }
 
 fn with_tool(scene: fn()) { scenarios.run(main, autostart: false, scene) }
@@ -129,7 +130,7 @@ test "a recording is decoded, with a warning if it's damaged" with scenarios {
   })
 }
 
-// Tables that were saved before there were frames.
+// Tables that earlier versions saved.
 const saved_codes = embed "golden/"
 
 const letter = "Dear Sirs, the spools of wire came today, and two were tangled.\nYours truly.\n"
@@ -249,6 +250,47 @@ test "each stretch of damaged frames gets a line, and so does a wrong end" with 
       write_file("damaged", file)
       expect run_command("decode mfm.json damaged --frame 16")
         == CommandResult { exit_code: 3, stdout: heard, stderr: damage + ending }
+    }
+  })
+}
+
+// What `seq 50000` prints.
+fn numbers() -> Text { List.filled_by(50_000, n => "{n + 1}\n").join("") }
+
+// Records the data as the file "wire".
+fn record(data: [u8], options: Str) {
+  write_file("data", data)
+  expect run_command("encode {options} data -o wire") == CommandResult {}
+}
+
+fn wipe(count: Size, at: Size) {
+  var cells = read_file_bytes("wire") else panic("it was saved")
+  cells[at..][..count].fill(0)
+  write_file("wire", cells)
+}
+
+// Recordings that the owner sent, in hex.
+const damaged_recordings = embed "damaged/"
+
+fn write_damaged(name: Str) {
+  (_, hex) = damaged_recordings.first_where(file => file.0 == name) else panic("it's embedded")
+  write_file("wire", codec.from_hex(hex.replace("\n", "")) else panic("it's hex"))
+}
+
+test "a dropout over the last mark's first size costs nothing" with scenarios {
+  with_saved_codes(() => {
+    write_damaged("last_mark.hex")
+    expect run_command("decode gcr.json wire --frame 16")
+      == CommandResult { stdout: "Pay the sum of 75" }
+
+    for (options, size, count, at) in [
+      ("gcr.json --frame 1024", 1025, 8, 1343),
+      ("rll.json --frame 65536", 60_000, 20, 22),
+    ] {
+      data = copy numbers()[..size]
+      record(data, options)
+      wipe(count, at)
+      expect run_command("decode {options} wire") == CommandResult { stdout: data }
     }
   })
 }
