@@ -283,3 +283,78 @@ test "all the data comes back though the first mark is wiped out, or else the le
     expect decode(line_code, frame_size, cells) == Decoded { data }
   }
 }
+
+test "no dropout inside the last mark costs anything" {
+  set_time_limit(120s)
+  line_code = each(Sample.golden, :gcr, :one_seven, :remembering).code()
+  var rng = random.new(1)
+  data = rng.bytes(each(0, 1, 17, 32))
+  recorded = framed(line_code, 16, data)
+  spans = mark_spans(Framing.new(line_code, 16), data.size, recorded)
+  mark = spans[spans.size - 2]
+  for start in mark.start / 8..mark.end / 8 {
+    for end in start + 1..=mark.end / 8 {
+      var cells = copy recorded
+      cells[start..end].fill(0)
+      expect decode(line_code, 16, cells) == Decoded { data }
+    }
+  }
+}
+
+// Whether each wrong byte is called damaged, and missing ones are owned up to.
+fn Decoded.is_honest_about(self, data: [u8]) -> Bool {
+  for at, byte in @data {
+    is_reported = @damage.any(stretch => stretch.first <= at <= stretch.last)
+    if data.get(at) != byte and not is_reported { return false }
+  }
+
+  @data.size >= data.size or @damage.size > 0 or @ending == :cut_short
+}
+
+test "whatever the harm, wrong or incomplete output comes with a report of damage or a cut" (
+  sample: Sample,
+  seed: Int,
+) {
+  set_time_limit(120s)
+  (line_code, frame_size) = (sample.code(), sim.one_of([16, 40, 150]))
+  framing = Framing.new(line_code, frame_size)
+  var rng = random.new(seed)
+  data = rng.bytes(rng.below(3) * frame_size + sim.one_of([0, 1, 2, rng.below(frame_size)]))
+  recorded = bit_text(framed(line_code, frame_size, data))
+  for _ in 0..100 {
+    var heard = copy recorded
+    for _ in 0..rng.between(1, 3) {
+      start = rng.between(0, heard.size)
+      length = min(rng.below(2 << rng.below(12)), heard.size - start)
+      instead = match rng.below(5) {
+        0 => ""
+        1 => "0".repeat(length)
+        2 => copy bit_text(rng.bytes(length))[..length]
+        3 => bit_text(rng.bytes(rng.below(100)))
+        else => bit_text(framing.marks.make(Kind.all[rng.below(3)], rng.below(3), 0))
+      }
+
+      heard = "{heard[..start]}{instead}{heard[start + length..]}"
+    }
+
+    decoded = decode(line_code, frame_size, packed(heard)) else continue
+    expect decoded.is_honest_about(data)
+  }
+}
+
+// With (1,7), a loss can join the two sizes of a memo of 22 bytes so that they read as 0, and take
+// just so much that the end mark is where empty data would have it.
+test "no loss inside the last mark makes a memo pass for empty data" {
+  set_time_limit(120s)
+  (line_code, data) = (Sample.one_seven.code(), List.filled(each(1, 22), u8(7)))
+  framing = Framing.new(line_code, 32)
+  recorded = bit_text(framed(line_code, 32, data))
+  excess = framing.frame_length(data.size) - framing.frame_length(0)
+  for count in excess - 8..=excess + 8 {
+    for start in 0..framing.marks.length(:last) - count {
+      heard = packed("{recorded[..start]}{recorded[start + count..]}")
+      decoded = decode(line_code, 32, heard) else continue
+      expect decoded.is_honest_about(data)
+    }
+  }
+}
