@@ -30,6 +30,9 @@
     code 0. Rule 1 holds for the leader too, and where it meets the first mark.
 13. A recording without a leader is made and decoded as if there were no such thing, unless damage
     makes it begin as a leader would. See the open question above.
+14. With frames, wrong or incomplete output always comes with a report of damaged bytes or a cut,
+    unless a wrong frame passes its check.
+15. A dropout inside the last mark does no worse than wiping all of that mark, which costs nothing.
 
 ## Other rules
 - A refused request leaves the file at `--out` alone. Files are written whole or not at all.
@@ -51,7 +54,8 @@
 - The limit on edges counts words that the code won't use.
 - `simulate` has no size limit, so an absurd value runs until it's stopped or memory runs out.
 - Only frames are reported as damaged. Flips or a slip that harm nothing but a mark give exit code 0,
-  and so does a failed check of empty data, which has no bytes to name.
+  and so does a failed check of empty data, which has no bytes to name. But if its marks leave any
+  doubt that it was empty, it's "cut short".
 - Of a frame that's cut, the bytes whose windows are left are written, and are reported as damaged.
   A recording that's cut inside its first mark has "no sync mark".
 - Damage to a leader isn't reported. A recording that's cut inside its leader has "no sync mark".

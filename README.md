@@ -64,6 +64,9 @@ A slip then spoils at most one frame, which is its own or the one after its mark
 data whose window covers it. The output keeps its length. A slip in the end mark's second half spoils
 nothing, but may be reported as a cut or an addition.
 
+A dropout inside the last mark costs nothing. If it takes both of the sizes there, the last frame is
+measured from the end mark, which then has to be at the end of the file.
+
 Beyond the limits nothing is promised. A mark that isn't in its place is looked for up to half a frame
 either way, and if it isn't found, the frame is read from where it should have been.
 

@@ -5,7 +5,7 @@ import ./code { Code }
 import ./frames { FrameSize, Framing, check_size }
 import ./layout
 import ./playback { Player }
-import ./tracking { Frame, Tracker }
+import ./tracking { Ending, Frame, Tracker }
 
 // The first and the last byte of neighboring frames that failed their checks.
 pub data Damage { first: Size, last: Size }
@@ -15,6 +15,8 @@ pub type Deframer {
   player: Player,
   pub readonly damage: List<Damage> = [],
   output_size: Size = 0,
+  // Whether data may be missing, though the tracker has come to an end.
+  may_be_cut: Bool = false,
 }
   claim @tracker.framing.layout == @player.line_code().layout()
 
@@ -50,8 +52,28 @@ pub fn Deframer.add(edit self, cells: [u8], is_final: Bool) -> List<u8> {
     for frame in played.damage { @note(frame) }
   }
 
+  if found.last() is some(frame) and frame.size == 0 and not @is_empty_data(frame) {
+    @may_be_cut = true
+  }
+
   @output_size += output.size
   output
+}
+
+// A frame of no bytes can't be reported as damaged, so it has to be sure that none were recorded.
+fn Deframer.is_empty_data(self, frame: Frame) -> Bool {
+  var aligned = List<u8>(), checked = List<u8>()
+  @read(frame, edit aligned, edit checked)
+  frame.number == 0 and (@passes(frame, checked) or @tracker.is_marked_empty(frame))
+}
+
+fn Deframer.passes(self, frame: Frame, checked: [u8]) -> Bool {
+  checked.be32(frame.size) == @tracker.framing.check(frame.number, checked.first_items(frame.size))
+}
+
+// This is known once the final cells have been added.
+pub fn Deframer.ending(self) -> Ending {
+  if @may_be_cut { :cut_short } else { @tracker.ending() }
 }
 
 // How many frames of this much data have failed their checks, or haven't come.
@@ -80,7 +102,7 @@ fn Deframer.play(self, found: [Frame]) -> Played {
     @read(frame, edit aligned, edit checked)
     data = checked.first_items(frame.size)
     played.data.extend(data)
-    if data.size > 0 and checked.be32(frame.size) != framing.check(frame.number, data) {
+    if data.size > 0 and not @passes(frame, checked) {
       first = frame.number * framing.frame_size
       played.damage.push(Damage { first, last: first + data.size - 1 })
     }

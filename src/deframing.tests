@@ -6,7 +6,6 @@ import ./leader { Leader }
 import ./marks { Kind, max_flips }
 import ./recording
 import ./samples { Sample, bit_text, framed, packed, slipped }
-import ./tracking { Ending }
 
 data Decoded { data: List<u8>, damage: List<Damage> = [], ending: Ending = :exact }
 
@@ -17,7 +16,7 @@ fn decode(line_code: Code, frame_size: FrameSize, cells: [u8]) -> Decoded? {
   for chunk in cells.chunks(300) { data.append(deframer.add(chunk, false)) }
   data.append(deframer.add([], true))
   if not deframer.tracker.has_found_mark { return none }
-  Decoded { data, damage: deframer.damage, ending: deframer.tracker.ending() }
+  Decoded { data, damage: deframer.damage, ending: deframer.ending() }
 }
 
 test "data of any size comes back from its frames" {

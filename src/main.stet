@@ -154,7 +154,7 @@ fn decode_frames(line_code: Code, size: FrameSize, cells: Input, out: Path?) {
 
   var deframer = Deframer.new(line_code, size, cells.size(), start)
   transfer.decode_frames(edit deframer, cells, out)
-  messages = report.faults(deframer.damage, deframer.tracker.ending())
+  messages = report.faults(deframer.damage, deframer.ending())
   if messages.size > 0 { fail Damaged { messages } }
 }
 

@@ -259,8 +259,8 @@ fn numbers() -> Text { List.filled_by(50_000, n => "{n + 1}\n").join("") }
 
 // Records the data as the file "wire".
 fn record(data: [u8], options: Str) {
-  write_file("data", data)
-  expect run_command("encode {options} data -o wire") == CommandResult {}
+  write_file("in", data)
+  expect run_command("encode {options} in -o wire") == CommandResult {}
 }
 
 fn wipe(count: Size, at: Size) {

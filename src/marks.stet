@@ -122,7 +122,10 @@ fn Pen.sign(edit self, pattern: u64) {
 
 fn Pen.half(edit self, pattern: u64, kind: Kind, size: DataSize) {
   @sign(pattern)
-  if kind is not :last { return }
+  if kind is :last { @size(size) }
+}
+
+fn Pen.size(edit self, size: DataSize) {
   for shift in reverse 0..size_bits {
     is_one = (size_word(size) >> shift) & 1 == 1
     @run(is_one)
@@ -130,8 +133,9 @@ fn Pen.half(edit self, pattern: u64, kind: Kind, size: DataSize) {
   }
 }
 
-// `end` is the cell after the mark, and `size` is that of the frame which begins there.
-pub data Found { kind: Kind, end: Size, size: DataSize }
+// `end` is the cell after the mark, and `size` is that of the frame which begins there. It's a guess
+// if both of a last mark's sizes are spoiled.
+pub data Found { kind: Kind, end: Size, size: DataSize, is_guess: Bool = false }
 
 // Looks for a mark that begins within a slip of cell `at`. One of its signs is enough.
 pub fn Marks.find_near(self, cells: [u8], at: Size, kind: Kind, frame_size: DataSize) -> Found? {
@@ -140,16 +144,37 @@ pub fn Marks.find_near(self, cells: [u8], at: Size, kind: Kind, frame_size: Data
   head = @locate(head_sign, cells, body)
   tail = try (@locate(tail_sign, cells, body + stride) else head.map(start => start + stride))
 
-  // If the signs don't disagree, then any slip is after the first half. Otherwise it's before the
-  // second.
-  intact = if head == tail - stride { tail - stride } else { tail }
-  size = match kind {
-    :full => frame_size
-    :last => @read_size(cells, intact + @sign_length(), frame_size)
-    :end => 0
+  end = tail - stride + @body_length(kind)
+  if kind is not :last {
+    return Found { kind, end, size: if kind is :full { frame_size } else { 0 } }
   }
 
-  Found { kind, end: tail - stride + @body_length(kind), size }
+  // If the signs don't disagree, then any slip is after the first half. Otherwise it's before the
+  // second. But a dropout may have taken that half's size, and left the other's.
+  first = head else (tail - stride)
+  halves = if head == tail - stride { [first, tail] } else { [tail, first] }
+  for half in halves {
+    size = @read_size(cells, half + @sign_length(), frame_size)
+    if @is_size_at(size, cells, half + @sign_length()) { return Found { kind, end, size } }
+  }
+
+  guess = @read_size(cells, halves[0] + @sign_length(), frame_size)
+  Found { kind, end, size: guess, is_guess: true }
+}
+
+// Whether the last mark that ends at cell `end` surely has the size 0. A slip can spoil one of its
+// four signs and sizes. Half a mark isn't enough, since a loss can splice other sizes into a 0.
+pub fn Marks.says_empty(self, cells: [u8], end: Size) -> Bool {
+  (head, tail) = @signs[Int(Kind.last)]
+  var parts = 0
+  for (sign, offset) in [(head, 0), (tail, @stride(:last))] {
+    at = end - @body_length(:last) + offset
+    places = List.filled_by(2 * max_slip + 1, step => max(at - max_slip + step, 0))
+    parts += Int(places.any(place => @is_at(sign, cells, place)))
+    parts += Int(places.any(place => @is_size_at(0, cells, place + @sign_length())))
+  }
+
+  parts >= 3
 }
 
 // Where a sign begins, if that's within a slip of cell `at`.
@@ -164,6 +189,13 @@ fn Marks.locate(self, sign: [u8], cells: [u8], at: Size) -> Size? {
 
 fn Marks.is_at(self, sign: [u8], cells: [u8], at: Size) -> Bool {
   are_alike(sign, 0, cells, at, @sign_length())
+}
+
+fn Marks.is_size_at(self, size: DataSize, cells: [u8], at: Size) -> Bool {
+  length = size_bits * @bit_length()
+  var pen = Pen { gap: @gap, cells: List.filled(length.ceil_div(8), u8(0)) }
+  pen.size(size)
+  are_alike(pen.cells, 0, cells, at, length)
 }
 
 // Whether two stretches of this length, from cells `start` and `at`, are within the flips of a

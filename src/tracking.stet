@@ -93,7 +93,8 @@ fn Tracker.find_mark(self) -> Found? {
 }
 
 fn Tracker.find_near(self, at: Size, kind: Kind) -> Found? {
-  @framing.marks.find_near(@cells, at, kind, @framing.frame_size)
+  mark = try @framing.marks.find_near(@cells, at, kind, @framing.frame_size)
+  if mark.is_guess { Found { ..mark, size: @infer_size(mark.end) else mark.size } } else { mark }
 }
 
 // A mark that's further off than half a frame is more likely another frame's.
@@ -104,12 +105,23 @@ fn Tracker.search(self, kind: Kind) -> Found? {
 
 // If the recording's end mark is less than a frame away, the missing mark was the last frame's.
 fn Tracker.infer_last_mark(self) -> Found? {
-  start = @at + @framing.marks.length(:last)
+  end = @at + @framing.marks.length(:last)
+  Found { kind: :last, end, size: try @infer_size(end) }
+}
+
+// The size of a frame that fills the room from cell `start` to an end mark at the end of the file.
+fn Tracker.infer_size(self, start: Size) -> DataSize? {
   room = 8 * @cells.size - @framing.marks.length(:end) - start
   if not (0 < room <= @framing.frame_length(@framing.frame_size) + max_slip) { return none }
 
   _ = try @find_near(start + room, :end)
   var size: DataSize = @framing.frame_size
-  while size > 1 and @framing.frame_length(size) > room { size -= 1 }
-  Found { kind: :last, end: start, size }
+  while size > 0 and @framing.frame_length(size) > room { size -= 1 }
+  size
+}
+
+// Whether the marks on both sides of a frame show that it has no data.
+pub fn Tracker.is_marked_empty(self, frame: Frame) -> Bool {
+  @framing.marks.says_empty(@cells, frame.start)
+    and @find_near(frame.start + @framing.frame_length(0), :end) is not none
 }
