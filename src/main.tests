@@ -269,6 +269,12 @@ fn wipe(count: Size, at: Size) {
   write_file("wire", cells)
 }
 
+fn take_out(count: Size, at: Size) {
+  var cells = read_file_bytes("wire") else panic("it was saved")
+  cells.remove_range(at, at + count)
+  write_file("wire", cells)
+}
+
 // Recordings that the owner sent, in hex.
 const damaged_recordings = embed "damaged/"
 
@@ -291,6 +297,29 @@ test "a dropout over the last mark's first size costs nothing" with scenarios {
       record(data, options)
       wipe(count, at)
       expect run_command("decode {options} wire") == CommandResult { stdout: data }
+    }
+  })
+}
+
+// Expects the data back from "wire", but for one stretch of it that's reported.
+fn expect_damage(data: [u8], frame_size: Size, first: Size, last: Size) {
+  expect run_command("decode rll.json wire --frame {frame_size} -o heard")
+    == CommandResult { exit_code: 3, stderr: "linecode: damaged: bytes {first} to {last}\n" }
+  heard = read_file_bytes("heard") else panic("it was saved")
+  expect heard.size == data.size
+  expect heard[..first] == data[..first] and heard[last + 1..] == data[last + 1..]
+}
+
+test "a knot in the wire costs only the frames that it touched" with scenarios {
+  with_saved_codes(() => {
+    write_damaged("knot.hex")
+    memo = "The wire broke on Monday, and was knotted. Nothing after the knot was harmed at all.\n"
+    expect_damage(memo, 16, 32, 63)
+
+    for count in [700, 800] {
+      record(numbers(), "rll.json --frame 1024")
+      take_out(count, 10_000)
+      expect_damage(numbers(), 1024, 6144, 7167)
     }
   })
 }
