@@ -357,3 +357,86 @@ test "no loss inside the last mark makes a memo pass for empty data" {
     }
   }
 }
+
+// Marks of every kind, with a few cells between them.
+fn stray_marks(framing: Framing, length: Size, edit rng: Rng) -> Text {
+  var cells = ""
+  while cells.size < length {
+    mark = framing.marks.make(Kind.all[rng.below(3)], rng.between(0, framing.frame_size), 0)
+    cells.add(bit_text(mark)[rng.below(3)..])
+  }
+
+  copy cells[..length]
+}
+
+// Random bytes, or those whose cells are as near to marks as the code can make them.
+fn any_data(line_code: Code, framing: Framing, frames: Size, edit rng: Rng) -> List<u8> {
+  size = frames * framing.frame_size - sim.one_of([0, rng.below(framing.frame_size)])
+  if rng.chance(0.5) { return rng.bytes(size) }
+
+  length = 8 * line_code.layout().recording_size(size)
+  playback.decode(line_code, packed(stray_marks(framing, length, edit rng)))
+}
+
+// A recording's cells as they're heard, and the frames that are harmed, or whose marks are.
+data Heard { cells: Text, harmed: Set<Int> = Set() }
+
+// Takes out wire from somewhere in frame `first` or its mark, to somewhere in `last` or its mark.
+// That's often whole frames, or nearly, and sometimes a dropout is left in place of some of it.
+fn Heard.knot(edit self, spans: [Span], first: Size, last: Size, edit rng: Rng) {
+  (earliest, latest) = (spans[first].start, spans[last + 1].start)
+  var start = rng.between(earliest, spans[first + 1].start - 1)
+  var end = rng.between(max(spans[last].start, start) + 1, latest)
+  if rng.chance(0.3) {
+    (start, end) = (earliest + rng.below(2) * rng.below(20), latest)
+  }
+
+  if rng.chance(0.2) { end = max(end - rng.below(20), start) }
+
+  dropout = "0".repeat(if rng.chance(0.3) { rng.between(0, end - start) } else { 0 })
+  @cells = "{@cells[..start]}{dropout}{@cells[end..]}"
+  for number in first..=last { @harmed.add(number) }
+}
+
+// Ties knots in the frames from `first` on. Each harms up to 16, and has an intact one on each
+// side.
+fn Heard.knot_all(edit self, spans: [Span], first: Size, edit rng: Rng) {
+  // This works from the end, so that the places still to come don't move.
+  var last = spans.size - 2 - rng.below(3)
+  while last >= first {
+    count = min(sim.one_of([1, 1, 2, rng.between(1, 16), 16]), last - first + 1)
+    @knot(spans, last - count + 1, last, edit rng)
+    last -= count + rng.between(1, 3)
+  }
+}
+
+fn Heard.expect_intact_frames(self, line_code: Code, frame_size: FrameSize, data: [u8]) {
+  intact = List.filled_by(data.size.ceil_div(frame_size), n => n).filter(n => not @harmed.has(n))
+  decoded = decode(line_code, frame_size, packed(@cells)) else {
+    expect intact.is_empty()
+    return
+  }
+
+  expect decoded.is_honest_about(data)
+  for number in intact {
+    (start, end) = (number * frame_size, min((number + 1) * frame_size, data.size))
+    expect decoded.data.slice(start, end) == data[start..end]
+    expect decoded.damage.all(stretch => stretch.last < start or stretch.first >= end)
+    expect end < data.size or decoded.data.size == data.size and decoded.ending == :exact
+  }
+}
+
+test "after any knots, each intact frame is right, in its own place and unreported" (
+  sample: Sample,
+  seed: Int,
+) {
+  set_time_limit(120s)
+  (line_code, frame_size) = (sample.code(), sim.one_of([16, 21, 150]))
+  framing = Framing.new(line_code, frame_size)
+  var rng = random.new(seed)
+  data = any_data(line_code, framing, rng.between(1, sim.one_of([4, 20, 70])), edit rng)
+  recorded = framed(line_code, frame_size, data)
+  var heard = Heard { cells: bit_text(recorded) }
+  heard.knot_all(mark_spans(framing, data.size, recorded), rng.below(2), edit rng)
+  heard.expect_intact_frames(line_code, frame_size, data)
+}
