@@ -33,6 +33,9 @@
 14. With frames, wrong or incomplete output always comes with a report of damaged bytes or a cut,
     unless a wrong frame passes its check.
 15. A dropout inside the last mark does no worse than wiping all of that mark, which costs nothing.
+16. A frame is intact if it and its mark are unharmed. Within README.md's limits on lost wire, it comes
+    back right, in its own place and unreported. A frame that's spoiled or gone before it keeps its
+    length, and is reported.
 
 ## Other rules
 - A refused request leaves the file at `--out` alone. Files are written whole or not at all.

@@ -64,6 +64,9 @@ A slip then spoils at most one frame, which is its own or the one after its mark
 data whose window covers it. The output keeps its length. A slip in the end mark's second half spoils
 nothing, but may be reported as a cut or an addition.
 
+Call a frame intact if it and its mark are unharmed. After wire is lost, the start included, an intact
+frame comes back right, in its own place and unreported, if the loss harms at most 16 frames in a row.
+
 A dropout inside the last mark costs nothing. If it takes both of the sizes there, the last frame is
 measured from the end mark, which then has to be at the end of the file.
 

@@ -4,8 +4,11 @@ import ./bits
 import ./code { Code }
 import ./frames { FrameSize, Framing, check_size }
 import ./layout
+import ./marks { Kind, max_slip }
 import ./playback { Player }
 import ./tracking { Ending, Frame, Tracker }
+
+part recovery
 
 // The first and the last byte of neighboring frames that failed their checks.
 pub data Damage { first: Size, last: Size }
@@ -17,6 +20,10 @@ pub type Deframer {
   output_size: Size = 0,
   // Whether data may be missing, though the tracker has come to an end.
   may_be_cut: Bool = false,
+  // The extra cells in a batch. It's small after an anchor, since each wastes the rest of a batch.
+  pace: Size = 0,
+  // No anchor is left before this cell of the file.
+  searched: Size = 0,
 }
   claim @tracker.framing.layout == @player.line_code().layout()
 
@@ -36,35 +43,69 @@ pub fn Deframer.new(
 // The cores share the frames out in this many parts.
 const parts = 16
 
-// The data of some frames, and those of them that are damaged.
-type Played { data: List<u8> = [], damage: List<Damage> = [] }
+// The data of some frames, and whether each passes its check.
+type Played { data: List<u8> = [], passes: List<Bool> = [] }
 
 // Returns the next part of the output.
 pub fn Deframer.add(edit self, cells: [u8], is_final: Bool) -> List<u8> {
-  found = @tracker.add(cells, is_final)
-  all = parallel.filled_by(parts, part => {
-    @play(found[found.size * part / parts..found.size * (part + 1) / parts])
-  })
-
+  @tracker.add(cells, is_final)
   var output = List<u8>()
-  for played in all {
-    output.extend(played.data)
-    for frame in played.damage { @note(frame) }
-  }
-
-  if found.last() is some(frame) and frame.size == 0 and not @is_empty_data(frame) {
-    @may_be_cut = true
-  }
-
+  while @advance(edit output) {}
   @output_size += output.size
   output
 }
 
-// A frame of no bytes can't be reported as damaged, so it has to be sure that none were recorded.
-fn Deframer.is_empty_data(self, frame: Frame) -> Bool {
-  var aligned = List<u8>(), checked = List<u8>()
-  @read(frame, edit aligned, edit checked)
-  frame.number == 0 and (@passes(frame, checked) or @tracker.is_marked_empty(frame))
+// Adds a batch of frames to the output, or returns false if that has to wait for more cells.
+fn Deframer.advance(edit self, edit output: List<u8>) -> Bool {
+  found = @tracker.look_ahead(@reach(), @reach() + @pace)
+  if found.is_empty() { return false }
+
+  (start, size) = (output.size, @tracker.framing.frame_size)
+  var passes = List<Bool>()
+  for played in @play_all(found) {
+    output.extend(played.data)
+    passes.extend(played.passes)
+  }
+
+  batch_end = found[0].expected + @reach() + @pace
+  @pace = min(2 * @pace + @tracker.framing.period(), 8 * @tracker.cells.size)
+  for at, frame in found {
+    if passes[at] {
+      @tracker.pass(frame)
+      continue
+    }
+
+    // The next batch begins with this frame, if this one has too little of what follows it.
+    needed = frame.expected + @reach()
+    if needed > batch_end or not @tracker.can_see(needed) {
+      output.truncate(start + at * size)
+      break
+    }
+
+    ahead = found[at..found.partition_point(later => later.expected <= needed)]
+    if not is_on_track(ahead, passes[at..]) and @find_anchor(ahead) is some(anchor) {
+      output.truncate(start + at * size)
+      @bridge(ahead, anchor, edit output)
+      @pace = 0
+      break
+    }
+
+    @pass_damaged(frame, min(output.size - start - at * size, size))
+  }
+
+  true
+}
+
+// Moves on from a frame that has failed its check, and has given this many bytes.
+fn Deframer.pass_damaged(edit self, frame: Frame, bytes: Size) {
+  if bytes > 0 {
+    @note(frame.number, bytes)
+  } else if frame.number > 0 or frame.size > 0 or not @tracker.is_marked_empty(frame) {
+    // There are no bytes to name, but some may have been recorded.
+    @may_be_cut = true
+  }
+
+  @tracker.pass(frame)
 }
 
 fn Deframer.passes(self, frame: Frame, checked: [u8]) -> Bool {
@@ -87,25 +128,27 @@ pub fn Deframer.frames_lost(self, data_size: Size) -> Size {
   failed + max(recorded - @output_size.ceil_div(size), 0)
 }
 
-fn Deframer.note(edit self, frame: Damage) {
-  if @damage.last()?.last == frame.first - 1 {
-    @damage[@damage.size - 1].last = frame.last
+fn Deframer.note(edit self, number: Size, bytes: Size) {
+  first = number * @tracker.framing.frame_size
+  if @damage.last()?.last == first - 1 {
+    @damage[@damage.size - 1].last += bytes
   } else {
-    @damage.push(frame)
+    @damage.push(Damage { first, last: first + bytes - 1 })
   }
 }
 
+fn Deframer.play_all(self, found: [Frame]) -> List<Played> {
+  parallel.filled_by(parts, part => {
+    @play(found[found.size * part / parts..found.size * (part + 1) / parts])
+  })
+}
+
 fn Deframer.play(self, found: [Frame]) -> Played {
-  framing = @tracker.framing
   var played = Played {}, aligned = List<u8>(), checked = List<u8>()
   for frame in found {
     @read(frame, edit aligned, edit checked)
-    data = checked.first_items(frame.size)
-    played.data.extend(data)
-    if data.size > 0 and not @passes(frame, checked) {
-      first = frame.number * framing.frame_size
-      played.damage.push(Damage { first, last: first + data.size - 1 })
-    }
+    played.data.extend(checked.first_items(frame.size))
+    played.passes.push(@passes(frame, checked))
   }
 
   played

@@ -3,7 +3,7 @@ import sim
 import ./decoder { Decoder }
 import ./encoder { State, Zeros }
 import ./leader { Leader }
-import ./marks { Kind, max_flips }
+import ./marks { max_flips }
 import ./recording
 import ./samples { Sample, bit_text, framed, packed, slipped }
 
@@ -186,12 +186,13 @@ test "a wrong frame size is reported, unless the output is right" (sample: Sampl
   }
 }
 
-test "frames that have moved up, because a whole one is missing, are damaged" {
+test "a frame that's wholly missing keeps its length, and is the only one that's damaged" {
   line_code = Sample.mfm.code()
   var cells = framed(line_code, 16, List.filled(70, u8(0)))
   period = Framing.new(line_code, 16).period() / 8
   cells.remove_range(period, 2 * period)
-  expect decode(line_code, 16, cells)?.damage == [Damage { first: 16, last: 53 }]
+  expect decode(line_code, 16, cells)
+    == Decoded { data: List.filled(70, u8(0)), damage: [Damage { first: 16, last: 31 }] }
 }
 
 test "a plain recording has no mark" {

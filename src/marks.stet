@@ -133,17 +133,16 @@ fn Pen.size(edit self, size: DataSize) {
   }
 }
 
-// `end` is the cell after the mark, and `size` is that of the frame which begins there. It's a guess
-// if both of a last mark's sizes are spoiled.
+// `end` is the cell after the mark, and `size` is that of the frame which begins there. It's a
+// guess if both of a last mark's sizes are spoiled.
 pub data Found { kind: Kind, end: Size, size: DataSize, is_guess: Bool = false }
 
 // Looks for a mark that begins within a slip of cell `at`. One of its signs is enough.
 pub fn Marks.find_near(self, cells: [u8], at: Size, kind: Kind, frame_size: DataSize) -> Found? {
   (head_sign, tail_sign) = @signs[Int(kind)]
   (body, stride) = (at + @length(kind) - @body_length(kind), @stride(kind))
-  head = @locate(head_sign, cells, body)
-  tail = try (@locate(tail_sign, cells, body + stride) else head.map(start => start + stride))
-
+  tail = try (@locate(tail_sign, cells, body + stride)
+    else @locate(head_sign, cells, body).map(start => start + stride))
   end = tail - stride + @body_length(kind)
   if kind is not :last {
     return Found { kind, end, size: if kind is :full { frame_size } else { 0 } }
@@ -151,6 +150,7 @@ pub fn Marks.find_near(self, cells: [u8], at: Size, kind: Kind, frame_size: Data
 
   // If the signs don't disagree, then any slip is after the first half. Otherwise it's before the
   // second. But a dropout may have taken that half's size, and left the other's.
+  head = @locate(head_sign, cells, body)
   first = head else (tail - stride)
   halves = if head == tail - stride { [first, tail] } else { [tail, first] }
   for half in halves {

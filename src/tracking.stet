@@ -1,12 +1,24 @@
-// Finds where each frame of a recording begins, as its cells arrive.
+// Finds where each frame of a recording begins, by its marks alone, as the cells arrive.
 //
 // A mark is looked for only within a slip of where the last one puts it, and says how long its
 // frame is. So within the limits on slips and flips, no cells of a frame are ever taken for a mark.
 import ./frames { Framing }
 import ./marks { DataSize, Found, Kind, max_slip }
 
-// `start` is a place in the tracker's cells.
-pub data Frame { number: Size, start: Size, size: DataSize }
+// Whether a mark is within a slip of where it was expected.
+pub type Sighting = in_place | elsewhere | missing
+
+// Its mark should have begun at `expected`, and the next should begin at `end`. Those and `start`
+// are places in the tracker's cells, which hold until more are added.
+pub data Frame {
+  number: Size,
+  kind: Kind,
+  expected: Int,
+  sighting: Sighting,
+  start: Size,
+  end: Size,
+  size: DataSize,
+}
 
 pub type Ending = exact | cut_short | past_end(bytes: Size)
 
@@ -15,11 +27,12 @@ pub type Tracker {
   // What's still needed of the recording, which has had `received` bytes so far.
   pub readonly cells: List<u8> = [],
   received: Size = 0,
-  // The frames so far, and where in `cells` the next mark should begin.
+  is_final: Bool = false,
+  // The frames that have been passed, and where in `cells` the next mark should begin.
   count: Size = 0,
   at: Size = 0,
   pub readonly has_found_mark: Bool = false,
-  // The bytes that the recording should have, once its last frame is found.
+  // The bytes that the recording should have, once its last frame is passed.
   whole_size: Size? = none,
 }
 
@@ -28,31 +41,62 @@ pub fn Tracker.new(take framing: Framing, start: Size = 0) -> Tracker {
   Tracker { framing, at: start }
 }
 
-// Returns the next frames, whose cells are kept until the next call. The final one may be cut.
-pub fn Tracker.add(edit self, more: [u8], is_final: Bool) -> List<Frame> {
+pub fn Tracker.add(edit self, more: [u8], is_final: Bool) {
   @received += more.size
-  if @whole_size is not none { return [] }
+  @is_final = is_final
+  if @has_found_end() { return }
 
-  passed = min(max(@at - @framing.period() / 2, 0) / 8, @cells.size)
+  passed = min(max(@at - 2 * @framing.period(), 0) / 8, @cells.size)
   @cells.remove_range(0, passed)
   @at -= 8 * passed
   @cells.extend(more)
+}
 
-  // It waits for all that it might look at, so that how the cells are divided makes no difference.
-  needed = if is_final {
-    @framing.marks.length(:full)
-  } else {
-    2 * @framing.period() + @framing.marks.length(:last)
+// The cells that came before those that are kept.
+pub fn Tracker.dropped(self) -> Size { 8 * (@received - @cells.size) }
+
+// The last cell at which it can expect a mark, and have all that it might look at. It waits for
+// that, so that how the cells are divided makes no difference.
+fn Tracker.horizon(self) -> Int {
+  if @is_final { return 8 * @cells.size - @framing.marks.length(:full) }
+  8 * @cells.size - 2 * @framing.period() - @framing.marks.length(:last)
+}
+
+// Whether no more cells will make a difference up to this one.
+pub fn Tracker.can_see(self, at: Int) -> Bool { @is_final or at <= @horizon() }
+
+// The next frames, whose marks are expected within this many cells. It stays where it is, and gives
+// none until it can see `fewest` cells ahead. The final frame may be cut.
+pub fn Tracker.look_ahead(self, fewest: Size, most: Size) -> List<Frame> {
+  var found = List<Frame>(), at = @at, has_found_mark = @has_found_mark
+  if @has_found_end() or not @can_see(at + fewest) { return found }
+
+  end = min(at + most, @horizon())
+  while at <= end {
+    frame = @follow(@count + found.size, at, has_found_mark)
+    found.push(frame)
+    if frame.kind is :last { break }
+
+    at = frame.end
+    if frame.sighting is not :missing { has_found_mark = true }
   }
 
-  var found = List<Frame>()
-  while @whole_size is none and @at + needed <= 8 * @cells.size { found.push(@next_frame()) }
   found
+}
+
+// Moves on to the mark after this frame.
+pub fn Tracker.pass(edit self, frame: Frame) {
+  (@count, @at) = (frame.number + 1, frame.end)
+  if frame.sighting is not :missing { @has_found_mark = true }
+  if frame.kind is :last {
+    end = @find_near(@at, :end)?.end else (@at + @framing.marks.length(:end))
+    @whole_size = (@dropped() + end).ceil_div(8)
+  }
 }
 
 pub fn Tracker.has_found_end(self) -> Bool { @whole_size is not none }
 
-// This is known once the final cells have been added.
+// This is known once the final cells have been added, and their frames passed.
 pub fn Tracker.ending(self) -> Ending {
   size = @whole_size else return :cut_short
   if @received < size {
@@ -64,49 +108,75 @@ pub fn Tracker.ending(self) -> Ending {
   }
 }
 
-fn Tracker.next_frame(edit self) -> Frame {
-  found = @find_mark()
-  if found is not none { @has_found_mark = true }
-
-  // With nothing to go by, it's taken that no cell has slipped.
-  mark = found
-    else Found { kind: :full, end: @at + @framing.marks.length(:full), size: @framing.frame_size }
-  @at = mark.end + @framing.frame_length(mark.size)
-  if mark.kind is :last {
-    end = @framing.marks.find_near(@cells, @at, :end, 0)?.end
-      else (@at + @framing.marks.length(:end))
-    @whole_size = @received - @cells.size + end.ceil_div(8)
-  }
-
-  @count += 1
-  Frame { number: @count - 1, start: mark.end, size: mark.size }
+// Whether the mark after a frame is in its place.
+pub fn Tracker.is_closed(self, frame: Frame) -> Bool {
+  mark = if frame.kind is :last { @find_near(frame.end, :end) } else { @find_in_place(frame.end) }
+  mark is not none
 }
 
-fn Tracker.find_mark(self) -> Found? {
+// Whether the marks on both sides of a frame show that it has no data.
+pub fn Tracker.is_marked_empty(self, frame: Frame) -> Bool {
+  @framing.marks.says_empty(@cells, frame.start) and @is_closed(frame)
+}
+
+// The frame before this one, as it should be, if that begins at cell `earliest` or later.
+pub fn Tracker.before(self, frame: Frame, earliest: Size) -> Frame? {
+  at = frame.start - @framing.marks.length(frame.kind) - @framing.period()
+  if at + @framing.marks.length(:full) < earliest { return none }
+
+  number = frame.number - 1
+  if at >= 0 and @find_near(at, :full) is some(mark) { return @after(mark, number, at, :in_place) }
+
+  @assume(number, at)
+}
+
+// The first frame whose mark is of this kind, and begins from cell `start` up to `end`. Marks have
+// no numbers, so it's given 0.
+pub fn Tracker.search(self, kind: Kind, start: Size, end: Size) -> Frame? {
+  at = try @framing.marks.search(@cells, start, min(end, 8 * @cells.size), kind)
+  @after(try @find_near(at, kind), 0, at, :elsewhere)
+}
+
+// If the recording's end mark is less than a frame away, the mark at `at` was the last frame's.
+pub fn Tracker.infer_last(self, number: Size, at: Size) -> Frame? {
+  end = at + @framing.marks.length(:last)
+  @after(Found { kind: :last, end, size: try @infer_size(end) }, number, at, :elsewhere)
+}
+
+fn Tracker.after(self, mark: Found, number: Size, expected: Int, sighting: Sighting) -> Frame {
+  end = mark.end + @framing.frame_length(mark.size)
+  Frame { number, kind: mark.kind, expected, sighting, start: mark.end, end, size: mark.size }
+}
+
+fn Tracker.follow(self, number: Size, at: Size, has_found_mark: Bool) -> Frame {
   // One sign is too little to go by in a file that may have no marks, since it's tried so often.
-  if @has_found_mark or @count == 0 {
-    if (@find_near(@at, :full) else @find_near(@at, :last)) is some(mark) { return mark }
+  if (has_found_mark or number == 0) and @find_in_place(at) is some(mark) {
+    return @after(mark, number, at, :in_place)
   }
 
-  // Only damage that's beyond the limits leads here.
-  @search(:full) else @search(:last) else @infer_last_mark()
+  // Only damage that's beyond the limits leads here. A mark that's further off than half a frame is
+  // more likely another frame's.
+  (start, end) = (max(at - @framing.period() / 2, 0), at + @framing.period() / 2)
+  if (@search(:full, start, end) else @search(:last, start, end)) is some(frame) {
+    return Frame { ..frame, number, expected: at }
+  }
+
+  @infer_last(number, at) else @assume(number, at)
+}
+
+// With nothing to go by, it's taken that no cell has slipped.
+fn Tracker.assume(self, number: Size, at: Int) -> Frame {
+  mark = Found { kind: :full, end: at + @framing.marks.length(:full), size: @framing.frame_size }
+  @after(mark, number, at, :missing)
+}
+
+fn Tracker.find_in_place(self, at: Size) -> Found? {
+  @find_near(at, :full) else @find_near(at, :last)
 }
 
 fn Tracker.find_near(self, at: Size, kind: Kind) -> Found? {
   mark = try @framing.marks.find_near(@cells, at, kind, @framing.frame_size)
   if mark.is_guess { Found { ..mark, size: @infer_size(mark.end) else mark.size } } else { mark }
-}
-
-// A mark that's further off than half a frame is more likely another frame's.
-fn Tracker.search(self, kind: Kind) -> Found? {
-  reach = @framing.period() / 2
-  @find_near(try @framing.marks.search(@cells, max(@at - reach, 0), @at + reach, kind), kind)
-}
-
-// If the recording's end mark is less than a frame away, the missing mark was the last frame's.
-fn Tracker.infer_last_mark(self) -> Found? {
-  end = @at + @framing.marks.length(:last)
-  Found { kind: :last, end, size: try @infer_size(end) }
 }
 
 // The size of a frame that fills the room from cell `start` to an end mark at the end of the file.
@@ -118,10 +188,4 @@ fn Tracker.infer_size(self, start: Size) -> DataSize? {
   var size: DataSize = @framing.frame_size
   while size > 0 and @framing.frame_length(size) > room { size -= 1 }
   size
-}
-
-// Whether the marks on both sides of a frame show that it has no data.
-pub fn Tracker.is_marked_empty(self, frame: Frame) -> Bool {
-  @framing.marks.says_empty(@cells, frame.start)
-    and @find_near(frame.start + @framing.frame_length(0), :end) is not none
 }

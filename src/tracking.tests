@@ -5,9 +5,11 @@ import ./samples { Sample, bit_text, framed, packed, slipped }
 fn track(framing: Framing, cells: [u8], chunk: Size) -> (List<(Int, Int)>, Ending) {
   var tracker = Tracker.new(framing), places = List<(Int, Int)>()
   for at in 0..=cells.size by chunk {
-    for frame in tracker.add(cells[at..].first_items(chunk), at + chunk > cells.size) {
+    tracker.add(cells[at..].first_items(chunk), at + chunk > cells.size)
+    for frame in tracker.look_ahead(0, 8 * cells.size) {
       expect frame.number == places.size
-      places.push((8 * (tracker.received - tracker.cells.size) + frame.start, frame.size))
+      places.push((tracker.dropped() + frame.start, frame.size))
+      tracker.pass(frame)
     }
   }
 

@@ -388,7 +388,8 @@ pub fn leader_length(framing: Framing, input: Input) -> Size {
 pub fn has_mark(framing: Framing, start: Size, input: Input) -> Bool {
   var tracker = Tracker.new(framing, start)
   input.each_chunk((cells, is_final) => {
-    _ = tracker.add(cells, is_final)
+    tracker.add(cells, is_final)
+    for frame in tracker.look_ahead(0, 8 * tracker.cells.size) { tracker.pass(frame) }
     not tracker.has_found_mark
   })
 
