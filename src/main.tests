@@ -324,6 +324,56 @@ test "a knot in the wire costs only the frames that it touched" with scenarios {
   })
 }
 
+fn expect_whole(data: Str, frame_size: Size) {
+  expect run_command("decode rll.json wire --frame {frame_size}") == CommandResult { stdout: data }
+}
+
+test "damage to the leader alone costs nothing" with scenarios {
+  with_saved_codes(() => {
+    write_damaged("leader.hex")
+    expect_whole(
+      "A dropout in the leader carries off no data, so all of this memo comes back, with nothing before it, and with no message.\nYours truly.\n",
+      64,
+    )
+
+    record(numbers(), "rll.json --frame 512 --leader 5000")
+    wipe(800, 4200)
+    expect_whole(numbers(), 512)
+
+    record(numbers(), "rll.json --frame 1024 --leader 5000")
+    take_out(3, 4990)
+    expect_whole(numbers(), 1024)
+  })
+}
+
+test "a dropout over the first mark costs nothing, after a leader" with scenarios {
+  set_time_limit(120s)
+  with_saved_codes(() => {
+    write_damaged("first_mark.hex")
+    expect_whole("The leader ended in a dropout, which took the first mark too.\n", 16)
+
+    for (frame_size, leader_size, count, at) in [
+      (1024, 5000, 47, 4998),
+      (32_768, 1_000_000, 45, 1_000_000),
+    ] {
+      record(numbers(), "rll.json --frame {frame_size} --leader {leader_size}")
+      wipe(count, at)
+      expect_whole(numbers(), frame_size)
+    }
+  })
+}
+
+test "a first frame that imitates a leader comes back, though its mark is wiped" with scenarios {
+  pattern = codec.from_hex("3d03d03b550eb43b4ed40f50f550") else panic("it's hex")
+  data = List.filled_by(3000, at => pattern[at % pattern.size])
+  with_saved_codes(() => {
+    record(data, "rll.json --frame 1024")
+    wipe(45, 0)
+    expect run_command("decode rll.json wire --frame 1024 -o heard") == CommandResult {}
+    expect read_file_bytes("heard") == data
+  })
+}
+
 test "a simulation reports how much of capacity came through" with scenarios {
   with_tool(() => {
     expect run_command("compile -d 1 -k 3 -r 1/2 -o mfm").exit_code == 0
