@@ -411,7 +411,13 @@ fn Heard.knot_all(edit self, spans: [Span], first: Size, edit rng: Rng) {
   }
 }
 
-fn Heard.expect_intact_frames(self, line_code: Code, frame_size: FrameSize, data: [u8]) {
+fn Heard.expect_intact_frames(
+  self,
+  line_code: Code,
+  frame_size: FrameSize,
+  data: [u8],
+  may_be_held: Bool = false,
+) {
   intact = List.filled_by(data.size.ceil_div(frame_size), n => n).filter(n => not @harmed.has(n))
   decoded = decode(line_code, frame_size, packed(@cells)) else {
     expect intact.is_empty()
@@ -423,7 +429,11 @@ fn Heard.expect_intact_frames(self, line_code: Code, frame_size: FrameSize, data
     (start, end) = (number * frame_size, min((number + 1) * frame_size, data.size))
     expect decoded.data.slice(start, end) == data[start..end]
     expect decoded.damage.all(stretch => stretch.last < start or stretch.first >= end)
-    expect end < data.size or decoded.data.size == data.size and decoded.ending == :exact
+    if end < data.size { continue }
+
+    // A recording that fits in one frame may be inside a stray one, which is then cut short.
+    expect decoded.data.size == data.size
+    expect decoded.ending == :exact or may_be_held and decoded.ending == :cut_short
   }
 }
 
@@ -440,4 +450,83 @@ test "after any knots, each intact frame is right, in its own place and unreport
   var heard = Heard { cells: bit_text(recorded) }
   heard.knot_all(mark_spans(framing, data.size, recorded), rng.below(2), edit rng)
   heard.expect_intact_frames(line_code, frame_size, data)
+}
+
+// Anything that has no frame which would pass as one of a recording's first.
+fn any_junk(line_code: Code, framing: Framing, edit rng: Rng) -> Text {
+  (size, period) = (framing.frame_size, framing.period())
+  var junk = ""
+  for _ in 0..rng.below(4) {
+    length = sim.one_of([rng.below(20), rng.below(period), period, rng.below(4 * period)])
+    junk.add(match rng.below(7) {
+      0 => "0".repeat(length)
+      1 => bit_text(rng.bytes(length / 8))
+      2 => copy leader_text(framing, length).last_bytes(length)
+      3 => stray_marks(framing, length, edit rng)
+      4 => bit_text(framed(line_code, size + 1, rng.bytes(rng.below(3 * size))))
+      5 => copy bit_text(framed(line_code, size, rng.bytes(20 * size)))[17 * period
+        + length % period..]
+      else => copy bit_text(framed(line_code, size, rng.bytes(size)))[..length % (period - 100)]
+    })
+  }
+
+  junk
+}
+
+test "whatever comes first, each intact frame comes back, if one of the first 17 is" (
+  sample: Sample,
+  seed: Int,
+) {
+  set_time_limit(120s)
+  (line_code, frame_size) = (sample.code(), sim.one_of([16, 21, 150]))
+  framing = Framing.new(line_code, frame_size)
+  var rng = random.new(seed)
+  harmed = sim.one_of([0, 0, 1, rng.below(17), 16])
+  data = any_data(line_code, framing, harmed + sim.one_of([1, 2, 30]), edit rng)
+  recorded = framed(line_code, frame_size, data)
+  spans = mark_spans(framing, data.size, recorded)
+  var heard = Heard { cells: bit_text(recorded) }
+  heard.knot_all(spans, harmed + 1, edit rng)
+  if harmed > 0 { heard.knot(spans, 0, harmed - 1, edit rng) }
+
+  may_be_held = heard.cells.size - framing.marks.length(:end) < framing.frame_length(frame_size)
+  heard.cells = any_junk(line_code, framing, edit rng) + heard.cells
+  heard.expect_intact_frames(line_code, frame_size, data, may_be_held)
+}
+
+test "frames before the first intact one are read from where they should be" (
+  sample: Sample,
+  seed: Int,
+) {
+  set_time_limit(120s)
+  (line_code, frame_size) = (sample.code(), sim.one_of([16, 21, 150]))
+  framing = Framing.new(line_code, frame_size)
+  var rng = random.new(seed)
+  harmed = sim.one_of([1, 2, 16])
+  data = rng.bytes(harmed * frame_size + rng.between(1, 2 * frame_size))
+  var flipped_only = framed(line_code, frame_size, data)
+  spans = mark_spans(framing, data.size, flipped_only)
+
+  // Each has a flip, or else its mark is wiped out.
+  var cells = copy flipped_only
+  for number, mark in spans[..harmed] {
+    if rng.chance(0.5) {
+      cells[mark.start / 8..mark.end / 8].fill(0)
+    } else {
+      at = rng.between(mark.end, spans[number + 1].start - 1)
+      bits.flip(edit cells, at)
+      bits.flip(edit flipped_only, at)
+    }
+  }
+
+  heard = packed(any_junk(line_code, framing, edit rng) + bit_text(cells))
+  expect decode(line_code, frame_size, heard) == decode(line_code, frame_size, flipped_only)
+}
+
+test "a first frame isn't taken for the only one, though half a last mark comes before its own" {
+  line_code = each(Sample.all).code()
+  (data, other) = (List.filled(40, u8(7)), framed(line_code, 16, List.filled(16, u8(0))))
+  for size in 0..Framing.new(line_code, 16).marks.length(:last) / 8 {
+    expect decode(line_code, 16, other[..size] + framed(line_code, 16, data)) == Decoded { data }
+  }
 }
