@@ -1,15 +1,7 @@
 # Notes
 
 ## Open questions about the spec
-- **How much damage may a leader have?** The ticket only cuts it. But rules 3 and 9 cover flips and slips
-  anywhere, while other junk before a recording has to be decoded as it was. So a damaged leader is
-  passed over for as long as some stretch of it can be recognized. README.md has the limit.
-- **What if a damaged recording without a leader begins as a leader would?** `decode` can't tell them
-  apart, so it passes over those cells, as rules 3, 9 and 12 call for. That changes two cases:
-  - A few stray cells before or in the first mark, up to some 50 with (1,7), can be just what a flipped
-    or slipped leader would leave. The first frame may then come back, where it used to be damaged.
-  - If the first mark is lost, and the data before the next was made to imitate a leader, the frames
-    move up by one, and are reported as damaged.
+None.
 
 ## Rules that must always hold
 1. A recording obeys my limits everywhere: across word boundaries, and in its first and last bits.
@@ -28,14 +20,13 @@
 11. With frames, an hour of dictation takes a few seconds, and a long file isn't held whole.
 12. However much of its leader is missing, a recording decodes to exactly what went in, with exit
     code 0. Rule 1 holds for the leader too, and where it meets the first mark.
-13. A recording without a leader is made and decoded as if there were no such thing, unless damage
-    makes it begin as a leader would. See the open question above.
+13. A recording without a leader is made as if there were no such thing.
 14. With frames, wrong or incomplete output always comes with a report of damaged bytes or a cut,
     unless a wrong frame passes its check.
 15. A dropout inside the last mark does no worse than wiping all of that mark, which costs nothing.
-16. A frame is intact if it and its mark are unharmed. Within README.md's limits on lost wire, it comes
-    back right, in its own place and unreported. A frame that's spoiled or gone before it keeps its
-    length, and is reported.
+16. A frame is intact if it and its mark are unharmed. Within README.md's limits on lost wire, and
+    whatever is before the recording, it comes back right, in its own place and unreported. A frame
+    that's spoiled or gone before it keeps its length, and is reported.
 
 ## Other rules
 - A refused request leaves the file at `--out` alone. Files are written whole or not at all.

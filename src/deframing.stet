@@ -27,15 +27,15 @@ pub type Deframer {
 }
   claim @tracker.framing.layout == @player.line_code().layout()
 
-// The first mark should begin at cell `start`.
+// The recording should begin within `start_room` bytes.
 pub fn Deframer.new(
   line_code: Code,
   frame_size: FrameSize,
   recording_size: Size,
-  start: Size = 0,
+  start_room: Size = tracking.max_start,
 ) -> Deframer {
   Deframer {
-    tracker: Tracker.new(Framing.new(line_code, frame_size), start),
+    tracker: Tracker.new(Framing.new(line_code, frame_size), start_room),
     player: Player.new(line_code, recording_size),
   }
 }
@@ -57,7 +57,8 @@ pub fn Deframer.add(edit self, cells: [u8], is_final: Bool) -> List<u8> {
 
 // Adds a batch of frames to the output, or returns false if that has to wait for more cells.
 fn Deframer.advance(edit self, edit output: List<u8>) -> Bool {
-  found = @tracker.look_ahead(@reach(), @reach() + @pace)
+  reach = @reach(@tracker.count)
+  found = @tracker.look_ahead(reach, reach + @pace)
   if found.is_empty() { return false }
 
   (start, size) = (output.size, @tracker.framing.frame_size)
@@ -67,7 +68,7 @@ fn Deframer.advance(edit self, edit output: List<u8>) -> Bool {
     passes.extend(played.passes)
   }
 
-  batch_end = found[0].expected + @reach() + @pace
+  batch_end = found[0].expected + reach + @pace
   @pace = min(2 * @pace + @tracker.framing.period(), 8 * @tracker.cells.size)
   for at, frame in found {
     if passes[at] {
@@ -76,14 +77,14 @@ fn Deframer.advance(edit self, edit output: List<u8>) -> Bool {
     }
 
     // The next batch begins with this frame, if this one has too little of what follows it.
-    needed = frame.expected + @reach()
+    needed = frame.expected + @reach(frame.number)
     if needed > batch_end or not @tracker.can_see(needed) {
       output.truncate(start + at * size)
       break
     }
 
     ahead = found[at..found.partition_point(later => later.expected <= needed)]
-    if not is_on_track(ahead, passes[at..]) and @find_anchor(ahead) is some(anchor) {
+    if @find_anchor(ahead, passes[at..]) is some(anchor) {
       output.truncate(start + at * size)
       @bridge(ahead, anchor, edit output)
       @pace = 0
@@ -121,7 +122,7 @@ pub fn Deframer.ending(self) -> Ending {
 pub fn Deframer.frames_lost(self, data_size: Size) -> Size {
   size = @tracker.framing.frame_size
   recorded = data_size.ceil_div(size)
-  if not @tracker.has_found_mark { return recorded }
+  if not @tracker.has_found_mark() { return recorded }
 
   failed =
     @damage.sum(stretch => max(min(stretch.last / size + 1, recorded) - stretch.first / size, 0))

@@ -11,11 +11,10 @@ data Decoded { data: List<u8>, damage: List<Damage> = [], ending: Ending = :exac
 
 // Returns none if no mark is found.
 fn decode(line_code: Code, frame_size: FrameSize, cells: [u8]) -> Decoded? {
-  start = leader.length(Framing.new(line_code, frame_size), cells)
-  var deframer = Deframer.new(line_code, frame_size, cells.size, start), data = List<u8>()
+  var deframer = Deframer.new(line_code, frame_size, cells.size), data = List<u8>()
   for chunk in cells.chunks(300) { data.append(deframer.add(chunk, false)) }
   data.append(deframer.add([], true))
-  if not deframer.tracker.has_found_mark { return none }
+  if not deframer.tracker.has_found_mark() { return none }
   Decoded { data, damage: deframer.damage, ending: deframer.ending() }
 }
 
@@ -322,7 +321,7 @@ test "whatever the harm, wrong or incomplete output comes with a report of damag
   data = rng.bytes(rng.below(3) * frame_size + sim.one_of([0, 1, 2, rng.below(frame_size)]))
   recorded = bit_text(framed(line_code, frame_size, data))
   for _ in 0..100 {
-    var heard = copy recorded
+    var heard = copy recorded, has_empty_mark = false
     for _ in 0..rng.between(1, 3) {
       start = rng.between(0, heard.size)
       length = min(rng.below(2 << rng.below(12)), heard.size - start)
@@ -331,14 +330,20 @@ test "whatever the harm, wrong or incomplete output comes with a report of damag
         1 => "0".repeat(length)
         2 => copy bit_text(rng.bytes(length))[..length]
         3 => bit_text(rng.bytes(rng.below(100)))
-        else => bit_text(framing.marks.make(Kind.all[rng.below(3)], rng.below(3), 0))
+        else => {
+          (kind, size) = (Kind.all[rng.below(3)], rng.below(3))
+          if kind is :last and size == 0 { has_empty_mark = true }
+          bit_text(framing.marks.make(kind, size, 0))
+        }
       }
 
       heard = "{heard[..start]}{instead}{heard[start + length..]}"
     }
 
+    // If nothing is left but the two marks of empty data, with just its room between them, then the
+    // file is also what flips would make of that.
     decoded = decode(line_code, frame_size, packed(heard)) else continue
-    expect decoded.is_honest_about(data)
+    expect decoded.is_honest_about(data) or has_empty_mark and decoded == Decoded { data: [] }
   }
 }
 
@@ -526,7 +531,26 @@ test "frames before the first intact one are read from where they should be" (
 test "a first frame isn't taken for the only one, though half a last mark comes before its own" {
   line_code = each(Sample.all).code()
   (data, other) = (List.filled(40, u8(7)), framed(line_code, 16, List.filled(16, u8(0))))
-  for size in 0..Framing.new(line_code, 16).marks.length(:last) / 8 {
-    expect decode(line_code, 16, other[..size] + framed(line_code, 16, data)) == Decoded { data }
+  (cells, framing) = (framed(line_code, 16, data), Framing.new(line_code, 16))
+  (full, last) = (framing.marks.length(:full) / 8, framing.marks.length(:last) / 8)
+  only_first = cells[..framing.period() / 8] + cells[cells.size - full..]
+  for size in 0..last {
+    expect decode(line_code, 16, other[..size] + cells) == Decoded { data }
+    expect decode(line_code, 16, other[..size] + only_first)?.ending == :cut_short
   }
+
+  // Nor if a whole one is in place of its own.
+  expect decode(line_code, 16, other[..last] + cells[full..]) == Decoded { data }
+}
+
+test "junk and a knot that make up for each other don't hide the frames between them" {
+  line_code = each(Sample.all).code()
+  period = Framing.new(line_code, 16).period() / 8
+  var rng = random.new(1)
+  data = rng.bytes(70)
+  (cells, other) = (framed(line_code, 16, data), framed(line_code, 16, rng.bytes(400)))
+  heard = concat([other[20 * period..][..period], cells[..2 * period], cells[3 * period..]])
+  decoded = decode(line_code, 16, heard) else panic("it has marks")
+  expect decoded.damage == [Damage { first: 32, last: 47 }] and decoded.ending == :exact
+  expect decoded.data[..32] == data[..32] and decoded.data[48..] == data[48..]
 }

@@ -44,7 +44,7 @@ pub fn Trial.coded<E>(
   })
 
   outcome.tally.add(
-    if deframer.tracker.has_found_mark { comparison.tally } else { comparison.if_all_missing }
+    if deframer.tracker.has_found_mark() { comparison.tally } else { comparison.if_all_missing }
   )
   outcome.damaged_frames = deframer.frames_lost(@data_size)
   outcome

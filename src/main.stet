@@ -144,15 +144,13 @@ fn decode(code_file: cli.File, input: cli.FileOrDash?, options: Decode) {
 }
 
 fn decode_frames(line_code: Code, size: FrameSize, cells: Input, out: Path?) {
-  framing = Framing.new(line_code, size)
-  start = transfer.leader_length(framing, cells)
-  if not transfer.has_mark(framing, start, cells) {
+  if not transfer.has_mark(Framing.new(line_code, size), cells) {
     fail Rejected {
       message: "no sync mark was found. Was it recorded with --frame, and this code?",
     }
   }
 
-  var deframer = Deframer.new(line_code, size, cells.size(), start)
+  var deframer = Deframer.new(line_code, size, cells.size())
   transfer.decode_frames(edit deframer, cells, out)
   messages = report.faults(deframer.damage, deframer.ending())
   if messages.size > 0 { fail Damaged { messages } }

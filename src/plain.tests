@@ -126,7 +126,7 @@ pub fn framed(
   heard = carry(setup, cells, cell_length, edit rng)
   var deframer = Deframer.new(line_code, size, cells.size)
   var decoded = deframer.add(slip(heard, slips, rng), true)
-  if not deframer.tracker.has_found_mark { decoded.clear() }
+  if not deframer.tracker.has_found_mark() { decoded.clear() }
 
   (framing, count) = (deframer.tracker.framing, data.size.ceil_div(size))
   outcome = compare(cells, heard, data, fitted(decoded, data), cell_length, bit => {

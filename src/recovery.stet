@@ -9,31 +9,39 @@ part of deframing
 const max_harmed = 16
 
 // How far an anchor is looked for, past where a failed frame's mark was expected.
-fn Deframer.reach(self) -> Size { (max_harmed + 2) * @tracker.framing.period() }
-
-// Whether marks that are in their places lead on to a frame that passes. Then no wire was lost,
-// whatever the frames before it may imitate.
-fn is_on_track(ahead: [Frame], passes: [Bool]) -> Bool {
-  for at in 1..ahead.size {
-    if ahead[at].sighting is not :in_place { return false }
-    if passes[at] { return true }
-  }
-
-  false
+fn Deframer.reach(self, number: Size) -> Size {
+  (max_harmed + 2) * @tracker.framing.period()
+    + if number == 0 { 8 * @tracker.start_room } else { 0 }
 }
 
-fn Deframer.find_anchor(edit self, ahead: [Frame]) -> Frame? {
-  failed = ahead[0]
+// The first frame that passes as it's numbered, if marks that are all in their places lead to it.
+fn witness(ahead: [Frame], passes: [Bool]) -> Frame? {
+  for at, frame in ahead {
+    if frame.sighting is not :in_place { return none }
+    if passes[at] { return frame }
+  }
+
+  none
+}
+
+fn Deframer.find_anchor(edit self, ahead: [Frame], passes: [Bool]) -> Frame? {
+  (failed, later) = (ahead[0], witness(ahead, passes))
+
+  // A witness shows that no wire was lost, whatever the frames before it may imitate. But at the
+  // start, as much junk may have come first as was lost.
+  if later is not none and failed.number > 0 { return none }
+
   start = max(@earliest(failed), @searched - @tracker.dropped())
-  var end = failed.expected + @reach(), anchor: Frame? = none
+  var end = later?.expected else (failed.expected + @reach(failed.number)), anchor: Frame? = none
   for kind in [Kind.full, :last] {
-    if @first_anchor(ahead, kind, start, end) is some(frame) {
+    if @first_anchor(ahead, later is not none, kind, start, end) is some(frame) {
       (anchor, end) = (frame, frame.expected)
     }
   }
 
-  @searched = @tracker.dropped() + end
-  if anchor is not none { return anchor }
+  // The search for the first frame tries other numbers than the next will.
+  if failed.number > 0 { @searched = @tracker.dropped() + end }
+  if (anchor else later) is some(frame) { return frame }
 
   // The last mark may be wiped out, and an imitation of another have been taken for it.
   last = try @tracker.infer_last(failed.number, failed.expected)
@@ -42,18 +50,29 @@ fn Deframer.find_anchor(edit self, ahead: [Frame]) -> Frame? {
 
 // The first cell that can belong to this frame or a later one.
 fn Deframer.earliest(self, failed: Frame) -> Size {
+  if failed.number == 0 { return 0 }
+
   leeway = if failed.sighting is :in_place { max_slip } else { @tracker.framing.period() / 2 }
   max(failed.expected - leeway, 0)
 }
 
 // Of those whose marks are of this kind, and begin from cell `start` up to `end`.
-fn Deframer.first_anchor(self, ahead: [Frame], kind: Kind, start: Size, end: Size) -> Frame? {
-  period = @tracker.framing.period()
+fn Deframer.first_anchor(
+  self,
+  ahead: [Frame],
+  has_witness: Bool,
+  kind: Kind,
+  start: Size,
+  end: Size,
+) -> Frame? {
+  (failed, period) = (ahead[0], @tracker.framing.period())
   var next = start
   while @tracker.search(kind, next, end) is some(frame) {
-    // Lost wire can only have brought a frame nearer.
-    lowest = ahead[0].number + (frame.expected - ahead[0].expected + period / 2) / period
-    if @renumbered(frame, lowest, lowest + max_harmed) is some(anchor) {
+    // Lost wire can only give it a higher number than its place calls for, and junk a lower one.
+    by_place = failed.number + (frame.expected - failed.expected + period / 2) / period
+    lowest = if failed.number == 0 { 0 } else { by_place }
+    highest = if has_witness { min(by_place, max_harmed) } else { lowest + max_harmed }
+    if @renumbered(frame, lowest, highest) is some(anchor) {
       is_imitation = @holder(ahead, anchor) is some(outer) and @tracker.is_closed(outer)
       if not is_imitation { return anchor }
     }
@@ -65,7 +84,7 @@ fn Deframer.first_anchor(self, ahead: [Frame], kind: Kind, start: Size, end: Siz
 }
 
 // The frame with the number that makes it pass, if one from `lowest` to `highest` does.
-fn Deframer.renumbered(self, frame: Frame, lowest: Size, highest: Size) -> Frame? {
+fn Deframer.renumbered(self, frame: Frame, lowest: Size, highest: Int) -> Frame? {
   var aligned = List<u8>(), checked = List<u8>()
   @read(frame, edit aligned, edit checked)
   for number in lowest..=highest {
@@ -79,7 +98,7 @@ fn Deframer.renumbered(self, frame: Frame, lowest: Size, highest: Size) -> Frame
 fn Deframer.holder(self, ahead: [Frame], inner: Frame) -> Frame? {
   for frame in ahead {
     if frame.sighting is not :in_place or frame.start >= inner.start { return none }
-    if inner.end <= frame.end { return frame }
+    if inner.end + max_slip < frame.end { return frame }
   }
 
   none

@@ -3,6 +3,7 @@
 // A mark is looked for only within a slip of where the last one puts it, and says how long its
 // frame is. So within the limits on slips and flips, no cells of a frame are ever taken for a mark.
 import ./frames { Framing }
+import ./leader
 import ./marks { DataSize, Found, Kind, max_slip }
 
 // Whether a mark is within a slip of where it was expected.
@@ -28,17 +29,22 @@ pub type Tracker {
   pub readonly cells: List<u8> = [],
   received: Size = 0,
   is_final: Bool = false,
+  // The recording should begin within this many bytes, and nothing is done until they have come.
+  pub readonly start_room: Size,
+  has_begun: Bool = false,
   // The frames that have been passed, and where in `cells` the next mark should begin.
-  count: Size = 0,
+  pub readonly count: Size = 0,
   at: Size = 0,
-  pub readonly has_found_mark: Bool = false,
+  has_passed_mark: Bool = false,
   // The bytes that the recording should have, once its last frame is passed.
   whole_size: Size? = none,
 }
 
-// The first mark should begin at cell `start`, which is after any leader.
-pub fn Tracker.new(take framing: Framing, start: Size = 0) -> Tracker {
-  Tracker { framing, at: start }
+// It has room for the longest leader, and a mark.
+pub const max_start = 1 << 20
+
+pub fn Tracker.new(take framing: Framing, start_room: Size = max_start) -> Tracker {
+  Tracker { framing, start_room }
 }
 
 pub fn Tracker.add(edit self, more: [u8], is_final: Bool) {
@@ -46,10 +52,18 @@ pub fn Tracker.add(edit self, more: [u8], is_final: Bool) {
   @is_final = is_final
   if @has_found_end() { return }
 
-  passed = min(max(@at - 2 * @framing.period(), 0) / 8, @cells.size)
-  @cells.remove_range(0, passed)
-  @at -= 8 * passed
+  // All is kept until the first frame is settled, since it may be anywhere.
+  if @count > 0 {
+    passed = min(max(@at - 2 * @framing.period(), 0) / 8, @cells.size)
+    @cells.remove_range(0, passed)
+    @at -= 8 * passed
+  }
+
   @cells.extend(more)
+  if not @has_begun and (is_final or @cells.size >= @start_room) {
+    @at = leader.length(@framing, @cells.first_items(@start_room))
+    @has_begun = true
+  }
 }
 
 // The cells that came before those that are kept.
@@ -59,7 +73,8 @@ pub fn Tracker.dropped(self) -> Size { 8 * (@received - @cells.size) }
 // that, so that how the cells are divided makes no difference.
 fn Tracker.horizon(self) -> Int {
   if @is_final { return 8 * @cells.size - @framing.marks.length(:full) }
-  8 * @cells.size - 2 * @framing.period() - @framing.marks.length(:last)
+  if not @has_begun { return -1 }
+  8 * @cells.size - 2 * (@framing.period() + @framing.marks.length(:last))
 }
 
 // Whether no more cells will make a difference up to this one.
@@ -68,7 +83,7 @@ pub fn Tracker.can_see(self, at: Int) -> Bool { @is_final or at <= @horizon() }
 // The next frames, whose marks are expected within this many cells. It stays where it is, and gives
 // none until it can see `fewest` cells ahead. The final frame may be cut.
 pub fn Tracker.look_ahead(self, fewest: Size, most: Size) -> List<Frame> {
-  var found = List<Frame>(), at = @at, has_found_mark = @has_found_mark
+  var found = List<Frame>(), at = @at, has_found_mark = @has_passed_mark
   if @has_found_end() or not @can_see(at + fewest) { return found }
 
   end = min(at + most, @horizon())
@@ -87,11 +102,17 @@ pub fn Tracker.look_ahead(self, fewest: Size, most: Size) -> List<Frame> {
 // Moves on to the mark after this frame.
 pub fn Tracker.pass(edit self, frame: Frame) {
   (@count, @at) = (frame.number + 1, frame.end)
-  if frame.sighting is not :missing { @has_found_mark = true }
+  if frame.sighting is not :missing { @has_passed_mark = true }
   if frame.kind is :last {
     end = @find_near(@at, :end)?.end else (@at + @framing.marks.length(:end))
     @whole_size = (@dropped() + end).ceil_div(8)
   }
+}
+
+// Once the final frames are passed, this takes in the few cells that are left after them.
+pub fn Tracker.has_found_mark(self) -> Bool {
+  @has_passed_mark
+    or @is_final and @search_any(max(@at - @framing.period() / 2, 0), @horizon()) is not none
 }
 
 pub fn Tracker.has_found_end(self) -> Bool { @whole_size is not none }
@@ -132,8 +153,8 @@ pub fn Tracker.before(self, frame: Frame, earliest: Size) -> Frame? {
 
 // The first frame whose mark is of this kind, and begins from cell `start` up to `end`. Marks have
 // no numbers, so it's given 0.
-pub fn Tracker.search(self, kind: Kind, start: Size, end: Size) -> Frame? {
-  at = try @framing.marks.search(@cells, start, min(end, 8 * @cells.size), kind)
+pub fn Tracker.search(self, kind: Kind, start: Size, end: Int) -> Frame? {
+  at = try @framing.marks.search(@cells, start, end.clamp(0, 8 * @cells.size), kind)
   @after(try @find_near(at, kind), 0, at, :elsewhere)
 }
 
@@ -157,11 +178,13 @@ fn Tracker.follow(self, number: Size, at: Size, has_found_mark: Bool) -> Frame {
   // Only damage that's beyond the limits leads here. A mark that's further off than half a frame is
   // more likely another frame's.
   (start, end) = (max(at - @framing.period() / 2, 0), at + @framing.period() / 2)
-  if (@search(:full, start, end) else @search(:last, start, end)) is some(frame) {
-    return Frame { ..frame, number, expected: at }
-  }
+  if @search_any(start, end) is some(frame) { return Frame { ..frame, number, expected: at } }
 
   @infer_last(number, at) else @assume(number, at)
+}
+
+fn Tracker.search_any(self, start: Size, end: Int) -> Frame? {
+  @search(:full, start, end) else @search(:last, start, end)
 }
 
 // With nothing to go by, it's taken that no cell has slipped.
@@ -175,8 +198,21 @@ fn Tracker.find_in_place(self, at: Size) -> Found? {
 }
 
 fn Tracker.find_near(self, at: Size, kind: Kind) -> Found? {
-  mark = try @framing.marks.find_near(@cells, at, kind, @framing.frame_size)
-  if mark.is_guess { Found { ..mark, size: @infer_size(mark.end) else mark.size } } else { mark }
+  var mark = try @framing.marks.find_near(@cells, at, kind, @framing.frame_size)
+  if mark.is_guess { mark.size = @infer_size(mark.end) else mark.size }
+  if not @is_stray(mark) { return mark }
+  @find_near(mark.end - @framing.marks.length(:full), :full) else Found { ..mark, kind: :full }
+}
+
+// Whether it's a last mark from some junk, which ends about where a full frame begins. That frame
+// would pass its check as the last, but it has a mark of its own, or another frame comes after it.
+fn Tracker.is_stray(self, mark: Found) -> Bool {
+  if mark.kind is not :last or mark.size < @framing.frame_size { return false }
+
+  (own, next) =
+    (mark.end - @framing.marks.length(:full), mark.end + @framing.frame_length(mark.size))
+  @framing.marks.search(@cells, own - max_slip, own + max_slip + 1, :full) is not none
+    or [Kind.full, :last].any(kind => @framing.marks.find_near(@cells, next, kind, 0) is not none)
 }
 
 // The size of a frame that fills the room from cell `start` to an end mark at the end of the file.

@@ -3,7 +3,7 @@ import ./samples { Sample, bit_text, framed, packed, slipped }
 
 // Returns each frame's first cell and its size, and how the recording ends.
 fn track(framing: Framing, cells: [u8], chunk: Size) -> (List<(Int, Int)>, Ending) {
-  var tracker = Tracker.new(framing), places = List<(Int, Int)>()
+  var tracker = Tracker.new(framing, 0), places = List<(Int, Int)>()
   for at in 0..=cells.size by chunk {
     tracker.add(cells[at..].first_items(chunk), at + chunk > cells.size)
     for frame in tracker.look_ahead(0, 8 * cells.size) {

@@ -377,23 +377,16 @@ fn Input.each_chunk(self, visit: fn([u8], Bool) -> Bool fails io.Error) {
   }
 }
 
-// The cells of leader that the input begins with. One chunk has room for the longest, and a mark.
-pub fn leader_length(framing: Framing, input: Input) -> Size {
-  var cells = List.filled(min(chunk_size, input.size()), u8(0))
-  input.read(0, edit cells)
-  leader.length(framing, cells)
-}
-
 // Reads as far as the first mark.
-pub fn has_mark(framing: Framing, start: Size, input: Input) -> Bool {
-  var tracker = Tracker.new(framing, start)
+pub fn has_mark(framing: Framing, input: Input) -> Bool {
+  var tracker = Tracker.new(framing)
   input.each_chunk((cells, is_final) => {
     tracker.add(cells, is_final)
     for frame in tracker.look_ahead(0, 8 * tracker.cells.size) { tracker.pass(frame) }
-    not tracker.has_found_mark
+    not tracker.has_found_mark()
   })
 
-  tracker.has_found_mark
+  tracker.has_found_mark()
 }
 
 // Prints if there's no path.
