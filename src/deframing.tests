@@ -9,10 +9,16 @@ import ./samples { Sample, bit_text, framed, packed, slipped }
 
 data Decoded { data: List<u8>, damage: List<Damage> = [], ending: Ending = :exact }
 
-// Returns none if no mark is found.
-fn decode(line_code: Code, frame_size: FrameSize, cells: [u8]) -> Decoded? {
-  var deframer = Deframer.new(line_code, frame_size, cells.size), data = List<u8>()
-  for chunk in cells.chunks(300) { data.append(deframer.add(chunk, false)) }
+// Returns none if no mark is found. With the real room for a start, all would wait for the end.
+fn decode(
+  line_code: Code,
+  frame_size: FrameSize,
+  cells: [u8],
+  start_room: Size = 2000,
+  chunk_size: Size = 300,
+) -> Decoded? {
+  var deframer = Deframer.new(line_code, frame_size, cells.size, start_room), data = List<u8>()
+  for chunk in cells.chunks(chunk_size) { data.append(deframer.add(chunk, false)) }
   data.append(deframer.add([], true))
   if not deframer.tracker.has_found_mark() { return none }
   Decoded { data, damage: deframer.damage, ending: deframer.ending() }
@@ -384,8 +390,8 @@ fn any_data(line_code: Code, framing: Framing, frames: Size, edit rng: Rng) -> L
   playback.decode(line_code, packed(stray_marks(framing, length, edit rng)))
 }
 
-// A recording's cells as they're heard, and the frames that are harmed, or whose marks are.
-data Heard { cells: Text, harmed: Set<Int> = Set() }
+// What's left of a recording, what's before it, and the frames that are harmed, or whose marks are.
+data Heard { cells: Text, junk: Text = "", harmed: Set<Int> = Set() }
 
 // Takes out wire from somewhere in frame `first` or its mark, to somewhere in `last` or its mark.
 // That's often whole frames, or nearly, and sometimes a dropout is left in place of some of it.
@@ -416,18 +422,23 @@ fn Heard.knot_all(edit self, spans: [Span], first: Size, edit rng: Rng) {
   }
 }
 
-fn Heard.expect_intact_frames(
-  self,
-  line_code: Code,
-  frame_size: FrameSize,
-  data: [u8],
-  may_be_held: Bool = false,
-) {
+fn Heard.expect_intact_frames(self, line_code: Code, frame_size: FrameSize, data: [u8]) {
   intact = List.filled_by(data.size.ceil_div(frame_size), n => n).filter(n => not @harmed.has(n))
-  decoded = decode(line_code, frame_size, packed(@cells)) else {
+  (cells, start_room) = (packed(@junk + @cells), @junk.size / 8 + 1)
+  decoded = decode(line_code, frame_size, cells, start_room) else {
     expect intact.is_empty()
     return
   }
+
+  // How the cells are divided makes no difference, even to the frames that are spoiled.
+  for chunk_size in [7, cells.size] {
+    expect decode(line_code, frame_size, cells, start_room, chunk_size) == decoded
+  }
+
+  // A recording that fits in one frame may be inside a stray one, which is then cut short.
+  framing = Framing.new(line_code, frame_size)
+  may_be_held = not @junk.is_empty()
+    and @cells.size - framing.marks.length(:end) < framing.frame_length(frame_size)
 
   expect decoded.is_honest_about(data)
   for number in intact {
@@ -436,7 +447,6 @@ fn Heard.expect_intact_frames(
     expect decoded.damage.all(stretch => stretch.last < start or stretch.first >= end)
     if end < data.size { continue }
 
-    // A recording that fits in one frame may be inside a stray one, which is then cut short.
     expect decoded.data.size == data.size
     expect decoded.ending == :exact or may_be_held and decoded.ending == :cut_short
   }
@@ -494,9 +504,8 @@ test "whatever comes first, each intact frame comes back, if one of the first 17
   heard.knot_all(spans, harmed + 1, edit rng)
   if harmed > 0 { heard.knot(spans, 0, harmed - 1, edit rng) }
 
-  may_be_held = heard.cells.size - framing.marks.length(:end) < framing.frame_length(frame_size)
-  heard.cells = any_junk(line_code, framing, edit rng) + heard.cells
-  heard.expect_intact_frames(line_code, frame_size, data, may_be_held)
+  heard.junk = any_junk(line_code, framing, edit rng)
+  heard.expect_intact_frames(line_code, frame_size, data)
 }
 
 test "frames before the first intact one are read from where they should be" (
@@ -524,8 +533,9 @@ test "frames before the first intact one are read from where they should be" (
     }
   }
 
-  heard = packed(any_junk(line_code, framing, edit rng) + bit_text(cells))
-  expect decode(line_code, frame_size, heard) == decode(line_code, frame_size, flipped_only)
+  junk = any_junk(line_code, framing, edit rng)
+  expect decode(line_code, frame_size, packed(junk + bit_text(cells)), junk.size / 8 + 1)
+    == decode(line_code, frame_size, flipped_only)
 }
 
 test "a first frame isn't taken for the only one, though half a last mark comes before its own" {
@@ -553,4 +563,68 @@ test "junk and a knot that make up for each other don't hide the frames between 
   decoded = decode(line_code, 16, heard) else panic("it has marks")
   expect decoded.damage == [Damage { first: 32, last: 47 }] and decoded.ending == :exact
   expect decoded.data[..32] == data[..32] and decoded.data[48..] == data[48..]
+}
+
+test "flips that make a frame pass as another move nothing" {
+  line_code = each(Sample.golden, :gcr, :one_seven, :remembering).code()
+  framing = Framing.new(line_code, 16)
+  var rng = random.new(1)
+  data = rng.bytes(24 * 16)
+  var cells = framed(line_code, 16, data)
+  spans = mark_spans(framing, data.size, cells)
+  (number, other) = each((0, 1), (0, 16), (2, 3), (2, 18), (5, 2))
+  imitation = copy cells[spans[other].end / 8..spans[other + 1].start / 8]
+  cells[spans[number].end / 8..][..imitation.size].copy_from(imitation)
+
+  var heard = copy data
+  heard[16 * number..][..16].copy_from(data[16 * other..][..16])
+  damage = [Damage { first: 16 * number, last: 16 * number + 15 }]
+  expect decode(line_code, 16, cells) == Decoded { data: heard, damage }
+}
+
+test "nor do flips that put a short last frame inside another, though every frame fails" {
+  line_code = each(Sample.golden, :gcr, :one_seven, :remembering).code()
+  framing = Framing.new(line_code, 400)
+  (number, imitated) = each((0, 0), (0, 1), (1, 1), (1, 5), (2, 2), (2, 3))
+  var cells = framed(line_code, 400, List.filled(1200, u8(7)))
+  spans = mark_spans(framing, 1200, cells)
+  for mark in spans[..3] { cells[mark.end / 8..][..8].fill(0) }
+
+  other = framed(line_code, 400, List.filled(400 * imitated + 4, u8(1)))
+  imitation = other[imitated * framing.period() / 8..]
+  cells[spans[number].end / 8 + 20..][..imitation.size].copy_from(imitation)
+  decoded = decode(line_code, 400, cells) else panic("it has marks")
+  expect decoded.damage == [Damage { first: 0, last: 1199 }] and decoded.ending == :exact
+}
+
+test "another recording is past the end, though the last frame before it fails" {
+  line_code = each(Sample.all).code()
+  var rng = random.new(1)
+  var cells = framed(line_code, 16, rng.bytes(40))
+  last = mark_spans(Framing.new(line_code, 16), 40, cells)[2]
+  cells[last.end / 8..][..8].fill(0)
+  added = framed(line_code, 16, rng.bytes(400))
+  decoded = decode(line_code, 16, cells + added) else panic("it has marks")
+  expect decoded.damage == [Damage { first: 32, last: 39 }]
+    and decoded.ending == :past_end(added.size)
+}
+
+test "a memo comes back from inside a frame that broke off, but the file may have been cut" {
+  line_code = each(Sample.all).code()
+  false_start = framed(line_code, 400, List.filled(1000, u8(7)))
+  mark_size = Framing.new(line_code, 400).marks.length(:full) / 8
+  expect decode(line_code, 400, false_start[..mark_size + 9] + framed(line_code, 400, "memo"))
+    == Decoded { data: copy "memo".bytes, ending: :cut_short }
+}
+
+test "a wiped last mark costs nothing, though the data imitates marks" (sample: Sample, seed: Int) {
+  line_code = sample.code()
+  framing = Framing.new(line_code, 300)
+  var rng = random.new(seed)
+  data = any_data(line_code, framing, rng.between(1, 3), edit rng)
+  var cells = framed(line_code, 300, data)
+  spans = mark_spans(framing, data.size, cells)
+  mark = spans[spans.size - 2]
+  cells[mark.start / 8..mark.end / 8].fill(0)
+  expect decode(line_code, 300, cells) == Decoded { data }
 }
