@@ -48,8 +48,8 @@ None.
 - The limit on edges counts words that the code won't use.
 - `simulate` has no size limit, so an absurd value runs until it's stopped or memory runs out.
 - Only frames are reported as damaged. Flips or a slip that harm nothing but a mark give exit code 0,
-  and so does a failed check of empty data, which has no bytes to name. But if its marks leave any
-  doubt that it was empty, it's "cut short".
+  and so does a failed check of empty data, which has no bytes to name. But if its mark or the file's
+  length leaves any doubt that it was empty, it's "cut short".
 - Of a frame that's cut, the bytes whose windows are left are written, and are reported as damaged.
   A recording that's cut inside its first mark has "no sync mark".
 - Damage to a leader isn't reported. A recording that's cut inside its leader has "no sync mark".

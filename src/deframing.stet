@@ -99,14 +99,20 @@ fn Deframer.advance(edit self, edit output: List<u8>) -> Bool {
 
 // Moves on from a frame that has failed its check, and has given this many bytes.
 fn Deframer.pass_damaged(edit self, frame: Frame, bytes: Size) {
+  @tracker.pass(frame)
   if bytes > 0 {
     @note(frame.number, bytes)
-  } else if frame.number > 0 or frame.size > 0 or not @tracker.is_marked_empty(frame) {
+  } else if not @is_empty_data(frame) {
     // There are no bytes to name, but some may have been recorded.
     @may_be_cut = true
   }
+}
 
-  @tracker.pass(frame)
+// Whether the frame's mark and the file's length both show that nothing was recorded.
+fn Deframer.is_empty_data(self, frame: Frame) -> Bool {
+  frame.number == 0
+    and @tracker.ending() is :exact
+    and @tracker.framing.marks.says_empty(@tracker.cells, frame.start)
 }
 
 fn Deframer.passes(self, frame: Frame, checked: [u8]) -> Bool {

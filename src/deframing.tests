@@ -346,11 +346,19 @@ test "whatever the harm, wrong or incomplete output comes with a report of damag
       heard = "{heard[..start]}{instead}{heard[start + length..]}"
     }
 
-    // If nothing is left but the two marks of empty data, with just its room between them, then the
-    // file is also what flips would make of that.
+    // A file with the mark and the length of empty data is also what damage would make of that.
     decoded = decode(line_code, frame_size, packed(heard)) else continue
     expect decoded.is_honest_about(data) or has_empty_mark and decoded == Decoded { data: [] }
   }
+}
+
+test "the marks of empty data with a failed check can't pass all that follows off as an addition" {
+  line_code = each(Sample.all).code()
+  var cells = framed(line_code, 16, "")
+  start = Framing.new(line_code, 16).marks.length(:last) / 8
+  cells[start..][..4].fill(0)
+  expect decode(line_code, 16, cells) == Decoded { data: [] }
+  expect decode(line_code, 16, cells + List.filled(76, u8(7)))?.ending == :cut_short
 }
 
 // With (1,7), a loss can join the two sizes of a memo of 22 bytes so that they read as 0, and take

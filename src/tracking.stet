@@ -135,11 +135,6 @@ pub fn Tracker.is_closed(self, frame: Frame) -> Bool {
   mark is not none
 }
 
-// Whether the marks on both sides of a frame show that it has no data.
-pub fn Tracker.is_marked_empty(self, frame: Frame) -> Bool {
-  @framing.marks.says_empty(@cells, frame.start) and @is_closed(frame)
-}
-
 // The frame before this one, as it should be, if that begins at cell `earliest` or later.
 pub fn Tracker.before(self, frame: Frame, earliest: Size) -> Frame? {
   at = frame.start - @framing.marks.length(frame.kind) - @framing.period()
