@@ -115,7 +115,7 @@ fn Deframer.is_empty_data(self, frame: Frame) -> Bool {
     and @tracker.framing.marks.says_empty(@tracker.cells, frame.start)
 }
 
-fn Deframer.passes(self, frame: Frame, checked: [u8]) -> Bool {
+inline fn Deframer.passes(self, frame: Frame, checked: [u8]) -> Bool {
   checked.be32(frame.size) == @tracker.framing.check(frame.number, checked.first_items(frame.size))
 }
 
@@ -163,7 +163,7 @@ fn Deframer.play(self, found: [Frame]) -> Played {
 
 // Leaves a frame's data and its check in `checked`. If it's cut, that has only the bytes whose
 // windows are left. `aligned` is scratch space.
-fn Deframer.read(self, frame: Frame, edit aligned: List<u8>, edit checked: List<u8>) {
+inline fn Deframer.read(self, frame: Frame, edit aligned: List<u8>, edit checked: List<u8>) {
   spec line_code = @player.line_code()
   claim if frame.start + 8 * line_code.layout().exact_size(frame.size + check_size)
       <= 8 * @tracker.cells.size {

@@ -45,6 +45,7 @@ pub type Marks {
   pub readonly limits: Limits,
   pub readonly lead_in: Run,
   gap: Size,
+  spacer: Size,                       // the cells between a mark's halves
   signs: List<(List<u8>, List<u8>)>,  // the cells of each kind's head and tail
 }
 
@@ -55,7 +56,7 @@ pub fn Marks.new(limits: Limits, lead_in: Run) -> Marks {
   // The shortest run is the first to blur, so it's avoided if the limits leave room.
   gap = min(limits.shortest + 2, limits.longest)
   signs = Kind.all.map(kind => (sign_cells(kind.head, gap), sign_cells(kind.tail, gap)))
-  Marks { limits, lead_in, gap, signs }
+  Marks { limits, lead_in, gap, spacer: max_slip.round_up(gap), signs }
 }
 
 fn sign_cells(pattern: u64, gap: Size) -> List<u8> {
@@ -77,7 +78,7 @@ fn Marks.half_length(self, kind: Kind) -> Size {
 }
 
 // From the start of the first half to that of the second.
-fn Marks.stride(self, kind: Kind) -> Size { @half_length(kind) + max_slip.round_up(@gap) }
+fn Marks.stride(self, kind: Kind) -> Size { @half_length(kind) + @spacer }
 
 // From the start of the first half to the end of the mark.
 fn Marks.body_length(self, kind: Kind) -> Size { @stride(kind) + @half_length(kind) + @lead_in }
@@ -96,7 +97,7 @@ pub fn Marks.make(self, kind: Kind, size: DataSize, zeros: Run) -> List<u8> {
   pen.reverse_after(max(@gap - zeros, 1))
   pen.fill(@length(kind) - @body_length(kind) - pen.at)
   pen.half(kind.head, kind, size)
-  pen.fill(@stride(kind) - @half_length(kind))
+  pen.fill(@spacer)
   pen.half(kind.tail, kind, size)
   if splicing.follow(@limits, zeros, pen.cells) != @lead_in { panic("a mark breaks the limits") }
   take pen.cells

@@ -100,7 +100,7 @@ pub fn Tracker.look_ahead(self, fewest: Size, most: Size) -> List<Frame> {
 }
 
 // Moves on to the mark after this frame.
-pub fn Tracker.pass(edit self, frame: Frame) {
+pub inline fn Tracker.pass(edit self, frame: Frame) {
   (@count, @at) = (frame.number + 1, frame.end)
   if frame.sighting is not :missing { @has_passed_mark = true }
   if frame.kind is :last {
@@ -159,7 +159,13 @@ pub fn Tracker.infer_last(self, number: Size, at: Size) -> Frame? {
   @after(Found { kind: :last, end, size: try @infer_size(end) }, number, at, :elsewhere)
 }
 
-fn Tracker.after(self, mark: Found, number: Size, expected: Int, sighting: Sighting) -> Frame {
+inline fn Tracker.after(
+  self,
+  mark: Found,
+  number: Size,
+  expected: Int,
+  sighting: Sighting,
+) -> Frame {
   end = mark.end + @framing.frame_length(mark.size)
   Frame { number, kind: mark.kind, expected, sighting, start: mark.end, end, size: mark.size }
 }
