@@ -1,7 +1,13 @@
 # Notes
 
 ## Open questions about the spec
-None.
+- **Is a short recording after a false start whole, or cut?** A file may have a mark, part of a frame, and
+  then a whole recording that ends before that frame would. By rule 16 that's junk and a recording. By
+  rule 10 it's a recording that was cut just after its data imitated another. To keep both rules, the inner
+  recording's data is written, and the file is called "cut short", though junk is meant to go unmentioned.
+- **Should empty data whose check fails be reported?** It has no bytes to name, so flips in it still give
+  exit code 0. But so does a file that damage has left with just the mark and the length of empty data,
+  which is an exception to rule 14. It takes a stray copy of that mark.
 
 ## Rules that must always hold
 1. A recording obeys my limits everywhere: across word boundaries, and in its first and last bits.
@@ -16,7 +22,7 @@ None.
    either side of its mark, and a flip only its windows. All other data comes back right and in its
    own place, even if it imitates a mark.
 10. A framed recording that has lost bytes from its end, or gained some there, is reported, unless a
-    slip in the second half of its end mark has restored its size.
+    slip anywhere in its end mark hides that, or a wrong frame passes its check.
 11. With frames, an hour of dictation takes a few seconds, and a long file isn't held whole.
 12. However much of its leader is missing, a recording decodes to exactly what went in, with exit
     code 0. Rule 1 holds for the leader too, and where it meets the first mark.
@@ -51,8 +57,12 @@ None.
   and so does a failed check of empty data, which has no bytes to name. But if its mark or the file's
   length leaves any doubt that it was empty, it's "cut short".
 - Of a frame that's cut, the bytes whose windows are left are written, and are reported as damaged.
-  A recording that's cut inside its first mark has "no sync mark".
-- Damage to a leader isn't reported. A recording that's cut inside its leader has "no sync mark".
+  A recording that's cut inside its first mark has "no sync mark", or may be reported as "cut short".
+- A frame that's gone is written as zeros, or as whatever the wire has where it should be. One that's
+  lost after the last frame that passes doesn't keep its length.
+- A recording in which no frame passes counts as junk, if another follows within the limits.
+- Wire that's gained inside a recording, if it's over half a frame, has all the rest reported as damaged.
+- Damage to a leader isn't reported, within README.md's limits. A recording that's cut inside its leader has "no sync mark".
 - `--slips` loses or gains with even odds, and a gained cell has no reversal. It may pick a cell twice,
   but a cell is only lost once. It doesn't change the other errors that a seed gives.
 - "Frames damaged" counts the recorded frames that fail their checks or are missing. If `decode` would

@@ -53,7 +53,7 @@ data in frames of N bytes, from 16 to 65,536, and `decode` needs the same N.
 `decode` writes every frame, and prints a line for each stretch of them that fail their checks. A last
 line says if the recording is "cut short" or has bytes "past its end". With `--frame 1024`, the six
 codes above make recordings 2.6% to 3.7% longer. With `--frame 16`, (1,7) makes them three times as
-long. An hour takes under a second either way, and about 15 MB.
+long. An hour takes under a second either way, and 15 to 20 MB.
 
 **The limits.** A slip loses or gains one to eight adjacent cells. A recording can have all of these:
 - any number of slips, with two whole frames between each and the next
@@ -62,16 +62,36 @@ long. An hour takes under a second either way, and about 15 MB.
 
 A slip then spoils at most one frame, which is its own or the one after its mark, and a flip only the
 data whose window covers it. The output keeps its length. A slip in the end mark's second half spoils
-nothing, but may be reported as a cut or an addition.
-
-Call a frame intact if it and its mark are unharmed. After wire is lost, the start included, an intact
-frame comes back right, in its own place and unreported, if the loss harms at most 16 frames in a row.
+nothing, but may be reported as a cut or an addition. A slip anywhere in the end mark may hide a byte
+that was lost or added at the end.
 
 A dropout inside the last mark costs nothing. If it takes both of the sizes there, the last frame is
-measured from the end mark, which then has to be at the end of the file.
+measured from the end mark, which then has to end the file. If it takes both the head and the tail of a
+recording's only such mark, the recording has to begin the file too.
 
-Beyond the limits nothing is promised. A mark that isn't in its place is looked for up to half a frame
-either way, and if it isn't found, the frame is read from where it should have been.
+**Lost wire and junk.** Call a frame intact if it and its mark are unharmed. An intact frame comes back
+right and in its own place, and isn't reported:
+- after wire is lost, the start included, if that harms at most 16 frames in a row
+- whatever comes before the recording, if the recording begins within the file's first 1,048,576 bytes,
+  and one of its first 17 frames is intact
+
+Whatever comes before the recording is then passed over without a word. Frames before the first intact
+one are read from where they should be. A frame that's spoiled or gone before an intact one keeps its
+length, is reported, and may hold anything. NOTES.md has one case that's also called "cut short".
+
+This works because a frame's check covers its number. After a frame that fails, `decode` looks for the
+next that passes under any of the 17 numbers that it could have. So each damaged frame has about one
+chance in 250 million of passing as some frame. An hour in which every frame fails takes 0.3 seconds,
+or 2 in the smallest frames, and each knot there takes some 15 microseconds more. Marks that are packed
+into junk or damaged data each cost a frame's decoding, which is up to 3 seconds for a megabyte of them.
+
+**Beyond the limits** nothing is promised, nor where data or junk imitates a whole frame with its check.
+Frames of another recording, in the same places, pass as this one's. So if junk has one of another
+recording's first 17 frames, with the same code and N, that's the recording which is decoded.
+
+Still, wrong or incomplete output comes with a report of damaged bytes or a cut, unless a wrong frame
+passes its check. With no frame that passes to go by, a mark that isn't in its place is looked for up to
+half a frame either way, and if it isn't found, the frame is read from where it should have been.
 
 **The layout.** Every part fills whole bytes.
 
@@ -114,14 +134,15 @@ mark. The longest leader adds about 0.02 seconds to `encode`, and 0.1 to `decode
 It ends with a whole pattern and a mark's lead-in, and begins wherever that makes it L bytes long. No
 part of it looks like a mark's head or tail.
 
-**Damage.** `decode` finds the first head or tail in the file's first 1,048,576 bytes, and takes what's
+**Damage.** If one of the first 17 frames is intact, it doesn't matter what has become of the leader.
+Otherwise `decode` finds the first head or tail in the file's first 1,048,576 bytes, and takes what's
 before that mark for a leader if it looks like one. Anything else is read as the start of the recording.
 - A leader can have four flips, and slips that are as far apart as those in a recording. The first
   mark keeps its own limits.
 - A leader with more damage is still passed over, if some stretch of it is recognized. Stretches are as
   long as the pattern, and have to be within four flips, and within a slip of their place.
-- If the first mark is wiped out, the leader's end takes its place. That needs a second frame, and two
-  patterns of leader.
+- If the first mark is wiped out, the leader's end takes its place. That needs a second mark within those
+  bytes, and two patterns of leader. A leader whose last frame's worth is wiped out may look the same.
 
 ## The wire
     $ linecode simulate rll.json --density 22
@@ -160,7 +181,7 @@ cells is decoded and counted, since loading the code checks that every other win
 With `--frame`, marks and checks count among the cells, and all of the recording is decoded as `decode`
 would. `--slips N` then loses or gains a cell at N places in each column, after the other errors. A slip
 isn't a misread cell, so its harm is "outside a window". Missing bytes are wholly wrong, and extra ones
-are ignored. An hour takes 0.5 seconds and 25 MB, or 2 seconds in the smallest frames.
+are ignored. An hour takes 0.5 seconds and 30 MB, or 2 to 4 seconds in the smallest frames.
 
 ## Formats and exit codes
 A code's tables are JSON, described in src/encoder.stet and src/decoder.stet. A recording is packed
@@ -223,6 +244,9 @@ these. That good tables do pass is only tested.
   One test covers every length of run that a code can have, every slip and every place for it, and shows
   that four flips can't make a head or a tail look like another kind's, or put it in a wrong place.
   Others decode recordings with random slips, flips and imitated marks, or cut at every byte.
+- That intact frames come back after lost wire or junk, that a dropout in the last mark costs nothing,
+  and that wrong or incomplete output is reported. Tests draw knots, dropouts, stray marks and parts of
+  other recordings, try every dropout of whole bytes in a last mark, and imitate frames with their checks.
 - That a leader is passed over, that the recording after it is unchanged, and that silence or noise isn't
   taken for one. Tests begin playback at every cell of short leaders, and add flips and slips. One covers
   every length of run, and shows that four flips can't make a head or a tail appear in a leader.
@@ -244,5 +268,5 @@ these. That good tables do pass is only tested.
 
 The scripts in test/ run the built program. They carry 4 MB through nine codes, check the limits, the
 round trip and flips from outside, and try 60 requests at the edge of capacity, and real links and pipes.
-They also put hundreds of slips in framed recordings of six codes, carry an hour in frames, and cut
-and time the longest leader.
+They also put hundreds of slips in framed recordings of six codes, carry an hour in frames, cut and
+time the longest leader, and try the most junk and the longest knots.
