@@ -29,7 +29,8 @@
 13. A recording without a leader is made as if there were no such thing.
 14. With frames, wrong or incomplete output always comes with a report of damaged bytes or a cut,
     unless a wrong frame passes its check.
-15. A dropout inside the last mark does no worse than wiping all of that mark, which costs nothing.
+15. A dropout inside the last mark does no worse than wiping all of that mark. Within README.md's
+    limits, that costs nothing.
 16. A frame is intact if it and its mark are unharmed. Within README.md's limits on lost wire, and
     whatever is before the recording, it comes back right, in its own place and unreported. A frame
     that's spoiled or gone before it keeps its length, and is reported.

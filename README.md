@@ -66,8 +66,8 @@ nothing, but may be reported as a cut or an addition. A slip anywhere in the end
 that was lost or added at the end.
 
 A dropout inside the last mark costs nothing. If it takes both of the sizes there, the last frame is
-measured from the end mark, which then has to end the file. If it takes both the head and the tail of a
-recording's only such mark, the recording has to begin the file too.
+measured from the end mark, which then has to end the file. The exception is a recording of one frame
+after a leader or junk, which can't be found without its mark's head or tail.
 
 **Lost wire and junk.** Call a frame intact if it and its mark are unharmed. An intact frame comes back
 right and in its own place, and isn't reported:
@@ -83,7 +83,7 @@ This works because a frame's check covers its number. After a frame that fails, 
 next that passes under any of the 17 numbers that it could have. So each damaged frame has about one
 chance in 250 million of passing as some frame. An hour in which every frame fails takes 0.3 seconds,
 or 2 in the smallest frames, and each knot there takes some 15 microseconds more. Marks that are packed
-into junk or damaged data each cost a frame's decoding, which is up to 3 seconds for a megabyte of them.
+into junk or damaged data each cost a frame's decoding, or some 3 seconds a megabyte in the largest frames.
 
 **Beyond the limits** nothing is promised, nor where data or junk imitates a whole frame with its check.
 Frames of another recording, in the same places, pass as this one's. So if junk has one of another
