@@ -1,5 +1,6 @@
-// What recording and decoding mean, and the proofs of the first three rules in NOTES.md. The code
-// that the commands run is proved against these definitions.
+// What recording and decoding mean. The code that the commands run is proved against these
+// definitions. Rules 1 to 3 of NOTES.md are proved here for plain recordings, and rule 3 also for a
+// single frame, once it has been found.
 part of code
 
 // What the encoder makes of some data, after a lead-in of zeros for the decoder's memory.
