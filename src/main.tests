@@ -4,8 +4,74 @@ import server/scenarios { CommandResult, read_file, read_file_bytes, run_command
 
 fn with_tool(scene: fn()) { scenarios.run(main, autostart: false, scene) }
 
+// Tables that earlier versions saved.
+const saved_codes = embed "golden/"
+
+const letter = "Dear Sirs, the spools of wire came today, and two were tangled.\nYours truly.\n"
+
+fn with_saved_codes(scene: fn()) {
+  with_tool(() => {
+    for (name, tables) in saved_codes { write_file(name, tables) }
+    write_file("letter", letter)
+    scene()
+  })
+}
+
+// What `seq 50000` prints.
+fn numbers() -> Text { List.filled_by(50_000, n => "{n + 1}\n").join("") }
+
+// Saves its tables as the file "mfm".
+fn compile_mfm() {
+  expect run_command("compile -d 1 -k 3 -r 1/2 -o mfm").exit_code == 0
+}
+
+// Records the data as the file "wire".
+fn record(data: [u8], options: Str) {
+  write_file("in", data)
+  expect run_command("encode {options} in -o wire") == CommandResult {}
+}
+
+fn read_wire() -> List<u8> { read_file_bytes("wire") else panic("it was saved") }
+
+fn wipe(count: Size, at: Size, filler: u8 = 0) {
+  var cells = read_wire()
+  cells[at..][..count].fill(filler)
+  write_file("wire", cells)
+}
+
+fn take_out(count: Size, at: Size) {
+  var cells = read_wire()
+  cells.remove_range(at, at + count)
+  write_file("wire", cells)
+}
+
+// Recordings that the owner sent, in hex.
+const damaged_recordings = embed "damaged/"
+
+fn write_damaged(name: Str) {
+  (_, hex) = damaged_recordings.first_where(file => file.0 == name) else panic("it's embedded")
+  write_file("wire", codec.from_hex(hex.replace("\n", "")) else panic("it's hex"))
+}
+
+fn expect_whole(data: Str, frame_size: Size) {
+  expect run_command("decode rll.json wire --frame {frame_size}") == CommandResult { stdout: data }
+}
+
+// Expects the data back from "wire", but for one stretch of it that's reported.
+fn expect_damage(data: [u8], frame_size: Size, first: Size, last: Size) {
+  expect run_command("decode rll.json wire --frame {frame_size} -o heard")
+    == CommandResult { exit_code: 3, stderr: "linecode: damaged: bytes {first} to {last}\n" }
+  heard = read_file_bytes("heard") else panic("it was saved")
+  expect heard.size == data.size
+  expect heard[..first] == data[..first] and heard[last + 1..] == data[last + 1..]
+}
+
 fn refused(message: Str) -> CommandResult {
   CommandResult { exit_code: 1, stderr: "linecode: {message}\n" }
+}
+
+fn no_mark() -> CommandResult {
+  refused("no sync mark was found. Was it recorded with --frame, and this code?")
 }
 
 test "a rate above capacity is refused with the capacity" with scenarios {
@@ -88,7 +154,7 @@ test "a code that's missing, cut short or edited isn't used" with scenarios {
   with_tool(() => {
     expect run_command("show mfm")
       == CommandResult { exit_code: 2, stderr: "linecode: \"mfm\": no such file or folder\n" }
-    expect run_command("compile -d 1 -k 3 -r 1/2 -o mfm").exit_code == 0
+    compile_mfm()
     saved = read_file("mfm") else panic("it was saved")
     write_file("short", saved[..40])
     expect run_command("show short").stderr.starts_with("linecode: short isn't a code's tables: ")
@@ -100,10 +166,9 @@ test "a code that's missing, cut short or edited isn't used" with scenarios {
 
 test "MFM encodes a byte as worked by hand, and never over an input" with scenarios {
   with_tool(() => {
-    expect run_command("compile -d 1 -k 3 -r 1/2 -o mfm").exit_code == 0
-    write_file("in", "A")
-    expect run_command("encode mfm in -o wire") == CommandResult {}
-    expect read_file_bytes("wire") == [0b01_00_01_01, 0b01_01_01_00]
+    compile_mfm()
+    record("A", "mfm")
+    expect read_wire() == [0b01_00_01_01, 0b01_01_01_00]
     expect run_command("encode mfm in -o in") == refused("the output would overwrite in")
     expect run_command("encode mfm -o mfm", input: "A") == refused("the output would overwrite mfm")
   })
@@ -111,53 +176,39 @@ test "MFM encodes a byte as worked by hand, and never over an input" with scenar
 
 test "a recording is decoded, with a warning if it's damaged" with scenarios {
   with_tool(() => {
-    expect run_command("compile -d 1 -k 3 -r 1/2 -o mfm").exit_code == 0
+    compile_mfm()
     expect run_command("encode mfm -o wire", input: "Dear Sir") == CommandResult {}
     expect run_command("decode mfm wire") == CommandResult { stdout: "Dear Sir" }
 
-    var cells = read_file_bytes("wire") else panic("it was saved")
+    var cells = read_wire()
     cells[1] ^= 2  // This turns the codeword 01 into 11, which MFM never records.
-    write_file("flipped", cells)
-    expect run_command("decode mfm flipped") == CommandResult {
+    write_file("wire", cells)
+    expect run_command("decode mfm wire") == CommandResult {
       exit_code: 3,
       stdout: "Eear Sir",
       stderr: "linecode: the recording is damaged, so some of the output may be wrong\n",
     }
 
-    write_file("short", cells[..15])
-    expect run_command("decode mfm short")
+    take_out(1, 15)
+    expect run_command("decode mfm wire")
       == refused("this code makes no recording of 15 bytes. Was it cut short?")
-  })
-}
-
-// Tables that earlier versions saved.
-const saved_codes = embed "golden/"
-
-const letter = "Dear Sirs, the spools of wire came today, and two were tangled.\nYours truly.\n"
-
-fn with_saved_codes(scene: fn()) {
-  with_tool(() => {
-    for (name, tables) in saved_codes { write_file(name, tables) }
-    write_file("letter", letter)
-    scene()
   })
 }
 
 test "a letter, or nothing at all, comes back from its frames" with scenarios {
   with_saved_codes(() => {
-    expect run_command("encode rll.json letter --frame 16 -o letter.wire") == CommandResult {}
-    expect run_command("decode rll.json letter.wire --frame 16") == CommandResult { stdout: letter }
+    record(letter, "rll.json --frame 16")
+    expect_whole(letter, 16)
     expect run_command("encode mfm.json --frame 65536 -o empty.wire") == CommandResult {}
     expect run_command("decode mfm.json empty.wire --frame 65536") == CommandResult {}
   })
 }
 
 test "a file with no mark is refused, and nothing is written" with scenarios {
-  no_mark = refused("no sync mark was found. Was it recorded with --frame, and this code?")
   with_saved_codes(() => {
     for input in ["", "U".repeat(200)] {
-      expect run_command("decode mfm.json --frame 16", input: input) == no_mark
-      expect run_command("decode mfm.json --frame 16 -o letter", input: input) == no_mark
+      expect run_command("decode mfm.json --frame 16", input: input) == no_mark()
+      expect run_command("decode mfm.json --frame 16 -o letter", input: input) == no_mark()
       expect read_file("letter") == letter
     }
   })
@@ -174,11 +225,11 @@ test "a frame size that's out of range exits with 2" with scenarios {
 test "a leader has exactly its bytes, and the recording follows it unchanged" with scenarios {
   size = each(0, 1, 5000)
   with_saved_codes(() => {
-    expect run_command("encode rll.json letter --frame 16 -o bare") == CommandResult {}
-    expect run_command("encode rll.json letter --frame 16 --leader {size} -o led")
-      == CommandResult {}
-    cells = read_file_bytes("led") else panic("it was saved")
-    expect read_file_bytes("bare") == copy cells[size..]
+    record(letter, "rll.json --frame 16")
+    bare = read_wire()
+    record(letter, "rll.json --frame 16 --leader {size}")
+    take_out(size, 0)
+    expect read_wire() == bare
   })
 }
 
@@ -186,10 +237,8 @@ test "a memo, or nothing at all, comes back from behind a leader" with scenarios
   set_time_limit(120s)
   memo = "Memo: thread the spool, wait for the hum, and only then begin to speak.\n"
   with_saved_codes(() => {
-    write_file("memo", memo)
-    expect run_command("encode rll.json memo --frame 16 --leader 5000 -o memo.wire")
-      == CommandResult {}
-    expect run_command("decode rll.json memo.wire --frame 16") == CommandResult { stdout: memo }
+    record(memo, "rll.json --frame 16 --leader 5000")
+    expect_whole(memo, 16)
     expect run_command("encode mfm.json --frame 1024 --leader 1000000 -o empty.wire")
       == CommandResult {}
     expect run_command("decode mfm.json empty.wire --frame 1024") == CommandResult {}
@@ -198,12 +247,11 @@ test "a memo, or nothing at all, comes back from behind a leader" with scenarios
 
 test "a file with nothing but leader has no mark" with scenarios {
   with_saved_codes(() => {
-    expect run_command("encode rll.json --frame 16 --leader 5000 -o wire") == CommandResult {}
-    cells = read_file_bytes("wire") else panic("it was saved")
+    record("", "rll.json --frame 16 --leader 5000")
+    cells = read_wire()
     for (start, end) in [(0, 5000), (1000, 5000), (4999, 5000), (0, 777)] {
       write_file("idle", cells[start..end])
-      expect run_command("decode rll.json idle --frame 16")
-        == refused("no sync mark was found. Was it recorded with --frame, and this code?")
+      expect run_command("decode rll.json idle --frame 16") == no_mark()
     }
   })
 }
@@ -235,11 +283,11 @@ test "only encode takes --leader" with scenarios {
 
 test "each stretch of damaged frames gets a line, and so does a wrong end" with scenarios {
   with_saved_codes(() => {
-    expect run_command("encode mfm.json letter --frame 16 -o wire") == CommandResult {}
-    var cells = read_file_bytes("wire") else panic("it was saved")
+    record(letter, "mfm.json --frame 16")
 
     // A mark has 45 bytes and a frame 40. This makes the first byte of each of three frames a zero.
-    for frame in [0, 1, 3] { cells[85 * frame + 45..][..2].fill(0x55) }
+    for frame in [0, 1, 3] { wipe(2, 85 * frame + 45, filler: 0x55) }
+    cells = read_wire()
     heard = "\0{letter[1..16]}\0{letter[17..48]}\0{letter[49..]}"
     damage = "linecode: damaged: bytes 0 to 31\nlinecode: damaged: bytes 48 to 63\n"
     for (file, ending) in [
@@ -252,35 +300,6 @@ test "each stretch of damaged frames gets a line, and so does a wrong end" with 
         == CommandResult { exit_code: 3, stdout: heard, stderr: damage + ending }
     }
   })
-}
-
-// What `seq 50000` prints.
-fn numbers() -> Text { List.filled_by(50_000, n => "{n + 1}\n").join("") }
-
-// Records the data as the file "wire".
-fn record(data: [u8], options: Str) {
-  write_file("in", data)
-  expect run_command("encode {options} in -o wire") == CommandResult {}
-}
-
-fn wipe(count: Size, at: Size) {
-  var cells = read_file_bytes("wire") else panic("it was saved")
-  cells[at..][..count].fill(0)
-  write_file("wire", cells)
-}
-
-fn take_out(count: Size, at: Size) {
-  var cells = read_file_bytes("wire") else panic("it was saved")
-  cells.remove_range(at, at + count)
-  write_file("wire", cells)
-}
-
-// Recordings that the owner sent, in hex.
-const damaged_recordings = embed "damaged/"
-
-fn write_damaged(name: Str) {
-  (_, hex) = damaged_recordings.first_where(file => file.0 == name) else panic("it's embedded")
-  write_file("wire", codec.from_hex(hex.replace("\n", "")) else panic("it's hex"))
 }
 
 test "a dropout over the last mark's first size costs nothing" with scenarios {
@@ -301,15 +320,6 @@ test "a dropout over the last mark's first size costs nothing" with scenarios {
   })
 }
 
-// Expects the data back from "wire", but for one stretch of it that's reported.
-fn expect_damage(data: [u8], frame_size: Size, first: Size, last: Size) {
-  expect run_command("decode rll.json wire --frame {frame_size} -o heard")
-    == CommandResult { exit_code: 3, stderr: "linecode: damaged: bytes {first} to {last}\n" }
-  heard = read_file_bytes("heard") else panic("it was saved")
-  expect heard.size == data.size
-  expect heard[..first] == data[..first] and heard[last + 1..] == data[last + 1..]
-}
-
 test "a knot in the wire costs only the frames that it touched" with scenarios {
   with_saved_codes(() => {
     write_damaged("knot.hex")
@@ -322,10 +332,6 @@ test "a knot in the wire costs only the frames that it touched" with scenarios {
       expect_damage(numbers(), 1024, 6144, 7167)
     }
   })
-}
-
-fn expect_whole(data: Str, frame_size: Size) {
-  expect run_command("decode rll.json wire --frame {frame_size}") == CommandResult { stdout: data }
 }
 
 test "damage to the leader alone costs nothing" with scenarios {
@@ -376,7 +382,7 @@ test "a first frame that imitates a leader comes back, though its mark is wiped"
 
 test "a simulation reports how much of capacity came through" with scenarios {
   with_tool(() => {
-    expect run_command("compile -d 1 -k 3 -r 1/2 -o mfm").exit_code == 0
+    compile_mfm()
     write_file("in", "Dear Sir")
     expect run_command("simulate mfm --input in --density 10 --noise 0").stdout.ends_with("""
       dictation   8 bytes, 0 min 0 s, on 0.0 m of wire
@@ -415,8 +421,8 @@ test "a simulation with frames counts their marks and checks, and slips need fra
       == run_command("simulate mfm.json --bytes 1000")
     expect run_command("simulate mfm.json --bytes 0 --frame 16 --flips 3 --slips 3").exit_code == 0
 
-    expect run_command("encode mfm.json letter --frame 16 -o wire") == CommandResult {}
-    expect read_file_bytes("wire")?.size == 4088 / 8
+    record(letter, "mfm.json --frame 16")
+    expect read_wire().size == 4088 / 8
     expect run_command("simulate mfm.json --input letter --density 10 --noise 0 --frame 16").stdout
       .ends_with("""
         dictation   77 bytes, 0 min 0 s, on 0.2 m of wire
@@ -447,9 +453,8 @@ test "a kill, a power loss or a failing disk leaves the old output or all of the
     "decode mfm framed --frame 1024",
   )
   with_tool(() => {
-    expect run_command("compile -d 1 -k 3 -r 1/2 -o mfm").exit_code == 0
-    write_file("in", "Dear Sir, ".repeat(7000))
-    expect run_command("encode mfm in -o wire") == CommandResult {}
+    compile_mfm()
+    record("Dear Sir, ".repeat(7000), "mfm")
     expect run_command("encode mfm in --frame 1024 -o framed") == CommandResult {}
     write_file("out", "old")
     scenarios.check_all_or_nothing("{command} -o out")
