@@ -57,7 +57,7 @@ pub fn Deframer.add(edit self, cells: [u8], is_final: Bool) -> List<u8> {
 
 // Adds a batch of frames to the output, or returns false if that has to wait for more cells.
 fn Deframer.advance(edit self, edit output: List<u8>) -> Bool {
-  reach = @reach(@tracker.count)
+  reach = @reach()
   found = @tracker.look_ahead(reach, reach + @pace)
   if found.is_empty() { return false }
 
@@ -77,16 +77,16 @@ fn Deframer.advance(edit self, edit output: List<u8>) -> Bool {
     }
 
     // The next batch begins with this frame, if this one has too little of what follows it.
-    needed = frame.expected + @reach(frame.number)
+    needed = frame.expected + @reach()
     if needed > batch_end or not @tracker.can_see(needed) {
       output.truncate(start + at * size)
       break
     }
 
     ahead = found[at..found.partition_point(later => later.expected <= needed)]
-    if @find_anchor(ahead, passes[at..]) is some(anchor) {
+    if @recover(ahead, passes[at..]) is some(data) {
       output.truncate(start + at * size)
-      @bridge(ahead, anchor, edit output)
+      output.extend(data)
       @pace = 0
       break
     }

@@ -195,6 +195,16 @@ test "a recording is decoded, with a warning if it's damaged" with scenarios {
   })
 }
 
+test "a recording that's damaged throughout still gives all of its bytes" with scenarios {
+  with_saved_codes(() => {
+    expect run_command("decode mfm.json", input: "ETEPET") == CommandResult {
+      exit_code: 3,
+      stdout: "ACA",
+      stderr: "linecode: the recording is damaged, so some of the output may be wrong\n",
+    }
+  })
+}
+
 test "a letter, or nothing at all, comes back from its frames" with scenarios {
   with_saved_codes(() => {
     record(letter, "rll.json --frame 16")
@@ -380,6 +390,19 @@ test "a first frame that imitates a leader comes back, though its mark is wiped"
   })
 }
 
+test "a memo comes back whole with stray bytes after it, or from inside a false start"
+    with scenarios {
+  (name, frame_size, memo, fault) = each(
+    ("past_end.hex", 16, "Three stray bytes follow this memo.\n", "has 3 bytes past its end"),
+    ("false_start.hex", 400, "Second take.\n", "is cut short"),
+  )
+  with_saved_codes(() => {
+    write_damaged(name)
+    expect run_command("decode rll.json wire --frame {frame_size}")
+      == CommandResult { exit_code: 3, stdout: memo, stderr: "linecode: the recording {fault}\n" }
+  })
+}
+
 test "a simulation reports how much of capacity came through" with scenarios {
   with_tool(() => {
     compile_mfm()
@@ -439,6 +462,28 @@ test "a simulation with frames counts their marks and checks, and slips need fra
         capacity delivered         27.32%        100.00%
 
         """)
+  })
+}
+
+test "a memo crosses a perfect wire in the smallest frames" with scenarios {
+  with_saved_codes(() => {
+    write_file("memo", "Please order six more spools of wire.\n")
+    done = run_command("simulate mfm.json --input memo --frame 16 --density 10 --noise 0 --drift 0")
+    expect done.exit_code == 0 and done.stdout.ends_with("""
+      dictation   38 bytes, 0 min 0 s, on 0.1 m of wire
+
+                                  coded        uncoded
+      cells                       2,616            304
+      cell length (um)            50.00         100.00
+      runs recorded              1 to 3         0 to 6
+      cells misread                   0              0
+      data bits wrong                 0              0
+        outside a window              0              0
+      bytes spoiled                   0              0
+      frames damaged                  0              -
+      capacity delivered         21.07%        100.00%
+
+      """)
   })
 }
 

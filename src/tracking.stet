@@ -30,10 +30,10 @@ pub type Tracker {
   received: Size = 0,
   is_final: Bool = false,
   // The recording should begin within this many bytes, and nothing is done until they have come.
-  pub readonly start_room: Size,
+  start_room: Size,
   has_begun: Bool = false,
   // The frames that have been passed, and where in `cells` the next mark should begin.
-  pub readonly count: Size = 0,
+  count: Size = 0,
   at: Size = 0,
   has_passed_mark: Bool = false,
   // The bytes that the recording should have, once its last frame is passed.
@@ -53,7 +53,7 @@ pub fn Tracker.add(edit self, more: [u8], is_final: Bool) {
   if @has_found_end() { return }
 
   // All is kept until the first frame is settled, since it may be anywhere.
-  if @count > 0 {
+  if not @is_at_start() {
     passed = min(max(@at - 2 * @framing.period(), 0) / 8, @cells.size)
     @cells.remove_range(0, passed)
     @at -= 8 * passed
@@ -64,6 +64,14 @@ pub fn Tracker.add(edit self, more: [u8], is_final: Bool) {
     @at = leader.length(@framing, @cells.first_items(@start_room))
     @has_begun = true
   }
+}
+
+// Whether no frame has been passed, so that where the recording begins is still a guess.
+pub fn Tracker.is_at_start(self) -> Bool { @count == 0 }
+
+// How many cells of junk there may be before the next frame.
+pub fn Tracker.junk_room(self) -> Size {
+  if @is_at_start() { 8 * @start_room } else { 0 }
 }
 
 // The cells that came before those that are kept.
