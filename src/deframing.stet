@@ -20,7 +20,7 @@ pub type Deframer {
   output_size: Size = 0,
   // Whether data may be missing, though the tracker has come to an end.
   may_be_cut: Bool = false,
-  // The extra cells in a batch. It's small after an anchor, since each wastes the rest of a batch.
+  // How many cells a batch covers, beyond the reach of a search from its first frame.
   pace: Size = 0,
   // No anchor is left before this cell of the file.
   searched: Size = 0,
@@ -46,55 +46,74 @@ const parts = 16
 // The data of some frames, and whether each passes its check.
 type Played { data: List<u8> = [], passes: List<Bool> = [] }
 
+// The frames that the marks lead to, as far as a mark that's expected at cell `end`. They're played
+// before it's known how many of them can be used. `size` is the bytes of data that they gave.
+type Batch { frames: List<Frame>, end: Int, played: List<Played>, passes: List<Bool>, size: Size }
+
+// The output has the first `count` frames of a batch, and then any data that was recovered.
+type Settled { count: Size, recovered: List<u8>? = none }
+
 // Returns the next part of the output.
 pub fn Deframer.add(edit self, cells: [u8], is_final: Bool) -> List<u8> {
   @tracker.add(cells, is_final)
   var output = List<u8>()
-  while @advance(edit output) {}
+  while @next_batch() is some(batch) {
+    settled = @settle(batch)
+    batch.write_first(settled.count * @tracker.framing.frame_size, edit output)
+    if settled.recovered is some(data) { output.extend(data) }
+    @pace = @pace_after(settled)
+  }
+
   @output_size += output.size
   output
 }
 
-// Adds a batch of frames to the output, or returns false if that has to wait for more cells.
-fn Deframer.advance(edit self, edit output: List<u8>) -> Bool {
-  reach = @reach()
-  found = @tracker.look_ahead(reach, reach + @pace)
-  if found.is_empty() { return false }
-
-  (start, size) = (output.size, @tracker.framing.frame_size)
+// Returns none if it has to wait for more cells, or the recording has ended.
+fn Deframer.next_batch(self) -> Batch? {
+  length = @reach() + @pace
+  found = @tracker.look_ahead(@reach(), length)
+  end = (try found.first()).expected + length
+  played = @play_all(found)
   var passes = List<Bool>()
-  for played in @play_all(found) {
-    output.extend(played.data)
-    passes.extend(played.passes)
-  }
+  for part in played { passes.extend(part.passes) }
+  Batch { frames: found, end, size: played.sum(part => part.data.size), played, passes }
+}
 
-  batch_end = found[0].expected + reach + @pace
-  @pace = min(2 * @pace + @tracker.framing.period(), 8 * @tracker.cells.size)
-  for at, frame in found {
-    if passes[at] {
+// Long batches keep the cores busy, so they grow. But an anchor wastes the rest of its batch, and
+// more damage may be near, so they begin small again after one.
+fn Deframer.pace_after(self, settled: Settled) -> Size {
+  if settled.recovered is not none { return 0 }
+  min(2 * @pace + @tracker.framing.period(), 8 * @tracker.cells.size)
+}
+
+// Moves on through a batch, until a frame that fails has to wait or leads to an anchor.
+fn Deframer.settle(edit self, batch: Batch) -> Settled {
+  size = @tracker.framing.frame_size
+  for at, frame in batch.frames {
+    if batch.passes[at] {
       @tracker.pass(frame)
       continue
     }
 
     // The next batch begins with this frame, if this one has too little of what follows it.
     needed = frame.expected + @reach()
-    if needed > batch_end or not @tracker.can_see(needed) {
-      output.truncate(start + at * size)
-      break
+    if needed > batch.end or not @tracker.can_see(needed) { return Settled { count: at } }
+
+    ahead = batch.frames[at..batch.frames.partition_point(later => later.expected <= needed)]
+    if @recover(ahead, batch.passes[at..]) is some(data) {
+      return Settled { count: at, recovered: data }
     }
 
-    ahead = found[at..found.partition_point(later => later.expected <= needed)]
-    if @recover(ahead, passes[at..]) is some(data) {
-      output.truncate(start + at * size)
-      output.extend(data)
-      @pace = 0
-      break
-    }
-
-    @pass_damaged(frame, min(output.size - start - at * size, size))
+    @pass_damaged(frame, min(batch.size - at * size, size))
   }
 
-  true
+  Settled { count: batch.frames.size }
+}
+
+// Adds up to this many bytes of its data to the output.
+fn Batch.write_first(self, bytes: Size, edit output: List<u8>) {
+  end = output.size + bytes
+  for part in @played { output.extend(part.data.first_items(end - output.size)) }
 }
 
 // Moves on from a frame that has failed its check, and has given this many bytes.
