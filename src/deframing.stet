@@ -1,4 +1,19 @@
 // Decodes a framed recording as its cells arrive, and notes which frames fail their checks.
+//
+// Marks say where frames begin, but they have no numbers, and data or junk can imitate them. So the
+// marks only propose frames, and the checks decide, since each covers its frame's number.
+//
+// 1. Guess the start. `leader.length` finds the file's first mark. If what's before it looks like a
+//    leader, the recording is taken to begin at that mark, and otherwise at the file's first cell.
+// 2. Follow the marks from there, each of which says where the next should be (tracking.stet). The
+//    frames that they lead to are played in batches, on every core. One that passes is settled.
+// 3. When a frame fails, look for an *anchor*: the next frame that passes under any number that it
+//    could have (recovery.stet). If nothing is settled yet, the guess may have been wrong, so the
+//    search begins at the file's first cell. Later, it begins at the failed frame, and isn't needed
+//    if there's a *witness*: a frame that passes as it's numbered, with every mark on the way there
+//    in its place.
+// 4. With an anchor, count back from it to place the frames in between, report those that fail, and
+//    go on from the anchor with step 2. With none, report the failed frame and go on from that.
 import parallel
 import ./bits
 import ./code { Code }

@@ -1,5 +1,8 @@
 // Records data in frames. Each is the plain recording of its data and its check, so it needs
-// nothing from the frames before it. A mark comes before each frame, and after the last.
+// nothing from the frames before it. A mark comes before each frame, and after the last, and every
+// part fills whole bytes:
+//
+//   full mark, frame, full mark, frame, ... last mark, frame, end mark
 import crc
 import ./code { Code }
 import ./constraint { Run }
@@ -32,8 +35,9 @@ pub fn Framing.frame_length(self, size: DataSize) -> Size {
 // The cells from one mark to the next, across a full frame.
 pub fn Framing.period(self) -> Size { @marks.length(:full) + @frame_length(@frame_size) }
 
-// It covers the frame's number and the size of a full one too, so that a frame fails if it's read
-// into the wrong place.
+// A CRC-32 of a full frame's size in four bytes, this frame's number from 0 in eight, and its data,
+// with each number's highest byte first. So a frame fails if it's read with the wrong size, or into
+// the wrong place.
 pub fn Framing.check(self, number: Size, data: [u8]) -> u32 {
   place = crc.crc32(crc.crc32(0, u32(@frame_size).be_bytes()), u64(number).be_bytes())
   crc.crc32(place, data)

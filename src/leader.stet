@@ -1,4 +1,5 @@
-// Idle wire before a framed recording. It's one sign over and over, which no mark has.
+// Idle wire before a framed recording. It's one sign over and over, which no mark has. It
+// ends with a whole sign and a mark's lead-in, and begins wherever that gives it its size.
 import ./bits
 import ./constraint { Run }
 import ./frames { Framing }
@@ -11,7 +12,8 @@ pub const max_leader = 1_000_000
 pub type LeaderSize = Int where 0 <= it <= max_leader
 
 // A simpler pattern would look like silence, or other data that repeats. This one was found by a
-// random search, so that no stretch of a leader looks like a mark's sign.
+// random search, so that no stretch of a leader looks like a mark's sign. In short and long runs,
+// it's LSLLLSLSLSSLLSLSLLSSSLSSLLLSSLLLSSLSLSSSLSLSSLLS.
 const idle: u64 = 0xba9a_c4e7_28a6
 
 // It begins partway through a run, of which it lacks `zeros_before`.
@@ -40,7 +42,8 @@ pub fn Leader.new(marks: Marks, size: LeaderSize) -> Leader {
 }
 
 // How many of a file's first cells are what's left of a leader, to within a slip. Anything else
-// that comes before a mark counts as 0, and is left to the tracker.
+// that comes before a mark counts as 0. This is only a first guess at where the recording begins,
+// which a frame that passes its check overrules (deframing.stet).
 pub fn length(framing: Framing, cells: [u8]) -> Size {
   marks = framing.marks
   mark = max(marks.find_first(cells) else 0, 0)

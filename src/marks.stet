@@ -1,7 +1,18 @@
-// Sync marks, which say what follows them. README.md has the layout.
+// Sync marks, which say what follows them.
 //
 // A mark is made of plain runs and not of codewords, so it looks the same whatever the encoder's
 // tables are. It says everything twice, since a slip can't reach both of its halves.
+//
+// Its short runs have d + 1 zeros, and its long runs d + 2. If k is d + 1, each has one fewer. It
+// fills whole bytes, with these parts:
+//
+//   filler   runs that finish the frame's last one, and keep the mark's length fixed
+//   head     a sign of 48 runs, in a pattern for this kind of mark
+//   size     only in a last mark: its frame's bytes, as 27 pairs of runs that correct four flips
+//   spacer   short runs for at least eight cells, so that no slip reaches both halves
+//   tail     another sign for this kind
+//   size     the same again
+//   lead-in  the zeros that the encoder's first state expects
 import ./bits
 import ./constraint { Limits, Run }
 import ./splicing
@@ -232,7 +243,7 @@ fn Marks.read_size(self, cells: [u8], at: Size, most: DataSize) -> DataSize {
 }
 
 // How many of a mark's first reversals `search` goes by.
-const anchors = 12
+const probed_reversals = 12
 
 // The first cell from `start` up to `end` where a mark begins that has both of its signs. It misses
 // a mark that has lost one of its first few reversals.
@@ -240,7 +251,8 @@ pub fn Marks.search(self, cells: [u8], start: Size, end: Size, kind: Kind) -> Si
   (head, tail) = @signs[Int(kind)]
   filler = @length(kind) - @body_length(kind)
   var reversals = bits.ones(head)
-  offsets = List.filled_by(anchors, _ => filler + (reversals.next() else panic("a sign has more")))
+  offsets =
+    List.filled_by(probed_reversals, _ => filler + (reversals.next() else panic("a sign has more")))
   scan(cells, start, end, [offsets], at => {
     @is_at(head, cells, at + filler) and @is_at(tail, cells, at + filler + @stride(kind))
   })

@@ -1,8 +1,5 @@
-// Finds the way again, when the marks have led to a frame that fails its check.
-//
-// Marks can't tell how much wire was lost, but a frame's check covers its number. So the next frame
-// that passes, under any number that it could have, is an anchor: it shows where all those around
-// it belong.
+// Finds the way again, when the marks have led to a frame that fails its check. These are steps 3
+// and 4 of the method at the top of deframing.stet.
 //
 // `ahead` has the frames that the marks lead to, from the failed one on, as far as an anchor is
 // looked for. `passes` says which of them pass their checks.

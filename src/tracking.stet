@@ -1,7 +1,10 @@
-// Finds where each frame of a recording begins, by its marks alone, as the cells arrive.
+// Finds where each frame of a recording begins, by its marks alone, as the cells arrive. The method
+// that this is part of is at the top of deframing.stet.
 //
-// A mark is looked for only within a slip of where the last one puts it, and says how long its
-// frame is. So within the limits on slips and flips, no cells of a frame are ever taken for a mark.
+// A mark says how long its frame is, and so where the next mark should be. That one is looked for
+// within a slip of there first. Within the limits on slips and flips it's found, so no cells of a
+// frame are taken for a mark. Otherwise it's looked for up to half a frame either way, and if that
+// fails too, the frame is read from where it should have been.
 import ./frames { Framing }
 import ./leader
 import ./marks { DataSize, Found, Kind, max_slip }
@@ -52,7 +55,9 @@ pub fn Tracker.add(edit self, more: [u8], is_final: Bool) {
   @is_final = is_final
   if @has_found_end() { return }
 
-  // All is kept until the first frame is settled, since it may be anywhere.
+  // All is kept until the first frame is settled, since it may be anywhere. After that, a search
+  // goes back half a period at most, and `before` may read a mark that ends there. That can come to
+  // more than one period if frames are small, so two are kept.
   if not @is_at_start() {
     passed = min(max(@at - 2 * @framing.period(), 0) / 8, @cells.size)
     @cells.remove_range(0, passed)
@@ -78,7 +83,9 @@ pub fn Tracker.junk_room(self) -> Size {
 pub fn Tracker.dropped(self) -> Size { 8 * (@received - @cells.size) }
 
 // The last cell at which it can expect a mark, and have all that it might look at. It waits for
-// that, so that how the cells are divided makes no difference.
+// that, so that how the cells are divided makes no difference. A mark may be found half a period
+// late, and then its frame and the next mark are read. Two periods cover that, with two marks of
+// the longest kind. They also keep `infer_size` from taking a chunk's end for the file's.
 fn Tracker.horizon(self) -> Int {
   if @is_final { return 8 * @cells.size - @framing.marks.length(:full) }
   if not @has_begun { return -1 }
