@@ -1,4 +1,5 @@
-// The command line. Only this module and transfer.stet read or write anything.
+// The command line. Only this module, input.stet and the two transfer modules read or write
+// anything.
 import cli
 import io
 import json
@@ -11,12 +12,14 @@ import ./deframing { Deframer }
 import ./dictation { Dictation }
 import ./draws { Draws }
 import ./framed_simulation { Trial }
+import ./framed_transfer
 import ./frames { FrameSize, Framer, Framing }
+import ./input { Input }
 import ./leader { Leader, LeaderSize }
 import ./report
 import ./request { Footprint, Fraction, Refusal, Request }
 import ./simulation { Density, Setup, Source }
-import ./transfer { Input }
+import ./transfer
 import ./wire { Amount, Wire }
 
 // Compiles run-length limits into line codes.
@@ -117,7 +120,7 @@ fn encode(code_file: cli.File, input: cli.FileOrDash?, options: Encode) {
   if options.frame is some(size) {
     framer = Framer.new(line_code, size, data.size())
     leader = Leader.new(framer.framing.marks, options.leader)
-    _ = transfer.encode_frames(leader, framer, data, options.out?.path())
+    _ = framed_transfer.encode(leader, framer, data, options.out?.path())
   } else {
     _ = transfer.convert(Conversion.encoding(line_code, data.size()), data, options.out?.path())
   }
@@ -144,14 +147,14 @@ fn decode(code_file: cli.File, input: cli.FileOrDash?, options: Decode) {
 }
 
 fn decode_frames(line_code: Code, size: FrameSize, cells: Input, out: Path?) {
-  if not transfer.has_mark(Framing.new(line_code, size), cells) {
+  if not framed_transfer.has_mark(Framing.new(line_code, size), cells) {
     fail Rejected {
       message: "no sync mark was found. Was it recorded with --frame, and this code?",
     }
   }
 
   var deframer = Deframer.new(line_code, size, cells.size())
-  transfer.decode_frames(edit deframer, cells, out)
+  framed_transfer.decode(edit deframer, cells, out)
   messages = report.faults(deframer.damage, deframer.ending())
   if messages.size > 0 { fail Damaged { messages } }
 }

@@ -124,6 +124,12 @@ pub inline fn Tracker.pass(edit self, frame: Frame) {
   }
 }
 
+// Adds cells, and passes every frame that the marks lead to, without checking any.
+pub fn Tracker.skim(edit self, more: [u8], is_final: Bool) {
+  @add(more, is_final)
+  for frame in @look_ahead(0, 8 * @cells.size) { @pass(frame) }
+}
+
 // Once the final frames are passed, this takes in the few cells that are left after them.
 pub fn Tracker.has_found_mark(self) -> Bool {
   @has_passed_mark

@@ -1,67 +1,13 @@
-// Converts a long file a piece at a time. One core reads and writes while the others draft.
+// Encodes or decodes a plain recording a piece at a time. One core reads and writes while the
+// others draft.
 import file_changes
 import io
 import parallel
-import system
 import ./bits
-import ./conversion { Conversion, Job, Progress, Written, all_is_output, nothing_is_output }
-import ./deframing { Deframer }
-import ./frames { Framer, Framing }
-import ./leader { Leader }
-import ./splicing
-import ./tracking { Tracker }
+import ./conversion { Conversion, Job, Progress, all_is_output, nothing_is_output }
+import ./input { Input }
 
 part proofs/transfer
-
-// A file that's no longer than this is read whole. Those in /proc don't know their size.
-const small_file = 1 << 16
-
-// An open file's size and time are those that it had when it was opened.
-pub type Input = held(List<u8>) | open(file: io.File, size: Size, modified: system.FileTime)
-
-// Reads standard input if there's no path. A pipe is read to its end, to learn its size.
-pub fn Input.new(path: Path?) -> Input {
-  if path is some(name) and is_long_file(name) {
-    file = io.open(name)
-    stat = file.stat()
-    return :open(file, stat.size, stat.modified)
-  }
-
-  :held(io.reader_or_stdin(path).read_all())
-}
-
-fn is_long_file(path: Path) -> Bool {
-  // Whatever is wrong with it will be reported when it's opened.
-  stat = io.stat(path) catch _ { none }
-  stat is some(found) and found.kind is :file and found.size > small_file
-}
-
-pub fn Input.size(self) -> Size {
-  match self {
-    :held(bytes) => bytes.size
-    :open(_, size, _) => size
-  }
-}
-
-// A file that has grown counts as changed, since its size can't show that it was only added to.
-fn Input.check_unchanged(self) {
-  :open(file, size, modified) = self else return
-  now = file.stat()
-  if now.size != size or now.modified != modified { fail file.error(:changed) }
-}
-
-// `File.read_at` may wait, and `read_exact` makes and clears a new list, so this goes below them.
-fn Input.fetch(self, start: Size, edit part: [u8]) {
-  claim if self is :held(bytes) { appears_at(bytes, part, start) }
-
-  match self {
-    :held(bytes) => part.copy_from(bytes[start..][..part.size])
-    :open(file, _, _) => match Disk.read_at(file.handle, start, edit part) {
-      :ok(count) => if count < part.size { fail file.error(:changed) }
-      :failed(reason) => fail file.error(reason)
-    }
-  }
-}
 
 // How many pieces are drafted at a time.
 const batch_size = 12
@@ -291,108 +237,4 @@ fn draft(conversion: Conversion, edit jobs: [Job]) {
   }
 
   jobs.parallel_each((_, edit job) => conversion.draft(edit job))
-}
-
-// Fills `part`, or fails if the input has changed.
-pub fn Input.read(self, start: Size, edit part: [u8]) {
-  @fetch(start, edit part)
-  @check_unchanged()
-}
-
-// Prints if there's no path. Returns all that was passed on to be written.
-pub fn encode_frames(
-  leader: Leader,
-  framer: Framer,
-  input: Input,
-  out: Path?,
-) -> ProofOnly<Written> {
-  proved require leader.fits(framer.framing.marks)
-
-  // A framed recording obeys the limits everywhere, leader and marks included.
-  claim if succeeds {
-    framer.framing.marks.limits.allow(bits.unpacked(result.bytes))
-  }
-
-  var written: ProofOnly<Written>? = none
-  io.save_or_print(out, add => { written = write_frames(leader, framer, input, add) })
-  written else panic("the output was written")
-}
-
-fn write_frames(
-  leader: Leader,
-  framer: Framer,
-  input: Input,
-  add: fn([u8]) fails io.Error,
-) -> ProofOnly<Written> {
-  spec limits = framer.framing.marks.limits
-  spec lead_in = framer.framing.marks.lead_in
-  proved require leader.fits(framer.framing.marks)
-  claim if succeeds { limits.allow(bits.unpacked(result.bytes)) }
-
-  add(leader.cells)
-  var written: ProofOnly<Written> = proof_only(Written { bytes: leader.cells })
-  for number in 0..framer.pieces().ceil_div(batch_size) {
-    // What's written keeps the limits, and any piece may follow it.
-    invariant splicing.leads(limits, leader.zeros_before, written.bytes, lead_in)
-
-    for cells in record_batch(framer, input, number * batch_size) {
-      add(cells)
-      proof splicing.joins(limits, leader.zeros_before, written.bytes, lead_in, cells, lead_in)
-      written = proof_only(Written { bytes: written.bytes + cells })
-    }
-  }
-
-  proof splicing.keeps_limits(limits, leader.zeros_before, written.bytes, lead_in)
-  written
-}
-
-// The cells of a batch of pieces, from this one on.
-fn record_batch(framer: Framer, input: Input, first: Size) -> List<List<u8>> {
-  claim if succeeds {
-    every cells in result { framer.can_splice(cells) }
-  }
-
-  (count, start) = (min(batch_size, framer.pieces() - first), framer.data_start(first))
-  var data = List.filled(framer.data_start(first + count) - start, u8(0))
-  input.read(start, edit data)
-  parallel.filled_by(count, at => {
-    piece = first + at
-    framer.record(
-      piece,
-      data[framer.data_start(piece) - start..framer.data_start(piece + 1) - start],
-    )
-  })
-}
-
-// How many bytes of a framed recording are read at a time.
-const chunk_size = 1 << 20
-
-// Passes on each chunk, and whether it's the final one, for as long as `visit` returns true.
-fn Input.each_chunk(self, visit: fn([u8], Bool) -> Bool fails io.Error) {
-  var chunk = List<u8>()
-  for start in 0..@size() by chunk_size {
-    bits.resize(edit chunk, min(chunk_size, @size() - start))
-    @read(start, edit chunk)
-    if not visit(chunk, start + chunk.size == @size()) { return }
-  }
-}
-
-// Reads as far as the first mark.
-pub fn has_mark(framing: Framing, input: Input) -> Bool {
-  var tracker = Tracker.new(framing)
-  input.each_chunk((cells, is_final) => {
-    tracker.add(cells, is_final)
-    for frame in tracker.look_ahead(0, 8 * tracker.cells.size) { tracker.pass(frame) }
-    not tracker.has_found_mark()
-  })
-
-  tracker.has_found_mark()
-}
-
-// Prints if there's no path.
-pub fn decode_frames(edit deframer: Deframer, input: Input, out: Path?) {
-  io.save_or_print(out, add => input.each_chunk((cells, is_final) => {
-    add(deframer.add(cells, is_final))
-    true
-  }))
 }

@@ -1,18 +1,11 @@
-import file_details
 import random
 import system { FakeDisk }
-import tasks
+import ./long_files { change_input, long_data, old_output }
 import ./playback
 import ./recording
 import ./samples { Sample }
 
 with Fs, Disk, FileInfo, FileControl = FakeDisk.new()
-
-// With the smallest pieces, this is several batches.
-fn long_data() -> List<u8> {
-  var rng = random.new(1)
-  rng.bytes(small_file + 9001)
-}
 
 // Saves a long input as "in", and opens it. Returns how to convert it, and what that should give.
 fn open_input(is_decoding: Bool) -> (Input, Conversion, List<u8>) {
@@ -27,14 +20,6 @@ fn open_input(is_decoding: Bool) -> (Input, Conversion, List<u8>) {
   } else {
     (input, Conversion.encoding(line_code, data.size, 0), cells)
   }
-}
-
-// A link is written by the code that pipes are.
-fn old_output(is_link: Bool) -> Path {
-  Fs.files["out"] = copy "old".bytes
-  if not is_link { return "out" }
-  file_details.make_symlink("out", "link")
-  "link"
 }
 
 test "a long file is converted in several batches, as it is in memory" {
@@ -80,15 +65,6 @@ test "however and whenever a long file changes, all that's output is from the fi
   expect output == expected
 }
 
-// Overwrites some of "in", and leaves it as long as it was, or shorter or longer.
-fn change_input(edit rng: random.Rng) {
-  _ = tasks.sleep(1s)
-  file = io.open_to_write("in")
-  size = file.size()
-  file.write_at(rng.below(size), rng.bytes(rng.between(1, 5000)))
-  file.resize(size + each(0, 1, -1) * rng.below(size))
-}
-
 test "a disk that fills up partway leaves the old output whole" {
   (input, conversion, expected) = open_input(each(false, true))
   out = old_output(each(false, true))
@@ -114,18 +90,4 @@ test "damage in any batch is reported, and all of the output is still written" {
 
   expect convert(Conversion.decoding(line_code, cells.size, 0), :held(cells), "out").is_damaged
   expect io.read("out") == playback.decode(line_code, cells)
-}
-
-test "with frames too, a long file that changes is a read error, and the old output is left" {
-  line_code = Sample.two_seven.code()
-  Fs.files["in"] = samples.framed(line_code, 1024, long_data())
-  (input, out) = (Input.new("in"), old_output(each(false, true)))
-  var rng = random.new(1), deframer = Deframer.new(line_code, 1024, input.size())
-  change_input(edit rng)
-
-  framer = Framer.new(line_code, 1024, input.size())
-  leader = Leader.new(framer.framing.marks, 0)
-  expect encode_frames(leader, framer, input, out) fails io.Error { reason: :changed, .. }
-  expect decode_frames(edit deframer, input, out) fails io.Error { reason: :changed, .. }
-  expect io.read("out") == "old".bytes
 }
