@@ -18,8 +18,9 @@ import ./input { Input }
 import ./leader { Leader, LeaderSize }
 import ./report
 import ./request { Footprint, Fraction, Refusal, Request }
-import ./simulation { Density, Setup, Source }
+import ./simulation { Density, Setup }
 import ./transfer
+import ./unframed_simulation { Source }
 import ./wire { Amount, Wire }
 
 // Compiles run-length limits into line codes.
@@ -182,8 +183,8 @@ fn simulate_wire(code_file: cli.File, options: Simulate) {
   }
 
   setup = options.setup()
-  coded = simulation.coded(line_code, data, setup, edit rng)
-  uncoded = simulation.uncoded(data, setup, edit rng)
+  coded = unframed_simulation.coded(line_code, data, setup, edit rng)
+  uncoded = unframed_simulation.uncoded(data, setup, edit rng)
   io.write_stdout(
     report.summary(line_code.tables)
       + report.crossing(line_code.tables, data.size(), coded, uncoded)

@@ -69,8 +69,8 @@ pub data History {
 // Its cells begin at `start`. The first `own_size` bytes of them are its own, and the rest are the
 // next stretch's too. It can be used again.
 pub type Stretch {
-  start: Size = 0,
-  own_size: Size = 0,
+  pub readonly start: Size = 0,
+  pub readonly own_size: Size = 0,
   following: Int? = none,
   first_end: Int? = none,
   // The reversals in its own cells, and those of them that don't cancel.
@@ -155,8 +155,8 @@ pub fn Machine.play(self, cells: [u8], edit stretch: Stretch, edit numbers: Draw
     places[listed] = places[listed - 1]
     estimates.advance(edit numbers)
     screen.run(places, estimates, edit doubtful)
-    for word, marks in doubtful {
-      var left = marks
+    for word, flags in doubtful {
+      var left = flags
       while left != 0 {
         index = 64 * word + masks.first_set_bit(left)
         if index >= count { break }
@@ -261,7 +261,7 @@ simd fn Screen.run(self, places: Places, estimates: Estimates, edit doubtful: [u
   for k in 0..16 { pushes[k] = @pushes[k] }
   speed_error = @wander * F32(noise.drift_error)
   for word in 0..batch / 64 {
-    var marks: u64 = 0
+    var flags: u64 = 0
     for quarter in 0..4 {
       at = 64 * word + 16 * quarter
       var gaps = [u32(0); 16]
@@ -280,10 +280,10 @@ simd fn Screen.run(self, places: Places, estimates: Estimates, edit doubtful: [u
         reach[k] = gap.mul_add(speed_error, shift.abs())
       }
 
-      marks |= u64(masks.bitmask_x16(k => not (reach[k] < @room))) << (16 * quarter)
+      flags |= u64(masks.bitmask_x16(k => not (reach[k] < @room))) << (16 * quarter)
     }
 
-    doubtful[word] = marks
+    doubtful[word] = flags
   }
 }
 

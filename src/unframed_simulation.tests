@@ -1,6 +1,7 @@
 import sim
 import ./plain { any_data, any_setup }
 import ./samples { Sample }
+import ./wire { Wire }
 
 const perfect = Wire { blur: 0.0, noise: 0.0, drift: 0.0 }
 
