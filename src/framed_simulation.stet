@@ -10,7 +10,7 @@ import ./constraint { Rate }
 import ./deframing { Deframer }
 import ./frames { FrameSize, Framer }
 import ./recording
-import ./simulation { Crossing, Leg, Outcome, Setup }
+import ./simulation { Crossing, Leg, Outcome, Outcomes, Setup }
 import ./slips { Slipper }
 import ./tally { Comparison, Tally }
 import ./wire { History }
@@ -23,7 +23,21 @@ pub data Trial {
 }
 
 // `fetch` is given a start in the data, and what to fill from there.
-pub fn Trial.coded<E>(
+pub fn Trial.both<E>(
+  self,
+  line_code: Code,
+  frame_size: FrameSize,
+  edit rng: Rng,
+  fetch: fn(Size, edit [u8]) fails E,
+) -> Outcomes {
+  Outcomes {
+    data_size: @data_size,
+    coded: @coded(line_code, frame_size, edit rng, fetch),
+    uncoded: @uncoded(edit rng, fetch),
+  }
+}
+
+fn Trial.coded<E>(
   self,
   line_code: Code,
   frame_size: FrameSize,
@@ -48,7 +62,7 @@ pub fn Trial.coded<E>(
   outcome
 }
 
-pub fn Trial.uncoded<E>(self, edit rng: Rng, fetch: fn(Size, edit [u8]) fails E) -> Outcome {
+fn Trial.uncoded<E>(self, edit rng: Rng, fetch: fn(Size, edit [u8]) fails E) -> Outcome {
   crossing = Crossing.uncoded(@setup, 8 * @data_size, rng)
   sequential = Sequential { crossing, trial: self, framer: none }
 

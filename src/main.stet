@@ -18,9 +18,9 @@ import ./input { Input }
 import ./leader { Leader, LeaderSize }
 import ./report
 import ./request { Footprint, Fraction, Refusal, Request }
-import ./simulation { Density, Setup }
+import ./simulation { Density, Outcomes, Setup, Source }
 import ./transfer
-import ./unframed_simulation { Source }
+import ./unframed_simulation
 import ./wire { Amount, Wire }
 
 // Compiles run-length limits into line codes.
@@ -160,6 +160,33 @@ fn decode_frames(line_code: Code, size: FrameSize, cells: Input, out: Path?) {
   if messages.size > 0 { fail Damaged { messages } }
 }
 
+fn simulate(code_file: cli.File, options: Simulate) {
+  line_code = load(code_file)
+  outcomes = options.carry(line_code)
+  io.write_stdout(report.summary(line_code.tables) + report.crossing(line_code.tables, outcomes))
+}
+
+fn Simulate.carry(self, line_code: Code) -> Outcomes {
+  var rng = random.new(@seed), scratch = Draws.new()
+
+  // Frames take their data in order, so a long file needn't be held whole.
+  if @frame is some(size) and @input is some(file) {
+    data = Input.new(file.path())
+    trial = @trial(data.size())
+    return trial.both(line_code, size, edit rng, (at, edit part) => data.read(at, edit part))
+  }
+
+  source: Source = if @input is some(file) {
+    :given(io.read(file.path()))
+  } else {
+    :made_up(Dictation.new(@bytes, edit rng))
+  }
+
+  size = @frame else return unframed_simulation.both(line_code, source, @setup(), edit rng)
+  trial = @trial(source.size())
+  trial.both(line_code, size, edit rng, (at, edit part) => source.fill(at, edit part, edit scratch))
+}
+
 fn Simulate.setup(self) -> Setup {
   Setup {
     steel: Wire { blur: @blur, noise: @noise, drift: @drift },
@@ -168,66 +195,8 @@ fn Simulate.setup(self) -> Setup {
   }
 }
 
-fn simulate_wire(code_file: cli.File, options: Simulate) {
-  line_code = load(code_file)
-  if options.frame is some(size) {
-    simulate_frames(line_code, size, options)
-    return
-  }
-
-  var rng = random.new(options.seed)
-  data: Source = if options.input is some(file) {
-    :given(io.read(file.path()))
-  } else {
-    :made_up(Dictation.new(options.bytes, edit rng))
-  }
-
-  setup = options.setup()
-  coded = unframed_simulation.coded(line_code, data, setup, edit rng)
-  uncoded = unframed_simulation.uncoded(data, setup, edit rng)
-  io.write_stdout(
-    report.summary(line_code.tables)
-      + report.crossing(line_code.tables, data.size(), coded, uncoded)
-  )
-}
-
-fn simulate_frames(line_code: Code, size: FrameSize, options: Simulate) {
-  var rng = random.new(options.seed), scratch = Draws.new()
-  feed: Feed = if options.input is some(file) {
-    :given(Input.new(file.path()))
-  } else {
-    :made_up(Dictation.new(options.bytes, edit rng))
-  }
-
-  trial = Trial { setup: options.setup(), slips: options.slips, data_size: feed.size() }
-  coded = trial.coded(
-    line_code,
-    size,
-    edit rng,
-    (at, edit part) => feed.fill(at, edit part, edit scratch),
-  )
-  uncoded = trial.uncoded(edit rng, (at, edit part) => feed.fill(at, edit part, edit scratch))
-  io.write_stdout(
-    report.summary(line_code.tables)
-      + report.crossing(line_code.tables, feed.size(), coded, uncoded)
-  )
-}
-
-// It's like a Source, but a long file is read as it's needed.
-type Feed = given(Input) | made_up(Dictation)
-
-fn Feed.size(self) -> Size {
-  match self {
-    :given(input) => input.size()
-    :made_up(dictation) => dictation.size
-  }
-}
-
-fn Feed.fill(self, start: Size, edit part: [u8], edit scratch: Draws) {
-  match self {
-    :given(input) => input.read(start, edit part)
-    :made_up(dictation) => dictation.fill(start, edit part, edit scratch)
-  }
+fn Simulate.trial(self, data_size: Size) -> Trial {
+  Trial { setup: @setup(), slips: @slips, data_size }
 }
 
 fn check_output(output: cli.File?, code_file: cli.File, input: cli.FileOrDash?) {
@@ -266,7 +235,7 @@ fn run(command: Command) {
     :show(file) => show(file)
     :encode(code_file, input, options) => encode(code_file, input, options)
     :decode(code_file, input, options) => decode(code_file, input, options)
-    :simulate(code_file, options) => simulate_wire(code_file, options)
+    :simulate(code_file, options) => simulate(code_file, options)
   }
 }
 

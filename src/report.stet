@@ -2,7 +2,7 @@
 import ./code { Tables }
 import ./deframing { Damage }
 import ./dictation
-import ./simulation { Outcome }
+import ./simulation { Outcome, Outcomes }
 import ./tracking { Ending }
 
 pub fn summary(tables: Tables) -> Text {
@@ -63,7 +63,8 @@ pub fn faults(damage: [Damage], ending: Ending) -> List<Text> {
 }
 
 // Sets a code's crossing beside that of plain bits, whose capacity is one bit in a cell.
-pub fn crossing(tables: Tables, data_size: Size, coded: Outcome, uncoded: Outcome) -> Text {
+pub fn crossing(tables: Tables, outcomes: Outcomes) -> Text {
+  Outcomes { data_size, coded, uncoded } = outcomes
   both = [(coded, tables.limits.capacity()), (uncoded, 1.0)]
   seconds = data_size / dictation.bytes_per_second
   meters = F64(coded.cells) * coded.cell_length / 1e6

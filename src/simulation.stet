@@ -1,12 +1,13 @@
 // What the two simulations share. Each plays a recording a piece at a time, on every core, and they
 // differ in when a piece can be decoded:
 // - In unframed_simulation.stet no cell slips, so each piece is judged alone, in any order. It's
-//   played with some of the next piece's cells, and its data has to be in memory or made up.
+//   played with some of the next piece's cells, and its data has to come from a `Source`.
 // - In framed_simulation.stet a slip moves all that follows it, so everything is decoded in order.
-//   Pieces don't overlap, and their data may be read from a file as it's needed.
+//   Pieces don't overlap, and their data may also be read from a file as it's needed.
 import random { Rng }
 import ./bits
 import ./code { Code }
+import ./dictation { Dictation }
 import ./draws { Draws }
 import ./tally { Tally }
 import ./wire { History, Machine, Stretch, Wire }
@@ -23,6 +24,26 @@ pub data Outcome {
   runs: (Int, Int)?,  // the shortest and longest between two reversals, as recorded
   tally: Tally,
   damaged_frames: Size? = none,
+}
+
+// Of the same data, with the code and then without.
+pub data Outcomes { data_size: Size, coded: Outcome, uncoded: Outcome }
+
+// Data that any core can take a part of, with no reading and no failure.
+pub type Source = given(List<u8>) | made_up(Dictation)
+
+pub fn Source.size(self) -> Size {
+  match self {
+    :given(bytes) => bytes.size
+    :made_up(dictation) => dictation.size
+  }
+}
+
+pub fn Source.fill(self, start: Size, edit part: [u8], edit scratch: Draws) {
+  match self {
+    :given(bytes) => part.copy_from(bytes[start..][..part.size])
+    :made_up(dictation) => dictation.fill(start, edit part, edit scratch)
+  }
 }
 
 // One recording on the wire, and the machine that plays it.

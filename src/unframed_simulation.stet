@@ -8,40 +8,21 @@ import random { Rng }
 import ./bits
 import ./code { Code }
 import ./constraint
-import ./dictation { Dictation }
 import ./draws { Draws }
 import ./recording { Piece, Recorder, State }
-import ./simulation { Crossing, Leg, Outcome, Setup }
+import ./simulation { Crossing, Leg, Outcome, Outcomes, Setup, Source }
 import ./tally { Judge, Tally }
 import ./wire { History }
 
-pub type Source = given(List<u8>) | made_up(Dictation)
-
-pub fn Source.size(self) -> Size {
-  match self {
-    :given(bytes) => bytes.size
-    :made_up(dictation) => dictation.size
+pub fn both(line_code: Code, source: Source, setup: Setup, edit rng: Rng) -> Outcomes {
+  Outcomes {
+    data_size: source.size(),
+    coded: coded(line_code, source, setup, edit rng),
+    uncoded: uncoded(source, setup, edit rng),
   }
 }
 
-fn Source.fill(self, start: Size, edit part: [u8], edit scratch: Draws) {
-  match self {
-    :given(bytes) => part.copy_from(bytes[start..][..part.size])
-    :made_up(dictation) => dictation.fill(start, edit part, edit scratch)
-  }
-}
-
-// The first reversal of uncoded data at or after this byte, counting from there.
-fn Source.first_reversal(self, start: Size, edit scratch: Draws) -> Int? {
-  step = 4096
-  simulation.first_reversal((@size() - start).ceil_div(step), (part, edit cells) => {
-    at = start + part * step
-    bits.resize(edit cells, min(step, @size() - at))
-    @fill(at, edit cells, edit scratch)
-  })
-}
-
-pub fn coded(
+fn coded(
   line_code: Code,
   source: Source,
   setup: Setup,
@@ -61,7 +42,7 @@ pub fn coded(
   piecewise.run(edit rng)
 }
 
-pub fn uncoded(
+fn uncoded(
   source: Source,
   setup: Setup,
   edit rng: Rng,
@@ -237,7 +218,7 @@ fn Piecewise.survey(self, edit job: Job) {
   following = if @coder is not none {
     bits.next_one(cells, 8 * size)
   } else if bits.next_one(cells, 0) is not none {
-    @source.first_reversal(start + size, edit job.leg.scratch).map(bit => 8 * size + bit)
+    @first_reversal(start + size, edit job.leg.scratch).map(bit => 8 * size + bit)
   } else {
     // Silence has no use for it, and a long one mustn't be searched once for each of its pieces.
     none
@@ -250,6 +231,16 @@ fn Piecewise.survey(self, edit job: Job) {
     following,
     edit job.leg.stretch,
   )
+}
+
+// The first reversal of uncoded data at or after this byte, counting from there.
+fn Piecewise.first_reversal(self, start: Size, edit scratch: Draws) -> Int? {
+  step = 4096
+  simulation.first_reversal((@size - start).ceil_div(step), (part, edit cells) => {
+    at = start + part * step
+    bits.resize(edit cells, min(step, @size - at))
+    @source.fill(at, edit cells, edit scratch)
+  })
 }
 
 fn Piecewise.join(self, edit job: Job, edit entry: Entry) {

@@ -1,4 +1,5 @@
 import sim
+import ./dictation { Dictation }
 import ./plain { any_data, any_setup }
 import ./samples { Sample }
 import ./wire { Wire }
