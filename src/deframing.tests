@@ -5,7 +5,7 @@ import ./encoder { State, Zeros }
 import ./leader { Leader }
 import ./marks { max_flips }
 import ./recording
-import ./samples { Sample, bit_text, framed, packed, slipped }
+import ./samples { Sample, bit_text, framed, packed, slipped, varied }
 
 data Decoded { data: List<u8>, damage: List<Damage> = [], ending: Ending = :exact }
 
@@ -144,19 +144,26 @@ test "slips with two frames between them spoil only their own, on top of any fli
   }
 }
 
-test "a recording that's cut anywhere is cut short, and its whole frames come back" {
-  line_code = each(Sample.golden, :gcr, :one_seven, :remembering).code()
+test "a file that's cut anywhere is cut short, and its whole frames come back, after any leader" {
+  line_code = each(varied).code()
+  framing = Framing.new(line_code, 16)
+  (data_size, left) = each((0, 0), (32, 0), (40, 0), (20, 1), (20, 807), (20, 1600))
   var rng = random.new(1)
-  data = rng.bytes(each(0, 32, 40))
-  cells = framed(line_code, 16, data)
-  spans = mark_spans(Framing.new(line_code, 16), data.size, cells)
+  data = rng.bytes(data_size)
+  recorded = framed(line_code, 16, data)
+  spans = mark_spans(framing, data.size, recorded)
+  cells = packed("{leader_text(framing, 200).last_bytes(left)}{bit_text(recorded)}")
   for size in 0..cells.size {
+    has_first_mark = 8 * size >= left + spans[0].end
     decoded = decode(line_code, 16, cells[..size]) else {
-      expect 8 * size < spans[0].end
+      expect not has_first_mark
       continue
     }
 
-    whole = min(16 * spans[1..].count(mark => mark.start <= 8 * size), data.size)
+    // Empty data begins with a last mark, which is long enough to be found by its first half.
+    expect has_first_mark or data.is_empty()
+
+    whole = min(16 * spans[1..].count(mark => left + mark.start <= 8 * size), data.size)
     expect decoded.ending == :cut_short and data.starts_with(decoded.data)
     expect decoded.data.size >= whole and decoded.damage.all(stretch => stretch.first >= whole)
   }
@@ -227,7 +234,7 @@ fn leader_text(framing: Framing, size: Size) -> Text {
 
 test "a recording comes back whichever cell of its leader is played first" {
   set_time_limit(120s)
-  line_code = each(Sample.golden, :gcr, :one_seven, :remembering).code()
+  line_code = each(varied).code()
   framing = Framing.new(line_code, 16)
   var rng = random.new(1)
   data = rng.bytes(each(0, 20))
@@ -255,29 +262,8 @@ test "a leader changes nothing, whatever flips, imitations or additions come aft
     == decode(line_code, frame_size, cells)
 }
 
-test "with a leader too, a file that's cut anywhere is cut short, or has no mark yet" {
-  line_code = each(Sample.golden, :gcr, :one_seven, :remembering).code()
-  (framing, left) = (Framing.new(line_code, 16), each(1, 807, 1600))
-  var rng = random.new(1)
-  data = rng.bytes(20)
-  recorded = framed(line_code, 16, data)
-  spans = mark_spans(framing, data.size, recorded)
-  cells = packed("{leader_text(framing, 200).last_bytes(left)}{bit_text(recorded)}")
-  for size in 0..cells.size {
-    decoded = decode(line_code, 16, cells[..size]) else {
-      expect 8 * size < left + spans[0].end
-      continue
-    }
-
-    whole = min(16 * spans[1..].count(mark => left + mark.start <= 8 * size), data.size)
-    expect 8 * size >= left + spans[0].end and decoded.ending == :cut_short
-    expect data.starts_with(decoded.data) and decoded.data.size >= whole
-  }
-}
-
 test "all the data comes back though the first mark is wiped out, or else the leader's end" {
-  (line_code, frame_size) =
-    (each(Sample.golden, :gcr, :one_seven, :remembering).code(), each(16..40))
+  (line_code, frame_size) = (each(varied).code(), each(16..40))
   marks = Framing.new(line_code, frame_size).marks
   var rng = random.new(1)
   data = rng.bytes(3 * frame_size)
@@ -291,7 +277,7 @@ test "all the data comes back though the first mark is wiped out, or else the le
 
 test "no dropout inside the last mark costs anything" {
   set_time_limit(120s)
-  line_code = each(Sample.golden, :gcr, :one_seven, :remembering).code()
+  line_code = each(varied).code()
   var rng = random.new(1)
   data = rng.bytes(each(0, 1, 17, 32))
   recorded = framed(line_code, 16, data)
@@ -574,7 +560,7 @@ test "junk and a knot that make up for each other don't hide the frames between 
 }
 
 test "flips that make a frame pass as another move nothing" {
-  line_code = each(Sample.golden, :gcr, :one_seven, :remembering).code()
+  line_code = each(varied).code()
   framing = Framing.new(line_code, 16)
   var rng = random.new(1)
   data = rng.bytes(24 * 16)
@@ -591,7 +577,7 @@ test "flips that make a frame pass as another move nothing" {
 }
 
 test "nor do flips that put a short last frame inside another, though every frame fails" {
-  line_code = each(Sample.golden, :gcr, :one_seven, :remembering).code()
+  line_code = each(varied).code()
   framing = Framing.new(line_code, 400)
   (number, imitated) = each((0, 0), (0, 1), (1, 1), (1, 5), (2, 2), (2, 3))
   var cells = framed(line_code, 400, List.filled(1200, u8(7)))

@@ -27,6 +27,9 @@ pub table Sample | shortest: Size | longest: Size | data_bits: Size | word_bits:
   long_runs      | 5              | 30            | 1               | 4
 }
 
+// A few that are unlike each other, for tests that would be slow with all of them.
+pub const varied: List<Sample> = [:golden, :gcr, :one_seven, :remembering]
+
 pub fn Sample.request(self) -> Request {
   Request.new(@shortest, @longest, Fraction { numerator: @data_bits, denominator: @word_bits })
 }
