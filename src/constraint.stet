@@ -35,6 +35,13 @@ pub spec fn Limits.allow(self, cells: [Bool]) -> Bool {
     })
 }
 
+// A run that's longer than the cells is one that began before the recording did.
+pub spec fn ends_with_run(cells: [Bool], run: Int) -> Bool {
+  run >= 0 and (run >= cells.size or cells[cells.size - 1 - run]) and every at in 0..cells.size {
+    if at >= cells.size - run { not cells[at] }
+  }
+}
+
 // Follows the graph's edge for one bit. Returns none if the limits forbid that bit after `run`.
 pub fn Limits.step(self, run: Run, is_one: Bool) -> Run? {
   if is_one {

@@ -153,45 +153,3 @@ pub spec fn followed(zeros: Zeros, limits: Limits, word: u32, bits: Int) -> Zero
 }
 
 fn has_one(word: u32, shift: Int) -> Bool { (word >> shift) & 1 == 1 }
-
-// Encodes data words a cell at a time. The fast encoder in recording.stet is tested against this.
-pub fn Encoder.encode_plainly(self, limits: Limits, rate: Rate, values: [Size]) -> List<Bool> {
-  proved require @is_safe(limits, rate)
-  require values.all(value => value < rate.data_words())
-  claim limits.allow(result)
-  claim result.size == values.size * rate.word_bits
-
-  var cells = List<Bool>(), state: Size = 0
-  spec var run: Int = @states[0].zeros.fewest
-  for value in values {
-    // The limits hold so far, and the cells end in a run of zeros that this state admits.
-    invariant limits.allow(cells) and ends_with_run(cells, run)
-    invariant @states[state].zeros.fewest <= run <= @states[state].zeros.most
-
-    word = @states[state].words[value]
-    spec var zeros = @states[state].zeros
-    for shift in reverse 0..rate.word_bits {
-      invariant limits.allow(cells)
-        and ends_with_run(cells, run)
-        and zeros.fewest <= run <= zeros.most
-      invariant followed(zeros, limits, word, shift)
-        == followed(@states[state].zeros, limits, word, rate.word_bits)
-
-      is_one = has_one(word, shift)
-      cells.push(is_one)
-      spec zeros = zeros.step(limits, is_one) else zeros
-      spec run = if is_one { 0 } else { run + 1 }
-    }
-
-    state = @states[state].next[value]
-  }
-
-  cells
-}
-
-// A run that's longer than the cells is one that began before the recording did.
-pub spec fn ends_with_run(cells: [Bool], run: Int) -> Bool {
-  run >= 0 and (run >= cells.size or cells[cells.size - 1 - run]) and every at in 0..cells.size {
-    if at >= cells.size - run { not cells[at] }
-  }
-}

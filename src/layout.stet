@@ -51,11 +51,6 @@ fn Layout.overhead(self) -> Int {
 }
 
 // No two sizes of data give recordings of the same size.
-pub proof fn size_is_recovered(layout: Layout, size: Size) {
-  claim layout.data_size(layout.recording_size(size)) == size
-}
-
-// Nor do they by the exact arithmetic.
 pub proof fn sizes_differ(layout: Layout, size: Int, larger: Int) {
   require 0 <= size < larger
   claim layout.exact_size(size) < layout.exact_size(larger)

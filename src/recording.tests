@@ -1,4 +1,6 @@
 import random
+import ./constraint { Rate }
+import ./encoder { Encoder }
 import ./samples { Sample, bit_text, obeys }
 
 // Follows the encoder's table a word at a time, on strings of 0 and 1.
@@ -15,6 +17,18 @@ fn encode_slowly(line_code: Code, data: [u8], cell_count: Size) -> Text {
   }
 
   cells[..cell_count]
+}
+
+// Follows it a cell at a time, for data that's already divided into words.
+fn encode_plainly(machine: Encoder, rate: Rate, values: [Size]) -> List<Bool> {
+  var cells = List<Bool>(), state: Size = 0
+  for value in values {
+    word = machine.states[state].words[value]
+    for shift in reverse 0..rate.word_bits { cells.push((word >> shift) & 1 == 1) }
+    state = machine.states[state].next[value]
+  }
+
+  cells
 }
 
 test "a recording follows the encoder's table, and obeys the limits to its last bit" (
@@ -39,7 +53,7 @@ test "a long stretch of one byte obeys the limits" {
   }
 }
 
-test "the fast encoder records what the proved one does" (sample: Sample, data: List<u8>) {
+test "the fast encoder records what the plain one does" (sample: Sample, data: List<u8>) {
   line_code = sample.code()
   tables = line_code.tables
   cells = bit_text(encode(line_code, data))
@@ -49,8 +63,7 @@ test "the fast encoder records what the proved one does" (sample: Sample, data: 
     input[at * sample.data_bits..][..sample.data_bits].parse_digits(2) else panic("it's binary")
   })
 
-  plain =
-    line_code.tables.encoder.encode_plainly(line_code.tables.limits, line_code.tables.rate, values)
+  plain = encode_plainly(tables.encoder, tables.rate, values)
   expect cells.bytes.map(cell => cell == '1') == plain[..cells.size]
 }
 

@@ -1,8 +1,7 @@
 // Stretches of cells can be joined within the limits if each ends with the run of zeros that the
 // next one expects.
 import ./bits { bit_at }
-import ./constraint { Limits, Run }
-import ./encoder { ends_with_run }
+import ./constraint { Limits, Run, ends_with_run }
 
 // The zeros just before a cell, if `before` of them came before the first.
 pub spec fn run_at(before: Int, cells: [u8], at: Int) -> Int {

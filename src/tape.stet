@@ -1,7 +1,7 @@
 // What it means to follow an encoder's table. Only claims use this, so it's written to be obvious.
 import ./bits { bit_at, bit_of, number_at }
-import ./constraint { Limits, Rate }
-import ./encoder { Encoder, Path, Zeros, ends_with_run, followed }
+import ./constraint { Limits, Rate, ends_with_run }
+import ./encoder { Encoder, Path, Zeros, followed }
 import ./splicing { run_at }
 
 part proofs/tape
