@@ -6,11 +6,7 @@ import re
 import subprocess
 from pathlib import Path
 
-PROGRAM = os.environ["PROGRAM"]
-
-
-def run(*arguments, given=b""):
-    return subprocess.run([PROGRAM, *map(str, arguments)], input=given, capture_output=True, timeout=30)
+from common import PROGRAM, attempt, compile_code, run
 
 
 def is_below_capacity(shortest, longest, rate):
@@ -30,12 +26,12 @@ while compiled + too_large < 60:
     best, word_bits = max(possible, key=lambda rate: rate[0] / rate[1])
     request = ["compile", "-d", shortest, "-k", longest, "-o", "code", "-r"]
 
-    above = run(*request, f"{best + 1}/{word_bits}")
-    assert above.returncode == 1 and b"is above capacity" in above.stderr, above
+    above = run(*request, f"{best + 1}/{word_bits}", exit_code=1)
+    assert b"is above capacity" in above.stderr, above
     if best == 0:
         continue
 
-    done = run(*request, f"{best}/{word_bits}")
+    done = attempt(*request, f"{best}/{word_bits}")
     if done.returncode == 1:
         assert re.match(rb"linecode: too large: .* more than [\d,]+ ", done.stderr), done
         too_large += 1
@@ -45,19 +41,17 @@ while compiled + too_large < 60:
     assert int(re.search(rb"states +(\d+)", done.stdout)[1]) <= 256, done
     assert int(re.search(rb"window +(\d+)", done.stdout)[1]) <= 32, done
     data = rng.randbytes(rng.randrange(50_000))
-    played = run("decode", "code", given=run("encode", "code", given=data).stdout)
-    assert (played.returncode, played.stdout) == (0, data), done.args
-    framed = run("encode", "code", "--frame", 999, given=data).stdout
-    played = run("decode", "code", "--frame", 999, given=framed)
-    assert (played.returncode, played.stdout) == (0, data), done.args
+    for options in [[], ["--frame", 999]]:
+        recording = run("encode", "code", *options, given=data).stdout
+        assert run("decode", "code", *options, given=recording).stdout == data, done.args
     compiled += 1
 
 assert compiled >= 20 and too_large >= 5, (compiled, too_large)
 
 # The program can't get far until its output is read, so the file is cut before most of it is.
-assert run("compile", "-d", 1, "-k", 7, "-r", "2/3", "-o", "code").returncode == 0
+compile_code(1, 7, "2/3")
 Path("data").write_bytes(rng.randbytes(8_000_000))
-assert run("encode", "code", "data", "-o", "recording").returncode == 0
+run("encode", "code", "data", "-o", "recording")
 for command, name in [("encode", "data"), ("decode", "recording")]:
     pipes = {"stdout": subprocess.PIPE, "stderr": subprocess.PIPE}
     with subprocess.Popen([PROGRAM, command, "code", name], **pipes) as child:

@@ -4,33 +4,17 @@ import filecmp
 import os
 import random
 import re
-import subprocess
 from pathlib import Path
 
+from common import compile_code, obeys, packed, run, unpacked
+
 CODES = [(1, 7, "2/3"), (0, 2, "4/5"), (1, 3, "1/2"), (1, 6, "2/3"), (2, 7, "1/2"), (2, 10, "8/15")]
-
-
-def run(*arguments, given=b"", exit_code=0):
-    command = [os.environ["PROGRAM"], *map(str, arguments)]
-    done = subprocess.run(command, input=given, capture_output=True, timeout=60)
-    assert done.returncode == exit_code, (arguments, done.returncode, done.stderr[:500])
-    return done
-
-
-def unpacked(recording):
-    return format(int.from_bytes(recording, "big"), f"0{8 * len(recording)}b")
-
-
-def packed(cells):
-    cells += "0" * (-len(cells) % 8)
-    return int(cells, 2).to_bytes(len(cells) // 8, "big")
-
 
 rng = random.Random(1)
 data = rng.randbytes(900_000) + bytes(100_000)
 
 for shortest, longest, rate in CODES:
-    run("compile", "-d", shortest, "-k", longest, "-r", rate, "-o", "code")
+    compile_code(shortest, longest, rate)
     plain = run("encode", "code", given=data).stdout
     recording = run("encode", "code", "--frame", 1024, given=data).stdout
     assert len(recording) <= 1.05 * len(plain), rate
@@ -38,12 +22,11 @@ for shortest, longest, rate in CODES:
     refusal = run("decode", "code", "--frame", 1024, given=plain, exit_code=1)
     assert refusal.stdout == b"" and b"no sync mark" in refusal.stderr
 
-    cells = unpacked(recording)
-    assert "0" * (longest + 1) not in cells
-    assert not any(f"1{'0' * run_length}1" in cells for run_length in range(shortest))
+    assert obeys(recording, shortest, longest), rate
 
     # Every fourth frame has a slip, in its cells or in the mark before it. Nearly half of them lose
     # eight cells, so the recording drifts far from its place.
+    cells = unpacked(recording)
     period = 8 * (len(recording) - len(run("encode", "code", "--frame", 1024, given=data[1024:]).stdout))
     parts = [cells[start : start + period] for start in range(0, len(cells), period)]
     slipped = range(0, len(data) // 1024, 4)
@@ -62,13 +45,14 @@ for shortest, longest, rate in CODES:
         assert done.stdout[start : start + 1024] == data[start : start + 1024] or start // 1024 in reported
 
 # An hour, in the smallest frames and the largest.
-run("compile", "-d", 1, "-k", 7, "-r", "2/3", "-o", "code")
+compile_code(1, 7, "2/3")
 Path("hour").write_bytes(rng.randbytes(28_800_000))
 for size in [16, 65_536]:
     run("encode", "code", "hour", "--frame", size, "-o", "recording")
     run("decode", "code", "recording", "--frame", size, "-o", "again")
     assert filecmp.cmp("hour", "again", shallow=False)
 
-    report = run("simulate", "code", "--input", "hour", "--frame", size, "--slips", 10, "--noise", 0).stdout
+    options = ["--input", "hour", "--frame", size, "--slips", 10, "--noise", 0]
+    report = run("simulate", "code", *options, timeout=60).stdout
     assert re.search(rf"cells +{8 * os.path.getsize('recording'):,} ".encode(), report), report
     assert 0 < int(re.search(rb"frames damaged +(\d+) +-", report)[1]) <= 10, report

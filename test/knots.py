@@ -1,19 +1,12 @@
 #!/usr/bin/env python3
 # Checks the limits on lost wire and on junk from outside, at their real size, with the built program.
-import os
 import random
-import subprocess
 from pathlib import Path
+
+from common import compile_code, run
 
 CODES = [(0, 1, "2/3"), (0, 2, "4/5"), (1, 7, "2/3"), (2, 10, "8/15")]
 MOST_JUNK = 1_048_575
-
-
-def run(*arguments, given=b"", exit_code=0):
-    command = [os.environ["PROGRAM"], *map(str, arguments)]
-    done = subprocess.run(command, input=given, capture_output=True, timeout=60)
-    assert done.returncode == exit_code, (arguments, done.returncode, done.stderr[:500])
-    return done
 
 
 def encode(data, size):
@@ -29,7 +22,7 @@ def period_of(size):
 # which isn't held whole as a pipe is.
 def check(heard, size, data, stretches):
     Path("heard").write_bytes(heard)
-    done = run("decode", "code", "heard", "--frame", size, exit_code=3 if stretches else 0)
+    done = run("decode", "code", "heard", "--frame", size, exit_code=3 if stretches else 0, timeout=60)
     places = [(size * first, size * (last + 1)) for first, last in stretches]
     assert done.stderr.decode() == "".join(f"linecode: damaged: bytes {a} to {b - 1}\n" for a, b in places)
     expected = bytearray(data)
@@ -41,7 +34,7 @@ def check(heard, size, data, stretches):
 rng = random.Random(1)
 
 for shortest, longest, rate in CODES:
-    run("compile", "-d", shortest, "-k", longest, "-r", rate, "-o", "code")
+    compile_code(shortest, longest, rate)
     for size in [16, 1024, 65_536]:
         data = rng.randbytes(34 * size + 5)
         recording, period = encode(data, size), period_of(size)
@@ -55,7 +48,7 @@ for shortest, longest, rate in CODES:
             check(junk + rest, size, data, [(0, 15), (17, 32)])
 
 # The slowest junk is nothing but marks, each of which has a long frame to be checked.
-run("compile", "-d", 1, "-k", 7, "-r", "2/3", "-o", "code")
+compile_code(1, 7, "2/3")
 data = rng.randbytes(200_000)
 recording = encode(data, 65_536)
 check((recording[:45] * 24_000)[:MOST_JUNK] + recording, 65_536, data, [])

@@ -2,18 +2,12 @@
 # Checks leaders from outside, at their real size, with the built program.
 import os
 import random
-import subprocess
+
+from common import compile_code, obeys, packed, run, unpacked
 
 # The runs of these codes' leaders go from the shortest that there can be to some very long ones.
 CODES = [(0, 1, "2/3"), (0, 2, "4/5"), (1, 3, "1/2"), (1, 7, "2/3"), (2, 10, "8/15"), (60, 255, "1/24")]
 LONGEST = 1_000_000
-
-
-def run(*arguments, given=b"", exit_code=0):
-    command = [os.environ["PROGRAM"], *map(str, arguments)]
-    done = subprocess.run(command, input=given, capture_output=True, timeout=60)
-    assert done.returncode == exit_code, (arguments, done.returncode, done.stderr[:500])
-    return done
 
 
 # This adds up the time on all cores, so that it doesn't matter how busy the machine is.
@@ -24,28 +18,18 @@ def seconds(*arguments, given):
     return after.children_user + after.children_system - before.children_user - before.children_system
 
 
-def unpacked(recording):
-    return format(int.from_bytes(recording, "big"), f"0{8 * len(recording)}b")
-
-
-def packed(cells):
-    cells += "0" * (-len(cells) % 8)
-    return int(cells, 2).to_bytes(len(cells) // 8, "big")
-
-
 rng = random.Random(1)
 encode, decode = [(command, "code", "--frame", 1024) for command in ["encode", "decode"]]
 
 for shortest, longest, rate in CODES:
-    run("compile", "-d", shortest, "-k", longest, "-r", rate, "-o", "code")
+    compile_code(shortest, longest, rate)
     for data in [b"", rng.randbytes(50_000)]:
         bare = run(*encode, given=data).stdout
         recording = run(*encode, "--leader", LONGEST, given=data).stdout
         assert recording[LONGEST:] == bare
+        assert obeys(recording, shortest, longest), rate
 
         cells = unpacked(recording)
-        assert "0" * (longest + 1) not in cells
-        assert not any(f"1{'0' * run_length}1" in cells for run_length in range(shortest))
         for first in [0, 1, 8000, rng.randrange(8 * LONGEST), 8 * LONGEST - 9, 8 * LONGEST]:
             done = run(*decode, given=packed(cells[first:]))
             assert done.stdout == data and done.stderr == b"", (rate, first)
@@ -57,7 +41,7 @@ for shortest, longest, rate in CODES:
     assert refusal.stdout == b"" and b"no sync mark" in refusal.stderr
 
 # Reports count from the output's first byte. This reads a file, which isn't held whole as a pipe is.
-run("compile", "-d", 1, "-k", 7, "-r", "2/3", "-o", "code")
+compile_code(1, 7, "2/3")
 data = rng.randbytes(2_000_000)
 recording = bytearray(run(*encode, "--leader", LONGEST, given=data).stdout)
 recording[LONGEST + 2000 : LONGEST + 2010] = bytes(10)

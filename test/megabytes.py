@@ -1,11 +1,10 @@
 #!/usr/bin/env python3
 # Carries megabytes through real codes with the built program, and checks the rules from outside.
-import os
 import random
 import re
-import subprocess
-import time
 from pathlib import Path
+
+from common import compile_code, number, obeys, run
 
 CODES = [
     (1, 3, 1, 2),
@@ -19,45 +18,18 @@ CODES = [
     (9, 30, 1, 4),
 ]
 
-
-def run(*arguments, given=b"", exit_code=0):
-    start = time.monotonic()
-    done = subprocess.run([os.environ["PROGRAM"], *map(str, arguments)], input=given, capture_output=True)
-    assert done.returncode == exit_code, (arguments, done.returncode, done.stderr)
-    assert time.monotonic() - start < 30, (arguments, "is slow")
-    return done.stdout
-
-
-def number(data):
-    return int.from_bytes(data, "big")
-
-
-def obeys(recording, shortest, longest):
-    ones = number(recording)
-    if any(ones & (ones >> distance) for distance in range(1, shortest + 1)):
-        return False
-
-    # After this loop, a bit is set where a run that's too long ends.
-    zeros = ones ^ ((1 << 8 * len(recording)) - 1)
-    for _ in range(longest):
-        zeros &= zeros >> 1
-    return zeros == 0
-
-
-assert obeys(b"\x24\x92", 2, 2) and not obeys(b"\x24\x92", 3, 9) and not obeys(b"\x24\x92", 0, 1)
-
 rng = random.Random(1)
 data = rng.randbytes(3_000_001) + bytes(500_000) + b"\xff" * 500_000
 Path("data").write_bytes(data)
 
 for shortest, longest, data_bits, word_bits in CODES:
     name = f"({shortest},{longest}) {data_bits}/{word_bits}"
-    report = run("compile", "-d", shortest, "-k", longest, "-r", f"{data_bits}/{word_bits}", "-o", "code")
+    report = compile_code(shortest, longest, f"{data_bits}/{word_bits}")
     window = int(re.search(rb"window +(\d+) word", report)[1])
 
-    recording = run("encode", "code", given=data)
+    recording = run("encode", "code", given=data).stdout
     assert obeys(recording, shortest, longest), name
-    assert run("decode", "code", given=recording) == data, name
+    assert run("decode", "code", given=recording).stdout == data, name
 
     # Files are read and written a piece at a time, by other code than pipes are.
     run("encode", "code", "data", "-o", "recording")
@@ -70,7 +42,7 @@ for shortest, longest, data_bits, word_bits in CODES:
     damaged = bytearray(recording)
     for cell in flips:
         damaged[cell // 8] ^= 0x80 >> cell % 8
-    heard = run("decode", "code", given=damaged, exit_code=3)
+    heard = run("decode", "code", given=damaged, exit_code=3).stdout
     assert len(heard) == len(data), name
 
     # The window of data word n begins at codeword n.
